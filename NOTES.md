@@ -1,0 +1,16 @@
+# Notes
+
+## Open questions
+- **May a typist forget a colleague's uses?** The spec says that a forget cancels "the uses that device knew about", and a device knows its colleagues' counts. So it may, and they're then gone for the whole office.
+- **Whose word is a private word?** A mark hides the marking typist's uses of the word. A colleague who types the same word still shares theirs. Otherwise anyone could censor the office, and the gap would give the word away.
+- **What if a word is marked after it was shared?** It's never sent to a colleague again, and their devices are told to drop it. The peer can't make them.
+- **Can a mark be taken off?** No, since the spec says "never".
+- **Is a word its spelling?** It's a reading together with a spelling, so the same spelling under another reading needs a mark, or a forget, of its own.
+
+## What must always hold
+1. Uses that I've forgotten never come back, even when an old laptop reconnects.
+2. When someone forgets a word, the uses that their device hadn't seen survive.
+3. The same changes give the same counts and rankings, in any order and however often they're sent.
+4. A word that I've marked private never reaches another typist's devices.
+5. A device that has caught up has missed nothing, and a change that was confirmed isn't lost.
+6. The office can't drown out my own clear habit.
