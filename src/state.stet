@@ -1,0 +1,14 @@
+// All that's saved.
+import server/saved_state
+import server/store
+import ./dictionary { Dictionary }
+
+pub data State { dictionary: Dictionary = Dictionary() }
+
+pub State is store.Tables
+
+pub const database = saved_state.Database<State>.new()
+
+pub State is saved_state.Stored {
+  fn rules(_before: State, _after: State, edit _tx: saved_state.Tx) {}
+}
