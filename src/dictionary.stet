@@ -2,9 +2,10 @@
 import server/store
 import ./habit { Edit, Habit }
 import ./names { Name, WordText }
+import ./ranking { Usage }
 
-// In this order, the habits that one ranking needs are next to each other.
-pub data HabitKey is Ordered { reading: WordText, typist: Name, spelling: WordText }
+// A reading, a typist and a spelling. In this order, the habits that a ranking needs are together.
+pub type HabitKey = (WordText, Name, WordText)
 
 pub data Change { key: HabitKey, action: Edit }
 
@@ -18,4 +19,19 @@ pub fn Dictionary.apply(edit self, change: Change) {
   known = @habits.get(change.key) else Habit()
   merged = known.merged(change.action)
   if merged != known { @habits.put(change.key, merged) }
+}
+
+// Adds up the uses of each of a reading's spellings, for one typist.
+pub fn Dictionary.usages(self, viewer: Name, reading: WordText) -> Map<WordText, Usage> {
+  var usages = Map<WordText, Usage>()
+  for row in @habits.all().under(reading) {
+    (_, typist, spelling) = row.key()
+    weight = row.value().weight()
+    if weight == 0 { continue }
+
+    edit usage = usages.get_or_insert(spelling, Usage {})
+    if typist == viewer { usage.personal += weight } else { usage.office += weight }
+  }
+
+  usages
 }

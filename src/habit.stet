@@ -20,6 +20,9 @@ pub fn Habit.new() -> Habit { Habit {} }
 
 pub fn Habit.tally(self, device: Name) -> Tally { @tallies.get(device) else Tally {} }
 
+// The uses on all of the typist's devices.
+pub fn Habit.weight(self) -> Size { @tallies.values().sum(tally => tally.uses) }
+
 pub fn Habit.merged(take self, change: Edit) -> Habit {
   var habit = self
   match change {

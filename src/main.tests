@@ -1,6 +1,8 @@
 // These tests run the real main on a simulated network, disk and clock.
 import json
+import tasks
 import server/scenarios { checkpoint, power_loss, send_sigterm, start, stored_rows, write_bytes }
+import ./protocol { Reply }
 
 with scenarios
 
@@ -40,6 +42,13 @@ fn change(kind: Str, spelling: Str) -> json.Writer {
 }
 
 fn use(spelling: Str, count: Int) -> Text { change("use", spelling).put("count", count).finish() }
+
+// Returns the candidates for かんじ in order, each as SPELLING=PERSONAL+OFFICE.
+fn ranked(device: Str) -> Text {
+  reply = json.decode<Reply>(ask(device, `{"type":"rank","reading":"かんじ"}`))
+  :ranking(ranking) = reply else panic("that isn't a ranking")
+  ranking.candidates.map(it => "{it.spelling}={it.personal}+{it.office}").join(" ")
+}
 
 fn code_of(reply: Str) -> Text { json.parse(reply).at("code").text() }
 
@@ -92,6 +101,34 @@ test "a confirmed push survives a power failure" {
     expect push("ann/pc", [use("漢字", 3), use("感じ", 1)]) == saved
     power_loss()
     start([])
-    expect stored_rows("dictionary.habits").size == 2
+    expect ranked("ann/pc") == "漢字=3+0 感じ=1+0"
+  })
+}
+
+test "devices that push at once lose nothing" {
+  with_server(() => {
+    replies = simulate(only: [], () => tasks.map(devices, device => push(device, [use("漢字", 2)])))
+    expect replies.all(reply => reply == saved)
+    expect ranked("ann/pc") == "漢字=4+4"
+  })
+}
+
+// ## Ranking
+
+test "each typist's ranking blends their devices' uses with the office's" {
+  with_server(() => {
+    expect push("ann/pc", [use("幹事", 6)]) == saved
+    expect push("ann/laptop", [use("幹事", 4)]) == saved
+    expect push("bob/pc", [use("漢字", 90), use("感じ", 20)]) == saved
+
+    expect ranked("ann/pc") == "幹事=10+0 漢字=0+90 感じ=0+20"
+    expect ranked("cho/pc") == "漢字=0+90 感じ=0+20 幹事=0+10"
+  })
+}
+
+test "a reading's candidates don't include those of a longer one" {
+  with_server(() => {
+    expect push("ann/pc", [use("漢字", 1)]) == saved
+    expect ask("ann/pc", `{"type":"rank","reading":"かん"}`) == `{"type":"ranking","candidates":[]}`
   })
 }

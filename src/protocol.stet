@@ -2,6 +2,7 @@
 import json { Json }
 import ./habit { Count }
 import ./names { Name, WordText }
+import ./ranking { Candidate }
 
 const max_changes_per_push = 1_000
 
@@ -13,7 +14,7 @@ pub Greeting is Json { tag = :member("type") }
 
 pub data Hello { token: Text }
 
-pub type Request = push(Push)
+pub type Request = push(Push) | rank(Rank)
 pub Request is Json { tag = :member("type") }
 
 pub data Push { changes: Changes }
@@ -27,12 +28,16 @@ pub Change is Json { tag = :member("type") }
 // The sender has chosen this spelling `count` times in all.
 pub data Use { reading: WordText, spelling: WordText, count: Count }
 
+pub data Rank { reading: WordText }
+
 // ## Replies
 
-pub type Reply = welcome(Welcome) | saved | error(Refusal)
+pub type Reply = welcome(Welcome) | saved | ranking(Ranking) | error(Refusal)
 pub Reply is Json { tag = :member("type") }
 
 pub data Welcome { typist: Name, device: Name }
+
+pub data Ranking { candidates: List<Candidate> }
 
 pub data Refusal { code: Code, message: Text }
 

@@ -1,9 +1,10 @@
 // Carries out a signed-in device's requests.
 import error
 import server/rules
-import ./dictionary { Change, HabitKey }
+import ./dictionary { Change }
 import ./names { Device }
-import ./protocol { Refusal, Reply, Request }
+import ./protocol { Ranking, Refusal, Reply, Request }
+import ./ranking
 import ./state { database }
 
 pub fn answer(caller: Device, request: Request) -> Reply {
@@ -12,6 +13,10 @@ pub fn answer(caller: Device, request: Request) -> Reply {
       save(push.changes.map(change => change_from(caller, change)))
       :saved
     }
+    :rank(rank) => {
+      usages = database.state().dictionary.usages(caller.typist, rank.reading)
+      :ranking(Ranking { candidates: ranking.rank(usages) })
+    }
   }
 }
 
@@ -19,7 +24,7 @@ pub fn answer(caller: Device, request: Request) -> Reply {
 fn change_from(caller: Device, change: protocol.Change) -> Change {
   match change {
     :use(use) => Change {
-      key: HabitKey { reading: use.reading, typist: caller.typist, spelling: use.spelling },
+      key: (use.reading, caller.typist, use.spelling),
       action: :use(caller.name, use.count),
     }
   }

@@ -1,0 +1,39 @@
+// Orders a reading's spellings for one typist.
+//
+// A spelling's score is the typist's own uses, plus its share of ten more that stand for the whole
+// office. So a newcomer gets the office's order, and however large the office is, it can't outvote
+// a clear habit. Scores are whole numbers, so that they're the same on every machine.
+import ./names { WordText }
+
+const points_per_use = 1_000
+const office_points = 10 * points_per_use
+const max_candidates = 1_000
+
+// The uses of a spelling by the typist's own devices, and by those of their colleagues.
+pub data Usage { personal: Size = 0, office: Size = 0 }
+
+pub data Candidate { spelling: WordText, score: Int, personal: Size, office: Size }
+
+// `office_total` is the colleagues' uses of all of the reading's spellings.
+fn score(usage: Usage, office_total: Int) -> Int {
+  require usage.office <= office_total
+
+  share = if office_total == 0 { 0 } else { usage.office * office_points / office_total }
+  usage.personal * points_per_use + share
+}
+
+// Returns the best candidates first.
+pub fn rank(usages: Map<WordText, Usage>) -> List<Candidate> {
+  office_total = usages.values().sum(usage => usage.office)
+  var candidates = usages.map((spelling, usage) => Candidate {
+    spelling,
+    score: score(usage, office_total),
+    personal: usage.personal,
+    office: usage.office,
+  })
+
+  // The spelling settles the last ties, so that the order of `usages` doesn't matter.
+  candidates.sort_by(it => (-it.score, -it.personal, -it.office, it.spelling[..]))
+  candidates.truncate(max_candidates)
+  candidates
+}
