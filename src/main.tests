@@ -2,7 +2,7 @@
 import json
 import tasks
 import server/scenarios { checkpoint, power_loss, send_sigterm, start, stored_rows, write_bytes }
-import ./protocol { Reply }
+import ./protocol { Page, Reply }
 
 with scenarios
 
@@ -48,6 +48,24 @@ fn ranked(device: Str) -> Text {
   reply = json.decode<Reply>(ask(device, `{"type":"rank","reading":"かんじ"}`))
   :ranking(ranking) = reply else panic("that isn't a ranking")
   ranking.candidates.map(it => "{it.spelling}={it.personal}+{it.office}").join(" ")
+}
+
+fn pull_line(after: Int?) -> Text {
+  json.encode(protocol.Request.pull(protocol.Pull { after: after.map(it => Size(it)) }))
+}
+
+fn pull(device: Str, after: Int? = none) -> Page {
+  :changes(page) = json.decode<Reply>(ask(device, pull_line(after))) else panic("that isn't a page")
+  page
+}
+
+// Lists each tally as SPELLING TYPIST/DEVICE=USES.
+fn Page.summary(self) -> Text {
+  @habits
+    .flat_map(
+      habit => habit.tallies.map(it => "{habit.spelling} {habit.typist}/{it.device}={it.uses}")
+    )
+    .join(", ")
 }
 
 fn code_of(reply: Str) -> Text { json.parse(reply).at("code").text() }
@@ -131,4 +149,38 @@ test "a reading's candidates don't include those of a longer one" {
     expect push("ann/pc", [use("漢字", 1)]) == saved
     expect ask("ann/pc", `{"type":"rank","reading":"かん"}`) == `{"type":"ranking","candidates":[]}`
   })
+}
+
+// ## Pulling
+
+test "a pull returns just what the device is missing, with a count for each device" {
+  with_server(() => {
+    expect push("ann/pc", [use("漢字", 3), use("感じ", 1)]) == saved
+    first = pull("bob/pc")
+    expect first.summary() == "漢字 ann/pc=3, 感じ ann/pc=1"
+    expect not first.more
+
+    expect push("ann/pc", [use("漢字", 3), use("感じ", 1)]) == saved
+    expect pull("bob/pc", first.cursor).summary() == ""
+
+    expect push("ann/laptop", [use("漢字", 2)]) == saved
+    expect pull("bob/pc", first.cursor).summary() == "漢字 ann/laptop=2, 漢字 ann/pc=3"
+  })
+}
+
+test "a habit that changes between two pages comes again" {
+  with_server(() => {
+    expect push("ann/pc", List.filled_by(501, i => use("字{i}", 1))) == saved
+    first = pull("bob/pc")
+    expect first.habits.size == 500 and first.more
+
+    expect push("ann/pc", [use("字0", 2)]) == saved
+    second = pull("bob/pc", first.cursor)
+    expect second.summary() == "字500 ann/pc=1, 字0 ann/pc=2"
+    expect not second.more
+  })
+}
+
+test "a cursor from the future is refused" {
+  with_server(() => { expect code_of(ask("bob/pc", pull_line(1))) == "bad_cursor" })
 }

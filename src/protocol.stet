@@ -1,5 +1,6 @@
 // The messages, each of which is one line of JSON. README.md describes them.
 import json { Json }
+import ./dictionary { Version }
 import ./habit { Count }
 import ./names { Name, WordText }
 import ./ranking { Candidate }
@@ -14,7 +15,7 @@ pub Greeting is Json { tag = :member("type") }
 
 pub data Hello { token: Text }
 
-pub type Request = push(Push) | rank(Rank)
+pub type Request = push(Push) | pull(Pull) | rank(Rank)
 pub Request is Json { tag = :member("type") }
 
 pub data Push { changes: Changes }
@@ -28,14 +29,24 @@ pub Change is Json { tag = :member("type") }
 // The sender has chosen this spelling `count` times in all.
 pub data Use { reading: WordText, spelling: WordText, count: Count }
 
+// `after` is the cursor from the last pull, or none to get everything.
+pub data Pull { after: Version? }
+
 pub data Rank { reading: WordText }
 
 // ## Replies
 
-pub type Reply = welcome(Welcome) | saved | ranking(Ranking) | error(Refusal)
+pub type Reply = welcome(Welcome) | saved | changes(Page) | ranking(Ranking) | error(Refusal)
 pub Reply is Json { tag = :member("type") }
 
 pub data Welcome { typist: Name, device: Name }
+
+pub data Page { habits: List<Habit>, cursor: Version, more: Bool }
+
+// A typist's whole habit for one word, which replaces any earlier copy.
+pub data Habit { reading: WordText, spelling: WordText, typist: Name, tallies: List<Tally> }
+
+pub data Tally { device: Name, uses: Count }
 
 pub data Ranking { candidates: List<Candidate> }
 
@@ -44,6 +55,7 @@ pub data Refusal { code: Code, message: Text }
 pub type Code =
   | bad_request  // The line is malformed or too long.
   | bad_token    // No device has that token.
+  | bad_cursor   // This peer's data doesn't have that cursor, as after a restore from a backup.
   | unavailable  // Try again later. A push may have been saved, and is safe to repeat.
 
 pub fn decode<T: Json + Owned>(line: [u8]) -> T fails Refusal {
