@@ -2,7 +2,7 @@
 import json
 import tasks
 import server/scenarios { checkpoint, power_loss, send_sigterm, start, stored_rows, write_bytes }
-import ./protocol { Page, Reply }
+import ./protocol { Page, Reply, Tally }
 
 with scenarios
 
@@ -59,13 +59,28 @@ fn pull(device: Str, after: Int? = none) -> Page {
   page
 }
 
-// Lists each tally as SPELLING TYPIST/DEVICE=USES.
+fn Tally.counts(self) -> Text {
+  if @forgotten == 0 { "{@uses}" } else { "{@uses}-{@forgotten}" }
+}
+
+// Lists each tally as SPELLING TYPIST/DEVICE=USES, followed by -FORGOTTEN if any are.
 fn Page.summary(self) -> Text {
   @habits
     .flat_map(
-      habit => habit.tallies.map(it => "{habit.spelling} {habit.typist}/{it.device}={it.uses}")
+      habit => habit.tallies.map(it => "{habit.spelling} {habit.typist}/{it.device}={it.counts()}")
     )
     .join(", ")
+}
+
+// The changes that forget all of the page's uses of a spelling.
+fn Page.forget(self, spelling: Str) -> List<Text> {
+  @habits.filter(habit => habit.spelling == spelling).flat_map(habit => habit.tallies.map(tally => {
+    change("forget", spelling)
+      .put("typist", habit.typist)
+      .put("device", tally.device)
+      .put("count", tally.uses)
+      .finish()
+  }))
 }
 
 fn code_of(reply: Str) -> Text { json.parse(reply).at("code").text() }
@@ -183,4 +198,49 @@ test "a habit that changes between two pages comes again" {
 
 test "a cursor from the future is refused" {
   with_server(() => { expect code_of(ask("bob/pc", pull_line(1))) == "bad_cursor" })
+}
+
+// ## Forgetting
+
+test "forgotten uses don't return when an old laptop reconnects" {
+  with_server(() => {
+    expect push("ann/laptop", [use("幹事", 5)]) == saved
+    expect push("ann/pc", pull("ann/pc").forget("幹事")) == saved
+    expect ranked("ann/pc") == ""
+
+    power_loss()
+    start([])
+    expect push("ann/laptop", [use("幹事", 5)]) == saved
+    expect ranked("ann/laptop") == ""
+    expect pull("ann/laptop").summary() == "幹事 ann/laptop=5-5"
+  })
+}
+
+test "uses that the forgetter hadn't seen survive, even if the peer had them" {
+  with_server(() => {
+    expect push("bob/pc", [use("幹事", 2)]) == saved
+    seen = pull("ann/pc")
+    expect push("bob/pc", [use("幹事", 3)]) == saved
+    expect push("ann/laptop", [use("幹事", 4)]) == saved
+
+    expect push("ann/pc", seen.forget("幹事")) == saved
+    expect ranked("ann/pc") == "幹事=4+1"
+  })
+}
+
+test "two forgets and a use at once end the same in any order" {
+  with_server(() => {
+    expect push("bob/pc", [use("幹事", 2)]) == saved
+    forget = pull("ann/pc").forget("幹事")
+    replies = simulate(
+      only: [],
+      () => tasks.all(
+        () => push("ann/pc", forget),
+        () => push("cho/pc", forget),
+        () => push("bob/pc", [use("幹事", 3)]),
+      ),
+    )
+    expect replies.0 == saved and replies.1 == saved and replies.2 == saved
+    expect pull("ann/pc").summary() == "幹事 bob/pc=3-2"
+  })
 }

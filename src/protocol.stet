@@ -23,11 +23,14 @@ pub data Push { changes: Changes }
 pub type Changes = List<Change>
   where it.size <= max_changes_per_push, "must have at most 1000 changes"
 
-pub type Change = use(Use)
+pub type Change = use(Use) | forget(Forget)
 pub Change is Json { tag = :member("type") }
 
 // The sender has chosen this spelling `count` times in all.
 pub data Use { reading: WordText, spelling: WordText, count: Count }
+
+// Cancels the first `count` uses by one device, which are those that the sender had seen.
+pub data Forget { reading: WordText, spelling: WordText, typist: Name, device: Name, count: Count }
 
 // `after` is the cursor from the last pull, or none to get everything.
 pub data Pull { after: Version? }
@@ -46,7 +49,7 @@ pub data Page { habits: List<Habit>, cursor: Version, more: Bool }
 // A typist's whole habit for one word, which replaces any earlier copy.
 pub data Habit { reading: WordText, spelling: WordText, typist: Name, tallies: List<Tally> }
 
-pub data Tally { device: Name, uses: Count }
+pub data Tally { device: Name, uses: Count, forgotten: Count }
 
 pub data Ranking { candidates: List<Candidate> }
 

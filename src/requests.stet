@@ -32,6 +32,10 @@ fn change_from(caller: Device, change: protocol.Change) -> Change {
       key: (use.reading, caller.typist, use.spelling),
       action: :use(caller.name, use.count),
     }
+    :forget(forget) => Change {
+      key: (forget.reading, forget.typist, forget.spelling),
+      action: :forget(forget.device, forget.count),
+    }
   }
 }
 
@@ -63,8 +67,11 @@ fn page_after(after: Version) -> protocol.Page {
 
 fn describe(update: Update) -> protocol.Habit {
   (reading, typist, spelling) = update.key
-  var tallies =
-    update.habit.tallies.map((device, tally) => protocol.Tally { device, uses: tally.uses })
+  var tallies = update.habit.tallies.map((device, tally) => protocol.Tally {
+    device,
+    uses: tally.uses,
+    forgotten: tally.forgotten,
+  })
 
   // The Map is in the order that the devices reported, which mustn't show.
   tallies.sort_by(tally => tally.device[..])
