@@ -11,8 +11,9 @@ import server/config
 import server/listener
 import server/saved_state
 import ./names { Device }
+import ./receipts { Signer }
 import ./state { database }
-import ./talk
+import ./talk { Secrets }
 
 data Options is cli.Cli {
   listen: net.Address,  // where devices connect
@@ -27,13 +28,13 @@ fn read_tokens() -> config.Tokens {
   tokens
 }
 
-fn serve(address: net.Address, tokens: config.Tokens) {
+fn serve(address: net.Address, secrets: Secrets) {
   has_listened = listener.serve(
     address.host,
     address.port,
     talk.options,
     port => Console.line("listening on {address.line_with_port(port)}"),
-    connection => talk.handle_connection(edit connection, tokens),
+    connection => talk.handle_connection(edit connection, secrets),
     talk.send_goodbye,
   )
   if not has_listened { tasks.quit(1) }
@@ -42,8 +43,8 @@ fn serve(address: net.Address, tokens: config.Tokens) {
 fn main() {
   system.private_file_modes()  // so that this machine's other users can't read what it saves
   options = cli.read<Options>("dictionary")
-  tokens = read_tokens()
+  secrets = Secrets { tokens: read_tokens(), signer: Signer.from_env() }
   with saved_state.Store = database.open() {
-    database.upkeep().run(() => serve(options.listen, tokens))
+    database.upkeep().run(() => serve(options.listen, secrets))
   }
 }

@@ -2,7 +2,7 @@
 import json
 import tasks
 import server/scenarios { checkpoint, power_loss, send_sigterm, start, stored_rows, write_bytes }
-import ./protocol { Page, Reply, Tally }
+import ./protocol { Forget, Page, Reply, Tally }
 
 with scenarios
 
@@ -13,7 +13,16 @@ fn token_of(device: Str) -> Text { "the-secret-token-of-{device}" }
 
 fn with_server(scene: fn()) {
   tokens = devices.map(device => "{device}:{token_of(device)}").join(",")
-  scenarios.run(main, settings: ["--listen", "127.0.0.1:8090", "TOKENS={tokens}"], scene)
+  scenarios.run(
+    main,
+    settings: [
+      "--listen",
+      "127.0.0.1:8090",
+      "TOKENS={tokens}",
+      "RECEIPT_KEY=a-key-for-signing-receipts",
+    ],
+    scene,
+  )
 }
 
 fn hello(token: Str) -> Text {
@@ -73,15 +82,22 @@ fn Page.summary(self) -> Text {
 }
 
 // The changes that forget all of the page's uses of a spelling.
-fn Page.forget(self, spelling: Str) -> List<Text> {
-  @habits.filter(habit => habit.spelling == spelling).flat_map(habit => habit.tallies.map(tally => {
-    change("forget", spelling)
-      .put("typist", habit.typist)
-      .put("device", tally.device)
-      .put("count", tally.uses)
-      .finish()
-  }))
+fn Page.forgets(self, spelling: Str) -> List<Forget> {
+  @habits
+    .filter(habit => habit.spelling == spelling)
+    .flat_map(habit => habit.tallies.map(tally => Forget {
+      reading: habit.reading,
+      spelling: habit.spelling,
+      typist: habit.typist,
+      device: tally.device,
+      count: tally.uses,
+      receipt: tally.receipt,
+    }))
 }
+
+fn Forget.json(self) -> Text { json.encode(protocol.Change.forget(self)) }
+
+fn Page.forget(self, spelling: Str) -> List<Text> { @forgets(spelling).map(it => it.json()) }
 
 fn code_of(reply: Str) -> Text { json.parse(reply).at("code").text() }
 
@@ -241,6 +257,59 @@ test "two forgets and a use at once end the same in any order" {
       ),
     )
     expect replies.0 == saved and replies.1 == saved and replies.2 == saved
+    expect pull("ann/pc").summary() == "幹事 bob/pc=3-2"
+  })
+}
+
+test "a device can't forget uses that it hasn't been shown" {
+  with_server(() => {
+    expect push("bob/pc", [use("幹事", 2)]) == saved
+    seen = pull("ann/pc").forgets("幹事")[0]
+    expect push("bob/pc", [use("幹事", 3), use("漢字", 2)]) == saved
+    expect push("ann/laptop", [use("幹事", 2)]) == saved
+
+    for forged in [
+      Forget { ..seen, count: 3 },
+      Forget { ..seen, reading: "かんじん" },
+      Forget { ..seen, spelling: "漢字" },
+      Forget { ..seen, typist: "cho" },
+      Forget { ..seen, device: "laptop" },
+      Forget { ..seen, receipt: none },
+      Forget { ..seen, receipt: some([]) },
+      Forget { ..seen, typist: "ann", device: "laptop", receipt: none },
+    ] {
+      expect code_of(push("ann/pc", [seen.json(), forged.json()])) == "bad_receipt"
+    }
+
+    expect ranked("ann/pc") == "幹事=2+3 漢字=0+2"
+  })
+}
+
+test "a device needs no receipt to forget its own uses, even those it hasn't pushed" {
+  with_server(() => {
+    own = Forget {
+      reading: "かんじ",
+      spelling: "幹事",
+      typist: "ann",
+      device: "pc",
+      count: 4,
+      receipt: none,
+    }
+
+    expect push("ann/pc", [own.json(), use("幹事", 5)]) == saved
+    expect ranked("ann/pc") == "幹事=1+0"
+  })
+}
+
+test "a forget still counts if it reaches an empty peer before the uses do" {
+  with_server(() => {
+    expect push("bob/pc", [use("幹事", 2)]) == saved
+    forget = pull("ann/pc").forget("幹事")
+
+    start(["DATA=empty"])
+    expect ranked("ann/pc") == ""
+    expect push("ann/pc", forget) == saved
+    expect push("bob/pc", [use("幹事", 3)]) == saved
     expect pull("ann/pc").summary() == "幹事 bob/pc=3-2"
   })
 }

@@ -4,6 +4,7 @@ import ./dictionary { Version }
 import ./habit { Count }
 import ./names { Name, WordText }
 import ./ranking { Candidate }
+import ./receipts { Receipt }
 
 const max_changes_per_push = 1_000
 
@@ -29,8 +30,16 @@ pub Change is Json { tag = :member("type") }
 // The sender has chosen this spelling `count` times in all.
 pub data Use { reading: WordText, spelling: WordText, count: Count }
 
-// Cancels the first `count` uses by one device, which are those that the sender had seen.
-pub data Forget { reading: WordText, spelling: WordText, typist: Name, device: Name, count: Count }
+// Cancels the first `count` uses by one device, which are those that the sender had seen. `receipt`
+// came with that count, and isn't needed for the sender's own uses.
+pub data Forget {
+  reading: WordText,
+  spelling: WordText,
+  typist: Name,
+  device: Name,
+  count: Count,
+  receipt: Receipt?,
+}
 
 // `after` is the cursor from the last pull, or none to get everything.
 pub data Pull { after: Version? }
@@ -49,7 +58,7 @@ pub data Page { habits: List<Habit>, cursor: Version, more: Bool }
 // A typist's whole habit for one word, which replaces any earlier copy.
 pub data Habit { reading: WordText, spelling: WordText, typist: Name, tallies: List<Tally> }
 
-pub data Tally { device: Name, uses: Count, forgotten: Count }
+pub data Tally { device: Name, uses: Count, forgotten: Count, receipt: Receipt }
 
 pub data Ranking { candidates: List<Candidate> }
 
@@ -58,6 +67,7 @@ pub data Refusal { code: Code, message: Text }
 pub type Code =
   | bad_request  // The line is malformed or too long.
   | bad_token    // No device has that token.
+  | bad_receipt  // A forget is for a count that the peer never handed out.
   | bad_cursor   // This peer's data doesn't have that cursor, as after a restore from a backup.
   | unavailable  // Try again later. A push may have been saved, and is safe to repeat.
 

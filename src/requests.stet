@@ -1,21 +1,28 @@
 // Carries out a signed-in device's requests.
 import error
 import server/rules
-import ./dictionary { Change, Update, Version }
+import ./dictionary { Change, HabitKey, Update, Version }
 import ./names { Device }
 import ./protocol { Ranking, Refusal, Reply, Request }
 import ./ranking
+import ./receipts { Signer }
 import ./state { database }
 
 const page_size = 500
 
-pub fn answer(caller: Device, request: Request) -> Reply {
+pub fn answer(signer: Signer, caller: Device, request: Request) -> Reply fails Refusal {
+  carry_out(signer, caller, request) catch receipts.Unavailable(_) {
+    fail Refusal { code: :unavailable, message: "receipts can't be signed or checked" }
+  }
+}
+
+fn carry_out(signer: Signer, caller: Device, request: Request) -> Reply {
   match request {
     :push(push) => {
-      save(push.changes.map(change => change_from(caller, change)))
+      save(push.changes.map(change => authorize(signer, caller, change)))
       :saved
     }
-    :pull(pull) => :changes(page_after(pull.after else 0))
+    :pull(pull) => :changes(page_after(signer, pull.after else 0))
     :rank(rank) => {
       usages = database.state().dictionary.usages(caller.typist, rank.reading)
       :ranking(Ranking { candidates: ranking.rank(usages) })
@@ -25,16 +32,24 @@ pub fn answer(caller: Device, request: Request) -> Reply {
 
 // ## Pushing
 
-// A device can only report its own uses.
-fn change_from(caller: Device, change: protocol.Change) -> Change {
+// A device can only report its own uses, and only forget those that it has seen.
+fn authorize(signer: Signer, caller: Device, change: protocol.Change) -> Change {
   match change {
     :use(use) => Change {
       key: (use.reading, caller.typist, use.spelling),
       action: :use(caller.name, use.count),
     }
-    :forget(forget) => Change {
-      key: (forget.reading, forget.typist, forget.spelling),
-      action: :forget(forget.device, forget.count),
+    :forget(forget) => {
+      key: HabitKey = (forget.reading, forget.typist, forget.spelling)
+      is_own = forget.typist == caller.typist and forget.device == caller.name
+      has_seen = is_own
+        or (forget.receipt is some(receipt)
+          and signer.has_issued(receipt, key, forget.device, forget.count))
+      if not has_seen {
+        fail Refusal { code: :bad_receipt, message: "a forget needs the receipt for its count" }
+      }
+
+      Change { key, action: :forget(forget.device, forget.count) }
     }
   }
 }
@@ -51,7 +66,7 @@ fn save(changes: [Change]) {
 
 // ## Pulling
 
-fn page_after(after: Version) -> protocol.Page {
+fn page_after(signer: Signer, after: Version) -> protocol.Page {
   state = database.state()
   if after > state.dictionary.latest {
     fail Refusal { code: :bad_cursor, message: "push everything again, and pull from the start" }
@@ -59,19 +74,19 @@ fn page_after(after: Version) -> protocol.Page {
 
   page = state.dictionary.changes(after, page_size)
   protocol.Page {
-    habits: page.updates.map(update => describe(update)),
+    habits: page.updates.map(update => describe(signer, update)),
     cursor: page.through,
     more: page.through < state.dictionary.latest,
   }
 }
 
-fn describe(update: Update) -> protocol.Habit {
+fn describe(signer: Signer, update: Update) -> protocol.Habit {
   (reading, typist, spelling) = update.key
-  var tallies = update.habit.tallies.map((device, tally) => protocol.Tally {
-    device,
-    uses: tally.uses,
-    forgotten: tally.forgotten,
-  })
+  var tallies = List<protocol.Tally>()
+  for device, tally in update.habit.tallies {
+    receipt = signer.issue(update.key, device, tally.uses)
+    tallies.push(protocol.Tally { device, uses: tally.uses, forgotten: tally.forgotten, receipt })
+  }
 
   // The Map is in the order that the devices reported, which mustn't show.
   tallies.sort_by(tally => tally.device[..])

@@ -5,6 +5,7 @@ import server/config
 import server/listener
 import ./names { Device }
 import ./protocol { Greeting, Refusal, Reply, Request, Welcome }
+import ./receipts { Signer }
 import ./requests
 
 const max_greeting_size = 1_024
@@ -18,19 +19,22 @@ pub const options: listener.Options = listener.Options {
   memory_per_connection: 1 << 20,
 }
 
+// What the operator has configured.
+pub data Secrets { tokens: config.Tokens, signer: Signer }
+
 // Any refusal ends the connection, since the requests behind it may rely on the one that failed.
-pub fn handle_connection(edit connection: listener.Connection, tokens: config.Tokens) {
-  converse(edit connection, tokens) catch Refusal(refusal) {
+pub fn handle_connection(edit connection: listener.Connection, secrets: Secrets) {
+  converse(edit connection, secrets) catch Refusal(refusal) {
     connection.send(Reply.error(refusal).line())
   }
 }
 
-fn converse(edit connection: listener.Connection, tokens: config.Tokens) {
-  caller = sign_in(edit connection, tokens)
+fn converse(edit connection: listener.Connection, secrets: Secrets) {
+  caller = sign_in(edit connection, secrets.tokens)
   connection.send(Reply.welcome(Welcome { typist: caller.typist, device: caller.name }).line())
   loop {
     request = protocol.decode<Request>(next_line(edit connection, max_request_size))
-    connection.send(requests.answer(caller, request).line())
+    connection.send(requests.answer(secrets.signer, caller, request).line())
   }
 }
 
