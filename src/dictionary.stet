@@ -13,10 +13,15 @@ pub data Change { key: HabitKey, action: Edit }
 // A position in the feed. The first notice is at 1.
 pub type Version = Size
 
-// `version` is where the habit's notice is in the feed.
-data Entry { habit: Habit, version: Version }
+// Stands for a habit without giving its word away. It's the version at which the habit was added.
+pub type HabitId = Version
 
-type Notice = changed(HabitKey)
+// `version` is where the habit's notice is in the feed.
+data Entry { id: HabitId, habit: Habit, version: Version }
+
+type Notice =
+  | changed(HabitKey)
+  | withdrawn(id: HabitId, typist: Name)  // The typist has made a shared habit private.
 
 pub type Dictionary {
   habits: store.Table<HabitKey, Entry> = store.Table(),
@@ -37,9 +42,18 @@ pub fn Dictionary.apply(edit self, change: Change) {
   merged = known.merged(change.action)
   if merged == known { return }
 
-  if entry is some(earlier) { @feed.remove(earlier.version) }
+  if entry is some(earlier) {
+    @feed.remove(earlier.version)
+
+    // This notice is never moved, so colleagues can't tell when the word is used again.
+    if merged.is_private and not known.is_private {
+      (_, typist, _) = change.key
+      _ = @announce(:withdrawn(earlier.id, typist))
+    }
+  }
+
   version = @announce(:changed(change.key))
-  @habits.put(change.key, Entry { habit: merged, version })
+  @habits.put(change.key, Entry { id: entry?.id else version, habit: merged, version })
 }
 
 fn Dictionary.announce(edit self, notice: Notice) -> Version {
@@ -50,21 +64,29 @@ fn Dictionary.announce(edit self, notice: Notice) -> Version {
 
 // ## Reading
 
-pub data Update { key: HabitKey, habit: Habit }
+fn may_see(viewer: Name, typist: Name, habit: Habit) -> Bool {
+  viewer == typist or not habit.is_private
+}
+
+pub data Update { id: HabitId, key: HabitKey, habit: Habit }
 
 // What has changed up to the version `through`.
-pub data Page { updates: List<Update> = [], through: Version }
+pub data Page { updates: List<Update> = [], withdrawn: List<HabitId> = [], through: Version }
 
-// Returns the first `limit` changes that come after the version `after`.
-pub fn Dictionary.changes(self, after: Version, limit: Size) -> Page {
+// Returns what the viewer may see of the first `limit` changes after the version `after`.
+pub fn Dictionary.changes(self, viewer: Name, after: Version, limit: Size) -> Page {
   var page = Page { through: after }
   for (version, notice) in @feed.all().after(after).limit(limit).to_list() {
     page.through = version
     match notice {
       :changed(key) => {
         entry = @habits.get(key) else panic("a habit is never removed")
-        page.updates.push(Update { key, habit: entry.habit })
+        (_, typist, _) = key
+        if may_see(viewer, typist, entry.habit) {
+          page.updates.push(Update { id: entry.id, key, habit: entry.habit })
+        }
       }
+      :withdrawn(id, typist) => if typist != viewer { page.withdrawn.push(id) }
     }
   }
 
@@ -76,8 +98,9 @@ pub fn Dictionary.usages(self, viewer: Name, reading: WordText) -> Map<WordText,
   var usages = Map<WordText, Usage>()
   for row in @habits.all().under(reading) {
     (_, typist, spelling) = row.key()
-    weight = row.value().habit.weight()
-    if weight == 0 { continue }
+    habit = row.value().habit
+    weight = habit.weight()
+    if weight == 0 or not may_see(viewer, typist, habit) { continue }
 
     edit usage = usages.get_or_insert(spelling, Usage {})
     if typist == viewer { usage.personal += weight } else { usage.office += weight }

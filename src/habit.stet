@@ -15,8 +15,12 @@ pub fn Tally.remembered(self) -> Count { @uses - @forgotten }
 pub type Edit =
   | use(device: Name, count: Count)     // The device has used the word this many times in all.
   | forget(device: Name, count: Count)  // Someone who had seen this many of its uses forgot them.
+  | mark_private
 
-pub type Habit { pub readonly tallies: Map<Name, Tally> = Map() }
+pub type Habit {
+  pub readonly tallies: Map<Name, Tally> = Map(),
+  pub readonly is_private: Bool = false,
+}
 
 pub Habit is store.Row
 
@@ -33,6 +37,7 @@ pub fn Habit.merged(take self, change: Edit) -> Habit {
     :use(device, count) => habit.raise(device, Tally { uses: count })
     // A use can't be seen before it's made, so this also tells of any that aren't reported yet.
     :forget(device, count) => habit.raise(device, Tally { uses: count, forgotten: count })
+    :mark_private => habit.is_private = true
   }
 
   habit

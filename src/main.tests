@@ -52,6 +52,8 @@ fn change(kind: Str, spelling: Str) -> json.Writer {
 
 fn use(spelling: Str, count: Int) -> Text { change("use", spelling).put("count", count).finish() }
 
+fn mark_private(spelling: Str) -> Text { change("private", spelling).finish() }
+
 // Returns the candidates for かんじ in order, each as SPELLING=PERSONAL+OFFICE.
 fn ranked(device: Str) -> Text {
   reply = json.decode<Reply>(ask(device, `{"type":"rank","reading":"かんじ"}`))
@@ -311,5 +313,82 @@ test "a forget still counts if it reaches an empty peer before the uses do" {
     expect push("ann/pc", forget) == saved
     expect push("bob/pc", [use("幹事", 3)]) == saved
     expect pull("ann/pc").summary() == "幹事 bob/pc=3-2"
+  })
+}
+
+// ## Private words
+
+test "a private word reaches the typist's other devices, and nobody else's" {
+  with_server(() => {
+    since = checkpoint()
+    expect push("ann/pc", [mark_private("寛治"), use("寛治", 2)]) == saved
+    expect push("ann/laptop", [use("寛治", 1)]) == saved  // It hasn't heard of the mark.
+
+    own = pull("ann/laptop")
+    expect own.summary() == "寛治 ann/laptop=1, 寛治 ann/pc=2"
+    expect own.habits[0].private
+    expect ranked("ann/laptop") == "寛治=3+0"
+
+    others = pull("bob/pc")
+    expect others.habits.is_empty() and others.withdrawn.is_empty() and not others.more
+    expect ranked("bob/pc") == ""
+    expect not since.was_logged("寛治")
+  })
+}
+
+test "a shared word that becomes private is withdrawn once, without being named" {
+  with_server(() => {
+    expect push("ann/pc", [use("寛治", 2)]) == saved
+    before = pull("bob/pc")
+    expect push("ann/pc", [mark_private("寛治")]) == saved
+
+    after = pull("bob/pc", before.cursor)
+    expect after.habits.is_empty() and after.withdrawn == [before.habits[0].id]
+    expect not ask("cho/pc", pull_line(none)).contains("寛治")
+    expect pull("ann/laptop", before.cursor).withdrawn.is_empty()
+
+    expect push("ann/pc", [use("寛治", 3), mark_private("寛治")]) == saved
+    later = pull("bob/pc", after.cursor)
+    expect later.habits.is_empty() and later.withdrawn.is_empty()
+  })
+}
+
+test "a mark leaves a colleague's uses of the same word alone" {
+  with_server(() => {
+    expect push("ann/pc", [use("寛治", 2), mark_private("寛治")]) == saved
+    expect push("bob/pc", [use("寛治", 5)]) == saved
+    expect ranked("ann/pc") == "寛治=2+5"
+    expect ranked("cho/pc") == "寛治=0+5"
+    expect pull("cho/pc").summary() == "寛治 bob/pc=5"
+  })
+}
+
+test "a mark and a colleague's forget at once end the same in either order" {
+  with_server(() => {
+    expect push("ann/pc", [use("寛治", 2)]) == saved
+    forget = pull("bob/pc").forget("寛治")
+    simulate(only: [], () => {
+      _ = tasks.all(() => push("bob/pc", forget), () => push("ann/pc", [mark_private("寛治")]))
+    })
+
+    expect pull("ann/pc").summary() == "寛治 ann/pc=2-2"
+    expect pull("bob/pc").summary() == ""
+  })
+}
+
+// This runs many times, with a crash, a power loss or a bad disk at each write and sync in turn.
+test "whatever fails, a word is never saved without the mark that was pushed with it" {
+  with_server(() => {
+    changes = [use("寛治", 2), mark_private("寛治")]
+    reply = simulate(() => push("ann/pc", changes))
+    expect pull("bob/pc").habits.is_empty()
+    own = ranked("ann/pc")
+    expect own == "寛治=2+0" or (own == "" and reply != saved)
+
+    expect push("ann/pc", changes) == saved
+    power_loss()
+    start([])
+    expect ranked("ann/pc") == "寛治=2+0"
+    expect ranked("bob/pc") == ""
   })
 }

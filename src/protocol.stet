@@ -1,6 +1,6 @@
 // The messages, each of which is one line of JSON. README.md describes them.
 import json { Json }
-import ./dictionary { Version }
+import ./dictionary { HabitId, Version }
 import ./habit { Count }
 import ./names { Name, WordText }
 import ./ranking { Candidate }
@@ -24,7 +24,7 @@ pub data Push { changes: Changes }
 pub type Changes = List<Change>
   where it.size <= max_changes_per_push, "must have at most 1000 changes"
 
-pub type Change = use(Use) | forget(Forget)
+pub type Change = use(Use) | forget(Forget) | private(Private)
 pub Change is Json { tag = :member("type") }
 
 // The sender has chosen this spelling `count` times in all.
@@ -41,6 +41,9 @@ pub data Forget {
   receipt: Receipt?,
 }
 
+// Keeps the sender's typist's habit for this word from their colleagues, for good.
+pub data Private { reading: WordText, spelling: WordText }
+
 // `after` is the cursor from the last pull, or none to get everything.
 pub data Pull { after: Version? }
 
@@ -53,10 +56,18 @@ pub Reply is Json { tag = :member("type") }
 
 pub data Welcome { typist: Name, device: Name }
 
-pub data Page { habits: List<Habit>, cursor: Version, more: Bool }
+// `withdrawn` are the habits that the device has to drop, if it has them.
+pub data Page { habits: List<Habit>, withdrawn: List<HabitId>, cursor: Version, more: Bool }
 
 // A typist's whole habit for one word, which replaces any earlier copy.
-pub data Habit { reading: WordText, spelling: WordText, typist: Name, tallies: List<Tally> }
+pub data Habit {
+  id: HabitId,
+  reading: WordText,
+  spelling: WordText,
+  typist: Name,
+  private: Bool,
+  tallies: List<Tally>,
+}
 
 pub data Tally { device: Name, uses: Count, forgotten: Count, receipt: Receipt }
 

@@ -22,7 +22,7 @@ fn carry_out(signer: Signer, caller: Device, request: Request) -> Reply {
       save(push.changes.map(change => authorize(signer, caller, change)))
       :saved
     }
-    :pull(pull) => :changes(page_after(signer, pull.after else 0))
+    :pull(pull) => :changes(page_after(signer, caller, pull.after else 0))
     :rank(rank) => {
       usages = database.state().dictionary.usages(caller.typist, rank.reading)
       :ranking(Ranking { candidates: ranking.rank(usages) })
@@ -32,7 +32,8 @@ fn carry_out(signer: Signer, caller: Device, request: Request) -> Reply {
 
 // ## Pushing
 
-// A device can only report its own uses, and only forget those that it has seen.
+// A device can only report its own uses, only forget those that it has seen, and only mark its own
+// typist's words.
 fn authorize(signer: Signer, caller: Device, change: protocol.Change) -> Change {
   match change {
     :use(use) => Change {
@@ -51,6 +52,10 @@ fn authorize(signer: Signer, caller: Device, change: protocol.Change) -> Change 
 
       Change { key, action: :forget(forget.device, forget.count) }
     }
+    :private(word) => Change {
+      key: (word.reading, caller.typist, word.spelling),
+      action: :mark_private,
+    }
   }
 }
 
@@ -66,15 +71,16 @@ fn save(changes: [Change]) {
 
 // ## Pulling
 
-fn page_after(signer: Signer, after: Version) -> protocol.Page {
+fn page_after(signer: Signer, caller: Device, after: Version) -> protocol.Page {
   state = database.state()
   if after > state.dictionary.latest {
     fail Refusal { code: :bad_cursor, message: "push everything again, and pull from the start" }
   }
 
-  page = state.dictionary.changes(after, page_size)
+  page = state.dictionary.changes(caller.typist, after, page_size)
   protocol.Page {
     habits: page.updates.map(update => describe(signer, update)),
+    withdrawn: page.withdrawn,
     cursor: page.through,
     more: page.through < state.dictionary.latest,
   }
@@ -90,5 +96,12 @@ fn describe(signer: Signer, update: Update) -> protocol.Habit {
 
   // The Map is in the order that the devices reported, which mustn't show.
   tallies.sort_by(tally => tally.device[..])
-  protocol.Habit { reading, spelling, typist, tallies }
+  protocol.Habit {
+    id: update.id,
+    reading,
+    spelling,
+    typist,
+    private: update.habit.is_private,
+    tallies,
+  }
 }
