@@ -392,3 +392,13 @@ test "whatever fails, a word is never saved without the mark that was pushed wit
     expect ranked("bob/pc") == ""
   })
 }
+
+test "another form of a private word can't get past its mark" {
+  with_server(() => {
+    expect push("ann/pc", [mark_private("ガン")]) == saved
+    expect code_of(push("ann/laptop", [use("カ\u{3099}ン", 1)])) == "bad_request"
+    expect code_of(push("ann/laptop", [use("ガン", 1).replace("かんじ", "カンジ")]))
+      == "bad_request"
+    expect pull("bob/pc").habits.is_empty()
+  })
+}

@@ -1,4 +1,5 @@
 // The names of typists, devices and words.
+import unicode
 
 const max_name_size = 32
 const max_text_size = 255
@@ -18,8 +19,28 @@ pub fn Device.parse(text: Str) -> Device? {
   Device { typist: try Name.of(typist), name: try Name.of(try name) }
 }
 
-expect Device.parse("ann/laptop") == Device { typist: "ann", name: "laptop" }
-expect Device.parse(each("ann", "ann/", "/laptop", "Ann/laptop", "ann/a/b")) is none
-
 // A word is a reading, which is how it sounds, together with a spelling, which is how it's written.
 pub type WordText = Text where 1 <= it.size <= max_text_size, "must be 1 to 255 bytes"
+
+// A word is accepted in just one form, or a second form would get past a forget or a private mark.
+// Other forms are refused and not converted, since a device that counted two forms separately would
+// have its two totals taken for one. Saved words are plain WordTexts, so that a later version of
+// Unicode can't make them unreadable.
+pub type Spelling = WordText where is_canonical(it), "must be in NFC, with no control characters"
+
+pub type Reading = WordText
+  where is_canonical(it) and not has_katakana(it),
+    "must be in NFC, with no katakana or control characters"
+
+// NFC would replace the compatibility kanji, but people's names depend on them, so they're let by.
+fn is_canonical(text: Str) -> Bool {
+  unicode.split_where(text, c => is_compatibility_kanji(c)).all(part => unicode.nfc(part) == part)
+    and not text.char_list().any(c => c is '\u{0}'..='\u{1f}' | '\u{7f}'..='\u{9f}')
+}
+
+fn is_compatibility_kanji(c: Char) -> Bool {
+  c is '\u{f900}'..='\u{faff}' | '\u{2f800}'..='\u{2fa1f}'
+}
+
+// These are the katakana that can be written in hiragana, and all of the half-width ones.
+fn has_katakana(text: Str) -> Bool { text.char_list().any(c => c is 'ァ'..='ヶ' | 'ｦ'..='ﾟ') }

@@ -2,7 +2,7 @@
 import json { Json }
 import ./dictionary { HabitId, Version }
 import ./habit { Count }
-import ./names { Name, WordText }
+import ./names { Name, Reading, Spelling, WordText }
 import ./ranking { Candidate }
 import ./receipts { Receipt }
 
@@ -28,13 +28,13 @@ pub type Change = use(Use) | forget(Forget) | private(Private)
 pub Change is Json { tag = :member("type") }
 
 // The sender has chosen this spelling `count` times in all.
-pub data Use { reading: WordText, spelling: WordText, count: Count }
+pub data Use { reading: Reading, spelling: Spelling, count: Count }
 
 // Cancels the first `count` uses by one device, which are those that the sender had seen. `receipt`
 // came with that count, and isn't needed for the sender's own uses.
 pub data Forget {
-  reading: WordText,
-  spelling: WordText,
+  reading: Reading,
+  spelling: Spelling,
   typist: Name,
   device: Name,
   count: Count,
@@ -42,12 +42,12 @@ pub data Forget {
 }
 
 // Keeps the sender's typist's habit for this word from their colleagues, for good.
-pub data Private { reading: WordText, spelling: WordText }
+pub data Private { reading: Reading, spelling: Spelling }
 
 // `after` is the cursor from the last pull, or none to get everything.
 pub data Pull { after: Version? }
 
-pub data Rank { reading: WordText }
+pub data Rank { reading: Reading }
 
 // ## Replies
 
