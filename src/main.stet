@@ -9,6 +9,7 @@ import system
 import tasks
 import server/config
 import server/listener
+import server/rules
 import server/saved_state
 import ./names { Device }
 import ./receipts { Signer }
@@ -28,6 +29,13 @@ fn read_tokens() -> config.Tokens {
   tokens
 }
 
+fn begin_run() {
+  database.change(rules.no_caller(), (state, tx) => {
+    tx.allow_when_full()  // A peer that's out of room can still answer pulls.
+    state.runs.begin(tx.new_id(), state.dictionary.latest)
+  })
+}
+
 fn serve(address: net.Address, secrets: Secrets) {
   has_listened = listener.serve(
     address.host,
@@ -45,6 +53,7 @@ fn main() {
   options = cli.read<Options>("dictionary")
   secrets = Secrets { tokens: read_tokens(), signer: Signer.from_env() }
   with saved_state.Store = database.open() {
+    begin_run()
     database.upkeep().run(() => serve(options.listen, secrets))
   }
 }

@@ -61,11 +61,9 @@ fn ranked(device: Str) -> Text {
   ranking.candidates.map(it => "{it.spelling}={it.personal}+{it.office}").join(" ")
 }
 
-fn pull_line(after: Int?) -> Text {
-  json.encode(protocol.Request.pull(protocol.Pull { after: after.map(it => Size(it)) }))
-}
+fn pull_line(after: Text?) -> Text { json.encode(protocol.Request.pull(protocol.Pull { after })) }
 
-fn pull(device: Str, after: Int? = none) -> Page {
+fn pull(device: Str, after: Text? = none) -> Page {
   :changes(page) = json.decode<Reply>(ask(device, pull_line(after))) else panic("that isn't a page")
   page
 }
@@ -214,8 +212,19 @@ test "a habit that changes between two pages comes again" {
   })
 }
 
-test "a cursor from the future is refused" {
-  with_server(() => { expect code_of(ask("bob/pc", pull_line(1))) == "bad_cursor" })
+test "a cursor outlasts a restart, but not the loss of the data" {
+  with_server(() => {
+    expect push("ann/pc", [use("漢字", 1)]) == saved
+    cursor = pull("bob/pc").cursor
+    power_loss()
+    start([])
+    expect push("ann/pc", [use("感じ", 1)]) == saved
+    expect pull("bob/pc", cursor).summary() == "感じ ann/pc=1"
+
+    start(["DATA=empty"])
+    expect push("cho/pc", [use("幹事", 1), use("監事", 1)]) == saved
+    expect code_of(ask("bob/pc", pull_line(cursor))) == "bad_cursor"
+  })
 }
 
 // ## Forgetting

@@ -1,6 +1,6 @@
 // The messages, each of which is one line of JSON. README.md describes them.
 import json { Json }
-import ./dictionary { HabitId, Version }
+import ./dictionary { HabitId }
 import ./habit { Count }
 import ./names { Name, Reading, Spelling, WordText }
 import ./ranking { Candidate }
@@ -45,7 +45,7 @@ pub data Forget {
 pub data Private { reading: Reading, spelling: Spelling }
 
 // `after` is the cursor from the last pull, or none to get everything.
-pub data Pull { after: Version? }
+pub data Pull { after: Text? }
 
 pub data Rank { reading: Reading }
 
@@ -57,7 +57,7 @@ pub Reply is Json { tag = :member("type") }
 pub data Welcome { typist: Name, device: Name }
 
 // `withdrawn` are the habits that the device has to drop, if it has them.
-pub data Page { habits: List<Habit>, withdrawn: List<HabitId>, cursor: Version, more: Bool }
+pub data Page { habits: List<Habit>, withdrawn: List<HabitId>, cursor: Text, more: Bool }
 
 // A typist's whole habit for one word, which replaces any earlier copy.
 pub data Habit {

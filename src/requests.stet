@@ -1,7 +1,7 @@
 // Carries out a signed-in device's requests.
 import error
 import server/rules
-import ./dictionary { Change, HabitKey, Update, Version }
+import ./dictionary { Change, HabitKey, Update }
 import ./names { Device }
 import ./protocol { Ranking, Refusal, Reply, Request }
 import ./ranking
@@ -22,7 +22,7 @@ fn carry_out(signer: Signer, caller: Device, request: Request) -> Reply {
       save(push.changes.map(change => authorize(signer, caller, change)))
       :saved
     }
-    :pull(pull) => :changes(page_after(signer, caller, pull.after else 0))
+    :pull(pull) => :changes(page_after(signer, caller, pull.after))
     :rank(rank) => {
       usages = database.state().dictionary.usages(caller.typist, rank.reading)
       :ranking(Ranking { candidates: ranking.rank(usages) })
@@ -71,18 +71,23 @@ fn save(changes: [Change]) {
 
 // ## Pulling
 
-fn page_after(signer: Signer, caller: Device, after: Version) -> protocol.Page {
+fn page_after(signer: Signer, caller: Device, cursor: Text?) -> protocol.Page {
   state = database.state()
-  if after > state.dictionary.latest {
-    fail Refusal { code: :bad_cursor, message: "push everything again, and pull from the start" }
+  latest = state.dictionary.latest
+  after = match cursor {
+    none => 0
+    some(text) => state.runs.version_at(text, latest) else fail Refusal {
+      code: :bad_cursor,
+      message: "push everything again, and pull from the start",
+    }
   }
 
   page = state.dictionary.changes(caller.typist, after, page_size)
   protocol.Page {
     habits: page.updates.map(update => describe(signer, update)),
     withdrawn: page.withdrawn,
-    cursor: page.through,
-    more: page.through < state.dictionary.latest,
+    cursor: state.runs.cursor_at(page.through),
+    more: page.through < latest,
   }
 }
 

@@ -1,9 +1,10 @@
 // All that's saved.
 import server/saved_state
 import server/store
+import ./cursors { Runs }
 import ./dictionary { Dictionary }
 
-pub data State { dictionary: Dictionary = Dictionary() }
+pub data State { dictionary: Dictionary = Dictionary(), runs: Runs = Runs() }
 
 pub State is store.Tables
 
