@@ -23,8 +23,14 @@ type Notice =
   | changed(HabitKey)
   | withdrawn(id: HabitId, typist: Name)  // The typist has made a shared habit private.
 
+data HabitIndexes { typist: store.Index<Name> }
+
+HabitIndexes is store.Indexes<HabitKey, Entry> {
+  fn add_keys(edit self, key: HabitKey, _entry: Entry) { @typist.add(key.1) }
+}
+
 pub type Dictionary {
-  habits: store.Table<HabitKey, Entry> = store.Table(),
+  habits: store.Table<HabitKey, Entry, store.InMemory, HabitIndexes> = store.Table(),
   // Only a habit's latest change is here, so the feed doesn't grow with the amount of typing.
   feed: store.Table<Version, Notice> = store.Table(),
   pub readonly latest: Version = 0,
@@ -36,7 +42,28 @@ pub fn Dictionary.new() -> Dictionary { Dictionary {} }
 
 // ## Merging
 
-pub fn Dictionary.apply(edit self, change: Change) {
+// How many words one typist may have, in all and for one reading.
+pub data Quota { words: Size = 200_000, spellings: Size = 1_000 }
+
+pub data OverQuota {}
+
+// If this fails, discard the dictionary, since the earlier changes have been applied.
+pub fn Dictionary.apply_all(edit self, changes: [Change], quota: Quota = Quota {}) {
+  for change in changes {
+    if not @has_room_for(change.key, quota) { fail OverQuota {} }
+    @apply(change)
+  }
+}
+
+// A word that's already here always has room, so a quota never stops it being forgotten or hidden.
+fn Dictionary.has_room_for(self, key: HabitKey, quota: Quota) -> Bool {
+  (reading, typist, _) = key
+  @habits.has(key)
+    or (@habits.count_by(it => it.typist, typist) < quota.words
+      and @habits.count_under((reading, typist)) < quota.spellings)
+}
+
+fn Dictionary.apply(edit self, change: Change) {
   entry = @habits.get(change.key)
   known = entry?.habit else Habit()
   merged = known.merged(change.action)

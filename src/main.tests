@@ -411,3 +411,28 @@ test "another form of a private word can't get past its mark" {
     expect pull("bob/pc").habits.is_empty()
   })
 }
+
+// ## Running out of room
+
+test "a push that goes over a quota saves nothing" {
+  with_server(() => {
+    expect push("ann/pc", List.filled_by(1_000, i => use("字{i}", 1))) == saved
+    cursor = pull("ann/pc", pull("ann/pc").cursor).cursor
+    expect code_of(push("ann/pc", [use("字0", 2), use("漢字", 1)])) == "over_quota"
+    expect pull("ann/pc", cursor).habits.is_empty()
+  })
+}
+
+test "with a full disk, a push is refused and reads go on" {
+  with_server(() => {
+    expect push("ann/pc", [use("寛治", 1)]) == saved
+    scenarios.set_disk_fault(:full)
+    expect code_of(push("ann/pc", [use("漢字", 1)])) == "unavailable"
+    expect ranked("ann/pc") == "寛治=1+0"
+
+    scenarios.set_disk_fault(:ok)
+    expect push("ann/pc", [mark_private("寛治")]) == saved
+    expect ranked("ann/pc") == "寛治=1+0"
+    expect ranked("bob/pc") == ""
+  })
+}

@@ -80,6 +80,7 @@ pub type Code =
   | bad_token    // No device has that token.
   | bad_receipt  // A forget is for a count that the peer never handed out.
   | bad_cursor   // This peer's data doesn't have that cursor, as after a restore from a backup.
+  | over_quota   // The typist has too many words.
   | unavailable  // Try again later. A push may have been saved, and is safe to repeat.
 
 pub fn decode<T: Json + Owned>(line: [u8]) -> T fails Refusal {

@@ -1,7 +1,7 @@
 // Carries out a signed-in device's requests.
 import error
 import server/rules
-import ./dictionary { Change, HabitKey, Update }
+import ./dictionary { Change, HabitKey, OverQuota, Update }
 import ./names { Device }
 import ./protocol { Ranking, Refusal, Reply, Request }
 import ./ranking
@@ -61,11 +61,18 @@ fn authorize(signer: Signer, caller: Device, change: protocol.Change) -> Change 
 
 // Saves all of the changes or none, and returns once they're on disk.
 fn save(changes: [Change]) {
-  database.change(rules.no_caller(), (state, _) => {
-    for change in changes { state.dictionary.apply(change) }
-  }) catch error.Error(failure) {
-    Log.line("can't save a push: {failure}")
-    fail Refusal { code: :unavailable, message: "the push may not have been saved" }
+  database.change(rules.no_caller(), (state, tx) => {
+    // A typist can still forget or hide a word when the peer is short of room.
+    if not changes.any(change => change.action is :use(_, _)) { tx.allow_when_full() }
+    state.dictionary.apply_all(changes)
+  }) catch e {
+    match e {
+      OverQuota(_) => fail Refusal { code: :over_quota, message: "the typist has too many words" }
+      error.Error(failure) => {
+        Log.line("can't save a push: {failure}")
+        fail Refusal { code: :unavailable, message: "the push may not have been saved" }
+      }
+    }
   }
 }
 

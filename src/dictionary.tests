@@ -1,0 +1,33 @@
+const small_quota: Quota = Quota { words: 3, spellings: 2 }
+
+fn first_use(reading: WordText, typist: Name, spelling: WordText) -> Change {
+  Change { key: (reading, typist, spelling), action: :use("pc", 1) }
+}
+
+// Ann has used up both of her quotas.
+fn full_dictionary() -> Dictionary {
+  var dictionary = Dictionary()
+  changes = [
+    first_use("あ", "ann", "亜"),
+    first_use("あ", "ann", "阿"),
+    first_use("い", "ann", "胃"),
+  ]
+  dictionary.apply_all(changes, small_quota)
+  dictionary
+}
+
+test "a typist can't add a word past either quota" {
+  var dictionary = full_dictionary()
+  expect dictionary.apply_all([first_use("う", "ann", "鵜")], small_quota) fails OverQuota {}
+  expect dictionary.apply_all([first_use("あ", "ann", "吾")], Quota {
+    spellings: 2,
+  }) fails OverQuota {}
+}
+
+test "a typist's full quota stops neither their existing words nor a colleague" {
+  var dictionary = full_dictionary()
+  action = each(Edit.use("laptop", 1), Edit.forget("pc", 1), Edit.mark_private)
+  dictionary.apply_all([Change { key: ("あ", "ann", "亜"), action }], small_quota)
+  dictionary.apply_all([first_use("あ", "bob", "吾")], small_quota)
+  expect dictionary.changes("ann", 3, 9).updates.size == 2
+}
