@@ -1,0 +1,164 @@
+// Plays a small office against the dictionary, and compares it with a model of the spec's words.
+// The model has no counters. It keeps each use as a separate event, and sets of those.
+import random
+import ./dictionary { Change, Dictionary, HabitId, Update, Version }
+import ./habit
+import ./names { Name, WordText }
+import ./ranking { Usage }
+
+table Machine | typist: Name | label: Name {
+  ann_pc      | "ann"        | "pc"
+  ann_laptop  | "ann"        | "laptop"
+  bob_pc      | "bob"        | "pc"
+}
+
+table Word  | spelling: WordText {
+  kanji     | "漢字"
+  secretary | "幹事"
+}
+
+const reading: WordText = "かんじ"
+
+type Step =
+  | choose(Machine, Word)
+  | forget(Machine, Word)
+  | mark_private(Machine, Word)
+  | deliver(u8)  // Any push that has been written so far arrives, perhaps not for the first time.
+  | deliver_latest
+  | pull(Machine)
+
+// The `number`th time that a word was chosen on a machine.
+data Use { machine: Machine, word: Word, number: Int }
+
+// What the model knows, at the peer or in a push.
+data Facts {
+  uses: Set<Use> = Set(),
+  cancelled: Set<Use> = Set(),
+  private: Set<(Name, Word)> = Set(),
+}
+
+fn Facts.shows(self, viewer: Name, use: Use) -> Bool {
+  use.machine.typist == viewer or not @private.has((use.machine.typist, use.word))
+}
+
+data Push { changes: List<Change>, facts: Facts }
+
+// `known` is the model's idea of the machine, and the rest is what a real one would keep.
+data Computer {
+  known: Set<Use> = Set(),
+  replica: Map<HabitId, Update> = Map(),
+  cursor: Version = 0,
+}
+
+data Office {
+  peer: Dictionary = Dictionary(),
+  model: Facts = Facts {},
+  computers: List<Computer> = Machine.all.map(_ => Computer {}),
+  pushes: List<Push> = [],
+}
+
+fn change_to(machine: Machine, word: Word, action: habit.Edit) -> Change {
+  Change { key: (reading, machine.typist, word.spelling), action }
+}
+
+fn count_of(uses: Set<Use>, machine: Machine, word: Word) -> habit.Count {
+  habit.Count(uses.count(use => use.machine == machine and use.word == word))
+}
+
+fn Office.take_step(edit self, step: Step) {
+  match step {
+    :choose(machine, word) => {
+      edit known = @computers[Int(machine)].known
+      known.add(Use { machine, word, number: count_of(known, machine, word) })
+      @pushes.push(Push {
+        changes: [change_to(machine, word, :use(machine.label, count_of(known, machine, word)))],
+        facts: Facts { uses: known.filter(use => use.machine == machine and use.word == word) },
+      })
+    }
+    :forget(machine, word) => {
+      seen = @computers[Int(machine)].known.filter(use => use.word == word)
+      @pushes.push(Push {
+        changes: Machine.all.map(
+          user => change_to(user, word, :forget(user.label, count_of(seen, user, word)))
+        ),
+        facts: Facts { uses: seen, cancelled: seen },
+      })
+    }
+    :mark_private(machine, word) => @pushes.push(Push {
+      changes: [change_to(machine, word, :mark_private)],
+      facts: Facts { private: Set.of([(machine.typist, word)]) },
+    })
+    :deliver(n) => if not @pushes.is_empty() { @deliver(Int(n) % @pushes.size) }
+    :deliver_latest => if not @pushes.is_empty() { @deliver(@pushes.size - 1) }
+    :pull(machine) => @pull(machine)
+  }
+}
+
+fn Office.deliver(edit self, index: Int) {
+  push = @pushes[index]
+  @peer.apply_all(push.changes) catch _ { panic("this office is far below its quotas") }
+  @model.uses.add_all(push.facts.uses)
+  @model.cancelled.add_all(push.facts.cancelled)
+  @model.private.add_all(push.facts.private)
+}
+
+// Catches up in small pages, and checks that the machine then has all that it may see, and no more.
+fn Office.pull(edit self, machine: Machine) {
+  edit computer = @computers[Int(machine)]
+  while computer.cursor < @peer.latest {
+    page = @peer.changes(machine.typist, computer.cursor, 2)
+    for update in page.updates { computer.replica[update.id] = update }
+    for id in page.withdrawn { computer.replica.swap_remove(id) }
+    computer.cursor = page.through
+  }
+
+  shown = @model.uses.filter(use => @model.shows(machine.typist, use))
+  computer.known.retain(use => use.machine == machine)
+  computer.known.add_all(shown)
+
+  for user in Machine.all {
+    for word in Word.all {
+      update =
+        computer.replica.values().first_where(it => it.key == (reading, user.typist, word.spelling))
+      tally = update?.habit.tally(user.label) else habit.Tally {}
+      expect tally.uses == count_of(shown, user, word)
+      expect tally.forgotten == count_of(shown.intersection(@model.cancelled), user, word)
+    }
+  }
+}
+
+fn Office.expect_usages_match(self, viewer: Name) {
+  var expected = Map<WordText, Usage>()
+  for use in @model.uses {
+    if @model.cancelled.has(use) or not @model.shows(viewer, use) { continue }
+    edit usage = expected.get_or_insert(use.word.spelling, Usage {})
+    if use.machine.typist == viewer { usage.personal += 1 } else { usage.office += 1 }
+  }
+
+  expect @peer.usages(viewer, reading) == expected
+}
+
+test "the peer and every device that catches up agree with the model" (steps: List<Step>) {
+  var office = Office {}
+  for step in steps {
+    office.take_step(step)
+    for viewer in ["ann", "bob", "cho"] { office.expect_usages_match(Name(viewer)) }
+  }
+
+  for index in 0..office.pushes.size { office.deliver(index) }
+  for machine in Machine.all { office.pull(machine) }
+}
+
+test "shuffled pushes give the same rankings" (steps: List<Step>, seed: u64) {
+  var office = Office {}
+  for step in steps { office.take_step(step) }
+  for index in 0..office.pushes.size { office.deliver(index) }
+
+  var changes = office.pushes.flat_map(push => push.changes), other = Dictionary()
+  var rng = random.new(seed)
+  rng.shuffle(edit changes)
+  other.apply_all(changes)
+  viewer = Name(each("ann", "bob", "cho"))
+  expect ranking.rank(other.usages(viewer, reading))
+    == ranking.rank(office.peer.usages(viewer, reading))
+}
