@@ -1,4 +1,4 @@
-// dictionary --listen HOST:PORT
+// dictionary --listen HOST:PORT [--certificate FILE --key FILE]
 //
 // The peer that an office's computers share their typing habits through. README.md has its settings
 // and its protocol.
@@ -7,6 +7,7 @@ import net
 import settings
 import system
 import tasks
+import tls
 import server/config
 import server/listener
 import server/rules
@@ -17,7 +18,9 @@ import ./state { database }
 import ./talk { Secrets }
 
 data Options is cli.Cli {
-  listen: net.Address,  // where devices connect
+  listen: net.Address,     // where devices connect
+  certificate: cli.File?,  // a TLS certificate chain, in PEM
+  key: cli.File?,          // its private key
 }
 
 fn read_tokens() -> config.Tokens {
@@ -27,6 +30,14 @@ fn read_tokens() -> config.Tokens {
   }
 
   tokens
+}
+
+fn read_identity(options: Options) -> tls.Identity? {
+  match (options.certificate, options.key) {
+    (some(certificate), some(key)) => config.load_identity(certificate.path(), key.path())
+    (none, none) => none
+    else => fail settings.invalid("--certificate and --key", "have to be given together")
+  }
 }
 
 fn begin_run() {
@@ -51,7 +62,12 @@ fn serve(address: net.Address, secrets: Secrets) {
 fn main() {
   system.private_file_modes()  // so that this machine's other users can't read what it saves
   options = cli.read<Options>("dictionary")
-  secrets = Secrets { tokens: read_tokens(), signer: Signer.from_env() }
+  secrets = Secrets {
+    tokens: read_tokens(),
+    signer: Signer.from_env(),
+    identity: read_identity(options),
+  }
+
   with saved_state.Store = database.open() {
     begin_run()
     database.upkeep().run(() => serve(options.listen, secrets))

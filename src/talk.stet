@@ -1,5 +1,6 @@
 // Handles one connection: it signs the device in, and then answers each line.
 import net
+import tls
 import server/auth_throttle
 import server/config
 import server/listener
@@ -20,7 +21,7 @@ pub const options: listener.Options = listener.Options {
 }
 
 // What the operator has configured.
-pub data Secrets { tokens: config.Tokens, signer: Signer }
+pub data Secrets { tokens: config.Tokens, signer: Signer, identity: tls.Identity? }
 
 // Any refusal ends the connection, since the requests behind it may rely on the one that failed.
 pub fn handle_connection(edit connection: listener.Connection, secrets: Secrets) {
@@ -30,6 +31,10 @@ pub fn handle_connection(edit connection: listener.Connection, secrets: Secrets)
 }
 
 fn converse(edit connection: listener.Connection, secrets: Secrets) {
+  if secrets.identity is some(identity) {
+    connection.start_tls(socket => Tls.accept(socket, identity, [], none) is :secured)
+  }
+
   caller = sign_in(edit connection, secrets.tokens)
   connection.send(Reply.welcome(Welcome { typist: caller.typist, device: caller.name }).line())
   loop {

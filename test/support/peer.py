@@ -1,0 +1,76 @@
+"""Starts the built program, and talks to it as a device would."""
+import json
+import os
+import socket
+import subprocess
+
+PORT = int(os.environ["PORT"])
+
+
+def token_of(device):
+    return f"the-secret-token-of-{device}"
+
+
+class Peer:
+    """Runs the program for the length of a `with` block."""
+
+    def __init__(self, devices, *flags, **settings):
+        self.command = [os.environ["PROGRAM"], "--listen", f"127.0.0.1:{PORT}", *flags]
+        self.env = {
+            **os.environ,
+            "TOKENS": ",".join(f"{device}:{token_of(device)}" for device in devices),
+            "RECEIPT_KEY": "a-key-for-signing-receipts",
+            **settings,
+        }
+
+    def exit_code(self):
+        """For settings that the program should refuse."""
+        return subprocess.run(self.command, env=self.env, timeout=30).returncode
+
+    def __enter__(self):
+        self.process = subprocess.Popen(self.command, env=self.env, stdout=subprocess.PIPE)
+        assert self.process.stdout.readline().startswith(b"listening"), "the peer didn't start"
+        return self
+
+    def __exit__(self, *_):
+        self.process.kill()
+        self.process.wait()
+
+
+class Device:
+    def __init__(self, name, tls=None):
+        connection = socket.create_connection(("127.0.0.1", PORT), timeout=60)
+        if tls:
+            connection = tls.wrap_socket(connection, server_hostname="localhost")
+        self.stream = connection.makefile("rwb")
+        assert self.ask(type="hello", token=token_of(name))["type"] == "welcome"
+
+    def ask(self, **request):
+        self.stream.write(json.dumps(request).encode() + b"\n")
+        self.stream.flush()
+        return json.loads(self.stream.readline())
+
+    def push(self, changes):
+        """Returns "saved", or the error's code."""
+        reply = self.ask(type="push", changes=changes)
+        return reply.get("code", reply["type"])
+
+    def pull_all(self, cursor=None):
+        habits = []
+        while True:
+            page = self.ask(type="pull", after=cursor)
+            habits += page["habits"]
+            cursor = page["cursor"]
+            if not page["more"]:
+                return habits, cursor
+
+    def rank(self, reading):
+        return [each["spelling"] for each in self.ask(type="rank", reading=reading)["candidates"]]
+
+
+def use(reading, spelling, count):
+    return {"type": "use", "reading": reading, "spelling": spelling, "count": count}
+
+
+def private(reading, spelling):
+    return {"type": "private", "reading": reading, "spelling": spelling}
