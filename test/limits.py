@@ -1,0 +1,88 @@
+#!/usr/bin/env python3
+"""Runs the largest inputs that the limits allow through the built program."""
+import os
+import sys
+import time
+from concurrent.futures import ThreadPoolExecutor
+
+sys.path.insert(0, os.path.join(os.path.dirname(__file__), "support"))
+from peer import Device, Peer, private, use
+
+MAX_COUNT = 1_000_000_000
+
+
+def longest(number):
+    """A text of 255 bytes."""
+    return f"{number:06}" + "あ" * 83
+
+
+def a_typist_fills_their_quota():
+    with Peer(["ann/pc", "bob/pc"], DATA="quota"):
+        ann = Device("ann/pc")
+        for reading in range(200):
+            changes = [use(longest(reading), longest(n), MAX_COUNT) for n in range(1000)]
+            assert ann.push(changes) == "saved"
+        assert ann.push([use("あ", "亜", 1)]) == "over_quota"
+        assert Device("ann/pc").push([private(longest(0), longest(0))]) == "saved"
+
+    with Peer(["bob/pc"], DATA="quota"):
+        bob = Device("bob/pc")
+        habits, _ = bob.pull_all()
+        assert len(habits) == 199_999
+
+        forgets = [
+            {
+                "type": "forget",
+                **{field: habit[field] for field in ["reading", "spelling", "typist"]},
+                "device": "pc",
+                "count": MAX_COUNT,
+                "receipt": habit["tallies"][0]["receipt"],
+            }
+            for habit in habits[:1000]
+        ]
+        assert bob.push(forgets) == "saved"
+        assert bob.rank(longest(0)) == []
+        assert len(bob.rank(longest(1))) == 999
+
+
+def an_office_crowds_one_reading():
+    names = [f"typist-{n}/pc" for n in range(100)]
+    with Peer(names, DATA="office"), ThreadPoolExecutor(len(names)) as pool:
+
+        def fill(name):
+            return Device(name).push([use("こう", f"{name}{n}", MAX_COUNT) for n in range(1000)])
+
+        assert set(pool.map(fill, names)) == {"saved"}
+        for name, spellings in zip(names, pool.map(lambda it: Device(it).rank("こう"), names)):
+            assert spellings == sorted(f"{name}{n}" for n in range(1000))
+
+
+def oversized_requests_are_refused():
+    with Peer(["ann/pc"], DATA="oversized"):
+        assert Device("ann/pc").push([use("あ", "亜", 1)] * 1001) == "bad_request"
+        assert Device("ann/pc").push([use("あ", longest(0) + "x", 1)]) == "bad_request"
+        assert Device("ann/pc").push([use("あ", "x" * (4 << 20), 1)]) == "bad_request"
+
+
+def a_word_can_be_hidden_when_memory_is_short():
+    with Peer(["ann/pc", "bob/pc"], DATA="memory", STET_MEMORY="100M"):
+        ann = Device("ann/pc")
+        assert ann.push([use("かんじ", "寛治", 1)]) == "saved"
+        for reading in range(2000):
+            outcome = ann.push([use(longest(reading), longest(n), 1) for n in range(100)])
+            if outcome != "saved":
+                break
+        assert outcome == "unavailable"
+        assert Device("ann/pc").push([private("かんじ", "寛治")]) == "saved"
+        assert Device("bob/pc").rank("かんじ") == []
+
+
+for check in [
+    a_typist_fills_their_quota,
+    an_office_crowds_one_reading,
+    oversized_requests_are_refused,
+    a_word_can_be_hidden_when_memory_is_short,
+]:
+    started = time.monotonic()
+    check()
+    print(f"{check.__name__}: {time.monotonic() - started:.1f} s", flush=True)
