@@ -31,7 +31,26 @@ pub fn Habit.tally(self, device: Name) -> Tally { @tallies.get(device) else Tall
 // The remembered uses on all of the typist's devices.
 pub fn Habit.weight(self) -> Size { @tallies.values().sum(tally => tally.remembered()) }
 
+// What a change says about a device's uses, and about how many of them are forgotten.
+pub spec fn Edit.uses_by(self, device: Name) -> Int {
+  match self {
+    :use(named, count) | :forget(named, count) => if named == device { count } else { 0 }
+    :mark_private => 0
+  }
+}
+
+pub spec fn Edit.forgets_of(self, device: Name) -> Int {
+  if self is :forget(named, count) and named == device { count } else { 0 }
+}
+
 pub fn Habit.merged(take self, change: Edit) -> Habit {
+  claim every device: Name {
+    result.tally(device).uses == max(@tally(device).uses, change.uses_by(device))
+      and result.tally(device).forgotten == max(@tally(device).forgotten, change.forgets_of(device))
+  }
+
+  claim result.is_private == (@is_private or change is :mark_private)
+
   var habit = self
   match change {
     :use(device, count) => habit.raise(device, Tally { uses: count })
@@ -51,4 +70,27 @@ fn Habit.raise(edit self, device: Name, reported: Tally) {
   }
 
   if raised != known { @tallies[device] = raised }
+}
+
+// ## What typists rely on
+
+// A laptop that reports forgotten uses again brings none of them back.
+pub proof fn old_report_revives_nothing(habit: Habit, device: Name, seen: Count, reported: Count) {
+  require reported <= seen
+
+  spec forgotten = habit.merged(:forget(device, seen))
+  claim forgotten.merged(:use(device, reported)) == forgotten
+}
+
+// If a device has made `made` uses and a forgetter had seen `seen` of them, just the rest remain.
+pub proof fn unseen_uses_survive(habit: Habit, device: Name, seen: Count, made: Count) {
+  require habit.tally(device).forgotten <= seen <= made and habit.tally(device).uses <= made
+
+  spec after = habit.merged(:forget(device, seen)).merged(:use(device, made))
+  claim after.tally(device).remembered() == made - seen
+}
+
+pub proof fn order_and_repeats_do_not_matter(habit: Habit, a: Edit, b: Edit) {
+  claim habit.merged(a).merged(b) == habit.merged(b).merged(a)
+  claim habit.merged(a).merged(a) == habit.merged(a)
 }

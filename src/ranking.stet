@@ -17,6 +17,7 @@ pub data Candidate { spelling: WordText, score: Int, personal: Size, office: Siz
 // `office_total` is the colleagues' uses of all of the reading's spellings.
 fn score(usage: Usage, office_total: Int) -> Int {
   require usage.office <= office_total
+  claim usage.personal * 1_000 <= result <= (usage.personal + 10) * 1_000
 
   share = if office_total == 0 { 0 } else { usage.office * office_points / office_total }
   usage.personal * points_per_use + share
@@ -24,6 +25,20 @@ fn score(usage: Usage, office_total: Int) -> Int {
 
 // Returns the best candidates first.
 pub fn rank(usages: Map<WordText, Usage>) -> List<Candidate> {
+  // Each candidate is a spelling that was passed in, with its own counts.
+  claim every it in result {
+    usages.get(it.spelling) is some(usage)
+      and it.personal == usage.personal
+      and it.office == usage.office
+  }
+
+  claim result.size == min(usages.size, 1_000)
+
+  // The office can't put a spelling above one that the typist has used over ten times more.
+  claim every later in 0..result.size {
+    every earlier in 0..later { result[later].personal <= result[earlier].personal + 10 }
+  }
+
   office_total = usages.values().sum(usage => usage.office)
   var candidates = usages.map((spelling, usage) => Candidate {
     spelling,
