@@ -1,7 +1,9 @@
 // Every typist's habits, and a feed of their changes for devices to catch up from. Nothing here
 // waits, so its tests need no fakes.
+part dictionary_laws
+
 import server/store
-import ./habit { Edit, Habit }
+import ./habit { Edit, Habit, Part }
 import ./names { Name, WordText }
 import ./ranking { Usage }
 
@@ -49,13 +51,29 @@ pub data OverQuota {}
 
 // If this fails, discard the dictionary, since the earlier changes have been applied.
 pub fn Dictionary.apply_all(edit self, changes: [Change], quota: Quota = Quota {}) {
-  for change in changes {
+  claim if succeeds {
+    every key: HabitKey, part: Part {
+      @level(key, part) == max((old self).level(key, part), highest(changes, key, part))
+    }
+  }
+
+  claim @builds_on(old self)
+
+  // A quota never stops a word that's already here from being forgotten or hidden.
+  claim if changes.all(change => (old @habits).row(change.key) is not none) { succeeds }
+
+  for done, change in changes {
+    invariant every key: HabitKey, part: Part {
+      @level(key, part) == max((old self).level(key, part), highest(changes[..done], key, part))
+    }
+
+    invariant every key: HabitKey { @keeps((old self), key) }
+
     if not @has_room_for(change.key, quota) { fail OverQuota {} }
     @apply(change)
   }
 }
 
-// A word that's already here always has room, so a quota never stops it being forgotten or hidden.
 fn Dictionary.has_room_for(self, key: HabitKey, quota: Quota) -> Bool {
   (reading, typist, _) = key
   @habits.has(key)
@@ -64,6 +82,13 @@ fn Dictionary.has_room_for(self, key: HabitKey, quota: Quota) -> Bool {
 }
 
 fn Dictionary.apply(edit self, change: Change) {
+  claim @habits.differs_only_at(old @habits, change.key)
+  claim every part: Part {
+    @level(change.key, part) == max((old self).level(change.key, part), change.action.level(part))
+  }
+
+  claim @keeps(old self, change.key)
+
   entry = @habits.get(change.key)
   known = entry?.habit else Habit()
   merged = known.merged(change.action)
@@ -89,6 +114,15 @@ fn Dictionary.announce(edit self, notice: Notice) -> Version {
   @latest
 }
 
+// Whether every habit in `before` is still here, with no count lower and no mark taken off.
+pub fn Dictionary.builds_on(self, before: Dictionary) -> Bool {
+  @habits.all_changes(before.habits, (_, was, now) => match (was, now) {
+    (none, _) => true
+    (some(_), none) => false
+    (some(earlier), some(later)) => later.habit.includes(earlier.habit)
+  })
+}
+
 // ## Reading
 
 fn may_see(viewer: Name, typist: Name, habit: Habit) -> Bool {
@@ -102,6 +136,12 @@ pub data Page { updates: List<Update> = [], withdrawn: List<HabitId> = [], throu
 
 // Returns what the viewer may see of the first `limit` changes after the version `after`.
 pub fn Dictionary.changes(self, viewer: Name, after: Version, limit: Size) -> Page {
+  // **Privacy.** Each habit is sent as it's stored, and only to its own typist if it's private.
+  claim every update in result.updates {
+    update.habit == @habit_at(update.key)
+      and (update.key.1 == viewer or not @habit_at(update.key).is_private)
+  }
+
   var page = Page { through: after }
   for (version, notice) in @feed.all().after(after).limit(limit).to_list() {
     page.through = version
@@ -122,6 +162,15 @@ pub fn Dictionary.changes(self, viewer: Name, after: Version, limit: Size) -> Pa
 
 // Adds up the uses of each of a reading's spellings, for one typist.
 pub fn Dictionary.usages(self, viewer: Name, reading: WordText) -> Map<WordText, Usage> {
+  // **Privacy.** A spelling is only offered if the viewer has a habit for it, or someone shares
+  // one.
+  claim every spelling, _ in result {
+    any typist: Name {
+      @habits.row((reading, typist, spelling)) is some(entry)
+        and (typist == viewer or not entry.habit.is_private)
+    }
+  }
+
   var usages = Map<WordText, Usage>()
   for row in @habits.all().under(reading) {
     (_, typist, spelling) = row.key()

@@ -31,3 +31,20 @@ test "a typist's full quota stops neither their existing words nor a colleague" 
   dictionary.apply_all([first_use("あ", "bob", "吾")], small_quota)
   expect dictionary.changes("ann", 3, 9).updates.size == 2
 }
+
+test "the store's rule notices a lost habit, use, forget or mark" {
+  key: HabitKey = ("あ", "ann", "亜")
+  edits: List<Edit> = [:use("pc", 2), :forget("pc", 1), :mark_private]
+  var before = Dictionary()
+  before.apply_all(edits.map(action => Change { key, action }))
+
+  var emptied = copy before
+  emptied.habits.remove(key)
+  expect not emptied.builds_on(before)
+
+  lost = each(edits)
+  var habit = Habit(), after = copy before
+  for action in edits.filter(it => it != lost) { habit = habit.merged(action) }
+  _ = after.habits.update(key, entry => { entry.habit = habit })
+  expect not after.builds_on(before)
+}

@@ -31,25 +31,33 @@ pub fn Habit.tally(self, device: Name) -> Tally { @tallies.get(device) else Tall
 // The remembered uses on all of the typist's devices.
 pub fn Habit.weight(self) -> Size { @tallies.values().sum(tally => tally.remembered()) }
 
-// What a change says about a device's uses, and about how many of them are forgotten.
-pub spec fn Edit.uses_by(self, device: Name) -> Int {
-  match self {
-    :use(named, count) | :forget(named, count) => if named == device { count } else { 0 }
-    :mark_private => 0
+// A habit consists of these numbers, and merging keeps the larger of each. A private mark is a 1.
+pub type Part = uses(device: Name) | forgotten(device: Name) | mark
+
+pub spec fn Habit.level(self, part: Part) -> Int {
+  match part {
+    :uses(device) => @tally(device).uses
+    :forgotten(device) => @tally(device).forgotten
+    :mark => if @is_private { 1 } else { 0 }
   }
 }
 
-pub spec fn Edit.forgets_of(self, device: Name) -> Int {
-  if self is :forget(named, count) and named == device { count } else { 0 }
+// The least that a part has to be once this change is in.
+pub spec fn Edit.level(self, part: Part) -> Int {
+  match self {
+    :use(device, count) => if part == :uses(device) { count } else { 0 }
+    :forget(device, count) => if part == :uses(device) or part == :forgotten(device) {
+      count
+    } else {
+      0
+    }
+    :mark_private => if part is :mark { 1 } else { 0 }
+  }
 }
 
 pub fn Habit.merged(take self, change: Edit) -> Habit {
-  claim every device: Name {
-    result.tally(device).uses == max(@tally(device).uses, change.uses_by(device))
-      and result.tally(device).forgotten == max(@tally(device).forgotten, change.forgets_of(device))
-  }
-
-  claim result.is_private == (@is_private or change is :mark_private)
+  claim every part: Part { result.level(part) == max(@level(part), change.level(part)) }
+  claim result.includes(self)
 
   var habit = self
   match change {
@@ -70,6 +78,13 @@ fn Habit.raise(edit self, device: Name, reported: Tally) {
   }
 
   if raised != known { @tallies[device] = raised }
+}
+
+// Whether this has all of the uses, forgets and marks that `earlier` has.
+pub fn Habit.includes(self, earlier: Habit) -> Bool {
+  (@is_private or not earlier.is_private) and earlier.tallies.all((device, tally) => {
+    tally.uses <= @tally(device).uses and tally.forgotten <= @tally(device).forgotten
+  })
 }
 
 // ## What typists rely on

@@ -35,6 +35,15 @@ fn carry_out(signer: Signer, caller: Device, request: Request) -> Reply {
 // A device can only report its own uses, only forget those that it has seen, and only mark its own
 // typist's words.
 fn authorize(signer: Signer, caller: Device, change: protocol.Change) -> Change {
+  claim if succeeds {
+    match result.action {
+      :use(device, _) => result.key.1 == caller.typist and device == caller.name
+      :forget(device, count) => (result.key.1 == caller.typist and device == caller.name)
+        or Signer.has_issued(habit: result.key, device: device, uses: count) returned true
+      :mark_private => result.key.1 == caller.typist
+    }
+  }
+
   match change {
     :use(use) => Change {
       key: (use.reading, caller.typist, use.spelling),

@@ -11,5 +11,10 @@ pub State is store.Tables
 pub const database = saved_state.Database<State>.new()
 
 pub State is saved_state.Stored {
-  fn rules(_before: State, _after: State, edit _tx: saved_state.Tx) {}
+  // This runs after every change, and nothing is saved if the rule is broken.
+  fn rules(before: State, after: State, edit tx: saved_state.Tx) {
+    only_grows = after.dictionary.builds_on(before.dictionary)
+    kept_only_grows = tx.keeps_rule("no use, forget or private mark is ever undone", only_grows)
+    proved require kept_only_grows
+  }
 }
