@@ -58,6 +58,7 @@ pub fn Dictionary.apply_all(edit self, changes: [Change], quota: Quota = Quota {
   }
 
   claim @builds_on(old self)
+  claim if (old self).lists_every_habit() { @lists_every_habit() }
 
   // A quota never stops a word that's already here from being forgotten or hidden.
   claim if changes.all(change => (old @habits).row(change.key) is not none) { succeeds }
@@ -67,6 +68,7 @@ pub fn Dictionary.apply_all(edit self, changes: [Change], quota: Quota = Quota {
       @level(key, part) == max((old self).level(key, part), highest(changes[..done], key, part))
     }
 
+    invariant if (old self).lists_every_habit() { @lists_every_habit() }
     invariant every key: HabitKey { @keeps((old self), key) }
 
     if not @has_room_for(change.key, quota) { fail OverQuota {} }
@@ -88,6 +90,7 @@ fn Dictionary.apply(edit self, change: Change) {
   }
 
   claim @keeps(old self, change.key)
+  claim if (old self).lists_every_habit() { @lists_every_habit() }
 
   entry = @habits.get(change.key)
   known = entry?.habit else Habit()
@@ -142,8 +145,36 @@ pub fn Dictionary.changes(self, viewer: Name, after: Version, limit: Size) -> Pa
       and (update.key.1 == viewer or not @habit_at(update.key).is_private)
   }
 
+  // The page has every habit that the viewer may see, among those whose last change it covers.
+  claim if @lists_every_habit() {
+    every key: HabitKey {
+      if @habits.row(key) is some(entry)
+          and after < entry.version <= result.through
+          and (key.1 == viewer or not entry.habit.is_private) {
+        any update in result.updates { update.key == key }
+      }
+    }
+  }
+
   var page = Page { through: after }
-  for (version, notice) in @feed.all().after(after).limit(limit).to_list() {
+  notices = @feed.all().after(after).limit(limit).to_list()
+  prove every version: Version {
+    if @feed.row(version) is some(notice)
+        and after < version
+        and notices.last() is some(last)
+        and version <= last.0 {
+      any at in 0..notices.size { notices[at].0 == version and notices[at].1 == notice }
+    }
+  }
+
+  for done, (version, notice) in notices {
+    invariant page.through == if done == 0 { after } else { notices[done - 1].0 }
+    invariant every at in 0..done {
+      if notices[at].1 is :changed(key) and (key.1 == viewer or not @habit_at(key).is_private) {
+        any update in page.updates { update.key == key }
+      }
+    }
+
     page.through = version
     match notice {
       :changed(key) => {

@@ -45,3 +45,16 @@ pub fn order_does_not_matter(
   one.apply_all(first)
   other.apply_all(second)
 }
+
+// Every habit has a notice in the feed, at the version of its last change.
+pub spec fn Dictionary.lists_every_habit(self) -> Bool {
+  every key: HabitKey {
+    if @habits.row(key) is some(entry) {
+      entry.version <= @latest
+        and @feed.row(entry.version) is some(:changed(listed))
+        and listed == key
+    }
+  }
+}
+
+pub proof fn new_dictionary_lists_every_habit() { claim Dictionary().lists_every_habit() }
