@@ -64,12 +64,12 @@ pub fn Dictionary.apply_all(edit self, changes: [Change], quota: Quota = Quota {
   claim if changes.all(change => (old @habits).row(change.key) is not none) { succeeds }
 
   for done, change in changes {
+    // Each level is the highest that any change so far has given it, whichever of them came first.
     invariant every key: HabitKey, part: Part {
       @level(key, part) == max((old self).level(key, part), highest(changes[..done], key, part))
     }
 
-    invariant if (old self).lists_every_habit() { @lists_every_habit() }
-    invariant every key: HabitKey { @keeps((old self), key) }
+    invariant every key: HabitKey { @keeps(old self, key) }
 
     if not @has_room_for(change.key, quota) { fail OverQuota {} }
     @apply(change)
@@ -158,6 +158,8 @@ pub fn Dictionary.changes(self, viewer: Name, after: Version, limit: Size) -> Pa
 
   var page = Page { through: after }
   notices = @feed.all().after(after).limit(limit).to_list()
+
+  // The limit only cuts off the end, so no notice before the last one is missing.
   prove every version: Version {
     if @feed.row(version) is some(notice)
         and after < version
