@@ -14,3 +14,12 @@
 4. A word that I've marked private never reaches another typist's devices.
 5. A device that has caught up has missed nothing, and a change that was confirmed isn't lost.
 6. The office can't drown out my own clear habit.
+
+## Other rules
+- A word is shared until its mark reaches the peer, so a laptop that hasn't heard of an unsent mark can share it meanwhile.
+- A forget also cancels uses that the forgetter saw before their typist made the word private.
+- Cursors and ids show colleagues how many hidden changes there have been, but not whose, or to what. A colleague who held a withdrawn habit can tell that it became private.
+- A restore from a backup loses later marks and forgets, until their devices push them again.
+- Words are never removed, so a forgotten one still counts toward its typist's quota, and is still sent in pulls, with its counts, unless it's private.
+- When the peer is short of room, pushes with uses are refused first, and small ones with only forgets and marks still go through.
+- A connection is closed after five idle minutes, or if one request takes over a minute to arrive.
