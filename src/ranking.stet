@@ -34,7 +34,7 @@ pub fn rank(usages: Map<WordText, Usage>) -> List<Candidate> {
 
   claim result.size == min(usages.size, 1_000)
 
-  // The office can't put a spelling above one that the typist has used over ten times more.
+  // The office can't put a spelling above one that has over ten more of the typist's own uses.
   claim every later in 0..result.size {
     every earlier in 0..later { result[later].personal <= result[earlier].personal + 10 }
   }
