@@ -1,7 +1,8 @@
 // Carries out a signed-in device's requests.
 import error
 import server/rules
-import ./dictionary { Change, HabitKey, OverQuota, Update }
+import server/saved_state
+import ./dictionary { Change, Dictionary, HabitKey, OverQuota, Update }
 import ./names { Device }
 import ./protocol { Ranking, Refusal, Reply, Request }
 import ./ranking
@@ -17,6 +18,22 @@ pub fn answer(signer: Signer, caller: Device, request: Request) -> Reply fails R
 }
 
 fn carry_out(signer: Signer, caller: Device, request: Request) -> Reply {
+  // What's merged is the push's changes, with none added, altered or left out.
+  claim before Dictionary.apply_all(changes: merged) {
+    request is :push(push)
+      and merged.size == push.changes.size
+      and every at in 0..merged.size { means(caller, push.changes[at], merged[at]) }
+  }
+
+  // A push is confirmed only after the store has said that it's saved.
+  claim if succeeds and request is :push(_) { saved_state.Database.change returned _ }
+
+  // The dictionary is read as the caller's own typist.
+  claim before Dictionary.changes(viewer: viewer) { viewer == caller.typist }
+  claim before Dictionary.usages(viewer: viewer, reading: reading) {
+    viewer == caller.typist and request is :rank(rank) and reading == rank.reading
+  }
+
   match request {
     :push(push) => {
       save(push.changes.map(change => authorize(signer, caller, change)))
@@ -32,16 +49,33 @@ fn carry_out(signer: Signer, caller: Device, request: Request) -> Reply {
 
 // ## Pushing
 
+// Whether `change` has the kind, word and count that the caller sent. A use is the caller's own,
+// and a mark is on their own typist's word.
+spec fn means(caller: Device, sent: protocol.Change, change: Change) -> Bool {
+  match sent {
+    :use(it) => change.key == (it.reading, caller.typist, it.spelling)
+      and change.action == :use(caller.name, it.count)
+    :forget(it) => change.key == (it.reading, it.typist, it.spelling)
+      and change.action == :forget(it.device, it.count)
+    :private(it) =>
+      change.key == (it.reading, caller.typist, it.spelling) and change.action == :mark_private
+  }
+}
+
 // A device can only report its own uses, only forget those that it has seen, and only mark its own
 // typist's words.
 fn authorize(signer: Signer, caller: Device, change: protocol.Change) -> Change {
-  claim if succeeds {
-    match result.action {
-      :use(device, _) => result.key.1 == caller.typist and device == caller.name
-      :forget(device, count) => (result.key.1 == caller.typist and device == caller.name)
-        or Signer.has_issued(habit: result.key, device: device, uses: count) returned true
-      :mark_private => result.key.1 == caller.typist
+  claim if succeeds { means(caller, change, result) }
+
+  // Only a forget of another device's uses can be refused, and its receipt decides that.
+  claim if change is :forget(it) and (it.typist != caller.typist or it.device != caller.name) {
+    if succeeds {
+      Signer.has_issued(habit: result.key, device: it.device, uses: it.count) returned true
+    } else {
+      it.receipt is none or (Signer.has_issued called and not Signer.has_issued returned true)
     }
+  } else {
+    succeeds
   }
 
   match change {
