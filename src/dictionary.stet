@@ -58,7 +58,7 @@ pub fn Dictionary.apply_all(edit self, changes: [Change], quota: Quota = Quota {
   }
 
   claim @builds_on(old self)
-  claim if (old self).lists_every_habit() { @lists_every_habit() }
+  claim if (old self).is_valid() { @is_valid() }
 
   // A quota never stops a word that's already here from being forgotten or hidden.
   claim if changes.all(change => (old @habits).row(change.key) is not none) { succeeds }
@@ -90,7 +90,7 @@ fn Dictionary.apply(edit self, change: Change) {
   }
 
   claim @keeps(old self, change.key)
-  claim if (old self).lists_every_habit() { @lists_every_habit() }
+  claim if (old self).is_valid() { @is_valid() }
 
   entry = @habits.get(change.key)
   known = entry?.habit else Habit()
@@ -146,7 +146,7 @@ pub fn Dictionary.changes(self, viewer: Name, after: Version, limit: Size) -> Pa
   }
 
   // The page has every habit that the viewer may see, among those whose last change it covers.
-  claim if @lists_every_habit() {
+  claim if @is_valid() {
     every key: HabitKey {
       if @habits.row(key) is some(entry)
           and after < entry.version <= result.through

@@ -16,5 +16,10 @@ pub State is saved_state.Stored {
     only_grows = after.dictionary.builds_on(before.dictionary)
     kept_only_grows = tx.keeps_rule("no use, forget or private mark is ever undone", only_grows)
     proved require kept_only_grows
+
+    // The claims about pulls rely on this. It's proved of every change, and never runs.
+    proved require if before.dictionary.is_valid() { after.dictionary.is_valid() }
   }
 }
+
+pub proof fn new_state_is_valid() { claim State {}.dictionary.is_valid() }
