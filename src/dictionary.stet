@@ -1,6 +1,6 @@
 // Every typist's habits, and a feed of their changes for devices to catch up from. Nothing here
 // waits, so its tests need no fakes.
-part dictionary_laws
+part dictionary_laws, feed_laws
 
 import server/store
 import ./habit { Edit, Habit, Part }
@@ -137,8 +137,22 @@ pub data Update { id: HabitId, key: HabitKey, habit: Habit }
 // What has changed up to the version `through`.
 pub data Page { updates: List<Update> = [], withdrawn: List<HabitId> = [], through: Version }
 
-// Returns what the viewer may see of the first `limit` changes after the version `after`.
-pub fn Dictionary.changes(self, viewer: Name, after: Version, limit: Size) -> Page {
+pub type Limit = Size where it > 0
+
+// A page ends once it has `items` updates and withdrawals, or covers `versions` versions. The
+// second bounds the work of skipping hidden notices. Counting those instead would show where they
+// are, and so which private habit has changed.
+pub data PageLimits { items: Limit = 500, versions: Limit = 20_000 }
+
+// Returns the next page of what the viewer may see, after the version `after`.
+pub fn Dictionary.changes(
+  self,
+  viewer: Name,
+  after: Version,
+  limits: PageLimits = PageLimits {},
+) -> Page {
+  require after <= @latest
+
   // **Privacy.** Each habit is sent as it's stored, and only to its own typist if it's private.
   claim every update in result.updates {
     update.habit == @habit_at(update.key)
@@ -156,29 +170,25 @@ pub fn Dictionary.changes(self, viewer: Name, after: Version, limit: Size) -> Pa
     }
   }
 
+  // Each page moves on, until the device has caught up.
+  claim result.through <= @latest and (after < result.through or result.through == @latest)
+
+  claim @is_next_page(result, viewer, after, limits)
+
+  last = min(after + limits.versions, @latest)
   var page = Page { through: after }
-  notices = @feed.all().after(after).limit(limit).to_list()
-
-  // The limit only cuts off the end, so no notice before the last one is missing.
-  prove every version: Version {
-    if @feed.row(version) is some(notice)
-        and after < version
-        and notices.last() is some(last)
-        and version <= last.0 {
-      any at in 0..notices.size { notices[at].0 == version and notices[at].1 == notice }
-    }
-  }
-
-  for done, (version, notice) in notices {
-    invariant page.through == if done == 0 { after } else { notices[done - 1].0 }
-    invariant every at in 0..done {
-      if notices[at].1 is :changed(key) and (key.1 == viewer or not @habit_at(key).is_private) {
-        any update in page.updates { update.key == key }
-      }
+  for row in @feed.all().after(after).through(last) {
+    invariant after <= page.through <= last
+      and page.updates.size + page.withdrawn.size < limits.items
+    invariant @has_news(page, viewer, after)
+    invariant every version: Version {
+      _rest.rows_left().has(version)
+        == (page.through < version <= last and @feed.row(version) is not none)
     }
 
-    page.through = version
-    match notice {
+    proof @gap_adds_nothing(viewer, after, page.through, row.key() - 1)
+    page.through = row.key()
+    match row.value() {
       :changed(key) => {
         entry = @habits.get(key) else panic("a habit is never removed")
         (_, typist, _) = key
@@ -188,8 +198,12 @@ pub fn Dictionary.changes(self, viewer: Name, after: Version, limit: Size) -> Pa
       }
       :withdrawn(id, typist) => if typist != viewer { page.withdrawn.push(id) }
     }
+
+    if page.updates.size + page.withdrawn.size == limits.items { return page }
   }
 
+  proof @gap_adds_nothing(viewer, after, page.through, last)
+  page.through = last
   page
 }
 

@@ -29,7 +29,7 @@ test "a typist's full quota stops neither their existing words nor a colleague" 
   action = each(Edit.use("laptop", 1), Edit.forget("pc", 1), Edit.mark_private)
   dictionary.apply_all([Change { key: ("あ", "ann", "亜"), action }], small_quota)
   dictionary.apply_all([first_use("あ", "bob", "吾")], small_quota)
-  expect dictionary.changes("ann", 3, 9).updates.size == 2
+  expect dictionary.changes("ann", 3).updates.size == 2
 }
 
 test "the store's rule notices a lost habit, use, forget or mark" {
@@ -47,4 +47,31 @@ test "the store's rule notices a lost habit, use, forget or mark" {
   for action in edits.filter(it => it != lost) { habit = habit.merged(action) }
   _ = after.habits.update(key, entry => { entry.habit = habit })
   expect not after.builds_on(before)
+}
+
+// ## What colleagues can tell
+
+fn dictionary_of(changes: [Change]) -> Dictionary {
+  var dictionary = Dictionary()
+  for change in changes { dictionary.apply_all([change]) }
+  dictionary
+}
+
+fn change_to(typist: Name, spelling: WordText, action: Edit) -> Change {
+  Change { key: ("あ", typist, spelling), action }
+}
+
+// A colleague can ask for a page from any version, so they could find the gap that a habit leaves
+// when its notice moves.
+test "where a page ends doesn't show which private word was used" {
+  marks: List<Change> = [
+    change_to("ann", "亜", :mark_private),
+    change_to("ann", "阿", :mark_private),
+  ]
+  padding = [first_use("い", "bob", "胃"), first_use("う", "bob", "鵜")]
+  one = dictionary_of(marks + padding + [change_to("ann", "亜", :use("pc", 1))])
+  other = dictionary_of(marks + padding + [change_to("ann", "阿", :use("pc", 1))])
+  after = Version(each(0..=5))
+  limits = PageLimits { items: 1, versions: Limit(each(1, 2, 9)) }
+  expect one.changes("bob", after, limits) == other.changes("bob", after, limits)
 }

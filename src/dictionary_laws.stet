@@ -45,42 +45,3 @@ pub fn order_does_not_matter(
   one.apply_all(first)
   other.apply_all(second)
 }
-
-// Whether the feed and the habits agree. `State.rules` requires every save to keep this true.
-pub spec fn Dictionary.is_valid(self) -> Bool {
-  @lists_every_habit() and @has_no_stray_notice() and @has_distinct_ids()
-}
-
-// Every habit has a notice in the feed, at the version of its last change.
-spec fn Dictionary.lists_every_habit(self) -> Bool {
-  every key: HabitKey {
-    if @habits.row(key) is some(entry) {
-      0 < entry.id <= entry.version <= @latest
-        and @feed.row(entry.version) is some(:changed(listed))
-        and listed == key
-    }
-  }
-}
-
-// The feed has no other notices, apart from withdrawals of habits that are private.
-spec fn Dictionary.has_no_stray_notice(self) -> Bool {
-  every version: Version {
-    match @feed.row(version) {
-      none => true
-      some(:changed(key)) => @habits.row(key) is some(entry) and entry.version == version
-      some(:withdrawn(id, typist)) => id < version <= @latest and every key: HabitKey {
-        if @habits.row(key) is some(entry) and entry.id == id {
-          entry.habit.is_private and key.1 == typist
-        }
-      }
-    }
-  }
-}
-
-spec fn Dictionary.has_distinct_ids(self) -> Bool {
-  every a: HabitKey, b: HabitKey {
-    if @habits.row(a) is some(one) and @habits.row(b) is some(other) and one.id == other.id {
-      a == b
-    }
-  }
-}

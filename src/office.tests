@@ -1,7 +1,7 @@
 // Plays a small office against the dictionary, and compares it with a model of the spec's words.
 // The model has no counters. It keeps each use as a separate event, and sets of those.
 import random
-import ./dictionary { Change, Dictionary, HabitId, Update, Version }
+import ./dictionary { Change, Dictionary, HabitId, PageLimits, Update, Version }
 import ./habit
 import ./names { Name, WordText }
 import ./ranking { Usage }
@@ -106,7 +106,7 @@ fn Office.deliver(edit self, index: Int) {
 fn Office.pull(edit self, machine: Machine) {
   edit computer = @computers[Int(machine)]
   while computer.cursor < @peer.latest {
-    page = @peer.changes(machine.typist, computer.cursor, 2)
+    page = @peer.changes(machine.typist, computer.cursor, PageLimits { items: 2, versions: 3 })
     for update in page.updates { computer.replica[update.id] = update }
     for id in page.withdrawn { computer.replica.swap_remove(id) }
     computer.cursor = page.through

@@ -9,8 +9,6 @@ import ./ranking
 import ./receipts { Signer }
 import ./state { database }
 
-const page_size = 500
-
 pub fn answer(signer: Signer, caller: Device, request: Request) -> Reply fails Refusal {
   carry_out(signer, caller, request) catch receipts.Unavailable(_) {
     fail Refusal { code: :unavailable, message: "receipts can't be signed or checked" }
@@ -132,7 +130,7 @@ fn page_after(signer: Signer, caller: Device, cursor: Text?) -> protocol.Page {
     }
   }
 
-  page = state.dictionary.changes(caller.typist, after, page_size)
+  page = state.dictionary.changes(caller.typist, after)
   protocol.Page {
     habits: page.updates.map(update => describe(signer, update)),
     withdrawn: page.withdrawn,

@@ -45,6 +45,20 @@ def a_typist_fills_their_quota():
         assert len(bob.rank(longest(1))) == 999
 
 
+def a_pull_gets_past_a_full_quota_of_private_words():
+    with Peer(["ann/pc", "bob/pc"], DATA="private"):
+        ann = Device("ann/pc")
+        for reading in range(200):
+            assert ann.push([private(f"{reading}", f"{n}") for n in range(1000)]) == "saved"
+        bob = Device("bob/pc")
+        assert bob.push([use("あ", "亜", 1)]) == "saved"
+
+        first = bob.ask(type="pull")
+        assert first["habits"] == [] and first["more"]
+        habits, _ = bob.pull_all(first["cursor"])
+        assert [habit["spelling"] for habit in habits] == ["亜"]
+
+
 def an_office_crowds_one_reading():
     names = [f"typist-{n}/pc" for n in range(100)]
     with Peer(names, DATA="office"), ThreadPoolExecutor(len(names)) as pool:
@@ -79,6 +93,7 @@ def a_word_can_be_hidden_when_memory_is_short():
 
 for check in [
     a_typist_fills_their_quota,
+    a_pull_gets_past_a_full_quota_of_private_words,
     an_office_crowds_one_reading,
     oversized_requests_are_refused,
     a_word_can_be_hidden_when_memory_is_short,

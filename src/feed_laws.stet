@@ -1,0 +1,135 @@
+// What the feed has to hold, and what a page of it has, in the terms that the claims use.
+part of dictionary
+
+// ## A valid feed
+
+// Whether the feed and the habits agree. `State.rules` requires every save to keep this true.
+pub spec fn Dictionary.is_valid(self) -> Bool {
+  @lists_every_habit() and @has_no_stray_notice() and @has_distinct_ids()
+}
+
+// Every habit has a notice in the feed, at the version of its last change.
+spec fn Dictionary.lists_every_habit(self) -> Bool {
+  every key: HabitKey {
+    if @habits.row(key) is some(entry) {
+      0 < entry.id <= entry.version <= @latest
+        and @feed.row(entry.version) is some(:changed(listed))
+        and listed == key
+    }
+  }
+}
+
+// The feed has no other notices, apart from withdrawals of habits that are private.
+spec fn Dictionary.has_no_stray_notice(self) -> Bool {
+  every version: Version {
+    match @feed.row(version) {
+      none => true
+      some(:changed(key)) => @habits.row(key) is some(entry) and entry.version == version
+      some(:withdrawn(id, typist)) => id < version <= @latest and every key: HabitKey {
+        if @habits.row(key) is some(entry) and entry.id == id {
+          entry.habit.is_private and key.1 == typist
+        }
+      }
+    }
+  }
+}
+
+spec fn Dictionary.has_distinct_ids(self) -> Bool {
+  every a: HabitKey, b: HabitKey {
+    if @habits.row(a) is some(one) and @habits.row(b) is some(other) and one.id == other.id {
+      a == b
+    }
+  }
+}
+
+// ## Pages
+
+// The habit whose notice is at `version`, if the viewer may see it.
+spec fn Dictionary.update_at(self, viewer: Name, version: Version) -> Update? {
+  if @feed.row(version) is some(:changed(key))
+      and @habits.row(key) is some(entry)
+      and (key.1 == viewer or not entry.habit.is_private) {
+    Update { id: entry.id, key, habit: entry.habit }
+  } else {
+    none
+  }
+}
+
+// The habit that a colleague of the viewer withdrew at `version`.
+spec fn Dictionary.withdrawal_at(self, viewer: Name, version: Version) -> HabitId? {
+  if @feed.row(version) is some(:withdrawn(id, typist)) and typist != viewer { id } else { none }
+}
+
+spec fn Dictionary.updates_in(self, viewer: Name, after: Version, through: Version) -> [Update] {
+  decreases through
+  claim every update in result {
+    any version in after + 1..=through { identical(@update_at(viewer, version), some(update)) }
+  }
+
+  claim every version: Version {
+    if after < version <= through and @update_at(viewer, version) is some(update) {
+      any listed in result { identical(listed, update) }
+    }
+  }
+
+  if through <= after { return [] }
+  earlier = @updates_in(viewer, after, through - 1)
+  if @update_at(viewer, through) is some(update) { earlier + [update] } else { earlier }
+}
+
+spec fn Dictionary.withdrawals_in(
+  self,
+  viewer: Name,
+  after: Version,
+  through: Version,
+) -> [HabitId] {
+  decreases through
+
+  if through <= after { return [] }
+  earlier = @withdrawals_in(viewer, after, through - 1)
+  if @withdrawal_at(viewer, through) is some(id) { earlier + [id] } else { earlier }
+}
+
+// Whether the page has just what the viewer may see in the stretch that it covers, in order.
+spec fn Dictionary.has_news(self, page: Page, viewer: Name, after: Version) -> Bool {
+  identical(page.updates[..], @updates_in(viewer, after, page.through))
+    and page.withdrawn == @withdrawals_in(viewer, after, page.through)
+}
+
+spec fn Dictionary.news_count(self, viewer: Name, after: Version, through: Version) -> Int {
+  @updates_in(viewer, after, through).size + @withdrawals_in(viewer, after, through).size
+}
+
+// Whether the page also ends at the first version where it reaches a limit, or the feed's end.
+spec fn Dictionary.is_next_page(
+  self,
+  page: Page,
+  viewer: Name,
+  after: Version,
+  limits: PageLimits,
+) -> Bool {
+  last = min(after + limits.versions, @latest)
+  @has_news(page, viewer, after)
+    and after <= page.through <= last
+    and (page.through == last or @news_count(viewer, after, page.through) == limits.items)
+    and (page.through == after or @news_count(viewer, after, page.through - 1) < limits.items)
+}
+
+proof fn Dictionary.gap_adds_nothing(
+  self,
+  viewer: Name,
+  after: Version,
+  start: Version,
+  end: Version,
+) {
+  require after <= start <= end
+  require every version: Version {
+    if start < version <= end { @feed.row(version) is none }
+  }
+
+  decreases end
+  claim identical(@updates_in(viewer, after, end), @updates_in(viewer, after, start))
+  claim @withdrawals_in(viewer, after, end) == @withdrawals_in(viewer, after, start)
+
+  if start < end { @gap_adds_nothing(viewer, after, start, end - 1) }
+}
