@@ -1,6 +1,6 @@
 // Every typist's habits, and a feed of their changes for devices to catch up from. Nothing here
 // waits, so its tests need no fakes.
-part dictionary_laws, feed_laws
+part dictionary_laws, feed_laws, replica_laws
 
 import server/store
 import ./habit { Edit, Habit, Part }
@@ -58,7 +58,7 @@ pub fn Dictionary.apply_all(edit self, changes: [Change], quota: Quota = Quota {
   }
 
   claim @builds_on(old self)
-  claim if (old self).is_valid() { @is_valid() }
+  claim if (old self).is_valid() { @is_valid() and @announces_all_since(old self) }
 
   // A quota never stops a word that's already here from being forgotten or hidden.
   claim if changes.all(change => (old @habits).row(change.key) is not none) { succeeds }
@@ -70,6 +70,7 @@ pub fn Dictionary.apply_all(edit self, changes: [Change], quota: Quota = Quota {
     }
 
     invariant every key: HabitKey { @keeps(old self, key) }
+    invariant if (old self).is_valid() { @is_valid() and @announces_all_since(old self) }
 
     if not @has_room_for(change.key, quota) { fail OverQuota {} }
     @apply(change)
@@ -90,7 +91,7 @@ fn Dictionary.apply(edit self, change: Change) {
   }
 
   claim @keeps(old self, change.key)
-  claim if (old self).is_valid() { @is_valid() }
+  claim if (old self).is_valid() { @is_valid() and @announces_all_since(old self) }
 
   entry = @habits.get(change.key)
   known = entry?.habit else Habit()

@@ -42,6 +42,44 @@ spec fn Dictionary.has_distinct_ids(self) -> Bool {
   }
 }
 
+// Whether the feed tells of all that has happened since `before`. `State.rules` requires this of
+// every save.
+pub spec fn Dictionary.announces_all_since(self, before: Dictionary) -> Bool {
+  before.latest <= @latest
+    and @keeps_withdrawals_of(before)
+    and every key: HabitKey { @announces_change_since(before, key) }
+}
+
+spec fn Dictionary.keeps_withdrawals_of(self, before: Dictionary) -> Bool {
+  every version: Version {
+    if before.feed.row(version) is some(:withdrawn(id, typist)) {
+      @feed.row(version) == some(:withdrawn(id, typist))
+    }
+  }
+}
+
+// A habit keeps its id, and gets a new version whenever it changes. If it was shared and is now
+// private, there's a new withdrawal too.
+spec fn Dictionary.announces_change_since(self, before: Dictionary, key: HabitKey) -> Bool {
+  match (before.habits.row(key), @habits.row(key)) {
+    (none, none) => true
+    (none, some(now)) => before.latest < now.id
+    (some(_), none) => false
+    (some(was), some(now)) => now.id == was.id
+      and (identical(now, was) or before.latest < now.version)
+      and (was.habit.is_private
+        or not now.habit.is_private
+        or @withdraws(was.id, key.1, before.latest))
+  }
+}
+
+// Whether the habit's withdrawal comes later in the feed than `after`.
+spec fn Dictionary.withdraws(self, id: HabitId, typist: Name, after: Version) -> Bool {
+  any version: Version {
+    after < version and @feed.row(version) == some(:withdrawn(id, typist))
+  }
+}
+
 // ## Pages
 
 // The habit whose notice is at `version`, if the viewer may see it.
@@ -84,6 +122,13 @@ spec fn Dictionary.withdrawals_in(
   through: Version,
 ) -> [HabitId] {
   decreases through
+  claim every id in result {
+    any version in after + 1..=through { @withdrawal_at(viewer, version) == id }
+  }
+
+  claim every version: Version {
+    if after < version <= through and @withdrawal_at(viewer, version) is some(id) { result.has(id) }
+  }
 
   if through <= after { return [] }
   earlier = @withdrawals_in(viewer, after, through - 1)

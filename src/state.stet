@@ -18,7 +18,9 @@ pub State is saved_state.Stored {
     proved require kept_only_grows
 
     // The claims about pulls rely on this. It's proved of every change, and never runs.
-    proved require if before.dictionary.is_valid() { after.dictionary.is_valid() }
+    proved require if before.dictionary.is_valid() {
+      after.dictionary.is_valid() and after.dictionary.announces_all_since(before.dictionary)
+    }
   }
 }
 

@@ -1,0 +1,111 @@
+// Proves that a device which pulls as README.md says ends up with just the habits that it may see,
+// whatever is saved between its pages.
+//
+// The proof is an induction on "the device is in step with the dictionary". That's so of a new
+// device, and stays so after each save and each page.
+part of dictionary
+
+// What a device has pulled.
+pub spec data Replica { habits: SpecMap<HabitId, Update>, cursor: Version }
+
+// Whether this is `before` once it has taken in the page.
+pub spec fn Replica.has_taken(self, page: Page, before: Replica) -> Bool {
+  @cursor == page.through and every id: HabitId {
+    if page.withdrawn.has(id) {
+      @habits.get(id) is none
+    } else if page.updates.any(update => update.id == id) {
+      any update in page.updates { update.id == id and identical(@habits.get(id), some(update)) }
+    } else {
+      identical(@habits.get(id), before.habits.get(id))
+    }
+  }
+}
+
+// The habit as a page would give it, or none if there's none that the viewer may see.
+pub spec fn Dictionary.shown(self, viewer: Name, key: HabitKey) -> Update? {
+  if @habits.row(key) is some(entry) and (key.1 == viewer or not entry.habit.is_private) {
+    Update { id: entry.id, key, habit: entry.habit }
+  } else {
+    none
+  }
+}
+
+pub spec fn Replica.is_in_step(self, dictionary: Dictionary, viewer: Name) -> Bool {
+  @cursor <= dictionary.latest
+    and @lacks_only_later_changes(dictionary, viewer)
+    and @will_drop_what_it_may_not_see(dictionary, viewer)
+}
+
+spec fn Replica.lacks_only_later_changes(self, dictionary: Dictionary, viewer: Name) -> Bool {
+  every key: HabitKey {
+    if dictionary.habits.row(key) is some(entry)
+        and entry.version <= @cursor
+        and (key.1 == viewer or not entry.habit.is_private) {
+      identical(@habits.get(entry.id), some(Update { id: entry.id, key, habit: entry.habit }))
+    }
+  }
+}
+
+spec fn Replica.will_drop_what_it_may_not_see(self, dictionary: Dictionary, viewer: Name) -> Bool {
+  every id: HabitId {
+    if @habits.get(id) is some(held) {
+      dictionary.habits.row(held.key) is some(entry)
+        and entry.id == id
+        and (held.key.1 == viewer
+          or not entry.habit.is_private
+          or dictionary.withdraws(id, held.key.1, @cursor))
+    }
+  }
+}
+
+pub proof fn new_device_is_in_step(dictionary: Dictionary, viewer: Name) {
+  require dictionary.is_valid()
+  claim Replica { habits: SpecMap<HabitId, Update>(), cursor: 0 }.is_in_step(dictionary, viewer)
+}
+
+pub proof fn save_keeps_device_in_step(
+  replica: Replica,
+  viewer: Name,
+  before: Dictionary,
+  after: Dictionary,
+) {
+  require after.is_valid() and after.announces_all_since(before)
+  require replica.is_in_step(before, viewer)
+  claim replica.is_in_step(after, viewer)
+}
+
+pub proof fn page_keeps_device_in_step(
+  before: Replica,
+  after: Replica,
+  viewer: Name,
+  dictionary: Dictionary,
+  limits: PageLimits,
+) {
+  require dictionary.is_valid() and before.is_in_step(dictionary, viewer)
+  claim if dictionary.changes(viewer, before.cursor, limits) returns page
+      and after.has_taken(page, before) {
+    after.is_in_step(dictionary, viewer)
+  }
+}
+
+// It has every habit that it may see, as it's stored. It has no others, so it has dropped any that
+// a colleague has made private.
+pub proof fn caught_up_device_has_just_what_it_may_see(
+  replica: Replica,
+  viewer: Name,
+  dictionary: Dictionary,
+) {
+  require dictionary.is_valid() and replica.is_in_step(dictionary, viewer)
+  require replica.cursor == dictionary.latest
+  claim every key: HabitKey {
+    if dictionary.shown(viewer, key) is some(update) {
+      identical(replica.habits.get(update.id), some(update))
+    }
+  }
+
+  claim every id: HabitId {
+    if replica.habits.get(id) is some(held) {
+      identical(dictionary.shown(viewer, held.key), some(held))
+    }
+  }
+}
