@@ -2,6 +2,7 @@
 import error
 import server/rules
 import server/saved_state
+import ./cursors { Runs }
 import ./dictionary { Change, Dictionary, HabitKey, OverQuota, Update }
 import ./names { Device }
 import ./protocol { Ranking, Refusal, Reply, Request }
@@ -24,7 +25,9 @@ fn carry_out(signer: Signer, caller: Device, request: Request) -> Reply {
   }
 
   // A push is confirmed only after the store has said that it's saved.
-  claim if succeeds and request is :push(_) { saved_state.Database.change returned _ }
+  claim if succeeds and request is :push(_) {
+    Dictionary.apply_all returned _ and saved_state.Database.change returned _
+  }
 
   // The dictionary is read as the caller's own typist.
   claim before Dictionary.changes(viewer: viewer) { viewer == caller.typist }
@@ -120,6 +123,31 @@ fn save(changes: [Change]) {
 // ## Pulling
 
 fn page_after(signer: Signer, caller: Device, cursor: Text?) -> protocol.Page {
+  // The page is read from the start, or from the version that the cursor stands for.
+  claim before Dictionary.changes(after: after) {
+    if cursor is some(text) {
+      any Runs.version_at(cursor: asked) returned version { asked == text and version == after }
+    } else {
+      after == 0
+    }
+  }
+
+  // The reply has all of that page, and says that there's more unless the page reached the end.
+  claim if succeeds { Dictionary.changes returned _ }
+  claim if succeeds {
+    every Dictionary.changes(dictionary) returned page {
+      result.withdrawn == page.withdrawn
+        and result.more == (page.through != dictionary.latest)
+        and result.habits.size == page.updates.size
+        and every at in 0..page.updates.size { describes(result.habits[at], page.updates[at]) }
+    }
+  }
+
+  // Its cursor is made for the version where the page ends.
+  claim before Runs.cursor_at(version: version) {
+    any Dictionary.changes returned page { version == page.through }
+  }
+
   state = database.state()
   latest = state.dictionary.latest
   after = match cursor {
@@ -132,14 +160,44 @@ fn page_after(signer: Signer, caller: Device, cursor: Text?) -> protocol.Page {
 
   page = state.dictionary.changes(caller.typist, after)
   protocol.Page {
-    habits: page.updates.map(update => describe(signer, update)),
+    habits: describe_all(signer, page.updates),
     withdrawn: page.withdrawn,
     cursor: state.runs.cursor_at(page.through),
     more: page.through < latest,
   }
 }
 
+// Whether `sent` has the habit's id, word and mark, and just its counts.
+spec fn describes(sent: protocol.Habit, update: Update) -> Bool {
+  opaque
+  (sent.reading, sent.typist, sent.spelling) == update.key
+    and sent.id == update.id
+    and sent.private == update.habit.is_private
+    and sent.tallies.size == update.habit.tallies.size
+    and every device, tally in update.habit.tallies {
+      any it in sent.tallies {
+        it.device == device and it.uses == tally.uses and it.forgotten == tally.forgotten
+      }
+    }
+}
+
+fn describe_all(signer: Signer, updates: [Update]) -> List<protocol.Habit> {
+  claim if succeeds {
+    result.size == updates.size
+      and every at in 0..updates.size { describes(result[at], updates[at]) }
+  }
+
+  updates.map(update => describe(signer, update))
+}
+
 fn describe(signer: Signer, update: Update) -> protocol.Habit {
+  claim if succeeds { describes(result, update) }
+
+  // A receipt is only made for a count that's being sent.
+  claim before Signer.issue(habit: key, device: device, uses: uses) {
+    key == update.key and update.habit.tallies.get(device)?.uses == uses
+  }
+
   (reading, typist, spelling) = update.key
   var tallies = List<protocol.Tally>()
   for device, tally in update.habit.tallies {
