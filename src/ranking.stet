@@ -3,6 +3,8 @@
 // A spelling's score is the typist's own uses, plus its share of ten more that stand for the whole
 // office. So a newcomer gets the office's order, and however large the office is, it can't outvote
 // a clear habit. Scores are whole numbers, so that they're the same on every machine.
+part ranking_laws
+
 import ./names { WordText }
 
 const points_per_use = 1_000
@@ -17,6 +19,7 @@ pub data Candidate { spelling: WordText, score: Int, personal: Size, office: Siz
 // `office_total` is the colleagues' uses of all of the reading's spellings.
 fn score(usage: Usage, office_total: Int) -> Int {
   require usage.office <= office_total
+  claim result == exact_score(usage, office_total)
   claim usage.personal * 1_000 <= result <= (usage.personal + 10) * 1_000
 
   share = if office_total == 0 { 0 } else { usage.office * office_points / office_total }
@@ -38,6 +41,14 @@ pub fn rank(usages: Map<WordText, Usage>) -> List<Candidate> {
   claim every later in 0..result.size {
     every earlier in 0..later { result[later].personal <= result[earlier].personal + 10 }
   }
+
+  // Nor can it crowd such a spelling off the end of the list.
+  claim every spelling, usage in usages {
+    result.any(it => it.spelling == spelling)
+      or result.all(it => usage.personal <= it.personal + 10)
+  }
+
+  claim is_ranking_of(result, usages)
 
   office_total = usages.values().sum(usage => usage.office)
   var candidates = usages.map((spelling, usage) => Candidate {
