@@ -1,11 +1,12 @@
 // Every typist's habits, and a feed of their changes for devices to catch up from. Nothing here
 // waits, so its tests need no fakes.
-part dictionary_laws, feed_laws, replica_laws
+part dictionary_laws, feed_laws, replica_laws, usage_laws
 
 import server/store
 import ./habit { Edit, Habit, Part }
 import ./names { Name, WordText }
 import ./ranking { Usage }
+import ./sums
 
 // A reading, a typist and a spelling. In this order, the habits that a ranking needs are together.
 pub type HabitKey = (WordText, Name, WordText)
@@ -219,8 +220,21 @@ pub fn Dictionary.usages(self, viewer: Name, reading: WordText) -> Map<WordText,
     }
   }
 
+  // The counts are exact, and every spelling that has any is there.
+  claim @adds_up_to(result, @keys(), viewer, reading)
+
   var usages = Map<WordText, Usage>()
+  spec var walked: [HabitKey] = []
   for row in @habits.all().under(reading) {
+    invariant sums.has_no_repeats(walked)
+    invariant every key: HabitKey {
+      walked.has(key)
+        == (key.0 == reading and @habits.row(key) is not none and not _rest.rows_left().has(key))
+    }
+
+    invariant @adds_up_to(usages, walked, viewer, reading)
+
+    spec walked = walked + [row.key()]
     (_, typist, spelling) = row.key()
     habit = row.value().habit
     weight = habit.weight()
@@ -230,5 +244,6 @@ pub fn Dictionary.usages(self, viewer: Name, reading: WordText) -> Map<WordText,
     if typist == viewer { usage.personal += weight } else { usage.office += weight }
   }
 
+  proof @other_readings_add_nothing(usages, walked, viewer, reading)
   usages
 }

@@ -28,13 +28,15 @@ spec fn Dictionary.keeps(self, before: Dictionary, key: HabitKey) -> Bool {
 }
 
 // Two peers that start alike and get the same changes, in any order and with any repeats, end with
-// the same counts and marks.
+// the same counts and marks, and give each typist the same ranking for each reading.
 pub fn order_does_not_matter(
   edit one: Dictionary,
   edit other: Dictionary,
   first: [Change],
   second: [Change],
-) {
+  viewer: Name,
+  reading: WordText,
+) -> Bool {
   proved require every key: HabitKey, part: Part { one.level(key, part) == other.level(key, part) }
   proved require every change in first { second.has(change) }
   proved require every change in second { first.has(change) }
@@ -42,6 +44,10 @@ pub fn order_does_not_matter(
     every key: HabitKey, part: Part { one.level(key, part) == other.level(key, part) }
   }
 
+  claim if succeeds { result }
+
   one.apply_all(first)
   other.apply_all(second)
+  prove every key: HabitKey { one.level(key, :mark) == other.level(key, :mark) }
+  same_visible_counts_rank_alike(one, other, viewer, reading)
 }

@@ -4,6 +4,7 @@
 // change can arrive late, or twice, without doing any harm.
 import server/store
 import ./names { Name }
+import ./sums
 
 pub type Count = Int where 0 <= it <= 1_000_000_000
 
@@ -29,7 +30,17 @@ pub fn Habit.new() -> Habit { Habit {} }
 pub fn Habit.tally(self, device: Name) -> Tally { @tallies.get(device) else Tally {} }
 
 // The remembered uses on all of the typist's devices.
-pub fn Habit.weight(self) -> Size { @tallies.values().sum(tally => tally.remembered()) }
+pub fn Habit.weight(self) -> Size {
+  claim result == @remembered_uses()
+
+  @tallies.values().sum(tally => tally.remembered())
+}
+
+pub spec fn Habit.remembered_uses(self) -> Int {
+  claim result >= 0
+
+  @tallies.entry_list().sum(entry => entry.value.uses - entry.value.forgotten)
+}
 
 // A habit consists of these numbers, and merging keeps the larger of each. A private mark is a 1.
 pub type Part = uses(device: Name) | forgotten(device: Name) | mark
@@ -108,4 +119,21 @@ pub proof fn unseen_uses_survive(habit: Habit, device: Name, seen: Count, made: 
 pub proof fn order_and_repeats_do_not_matter(habit: Habit, a: Edit, b: Edit) {
   claim habit.merged(a).merged(b) == habit.merged(b).merged(a)
   claim habit.merged(a).merged(a) == habit.merged(a)
+}
+
+// The order in which the devices reported makes no difference to a habit's weight.
+pub proof fn same_counts_weigh_alike(one: Habit, other: Habit) {
+  require every part: Part { one.level(part) == other.level(part) }
+  claim one.remembered_uses() == other.remembered_uses()
+
+  prove every device: Name { one.tally(device) == other.tally(device) } by {
+    prove one.level(:uses(device)) == other.level(:uses(device))
+    prove one.level(:forgotten(device)) == other.level(:forgotten(device))
+  }
+
+  sums.ignores_order_and_zeros(
+    one.tallies.entry_list(),
+    other.tallies.entry_list(),
+    entry => entry.value.uses - entry.value.forgotten,
+  )
 }

@@ -35,6 +35,16 @@ fn carry_out(signer: Signer, caller: Device, request: Request) -> Reply {
     viewer == caller.typist and request is :rank(rank) and reading == rank.reading
   }
 
+  // A ranking is made from those counts, and is sent as it's made.
+  claim before ranking.rank(usages) {
+    any Dictionary.usages returned counts { identical(counts, usages) }
+  }
+
+  claim if succeeds and request is :rank(_) {
+    result is :ranking(sent)
+      and any ranking.rank returned candidates { candidates == sent.candidates }
+  }
+
   match request {
     :push(push) => {
       save(push.changes.map(change => authorize(signer, caller, change)))

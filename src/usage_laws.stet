@@ -1,0 +1,148 @@
+// What a ranking's counts are, and the proof that a ranking depends on nothing else.
+part of dictionary
+
+spec fn Dictionary.keys(self) -> [HabitKey] {
+  claim sums.has_no_repeats(result)
+  claim every key: HabitKey { result.has(key) == (@habits.row(key) is not none) }
+
+  @habits.entries().map(entry => entry.0)
+}
+
+type Column = personal | office
+
+// One number in a typist's ranking.
+spec data Cell { viewer: Name, reading: WordText, spelling: WordText, column: Column }
+
+// What one habit adds to that number. A colleague's private habit adds nothing.
+spec fn Dictionary.share(self, key: HabitKey, cell: Cell) -> Int {
+  claim result >= 0
+
+  habit = @habit_at(key)
+  counts = match cell.column {
+    :personal => key.1 == cell.viewer
+    :office => key.1 != cell.viewer and not habit.is_private
+  }
+
+  if counts and key.0 == cell.reading and key.2 == cell.spelling {
+    habit.remembered_uses()
+  } else {
+    0
+  }
+}
+
+spec fn Dictionary.total(self, keys: [HabitKey], cell: Cell) -> Int {
+  keys.sum(key => @share(key, cell))
+}
+
+// Whether `usages` has the totals of the habits at `keys`, for just the spellings that have any.
+spec fn Dictionary.adds_up_to(
+  self,
+  usages: Map<WordText, Usage>,
+  keys: [HabitKey],
+  viewer: Name,
+  reading: WordText,
+) -> Bool {
+  every spelling: WordText {
+    personal = @total(keys, Cell { viewer, reading, spelling, column: :personal })
+    office = @total(keys, Cell { viewer, reading, spelling, column: :office })
+    match usages.get(spelling) {
+      some(usage) => usage.personal == personal and usage.office == office and personal + office > 0
+      none => personal == 0 and office == 0
+    }
+  }
+}
+
+proof fn Dictionary.other_readings_add_nothing(
+  self,
+  usages: Map<WordText, Usage>,
+  keys: [HabitKey],
+  viewer: Name,
+  reading: WordText,
+) {
+  require sums.has_no_repeats(keys)
+  require every key: HabitKey {
+    keys.has(key) == (key.0 == reading and @habits.row(key) is not none)
+  }
+
+  require @adds_up_to(usages, keys, viewer, reading)
+  claim @adds_up_to(usages, @keys(), viewer, reading)
+
+  prove every spelling: WordText, column: Column {
+    @total(keys, Cell { viewer, reading, spelling, column })
+      == @total(@keys(), Cell { viewer, reading, spelling, column })
+  } by {
+    sums.ignores_order_and_zeros(keys, @keys(), key => @share(key, Cell {
+      viewer,
+      reading,
+      spelling,
+      column,
+    }))
+  }
+}
+
+// A count or a mark as the viewer knows it. To them, a colleague's private habit is like no habit.
+pub spec fn Dictionary.visible_level(self, viewer: Name, key: HabitKey, part: Part) -> Int {
+  if key.1 == viewer or not @habit_at(key).is_private { @level(key, part) } else { 0 }
+}
+
+// A ranking depends only on the counts that its viewer may see. So neither the order in which they
+// arrived nor a colleague's private words make any difference to its counts, scores or order.
+pub fn same_visible_counts_rank_alike(
+  one: Dictionary,
+  other: Dictionary,
+  viewer: Name,
+  reading: WordText,
+) -> Bool {
+  proved require every key: HabitKey, part: Part {
+    one.visible_level(viewer, key, part) == other.visible_level(viewer, key, part)
+  }
+
+  claim result
+
+  first = one.usages(viewer, reading)
+  second = other.usages(viewer, reading)
+  prove every spelling: WordText { first.get(spelling) == second.get(spelling) } by {
+    totals_agree(one, other, Cell { viewer, reading, spelling, column: :personal })
+    totals_agree(one, other, Cell { viewer, reading, spelling, column: :office })
+  }
+
+  proof ranking.same_usages_rank_alike(first, second)
+  ranking.rank(first) == ranking.rank(second)
+}
+
+proof fn totals_agree(one: Dictionary, other: Dictionary, cell: Cell) {
+  require every key: HabitKey, part: Part {
+    one.visible_level(cell.viewer, key, part) == other.visible_level(cell.viewer, key, part)
+  }
+
+  claim one.total(one.keys(), cell) == other.total(other.keys(), cell)
+
+  prove every key: HabitKey { one.share(key, cell) == other.share(key, cell) } by {
+    shares_agree(one, other, key, cell)
+  }
+
+  sums.ignores_order_and_zeros(one.keys(), other.keys(), key => one.share(key, cell))
+  sum_same(other.keys(), key => one.share(key, cell), key => other.share(key, cell))
+}
+
+proof fn shares_agree(one: Dictionary, other: Dictionary, key: HabitKey, cell: Cell) {
+  require every part: Part {
+    one.visible_level(cell.viewer, key, part) == other.visible_level(cell.viewer, key, part)
+  }
+
+  claim one.share(key, cell) == other.share(key, cell)
+
+  spec first = if key.1 == cell.viewer or not one.habit_at(key).is_private {
+    one.habit_at(key)
+  } else {
+    Habit()
+  }
+
+  spec second = if key.1 == cell.viewer or not other.habit_at(key).is_private {
+    other.habit_at(key)
+  } else {
+    Habit()
+  }
+
+  habit.same_counts_weigh_alike(first, second)
+}
