@@ -61,9 +61,13 @@ pub fn Dictionary.apply_all(edit self, changes: [Change], quota: Quota = Quota {
   claim @builds_on(old self)
   claim if (old self).is_valid() { @is_valid() and @announces_all_since(old self) }
 
+  // **Privacy.** Only a habit that was shared before this push is ever withdrawn.
+  claim if (old self).is_valid() { @withdraws_only_what_was_shared(old self) }
+
   // A quota never stops a word that's already here from being forgotten or hidden.
   claim if changes.all(change => (old @habits).row(change.key) is not none) { succeeds }
 
+  published = @latest
   for done, change in changes {
     // Each level is the highest that any change so far has given it, whichever of them came first.
     invariant every key: HabitKey, part: Part {
@@ -72,9 +76,10 @@ pub fn Dictionary.apply_all(edit self, changes: [Change], quota: Quota = Quota {
 
     invariant every key: HabitKey { @keeps(old self, key) }
     invariant if (old self).is_valid() { @is_valid() and @announces_all_since(old self) }
+    invariant if (old self).is_valid() { @withdraws_only_what_was_shared(old self) }
 
     if not @has_room_for(change.key, quota) { fail OverQuota {} }
-    @apply(change)
+    @apply(change, published)
   }
 }
 
@@ -85,14 +90,27 @@ fn Dictionary.has_room_for(self, key: HabitKey, quota: Quota) -> Bool {
       and @habits.count_under((reading, typist)) < quota.spellings)
 }
 
-fn Dictionary.apply(edit self, change: Change) {
+// `published` is the last version that a device may have pulled.
+fn Dictionary.apply(edit self, change: Change, published: Version) {
   claim @habits.differs_only_at(old @habits, change.key)
   claim every part: Part {
     @level(change.key, part) == max((old self).level(change.key, part), change.action.level(part))
   }
 
   claim @keeps(old self, change.key)
-  claim if (old self).is_valid() { @is_valid() and @announces_all_since(old self) }
+  claim if (old self).is_valid() { @is_valid() }
+  claim every start: Dictionary {
+    if start.is_valid()
+        and start.latest == published
+        and (old self).is_valid()
+        and (old self).announces_all_since(start)
+        and (old self).keeps(start, change.key) {
+      @announces_all_since(start)
+        and if (old self).withdraws_only_what_was_shared(start) {
+          @withdraws_only_what_was_shared(start)
+        }
+    }
+  }
 
   entry = @habits.get(change.key)
   known = entry?.habit else Habit()
@@ -102,8 +120,9 @@ fn Dictionary.apply(edit self, change: Change) {
   if entry is some(earlier) {
     @feed.remove(earlier.version)
 
-    // This notice is never moved, so colleagues can't tell when the word is used again.
-    if merged.is_private and not known.is_private {
+    // This notice is never moved, so colleagues can't tell when the word is used again. A habit
+    // that this same push added needs none, since nobody has seen it.
+    if merged.is_private and not known.is_private and earlier.id <= published {
       (_, typist, _) = change.key
       _ = @announce(:withdrawn(earlier.id, typist))
     }

@@ -80,6 +80,18 @@ spec fn Dictionary.withdraws(self, id: HabitId, typist: Name, after: Version) ->
   }
 }
 
+// Whether each withdrawal that's new since `before` is of a habit that was shared then.
+spec fn Dictionary.withdraws_only_what_was_shared(self, before: Dictionary) -> Bool {
+  every version: Version {
+    if @feed.row(version) is some(:withdrawn(id, typist))
+        and before.feed.row(version) != some(:withdrawn(id, typist)) {
+      any key: HabitKey {
+        before.habits.row(key) is some(was) and was.id == id and not was.habit.is_private
+      }
+    }
+  }
+}
+
 // ## Pages
 
 // The habit whose notice is at `version`, if the viewer may see it.

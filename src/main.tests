@@ -362,6 +362,14 @@ test "a shared word that becomes private is withdrawn once, without being named"
   })
 }
 
+test "a word that's marked in the push that first uses it leaves no withdrawal" {
+  with_server(() => {
+    expect push("ann/pc", [use("寛治", 2), mark_private("寛治")]) == saved
+    page = pull("bob/pc")
+    expect page.habits.is_empty() and page.withdrawn.is_empty()
+  })
+}
+
 test "a mark leaves a colleague's uses of the same word alone" {
   with_server(() => {
     expect push("ann/pc", [use("寛治", 2), mark_private("寛治")]) == saved
