@@ -21,5 +21,6 @@
 - Cursors and ids show colleagues how many hidden changes there have been, but not whose, or to what. A colleague who held a withdrawn habit can tell that it became private.
 - A restore from a backup loses later marks and forgets, until their devices push them again.
 - Words are never removed, so a forgotten one still counts toward its typist's quota, and is still sent in pulls, with its counts, unless it's private.
+- After a restore, a colleague's forget can bring back a lost word even if that takes its typist past a quota.
 - When the peer is short of room, pushes with uses are refused first, and small ones with only forgets and marks still go through.
 - A connection is closed after five idle minutes, or if one request takes over a minute to arrive.

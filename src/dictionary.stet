@@ -1,6 +1,6 @@
 // Every typist's habits, and a feed of their changes for devices to catch up from. Nothing here
 // waits, so its tests need no fakes.
-part dictionary_laws, feed_laws, replica_laws, usage_laws
+part dictionary_laws, feed_laws, quota_laws, replica_laws, usage_laws
 
 import server/store
 import ./habit { Edit, Habit, Part }
@@ -50,8 +50,9 @@ pub data Quota { words: Size = 200_000, spellings: Size = 1_000 }
 
 pub data OverQuota {}
 
-// If this fails, discard the dictionary, since the earlier changes have been applied.
-pub fn Dictionary.apply_all(edit self, changes: [Change], quota: Quota = Quota {}) {
+// Merges a push from one of the typist `sender`'s devices. If this fails, discard the dictionary,
+// since the earlier changes have been applied.
+pub fn Dictionary.apply_all(edit self, sender: Name, changes: [Change], quota: Quota = Quota {}) {
   claim if succeeds {
     every key: HabitKey, part: Part {
       @level(key, part) == max((old self).level(key, part), highest(changes, key, part))
@@ -67,7 +68,10 @@ pub fn Dictionary.apply_all(edit self, changes: [Change], quota: Quota = Quota {
   // A quota never stops a word that's already here from being forgotten or hidden.
   claim if changes.all(change => (old @habits).row(change.key) is not none) { succeeds }
 
+  claim fails == (old self).goes_over(sender, changes, quota)
+
   published = @latest
+  var words = @habits.count_by(it => it.typist, sender)
   for done, change in changes {
     // Each level is the highest that any change so far has given it, whichever of them came first.
     invariant every key: HabitKey, part: Part {
@@ -77,17 +81,30 @@ pub fn Dictionary.apply_all(edit self, changes: [Change], quota: Quota = Quota {
     invariant every key: HabitKey { @keeps(old self, key) }
     invariant if (old self).is_valid() { @is_valid() and @announces_all_since(old self) }
     invariant if (old self).is_valid() { @withdraws_only_what_was_shared(old self) }
+    invariant not (old self).goes_over(sender, changes[..done], quota)
+    invariant words
+      == (old self).word_count(sender) + (old self).new_words(sender, changes[..done]).size
+    invariant @has_added((old self).new_words(sender, changes[..done]), old self, sender)
 
-    if not @has_room_for(change.key, quota) { fail OverQuota {} }
+    // A colleague's forget only adds a word that the peer once had, and has lost in a restore.
+    // Refusing it would tell them how many private words the typist has.
+    is_new = change.key.1 == sender and not @habits.has(change.key)
+    if is_new and not @has_room_for(change.key, words, quota) {
+      proof stays_over(old self, sender, changes, done + 1, quota)
+      fail OverQuota {}
+    }
+
+    spec midway = self
     @apply(change, published)
+    if is_new and @habits.has(change.key) { words += 1 }
+    proof additions_add_up(old self, midway, self, sender, changes[..done + 1])
   }
 }
 
-fn Dictionary.has_room_for(self, key: HabitKey, quota: Quota) -> Bool {
+// `words` is how many the key's typist has in all.
+fn Dictionary.has_room_for(self, key: HabitKey, words: Int, quota: Quota) -> Bool {
   (reading, typist, _) = key
-  @habits.has(key)
-    or (@habits.count_by(it => it.typist, typist) < quota.words
-      and @habits.count_under((reading, typist)) < quota.spellings)
+  words < quota.words and @habits.count_under((reading, typist)) < quota.spellings
 }
 
 // `published` is the last version that a device may have pulled.
@@ -97,6 +114,8 @@ fn Dictionary.apply(edit self, change: Change, published: Version) {
     @level(change.key, part) == max((old self).level(change.key, part), change.action.level(part))
   }
 
+  claim (@habits.row(change.key) is none)
+    == ((old @habits).row(change.key) is none and not change.action.says_something())
   claim @keeps(old self, change.key)
   claim if (old self).is_valid() { @is_valid() }
   claim every start: Dictionary {

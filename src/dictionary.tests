@@ -12,14 +12,14 @@ fn full_dictionary() -> Dictionary {
     first_use("あ", "ann", "阿"),
     first_use("い", "ann", "胃"),
   ]
-  dictionary.apply_all(changes, small_quota)
+  dictionary.apply_all("ann", changes, small_quota)
   dictionary
 }
 
 test "a typist can't add a word past either quota" {
   var dictionary = full_dictionary()
-  expect dictionary.apply_all([first_use("う", "ann", "鵜")], small_quota) fails OverQuota {}
-  expect dictionary.apply_all([first_use("あ", "ann", "吾")], Quota {
+  expect dictionary.apply_all("ann", [first_use("う", "ann", "鵜")], small_quota) fails OverQuota {}
+  expect dictionary.apply_all("ann", [first_use("あ", "ann", "吾")], Quota {
     spellings: 2,
   }) fails OverQuota {}
 }
@@ -27,8 +27,8 @@ test "a typist can't add a word past either quota" {
 test "a typist's full quota stops neither their existing words nor a colleague" {
   var dictionary = full_dictionary()
   action = each(Edit.use("laptop", 1), Edit.forget("pc", 1), Edit.mark_private)
-  dictionary.apply_all([Change { key: ("あ", "ann", "亜"), action }], small_quota)
-  dictionary.apply_all([first_use("あ", "bob", "吾")], small_quota)
+  dictionary.apply_all("ann", [Change { key: ("あ", "ann", "亜"), action }], small_quota)
+  dictionary.apply_all("bob", [first_use("あ", "bob", "吾")], small_quota)
   expect dictionary.changes("ann", 3).updates.size == 2
 }
 
@@ -36,7 +36,7 @@ test "the store's rule notices a lost habit, use, forget or mark" {
   key: HabitKey = ("あ", "ann", "亜")
   edits: List<Edit> = [:use("pc", 2), :forget("pc", 1), :mark_private]
   var before = Dictionary()
-  before.apply_all(edits.map(action => Change { key, action }))
+  before.apply_all("ann", edits.map(action => Change { key, action }))
 
   var emptied = copy before
   emptied.habits.remove(key)
@@ -53,7 +53,7 @@ test "the store's rule notices a lost habit, use, forget or mark" {
 
 fn dictionary_of(changes: [Change]) -> Dictionary {
   var dictionary = Dictionary()
-  for change in changes { dictionary.apply_all([change]) }
+  for change in changes { dictionary.apply_all(change.key.1, [change]) }
   dictionary
 }
 

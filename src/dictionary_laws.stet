@@ -32,6 +32,7 @@ spec fn Dictionary.keeps(self, before: Dictionary, key: HabitKey) -> Bool {
 pub fn order_does_not_matter(
   edit one: Dictionary,
   edit other: Dictionary,
+  senders: (Name, Name),
   first: [Change],
   second: [Change],
   viewer: Name,
@@ -46,8 +47,8 @@ pub fn order_does_not_matter(
 
   claim if succeeds { result }
 
-  one.apply_all(first)
-  other.apply_all(second)
+  one.apply_all(senders.0, first)
+  other.apply_all(senders.1, second)
   prove every key: HabitKey { one.level(key, :mark) == other.level(key, :mark) }
   same_visible_counts_rank_alike(one, other, viewer, reading)
 }

@@ -66,6 +66,9 @@ pub spec fn Edit.level(self, part: Part) -> Int {
   }
 }
 
+// A count of 0 tells the peer nothing, and so adds no word.
+pub spec fn Edit.says_something(self) -> Bool { not (self is :use(_, 0) | :forget(_, 0)) }
+
 pub fn Habit.merged(take self, change: Edit) -> Habit {
   claim every part: Part { result.level(part) == max(@level(part), change.level(part)) }
   claim result.includes(self)

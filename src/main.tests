@@ -431,6 +431,19 @@ test "a push that goes over a quota saves nothing" {
   })
 }
 
+test "a colleague's forget isn't refused because of how many private words a typist has" {
+  with_server(() => {
+    expect push("ann/pc", [use("幹事", 2)]) == saved
+    forget = pull("bob/pc").forget("幹事")
+
+    start(["DATA=empty"])
+    expect push("ann/pc", List.filled_by(1_000, i => mark_private("字{i}"))) == saved
+    expect push("bob/pc", forget) == saved
+    expect push("ann/pc", [use("幹事", 3)]) == saved
+    expect ranked("bob/pc") == "幹事=0+1"
+  })
+}
+
 test "with a full disk, a push is refused and reads go on" {
   with_server(() => {
     expect push("ann/pc", [use("寛治", 1)]) == saved

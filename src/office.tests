@@ -41,7 +41,7 @@ fn Facts.shows(self, viewer: Name, use: Use) -> Bool {
   use.machine.typist == viewer or not @private.has((use.machine.typist, use.word))
 }
 
-data Push { changes: List<Change>, facts: Facts }
+data Push { sender: Machine, changes: List<Change>, facts: Facts }
 
 // `known` is the model's idea of the machine, and the rest is what a real one would keep.
 data Computer {
@@ -71,6 +71,7 @@ fn Office.take_step(edit self, step: Step) {
       edit known = @computers[Int(machine)].known
       known.add(Use { machine, word, number: count_of(known, machine, word) })
       @pushes.push(Push {
+        sender: machine,
         changes: [change_to(machine, word, :use(machine.label, count_of(known, machine, word)))],
         facts: Facts { uses: known.filter(use => use.machine == machine and use.word == word) },
       })
@@ -78,6 +79,7 @@ fn Office.take_step(edit self, step: Step) {
     :forget(machine, word) => {
       seen = @computers[Int(machine)].known.filter(use => use.word == word)
       @pushes.push(Push {
+        sender: machine,
         changes: Machine.all.map(
           user => change_to(user, word, :forget(user.label, count_of(seen, user, word)))
         ),
@@ -85,6 +87,7 @@ fn Office.take_step(edit self, step: Step) {
       })
     }
     :mark_private(machine, word) => @pushes.push(Push {
+      sender: machine,
       changes: [change_to(machine, word, :mark_private)],
       facts: Facts { private: Set.of([(machine.typist, word)]) },
     })
@@ -96,7 +99,10 @@ fn Office.take_step(edit self, step: Step) {
 
 fn Office.deliver(edit self, index: Int) {
   push = @pushes[index]
-  @peer.apply_all(push.changes) catch _ { panic("this office is far below its quotas") }
+  @peer.apply_all(push.sender.typist, push.changes) catch _ {
+    panic("this office is far below its quotas")
+  }
+
   @model.uses.add_all(push.facts.uses)
   @model.cancelled.add_all(push.facts.cancelled)
   @model.private.add_all(push.facts.private)
@@ -157,7 +163,7 @@ test "shuffled pushes give the same rankings" (steps: List<Step>, seed: u64) {
   var changes = office.pushes.flat_map(push => push.changes), other = Dictionary()
   var rng = random.new(seed)
   rng.shuffle(edit changes)
-  other.apply_all(changes)
+  other.apply_all("ann", changes)
   viewer = Name(each("ann", "bob", "cho"))
   expect ranking.rank(other.usages(viewer, reading))
     == ranking.rank(office.peer.usages(viewer, reading))

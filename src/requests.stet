@@ -18,8 +18,9 @@ pub fn answer(signer: Signer, caller: Device, request: Request) -> Reply fails R
 
 fn carry_out(signer: Signer, caller: Device, request: Request) -> Reply {
   // What's merged is the push's changes, with none added, altered or left out.
-  claim before Dictionary.apply_all(changes: merged) {
+  claim before Dictionary.apply_all(sender: sender, changes: merged) {
     request is :push(push)
+      and sender == caller.typist
       and merged.size == push.changes.size
       and every at in 0..merged.size { means(caller, push.changes[at], merged[at]) }
   }
@@ -47,7 +48,7 @@ fn carry_out(signer: Signer, caller: Device, request: Request) -> Reply {
 
   match request {
     :push(push) => {
-      save(push.changes.map(change => authorize(signer, caller, change)))
+      save(caller, push.changes.map(change => authorize(signer, caller, change)))
       :saved
     }
     :pull(pull) => :changes(page_after(signer, caller, pull.after))
@@ -114,11 +115,11 @@ fn authorize(signer: Signer, caller: Device, change: protocol.Change) -> Change 
 }
 
 // Saves all of the changes or none, and returns once they're on disk.
-fn save(changes: [Change]) {
+fn save(caller: Device, changes: [Change]) {
   database.change(rules.no_caller(), (state, tx) => {
     // A typist can still forget or hide a word when the peer is short of room.
     if not changes.any(change => change.action is :use(_, _)) { tx.allow_when_full() }
-    state.dictionary.apply_all(changes)
+    state.dictionary.apply_all(caller.typist, changes)
   }) catch e {
     match e {
       OverQuota(_) => fail Refusal { code: :over_quota, message: "the typist has too many words" }
