@@ -1,6 +1,6 @@
 // Every typist's habits, and a feed of their changes for devices to catch up from. Nothing here
 // waits, so its tests need no fakes.
-part dictionary_laws, feed_laws, quota_laws, replica_laws, usage_laws
+part dictionary_laws, feed_laws, privacy_laws, quota_laws, replica_laws, usage_laws
 
 import server/store
 import ./habit { Edit, Habit, Part }
@@ -65,6 +65,11 @@ pub fn Dictionary.apply_all(edit self, sender: Name, changes: [Change], quota: Q
   // **Privacy.** Only a habit that was shared before this push is ever withdrawn.
   claim if (old self).is_valid() { @withdraws_only_what_was_shared(old self) }
 
+  // A habit that the push doesn't name is left as it was, and so is its place in the feed.
+  claim every key: HabitKey {
+    changes.any(change => change.key == key) or identical(@habits.row(key), (old @habits).row(key))
+  }
+
   // A quota never stops a word that's already here from being forgotten or hidden.
   claim if changes.all(change => (old @habits).row(change.key) is not none) { succeeds }
 
@@ -95,7 +100,7 @@ pub fn Dictionary.apply_all(edit self, sender: Name, changes: [Change], quota: Q
     }
 
     spec midway = self
-    @apply(change, published)
+    @apply(sender, change, published)
     if is_new and @habits.has(change.key) { words += 1 }
     proof additions_add_up(old self, midway, self, sender, changes[..done + 1])
   }
@@ -108,7 +113,7 @@ fn Dictionary.has_room_for(self, key: HabitKey, words: Int, quota: Quota) -> Boo
 }
 
 // `published` is the last version that a device may have pulled.
-fn Dictionary.apply(edit self, change: Change, published: Version) {
+fn Dictionary.apply(edit self, sender: Name, change: Change, published: Version) {
   claim @habits.differs_only_at(old @habits, change.key)
   claim every part: Part {
     @level(change.key, part) == max((old self).level(change.key, part), change.action.level(part))
@@ -134,7 +139,10 @@ fn Dictionary.apply(edit self, change: Change, published: Version) {
   entry = @habits.get(change.key)
   known = entry?.habit else Habit()
   merged = known.merged(change.action)
-  if merged == known { return }
+
+  // A colleague's forget of a private habit takes a version even if it changes nothing. Otherwise
+  // their cursor would show whether the typist had forgotten those uses already.
+  if merged == known and may_see(sender, change.key.1, known) { return }
 
   if entry is some(earlier) {
     @feed.remove(earlier.version)

@@ -75,3 +75,17 @@ test "where a page ends doesn't show which private word was used" {
   limits = PageLimits { items: 1, versions: Limit(each(1, 2, 9)) }
   expect one.changes("bob", after, limits) == other.changes("bob", after, limits)
 }
+
+// Whether the cursor moves is all that the colleague sees.
+test "a colleague's forget doesn't show whether a withdrawn word has been forgotten" {
+  withdrawn: List<Change> = [
+    change_to("ann", "亜", :use("pc", 2)),
+    change_to("ann", "亜", :mark_private),
+  ]
+  forget = change_to("ann", "亜", :forget("pc", 2))
+  var one = dictionary_of(withdrawn + [forget])
+  var other = dictionary_of(withdrawn + [change_to("ann", "亜", :use("pc", 3))])
+  one.apply_all("bob", [forget])
+  other.apply_all("bob", [forget])
+  expect one.changes("bob", 0) == other.changes("bob", 0)
+}

@@ -1,0 +1,134 @@
+// Proves that a colleague's private words make no difference to what a typist is sent. The proof
+// about refusals is in quota_laws.stet.
+part of dictionary
+
+// Whether two dictionaries differ only in colleagues' private habits: which words those are, whose,
+// how many, and their counts and versions. The viewer may know how long the feed is, and which
+// shared habits have been withdrawn.
+pub spec fn look_alike(one: Dictionary, other: Dictionary, viewer: Name) -> Bool {
+  one.latest == other.latest and show_alike(one, other, viewer)
+}
+
+spec fn show_alike(one: Dictionary, other: Dictionary, viewer: Name) -> Bool {
+  (every key: HabitKey {
+    identical(one.visible_entry(viewer, key), other.visible_entry(viewer, key))
+  })
+    and every version: Version {
+      one.withdrawal_at(viewer, version) == other.withdrawal_at(viewer, version)
+    }
+}
+
+spec fn Dictionary.visible_entry(self, viewer: Name, key: HabitKey) -> Entry? {
+  if key.1 == viewer or not @habit_at(key).is_private { @habits.row(key) } else { none }
+}
+
+// That covers the page's habits, their order, its withdrawals and where it ends, from any version.
+pub fn pages_ignore_private_words(
+  one: Dictionary,
+  other: Dictionary,
+  viewer: Name,
+  after: Version,
+  limits: PageLimits,
+) -> ProofOnly<Bool> {
+  proved require one.is_valid() and other.is_valid() and look_alike(one, other, viewer)
+  claim result
+
+  first = one.changes(viewer, after, limits)
+  second = other.changes(viewer, after, limits)
+  proof {
+    news_agrees(one, other, viewer, after, first.through)
+    news_agrees(one, other, viewer, after, second.through)
+    if first.through < second.through {
+      news_only_grows(other, viewer, after, first.through, second.through - 1)
+    }
+
+    if second.through < first.through {
+      news_only_grows(one, viewer, after, second.through, first.through - 1)
+    }
+  }
+
+  proof_only(identical(first, second))
+}
+
+pub fn rankings_ignore_private_words(
+  one: Dictionary,
+  other: Dictionary,
+  viewer: Name,
+  reading: WordText,
+) -> Bool {
+  proved require look_alike(one, other, viewer)
+  claim result
+
+  same_visible_counts_rank_alike(one, other, viewer, reading)
+}
+
+proof fn news_agrees(
+  one: Dictionary,
+  other: Dictionary,
+  viewer: Name,
+  after: Version,
+  through: Version,
+) {
+  require one.is_valid() and other.is_valid() and show_alike(one, other, viewer)
+  decreases through
+  claim identical(one.updates_in(viewer, after, through), other.updates_in(viewer, after, through))
+  claim one.withdrawals_in(viewer, after, through) == other.withdrawals_in(viewer, after, through)
+
+  if after < through {
+    prove identical(one.update_at(viewer, through), other.update_at(viewer, through))
+    news_agrees(one, other, viewer, after, through - 1)
+  }
+}
+
+proof fn news_only_grows(
+  dictionary: Dictionary,
+  viewer: Name,
+  after: Version,
+  start: Version,
+  end: Version,
+) {
+  require start <= end
+  decreases end
+  claim dictionary.news_count(viewer, after, start) <= dictionary.news_count(viewer, after, end)
+
+  if start < end { news_only_grows(dictionary, viewer, after, start, end - 1) }
+}
+
+// A push that only has a colleague's private words changes nothing that the viewer may see, apart
+// from the feed's length. Each word may be private already, or new and marked anywhere in the push.
+pub fn private_push_shows_nothing(
+  edit dictionary: Dictionary,
+  viewer: Name,
+  sender: Name,
+  changes: [Change],
+) {
+  proved require dictionary.is_valid()
+  proved require every change in changes {
+    change.key.1 != viewer
+      and (dictionary.habit_at(change.key).is_private
+        or (dictionary.habits.row(change.key) is none
+          and changes.has(Change { key: change.key, action: :mark_private })))
+  }
+
+  claim if succeeds { show_alike(dictionary, old dictionary, viewer) }
+
+  dictionary.apply_all(sender, changes)
+  prove every change in changes { dictionary.level(change.key, :mark) == 1 }
+}
+
+// Nor does the viewer learn anything from the effects of a change of their own. They can only name
+// a colleague's habit if they've been shown it, so both dictionaries have it or neither does.
+pub fn own_change_shows_nothing(
+  edit one: Dictionary,
+  edit other: Dictionary,
+  viewer: Name,
+  change: Change,
+  published: Version,
+) {
+  proved require one.is_valid() and other.is_valid() and look_alike(one, other, viewer)
+  proved require (one.habits.row(change.key) is none) == (other.habits.row(change.key) is none)
+  claim look_alike(one, other, viewer)
+
+  one.apply(viewer, change, published)
+  other.apply(viewer, change, published)
+}
