@@ -4,6 +4,7 @@
 - **May a typist forget a colleague's uses?** The spec says that a forget cancels "the uses that device knew about", and a device knows its colleagues' counts. So it may, and they're then gone for the whole office.
 - **Whose word is a private word?** A mark hides the marking typist's uses of the word. A colleague who types the same word still shares theirs. Otherwise anyone could censor the office, and the gap would give the word away.
 - **What if a word is marked after it was shared?** It's never sent to a colleague again, and their devices are told to drop it. The peer can't make them.
+- **What about a restore from a backup that's older than a mark?** The peer can't know of the mark, so devices have to repeat it in every push of that word. One that was written to send it only once needs updating. A word that was shared before it was marked can be shared again, from the backup or by a colleague's forget, until the mark is pushed again.
 - **Can a mark be taken off?** No, since the spec says "never".
 - **Is a word its spelling?** It's a reading together with a spelling, so the same spelling under another reading needs a mark, or a forget, of its own.
 
@@ -16,7 +17,7 @@
 6. The office can't drown out my own clear habit.
 
 ## Other rules
-- A word is shared until its mark reaches the peer, so a laptop that hasn't heard of an unsent mark can share it meanwhile.
+- A word is shared until its mark reaches the peer, so a laptop that hasn't heard of the mark can share it if the mark is unsent, or lost in a restore.
 - A forget also cancels uses that the forgetter saw before their typist made the word private.
 - Cursors and ids show colleagues how many hidden changes there have been, and when, but not whose, or to what. They see the id of each shared habit that's withdrawn, so one who held it can tell that it became private.
 - Private words take time and room like any others, so they can slow a colleague's request, or help to fill the peer.

@@ -25,6 +25,29 @@ fn with_server(scene: fn()) {
   )
 }
 
+fn back_up() -> List<(Text, List<u8>)> {
+  scenarios.send_sigterm()
+  backup = scenarios.main_host()
+    .edit_disk(disk => disk.files.filter_map((path, bytes) => if path.starts_with("data/") {
+      (path, bytes)
+    } else {
+      none
+    }))
+
+  start([])
+  backup
+}
+
+fn restore(backup: List<(Text, List<u8>)>) {
+  scenarios.kill()
+  scenarios.main_host().edit_disk(disk => {
+    disk.files.retain((path, _) => not path.starts_with("data/"))
+    for (path, bytes) in backup { disk.files[path] = bytes }
+  })
+
+  start([])
+}
+
 fn hello(token: Str) -> Text {
   json.object().put("type", "hello").put("token", token).finish()
 }
@@ -406,6 +429,40 @@ test "whatever fails, a word is never saved without the mark that was pushed wit
     power_loss()
     start([])
     expect ranked("ann/pc") == "寛治=2+0"
+    expect ranked("bob/pc") == ""
+  })
+}
+
+test "a word stays private after a restore that loses its mark, if each push repeats the mark" {
+  with_server(() => {
+    expect push("ann/pc", [use("漢字", 1)]) == saved
+    backup = back_up()
+    expect push("ann/pc", [use("寛治", 1), mark_private("寛治")]) == saved
+    own = pull("ann/laptop")
+
+    restore(backup)
+    expect ranked("ann/pc") == "漢字=1+0"
+    next = if each(true, false) { use("寛治", 2) } else { own.forget("寛治")[0] }
+    expect push("ann/laptop", [next, mark_private("寛治")]) == saved
+    expect ranked("bob/pc") == "漢字=0+1"
+    page = pull("bob/pc")
+    expect page.summary() == "漢字 ann/pc=1" and page.withdrawn.is_empty()
+    expect code_of(ask("ann/laptop", pull_line(own.cursor))) == "bad_cursor"
+  })
+}
+
+test "a restore shares a word again only until its mark is pushed again" {
+  with_server(() => {
+    expect push("ann/pc", [use("寛治", 1)]) == saved
+    backup = back_up()
+    expect push("ann/pc", [mark_private("寛治")]) == saved
+
+    restore(backup)
+    exposed = pull("bob/pc")
+    expect exposed.summary() == "寛治 ann/pc=1"
+    expect push("ann/pc", [use("寛治", 2), mark_private("寛治")]) == saved
+    page = pull("bob/pc", exposed.cursor)
+    expect page.habits.is_empty() and page.withdrawn == [exposed.habits[0].id]
     expect ranked("bob/pc") == ""
   })
 }

@@ -116,7 +116,26 @@ pub fn private_push_shows_nothing(
   prove every change in changes { dictionary.level(change.key, :mark) == 1 }
 }
 
-// Nor does the viewer learn anything from the effects of a change of their own. They can only name
+// A push that has a word's mark leaves that word hidden, whatever the dictionary had before. So a
+// device that repeats its marks is safe from a restore that it hasn't heard of.
+pub fn repeated_mark_hides_word(
+  edit dictionary: Dictionary,
+  sender: Name,
+  changes: [Change],
+  key: HabitKey,
+) {
+  proved require changes.has(Change { key, action: :mark_private })
+  claim if succeeds {
+    every viewer: Name {
+      viewer == key.1 or dictionary.visible_entry(viewer, key) is none
+    }
+  }
+
+  dictionary.apply_all(sender, changes)
+  prove dictionary.level(key, :mark) == 1
+}
+
+// The viewer learns nothing from the effects of a change of their own. They can only name
 // a colleague's habit if they've been shown it, so both dictionaries have it or neither does.
 pub fn own_change_shows_nothing(
   edit one: Dictionary,
