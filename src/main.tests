@@ -3,13 +3,13 @@ import json
 import tasks
 import server/scenarios { checkpoint, power_loss, send_sigterm, start, stored_rows, write_bytes }
 import ./protocol { Forget, Page, Reply, Tally }
+import ./scene {
+  ask, back_up, code_of, hello, pull, pull_line, push, push_line, restore, saved, token_of,
+}
 
 with scenarios
 
 const devices: List<Text> = ["ann/pc", "ann/laptop", "bob/pc", "cho/pc"]
-const saved = `{"type":"saved"}`
-
-fn token_of(device: Str) -> Text { "the-secret-token-of-{device}" }
 
 fn with_server(scene: fn()) {
   tokens = devices.map(device => "{device}:{token_of(device)}").join(",")
@@ -25,50 +25,6 @@ fn with_server(scene: fn()) {
   )
 }
 
-fn back_up() -> List<(Text, List<u8>)> {
-  scenarios.send_sigterm()
-  backup = scenarios.main_host()
-    .edit_disk(disk => disk.files.filter_map((path, bytes) => if path.starts_with("data/") {
-      (path, bytes)
-    } else {
-      none
-    }))
-
-  start([])
-  backup
-}
-
-fn restore(backup: List<(Text, List<u8>)>) {
-  scenarios.kill()
-  scenarios.main_host().edit_disk(disk => {
-    disk.files.retain((path, _) => not path.starts_with("data/"))
-    for (path, bytes) in backup { disk.files[path] = bytes }
-  })
-
-  start([])
-}
-
-fn hello(token: Str) -> Text {
-  json.object().put("type", "hello").put("token", token).finish()
-}
-
-// Connects as the device, sends the lines, and returns the replies that follow the welcome.
-fn ask(device: Str, lines: Str) -> Text {
-  reply = scenarios.write_bytes_until(
-    device,
-    "{hello(token_of(device))}\n{lines}\n",
-    10s,
-    so_far => so_far.bytes().count(byte => byte == '\n') > lines.lines().size,
-  )
-  scenarios.close(device)
-  (_, rest) = reply.bytes().utf8_lossy().cut('\n')
-  (rest else "").trim_end()
-}
-
-fn push_line(changes: [Text]) -> Text { `{"type":"push","changes":[` + changes.join(",") + "]}" }
-
-fn push(device: Str, changes: [Text]) -> Text { ask(device, push_line(changes)) }
-
 fn change(kind: Str, spelling: Str) -> json.Writer {
   json.object().put("type", kind).put("reading", "かんじ").put("spelling", spelling)
 }
@@ -82,13 +38,6 @@ fn ranked(device: Str) -> Text {
   reply = json.decode<Reply>(ask(device, `{"type":"rank","reading":"かんじ"}`))
   :ranking(ranking) = reply else panic("that isn't a ranking")
   ranking.candidates.map(it => "{it.spelling}={it.personal}+{it.office}").join(" ")
-}
-
-fn pull_line(after: Text?) -> Text { json.encode(protocol.Request.pull(protocol.Pull { after })) }
-
-fn pull(device: Str, after: Text? = none) -> Page {
-  :changes(page) = json.decode<Reply>(ask(device, pull_line(after))) else panic("that isn't a page")
-  page
 }
 
 fn Tally.counts(self) -> Text {
@@ -121,8 +70,6 @@ fn Page.forgets(self, spelling: Str) -> List<Forget> {
 fn Forget.json(self) -> Text { json.encode(protocol.Change.forget(self)) }
 
 fn Page.forget(self, spelling: Str) -> List<Text> { @forgets(spelling).map(it => it.json()) }
-
-fn code_of(reply: Str) -> Text { json.parse(reply).at("code").text() }
 
 // ## Connections
 

@@ -1,23 +1,10 @@
-// Plays a small office against the dictionary, and compares it with a model of the spec's words.
-// The model has no counters. It keeps each use as a separate event, and sets of those.
+// Plays a small office against the dictionary, and compares it with the model.
 import random
 import ./dictionary { Change, Dictionary, HabitId, PageLimits, Update, Version }
 import ./habit
-import ./names { Name, WordText }
-import ./ranking { Usage }
-
-table Machine | typist: Name | label: Name {
-  ann_pc      | "ann"        | "pc"
-  ann_laptop  | "ann"        | "laptop"
-  bob_pc      | "bob"        | "pc"
-}
-
-table Word  | spelling: WordText {
-  kanji     | "漢字"
-  secretary | "幹事"
-}
-
-const reading: WordText = "かんじ"
+import ./model { Facts, Machine, Use, Word, count_of, readings }
+import ./names { Name }
+import ./ranking
 
 type Step =
   | choose(Machine, Word)
@@ -26,20 +13,6 @@ type Step =
   | deliver(u8)  // Any push that has been written so far arrives, perhaps not for the first time.
   | deliver_latest
   | pull(Machine)
-
-// The `number`th time that a word was chosen on a machine.
-data Use { machine: Machine, word: Word, number: Int }
-
-// What the model knows, at the peer or in a push.
-data Facts {
-  uses: Set<Use> = Set(),
-  cancelled: Set<Use> = Set(),
-  private: Set<(Name, Word)> = Set(),
-}
-
-fn Facts.shows(self, viewer: Name, use: Use) -> Bool {
-  use.machine.typist == viewer or not @private.has((use.machine.typist, use.word))
-}
 
 data Push { sender: Machine, changes: List<Change>, facts: Facts }
 
@@ -58,11 +31,7 @@ data Office {
 }
 
 fn change_to(machine: Machine, word: Word, action: habit.Edit) -> Change {
-  Change { key: (reading, machine.typist, word.spelling), action }
-}
-
-fn count_of(uses: Set<Use>, machine: Machine, word: Word) -> habit.Count {
-  habit.Count(uses.count(use => use.machine == machine and use.word == word))
+  Change { key: (word.reading, machine.typist, word.spelling), action }
 }
 
 fn Office.take_step(edit self, step: Step) {
@@ -103,9 +72,7 @@ fn Office.deliver(edit self, index: Int) {
     panic("this office is far below its quotas")
   }
 
-  @model.uses.add_all(push.facts.uses)
-  @model.cancelled.add_all(push.facts.cancelled)
-  @model.private.add_all(push.facts.private)
+  @model.add(push.facts)
 }
 
 // Catches up in small pages, and checks that the machine then has all that it may see, and no more.
@@ -124,8 +91,8 @@ fn Office.pull(edit self, machine: Machine) {
 
   for user in Machine.all {
     for word in Word.all {
-      update =
-        computer.replica.values().first_where(it => it.key == (reading, user.typist, word.spelling))
+      update = computer.replica.values()
+        .first_where(it => it.key == (word.reading, user.typist, word.spelling))
       tally = update?.habit.tally(user.label) else habit.Tally {}
       expect tally.uses == count_of(shown, user, word)
       expect tally.forgotten == count_of(shown.intersection(@model.cancelled), user, word)
@@ -133,22 +100,16 @@ fn Office.pull(edit self, machine: Machine) {
   }
 }
 
-fn Office.expect_usages_match(self, viewer: Name) {
-  var expected = Map<WordText, Usage>()
-  for use in @model.uses {
-    if @model.cancelled.has(use) or not @model.shows(viewer, use) { continue }
-    edit usage = expected.get_or_insert(use.word.spelling, Usage {})
-    if use.machine.typist == viewer { usage.personal += 1 } else { usage.office += 1 }
-  }
-
-  expect @peer.usages(viewer, reading) == expected
-}
-
 test "the peer and every device that catches up agree with the model" (steps: List<Step>) {
   var office = Office {}
   for step in steps {
     office.take_step(step)
-    for viewer in ["ann", "bob", "cho"] { office.expect_usages_match(Name(viewer)) }
+    for viewer in ["ann", "bob", "cho"] {
+      for reading in readings {
+        expect office.peer.usages(Name(viewer), reading)
+          == office.model.usages(Name(viewer), reading)
+      }
+    }
   }
 
   for index in 0..office.pushes.size { office.deliver(index) }
@@ -165,6 +126,7 @@ test "shuffled pushes give the same rankings" (steps: List<Step>, seed: u64) {
   rng.shuffle(edit changes)
   other.apply_all("ann", changes)
   viewer = Name(each("ann", "bob", "cho"))
+  reading = each(readings)
   expect ranking.rank(other.usages(viewer, reading))
     == ranking.rank(office.peer.usages(viewer, reading))
 }

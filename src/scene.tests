@@ -1,0 +1,67 @@
+// What a device or an operator does in a scene.
+import json
+import server/scenarios { start }
+import ./protocol { Page, Reply }
+
+pub const saved = `{"type":"saved"}`
+
+pub fn token_of(device: Str) -> Text { "the-secret-token-of-{device}" }
+
+pub type Backup = List<(Text, List<u8>)>
+
+pub fn back_up() -> Backup {
+  scenarios.send_sigterm()
+  backup = scenarios.main_host()
+    .edit_disk(disk => disk.files.filter_map((path, bytes) => if path.starts_with("data/") {
+      (path, bytes)
+    } else {
+      none
+    }))
+
+  start([])
+  backup
+}
+
+pub fn restore(backup: Backup) {
+  scenarios.kill()
+  scenarios.main_host().edit_disk(disk => {
+    disk.files.retain((path, _) => not path.starts_with("data/"))
+    for (path, bytes) in backup { disk.files[path] = bytes }
+  })
+
+  start([])
+}
+
+pub fn hello(token: Str) -> Text {
+  json.object().put("type", "hello").put("token", token).finish()
+}
+
+// Connects as the device, sends the lines, and returns the replies that follow the welcome.
+pub fn ask(device: Str, lines: Str) -> Text {
+  reply = scenarios.write_bytes_until(
+    device,
+    "{hello(token_of(device))}\n{lines}\n",
+    10s,
+    so_far => so_far.bytes().count(byte => byte == '\n') > lines.lines().size,
+  )
+  scenarios.close(device)
+  (_, rest) = reply.bytes().utf8_lossy().cut('\n')
+  (rest else "").trim_end()
+}
+
+pub fn push_line(changes: [Text]) -> Text {
+  `{"type":"push","changes":[` + changes.join(",") + "]}"
+}
+
+pub fn push(device: Str, changes: [Text]) -> Text { ask(device, push_line(changes)) }
+
+pub fn pull_line(after: Text?) -> Text {
+  json.encode(protocol.Request.pull(protocol.Pull { after }))
+}
+
+pub fn pull(device: Str, after: Text? = none) -> Page {
+  :changes(page) = json.decode<Reply>(ask(device, pull_line(after))) else panic("that isn't a page")
+  page
+}
+
+pub fn code_of(reply: Str) -> Text { json.parse(reply).at("code").text() }
