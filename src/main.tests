@@ -2,6 +2,7 @@
 import json
 import tasks
 import server/scenarios { checkpoint, power_loss, send_sigterm, start, stored_rows, write_bytes }
+import ./devices as drawn
 import ./protocol { Forget, Page, Reply, Tally }
 import ./scene {
   ask, back_up, code_of, hello, pull, pull_line, push, push_line, restore, saved, token_of,
@@ -460,4 +461,13 @@ test "with a full disk, a push is refused and reads go on" {
     expect ranked("ann/pc") == "寛治=1+0"
     expect ranked("bob/pc") == ""
   })
+}
+
+// ## Drawn offices
+
+test "devices that follow README.md agree with the model, in any order" (
+  steps: drawn.Steps,
+  seed: u64,
+) {
+  with_server(() => drawn.play(steps, seed))
 }

@@ -1,0 +1,230 @@
+// Devices that follow README.md, and talk to the real peer in a scene. They keep their own cursors,
+// receipts and marks, and every reply is compared with the model.
+import json
+import random
+import server/scenarios
+import ./model { Facts, Machine, Use, Word, count_of, readings }
+import ./names { Name, WordText }
+import ./protocol { Change, Forget, Private, Reply, Request }
+import ./ranking { Candidate }
+import ./scene { Backup, ask }
+
+type Action = choose | forget | mark_private
+
+pub type Step =
+  | act(Machine, Word, Action)          // It pushes at once, and hasn't necessarily caught up.
+  | act_offline(Machine, Word, Action)  // It writes the push, and doesn't send it yet.
+  | deliver(u8)                         // Any push arrives, perhaps not for the first time.
+  | catch_up(Machine)
+  | power_loss
+  | back_up
+  | restore
+
+pub type Steps = List<Step> where it.size <= 24
+
+data Push { sender: Machine, changes: List<Change>, facts: Facts }
+
+// `known` is the model's idea of the machine, and the rest is what a real one would keep.
+data Computer {
+  known: Set<Use> = Set(),
+  marks: Set<Word> = Set(),
+  replica: Map<Int, protocol.Habit> = Map(),
+  cursor: Text? = none,
+}
+
+data Office {
+  model: Facts = Facts {},
+  computers: List<Computer> = Machine.all.map(_ => Computer {}),
+  pushes: List<Push> = [],
+  backup: (Backup, Facts),
+  has_restored: Bool = false,
+}
+
+fn name_of(machine: Machine) -> Text { "{machine.typist}/{machine.label}" }
+
+fn is_for(habit: protocol.Habit, word: Word) -> Bool {
+  habit.reading == word.reading and habit.spelling == word.spelling
+}
+
+// ## Pushing
+
+fn Computer.write_push(edit self, machine: Machine, word: Word, action: Action) -> Push {
+  reading = names.Reading(word.reading)
+  spelling = names.Spelling(word.spelling)
+  var push = Push { sender: machine, changes: [], facts: Facts {} }
+  match action {
+    :choose => {
+      @known.add(Use { machine, word, number: count_of(@known, machine, word) })
+      count = count_of(@known, machine, word)
+      push.changes.push(:use(protocol.Use { reading, spelling, count }))
+      push.facts.uses = @known.filter(use => use.machine == machine and use.word == word)
+    }
+    :forget => {
+      own = Forget {
+        reading,
+        spelling,
+        typist: machine.typist,
+        device: machine.label,
+        count: count_of(@known, machine, word),
+        receipt: none,
+      }
+
+      push.changes.push(:forget(own))
+      for habit in @replica.values().filter(habit => is_for(habit, word)) {
+        for tally in habit.tallies {
+          push.changes.push(:forget(Forget {
+            ..own,
+            typist: habit.typist,
+            device: tally.device,
+            count: tally.uses,
+            receipt: tally.receipt,
+          }))
+        }
+      }
+
+      seen = @known.filter(use => use.word == word)
+      push.facts = Facts { uses: seen, cancelled: seen }
+    }
+    :mark_private => { @marks.add(word) }
+  }
+
+  if @marks.has(word) {
+    push.changes.push(:private(Private { reading, spelling }))
+    push.facts.private.add((machine.typist, word))
+  }
+
+  push
+}
+
+fn send(push: Push) {
+  line = json.encode(Request.push(protocol.Push { changes: protocol.Changes(push.changes) }))
+  expect ask(name_of(push.sender), line) == scene.saved
+}
+
+fn Office.deliver(edit self, push: Push) {
+  send(push)
+  @model.add(push.facts)
+}
+
+// ## Pulling and ranking
+
+// Afterward the machine has to have all that it may see, and no more.
+fn Office.catch_up(edit self, machine: Machine) {
+  loop {
+    reply = ask(name_of(machine), scene.pull_line(@computers[Int(machine)].cursor))
+    :changes(page) = json.decode<Reply>(reply) else {
+      expect scene.code_of(reply) == "bad_cursor" and @has_restored
+      @recover(machine)
+      continue
+    }
+
+    edit computer = @computers[Int(machine)]
+    for habit in page.habits { computer.replica[habit.id] = habit }
+    for id in page.withdrawn { computer.replica.swap_remove(id) }
+    computer.cursor = page.cursor
+    if not page.more { break }
+  }
+
+  shown = @model.uses.filter(use => @model.shows(machine.typist, use))
+  edit computer = @computers[Int(machine)]
+  computer.known.retain(use => use.machine == machine)
+  computer.known.add_all(shown)
+  for word in Word.all {
+    for user in Machine.all {
+      habit =
+        computer.replica.values().first_where(it => is_for(it, word) and it.typist == user.typist)
+      tally = habit?.tallies.first_where(it => it.device == user.label)
+      expect (tally?.uses else 0) == count_of(shown, user, word)
+      expect (tally?.forgotten else 0) == count_of(shown.intersection(@model.cancelled), user, word)
+
+      is_private = @model.private.has((user.typist, word))
+      if user.typist == machine.typist {
+        expect (habit?.private else false) == is_private
+        if is_private { computer.marks.add(word) }
+      } else if is_private {
+        expect habit is none
+      }
+    }
+  }
+}
+
+// What README.md says to do after `bad_cursor`.
+fn Office.recover(edit self, machine: Machine) {
+  for word in copy @computers[Int(machine)].marks {
+    @deliver(@computers[Int(machine)].write_push(machine, word, :mark_private))
+  }
+
+  for push in @pushes.filter(push => push.sender == machine) { @deliver(push) }
+  @computers[Int(machine)].replica.clear()
+  @computers[Int(machine)].cursor = none
+}
+
+// README.md's formula, on the model's counts.
+fn expected_ranking(facts: Facts, viewer: Name, reading: WordText) -> List<Candidate> {
+  usages = facts.usages(viewer, reading)
+  total = max(usages.values().sum(usage => usage.office), 1)
+  usages
+    .map((spelling, it) => Candidate {
+      spelling,
+      score: 1_000 * it.personal + 10_000 * it.office / total,
+      personal: it.personal,
+      office: it.office,
+    })
+    .sorted_by(it => (-it.score, -it.personal, -it.office, it.spelling[..]))
+}
+
+fn Office.expect_rankings_match(self, typist: Name) {
+  for reading in readings {
+    line = json.encode(Request.rank(protocol.Rank { reading: names.Reading(reading) }))
+    expected = protocol.Ranking { candidates: expected_ranking(@model, typist, reading) }
+    expect ask("{typist}/pc", line) == json.encode(Reply.ranking(expected))
+  }
+}
+
+// ## Playing
+
+fn Office.take_step(edit self, step: Step) {
+  match step {
+    :act(machine, word, action) => {
+      @take_offline_step(machine, word, action)
+      @deliver(@pushes[@pushes.size - 1])
+    }
+    :act_offline(machine, word, action) => @take_offline_step(machine, word, action)
+    :deliver(n) => if not @pushes.is_empty() { @deliver(@pushes[Int(n) % @pushes.size]) }
+    :catch_up(machine) => {
+      @catch_up(machine)
+      @expect_rankings_match(machine.typist)
+    }
+    :power_loss => {
+      scenarios.power_loss()
+      scenarios.start([])
+    }
+    :back_up => @backup = (scene.back_up(), @model)
+    :restore => {
+      scene.restore(@backup.0)
+      @model = @backup.1
+      @has_restored = true
+    }
+  }
+}
+
+fn Office.take_offline_step(edit self, machine: Machine, word: Word, action: Action) {
+  @pushes.push(@computers[Int(machine)].write_push(machine, word, action))
+}
+
+// Takes the steps, and then sends every push to an empty peer in the order that `seed` gives.
+pub fn play(steps: [Step], seed: u64) {
+  var office = Office { backup: (scene.back_up(), Facts {}) }
+  for step in steps { office.take_step(step) }
+  for machine in Machine.all { office.catch_up(machine) }
+
+  var pushes = copy office.pushes, rng = random.new(seed)
+  for push in pushes { office.deliver(push) }
+  for machine in Machine.all { office.catch_up(machine) }
+  for typist in ["ann", "bob", "cho"] { office.expect_rankings_match(Name(typist)) }
+
+  scenarios.start(["DATA=empty"])
+  rng.shuffle(edit pushes)
+  for push in pushes { send(push) }
+  for typist in ["ann", "bob", "cho"] { office.expect_rankings_match(Name(typist)) }
+}
