@@ -7,6 +7,7 @@ import ./protocol { Forget, Page, Reply, Tally }
 import ./scene {
   ask, back_up, code_of, hello, pull, pull_line, push, push_line, restore, saved, token_of,
 }
+import ./worlds
 
 with scenarios
 
@@ -470,4 +471,10 @@ test "devices that follow README.md agree with the model, in any order" (
   seed: u64,
 ) {
   with_server(() => drawn.play(steps, seed))
+}
+
+test "nothing that Bob is sent depends on his colleagues' private words" (steps: worlds.Steps) {
+  with_server(() => {
+    expect worlds.play(steps, is_first: true) == worlds.play(steps, is_first: false)
+  })
 }

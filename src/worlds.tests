@@ -1,0 +1,132 @@
+// Plays one office in two worlds that differ only in its private words, and records what Bob is
+// sent in each. The library's two_worlds doesn't compare raw connections.
+import json
+import server/scenarios
+import ./model { Word, readings }
+import ./names { Reading, Spelling }
+import ./protocol { Change, Forget, Private, Reply, Request }
+import ./scene { ask }
+import ./habit
+
+type Colleague = ann | cho
+
+// Each is one hidden change, since Bob may know how many there are. If the word is new it's marked,
+// and otherwise it's used or forgotten.
+data Secret { typist: Colleague, word: Word, forgets: Bool }
+
+pub type Step =
+  | secretly(first_world: Secret, second_world: Secret)
+  | share(Word)     // Ann uses the word, which is shared unless it has been withdrawn.
+  | withdraw(Word)  // Ann marks it.
+  | bob_uses(Word)
+  | bob_forgets  // He forgets all that he has ever been shown, including withdrawn words.
+  | bob_looks
+
+pub type Steps = List<Step> where it.size <= 24
+
+data World {
+  counts: Map<(Text, Word), Int> = Map(),  // each typist's words, with their uses
+  marked: Set<(Text, Word)> = Set(),
+  bobs_forgets: List<Change> = [],
+  sent_to_bob: List<Text> = [],
+}
+
+fn World.ask_as_bob(edit self, request: Request) -> Reply {
+  line = ask("bob/pc", json.encode(request))
+  reply = json.decode<Reply>(line)
+
+  // The id of the run differs between worlds, and has nothing to do with the words.
+  @sent_to_bob.push(
+    if reply is :changes(page) { line.replace(page.cursor.cut('@').1 else "", "") } else { line }
+  )
+  reply
+}
+
+fn World.push(edit self, typist: Str, changes: List<Change>) {
+  request = Request.push(protocol.Push { changes: protocol.Changes(changes) })
+  if typist == "bob" {
+    _ = @ask_as_bob(request)
+  } else {
+    expect ask("{typist}/pc", json.encode(request)) == scene.saved
+  }
+}
+
+fn World.use(edit self, typist: Text, word: Word, forgets: Bool = false) {
+  @counts.increment((typist, word))
+  count = habit.Count(@counts[(typist, word)])
+  (reading, spelling) = (Reading(word.reading), Spelling(word.spelling))
+  change: Change = if forgets {
+    :forget(Forget {
+      reading,
+      spelling,
+      typist: names.Name(typist),
+      device: "pc",
+      count,
+      receipt: none,
+    })
+  } else {
+    :use(protocol.Use { reading, spelling, count })
+  }
+
+  @push(typist, [change])
+}
+
+fn World.mark(edit self, typist: Text, word: Word) {
+  @marked.add((typist, word))
+  @push(typist, [
+    :private(Private { reading: Reading(word.reading), spelling: Spelling(word.spelling) }),
+  ])
+}
+
+fn World.look(edit self) {
+  :changes(page) = @ask_as_bob(:pull(protocol.Pull { after: none })) else panic("that isn't a page")
+  for habit in page.habits {
+    for tally in habit.tallies {
+      @bobs_forgets.push_unique(:forget(Forget {
+        reading: Reading(habit.reading),
+        spelling: Spelling(habit.spelling),
+        typist: habit.typist,
+        device: tally.device,
+        count: tally.uses,
+        receipt: tally.receipt,
+      }))
+    }
+  }
+
+  for reading in readings {
+    _ = @ask_as_bob(:rank(protocol.Rank { reading: Reading(reading) }))
+  }
+}
+
+fn World.take_step(edit self, step: Step, is_first: Bool) {
+  match step {
+    :secretly(first, second) => {
+      secret = if is_first { first } else { second }
+
+      // Ann's words are only secret once she has withdrawn them. All of Cho's are.
+      is_anns = secret.typist is :ann and @marked.has(("ann", secret.word))
+      typist: Text = if is_anns { "ann" } else { "cho" }
+      if @marked.has((typist, secret.word)) {
+        @use(typist, secret.word, secret.forgets)
+      } else {
+        @mark(typist, secret.word)
+      }
+    }
+    :share(word) => @use("ann", word)
+    :withdraw(word) => @mark("ann", word)
+    :bob_uses(word) => @use("bob", word)
+    :bob_forgets => @push("bob", @bobs_forgets)
+    :bob_looks => @look()
+  }
+}
+
+// Returns every reply that Bob gets from a new peer.
+pub fn play(steps: [Step], is_first: Bool) -> List<Text> {
+  scenarios.start(["DATA=world-{is_first}"])
+  var world = World {}
+
+  // So that Bob starts with a receipt for a withdrawn word.
+  opening: List<Step> = [:share(:kanji), :bob_looks, :withdraw(:kanji)]
+  for step in opening + steps + [:bob_looks] { world.take_step(step, is_first) }
+  world.sent_to_bob
+}
