@@ -29,3 +29,14 @@ test "a made-up cursor is refused" {
   cursor = each("", "1", "@a", "1@", "-1@a", "4@a", "1@b", "99999999999999999999@a")
   expect runs.version_at(cursor, 3) is none
 }
+
+test "a cursor reads back as its version, unless the feed isn't that long" (
+  id: Text,
+  version: Version,
+  latest: Version,
+) {
+  var runs = Runs()
+  runs.begin(id, 0)
+  expected: Version? = if version <= latest { version } else { none }
+  expect runs.version_at(runs.cursor_at(version), latest) == expected
+}

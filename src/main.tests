@@ -268,6 +268,15 @@ test "a device can't forget uses that it hasn't been shown" {
   })
 }
 
+test "a receipt doesn't fit a word that has the same letters, divided differently" {
+  with_server(() => {
+    expect push("bob/pc", [use("幹 事", 2)]) == saved
+    seen = pull("ann/pc").forgets("幹 事")[0]
+    forged = Forget { ..seen, reading: "かんじ 幹", spelling: "事" }
+    expect code_of(push("ann/pc", [forged.json()])) == "bad_receipt"
+  })
+}
+
 test "a device needs no receipt to forget its own uses, even those it hasn't pushed" {
   with_server(() => {
     own = Forget {
