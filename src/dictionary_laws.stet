@@ -1,4 +1,4 @@
-// The terms that the dictionary's claims use, and the proof that the order of changes doesn't
+// The terms that the claims about merging use, and the proof that the order of changes doesn't
 // matter.
 part of dictionary
 
