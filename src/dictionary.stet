@@ -59,6 +59,7 @@ pub fn Dictionary.apply_all(edit self, sender: Name, changes: [Change], quota: Q
     }
   }
 
+  // Nothing is undone, and the feed tells of whatever has changed.
   claim @builds_on(old self)
   claim if (old self).is_valid() { @is_valid() and @announces_all_since(old self) }
 
@@ -73,6 +74,7 @@ pub fn Dictionary.apply_all(edit self, sender: Name, changes: [Change], quota: Q
   // A quota never stops a word that's already here from being forgotten or hidden.
   claim if changes.all(change => (old @habits).row(change.key) is not none) { succeeds }
 
+  // Only the sender's own words decide whether the push is refused.
   claim fails == (old self).goes_over(sender, changes, quota)
 
   published = @latest
@@ -84,8 +86,8 @@ pub fn Dictionary.apply_all(edit self, sender: Name, changes: [Change], quota: Q
     }
 
     invariant every key: HabitKey { @keeps(old self, key) }
-    invariant if (old self).is_valid() { @is_valid() and @announces_all_since(old self) }
-    invariant if (old self).is_valid() { @withdraws_only_what_was_shared(old self) }
+
+    // No change so far has met a full quota, and the sender's counts have followed their new words.
     invariant not (old self).goes_over(sender, changes[..done], quota)
     invariant words
       == (old self).word_count(sender) + (old self).new_words(sender, changes[..done]).size
@@ -123,6 +125,8 @@ fn Dictionary.apply(edit self, sender: Name, change: Change, published: Version)
     == ((old @habits).row(change.key) is none and not change.action.says_something())
   claim @keeps(old self, change.key)
   claim if (old self).is_valid() { @is_valid() }
+
+  // `start` is the dictionary as it was before the push.
   claim every start: Dictionary {
     if start.is_valid()
         and start.latest == published
@@ -221,6 +225,7 @@ pub fn Dictionary.changes(
   // Each page moves on, until the device has caught up.
   claim result.through <= @latest and (after < result.through or result.through == @latest)
 
+  // This says exactly what the page is, for the proofs that compare two of them.
   claim @is_next_page(result, viewer, after, limits)
 
   last = min(after + limits.versions, @latest)

@@ -93,9 +93,4 @@ proof fn next_is_no_worse(
   spec rival = first[next]
   prove other.get(rival.spelling) is some(usage)
     and rival.standing() == standing_of(rival.spelling, usage, office_uses(other))
-  if second.find_where(it => it.spelling == rival.spelling) is some(at) {
-    prove second[at] == rival
-    prove if at < next { first[at].standing().beats(rival.standing()) }
-    prove at >= next
-  }
 }

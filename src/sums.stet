@@ -23,7 +23,6 @@ pub proof fn ignores_order_and_zeros<T: Exact>(a: [T], b: [T], amount: fn(T) -> 
   if a.last() is some(last) {
     if b.find_where(y => identical(y, last)) is some(at) {
       ignores_order_and_zeros(a[..a.size - 1], b.without(at), amount)
-      sum_without(b, at, amount)
     } else {
       ignores_order_and_zeros(a[..a.size - 1], b, amount)
     }

@@ -122,7 +122,6 @@ proof fn totals_agree(one: Dictionary, other: Dictionary, cell: Cell) {
   }
 
   sums.ignores_order_and_zeros(one.keys(), other.keys(), key => one.share(key, cell))
-  sum_same(other.keys(), key => one.share(key, cell), key => other.share(key, cell))
 }
 
 proof fn shares_agree(one: Dictionary, other: Dictionary, key: HabitKey, cell: Cell) {
