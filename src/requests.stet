@@ -36,7 +36,13 @@ fn carry_out(signer: Signer, caller: Device, request: Request) -> Reply {
     viewer == caller.typist and request is :rank(rank) and reading == rank.reading
   }
 
-  // A ranking is made from those counts, and is sent as it's made.
+  // A pull is answered with the page after its own cursor.
+  claim if succeeds and request is :pull(pull) {
+    result is :changes(sent)
+      and any page_after(cursor: cursor) returned page { cursor == pull.after and page == sent }
+  }
+
+  // A ranking is made from the dictionary's counts, and is sent as it's made.
   claim before ranking.rank(usages) {
     any Dictionary.usages returned counts { identical(counts, usages) }
   }
