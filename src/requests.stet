@@ -3,17 +3,46 @@ import error
 import server/rules
 import server/saved_state
 import ./cursors { Runs }
-import ./dictionary { Change, Dictionary, HabitKey, OverQuota, Update }
+import ./dictionary { Change, Dictionary, HabitKey, OverQuota, PageLimits, Quota, Update }
 import ./names { Device }
-import ./protocol { Ranking, Refusal, Reply, Request }
+import ./protocol { Code, Ranking, Refusal, Reply, Request }
 import ./ranking
 import ./receipts { Signer }
 import ./state { database }
 
+// Why a request can be refused. The wording is fixed, so that it can't name a word.
+table Reason | code: Code   | message: Str {
+  no_receipt | :bad_receipt | "a forget needs the receipt for its count"
+  over_quota | :over_quota  | "the typist has too many words"
+  bad_cursor | :bad_cursor  | "push everything again, and pull from the start"
+  not_saved  | :unavailable | "the push may not have been saved"
+  no_key     | :unavailable | "receipts can't be signed or checked"
+}
+
 pub fn answer(signer: Signer, caller: Device, request: Request) -> Reply fails Refusal {
-  carry_out(signer, caller, request) catch receipts.Unavailable(_) {
-    fail Refusal { code: :unavailable, message: "receipts can't be signed or checked" }
+  // The outcome of the caller's own request is passed on, with nothing added.
+  claim before carry_out(caller: device, request: asked) { device == caller and asked == request }
+  claim if succeeds {
+    any carry_out returned reply { reply == result }
   }
+
+  claim if fails Refusal(refusal) {
+    (any carry_out failed Reason(reason) { is_worded_as(refusal, reason) })
+      or (carry_out failed receipts.Unavailable(_) and is_worded_as(refusal, :no_key))
+  }
+
+  carry_out(signer, caller, request) catch failure {
+    reason: Reason = match failure {
+      Reason(given) => given
+      receipts.Unavailable(_) => :no_key
+    }
+
+    fail Refusal { code: reason.code, message: reason.message }
+  }
+}
+
+spec fn is_worded_as(refusal: Refusal, reason: Reason) -> Bool {
+  refusal.code == reason.code and refusal.message == reason.message
 }
 
 fn carry_out(signer: Signer, caller: Device, request: Request) -> Reply {
@@ -36,6 +65,10 @@ fn carry_out(signer: Signer, caller: Device, request: Request) -> Reply {
     viewer == caller.typist and request is :rank(rank) and reading == rank.reading
   }
 
+  // The limits are the same for everyone, so they can't tell of anything.
+  claim before Dictionary.apply_all(quota: quota) { quota == Quota {} }
+  claim before Dictionary.changes(limits: limits) { limits == PageLimits {} }
+
   // A pull is answered with the page after its own cursor.
   claim if succeeds and request is :pull(pull) {
     result is :changes(sent)
@@ -51,6 +84,20 @@ fn carry_out(signer: Signer, caller: Device, request: Request) -> Reply {
     result is :ranking(sent)
       and any ranking.rank returned candidates { candidates == sent.candidates }
   }
+
+  // **Privacy.** Only a receipt, a cursor, the key or a save can cause a refusal, so a ranking has
+  // none.
+  claim if request is :rank(_) { succeeds }
+  claim if fails Reason(reason) {
+    match reason {
+      :no_receipt => authorize failed Reason.no_receipt
+      :bad_cursor => Runs.version_at returned none
+      :over_quota | :not_saved => saved_state.Database.change failed
+      :no_key => false
+    }
+  }
+
+  claim if fails receipts.Unavailable(_) { Signer.issue failed or Signer.has_issued failed }
 
   match request {
     :push(push) => {
@@ -85,7 +132,8 @@ spec fn means(caller: Device, sent: protocol.Change, change: Change) -> Bool {
 fn authorize(signer: Signer, caller: Device, change: protocol.Change) -> Change {
   claim if succeeds { means(caller, change, result) }
 
-  // Only a forget of another device's uses can be refused, and its receipt decides that.
+  // Only a forget of another device's uses can be refused, and its receipt alone decides that.
+  claim never uses saved_state.Store
   claim if change is :forget(it) and (it.typist != caller.typist or it.device != caller.name) {
     if succeeds {
       Signer.has_issued(habit: result.key, device: it.device, uses: it.count) returned true
@@ -107,9 +155,7 @@ fn authorize(signer: Signer, caller: Device, change: protocol.Change) -> Change 
       has_seen = is_own
         or (forget.receipt is some(receipt)
           and signer.has_issued(receipt, key, forget.device, forget.count))
-      if not has_seen {
-        fail Refusal { code: :bad_receipt, message: "a forget needs the receipt for its count" }
-      }
+      if not has_seen { fail Reason.no_receipt }
 
       Change { key, action: :forget(forget.device, forget.count) }
     }
@@ -123,15 +169,18 @@ fn authorize(signer: Signer, caller: Device, change: protocol.Change) -> Change 
 // Saves all of the changes or none, and returns once they're on disk.
 fn save(caller: Device, changes: [Change]) {
   database.change(rules.no_caller(), (state, tx) => {
+    // Only the merge can refuse the change.
+    claim fails == Dictionary.apply_all failed
+
     // A typist can still forget or hide a word when the peer is short of room.
     if not changes.any(change => change.action is :use(_, _)) { tx.allow_when_full() }
     state.dictionary.apply_all(caller.typist, changes)
   }) catch e {
     match e {
-      OverQuota(_) => fail Refusal { code: :over_quota, message: "the typist has too many words" }
+      OverQuota(_) => fail Reason.over_quota
       error.Error(failure) => {
         Log.line("can't save a push: {failure}")
-        fail Refusal { code: :unavailable, message: "the push may not have been saved" }
+        fail Reason.not_saved
       }
     }
   }
@@ -169,10 +218,7 @@ fn page_after(signer: Signer, caller: Device, cursor: Text?) -> protocol.Page {
   latest = state.dictionary.latest
   after = match cursor {
     none => 0
-    some(text) => state.runs.version_at(text, latest) else fail Refusal {
-      code: :bad_cursor,
-      message: "push everything again, and pull from the start",
-    }
+    some(text) => state.runs.version_at(text, latest) else fail Reason.bad_cursor
   }
 
   page = state.dictionary.changes(caller.typist, after)
