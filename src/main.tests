@@ -487,3 +487,10 @@ test "nothing that Bob is sent depends on his colleagues' private words" (steps:
     expect worlds.play(steps, is_first: true) == worlds.play(steps, is_first: false)
   })
 }
+
+test "Bob is sent the same in two worlds whose private words are chosen to differ" {
+  steps = worlds.differing_steps()
+  with_server(() => {
+    expect worlds.play(steps, is_first: true) == worlds.play(steps, is_first: false)
+  })
+}

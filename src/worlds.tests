@@ -34,6 +34,7 @@ data World {
 fn World.ask_as_bob(edit self, request: Request) -> Reply {
   line = ask("bob/pc", json.encode(request))
   reply = json.decode<Reply>(line)
+  expect reply is not :error(_)  // Two worlds that both refused him would look alike too.
 
   // The id of the run differs between worlds, and has nothing to do with the words.
   @sent_to_bob.push(
@@ -118,6 +119,14 @@ fn World.take_step(edit self, step: Step, is_first: Bool) {
     :bob_forgets => @push("bob", @bobs_forgets)
     :bob_looks => @look()
   }
+}
+
+// Steps in which the worlds differ in a word, its reading, its typist or its counts.
+pub fn differing_steps() -> List<Step> {
+  first = Secret { typist: :cho, word: each(Word.secretary, Word.clipped), forgets: false }
+  second = Secret { typist: each(Colleague.all), word: :kanji, forgets: each(true, false) }
+  secret: Step = :secretly(first, second)
+  [:bob_uses(first.word), secret, :bob_looks, secret, :bob_looks, :bob_forgets]
 }
 
 // Returns every reply that Bob gets from a new peer.
