@@ -66,6 +66,9 @@ pub fn Dictionary.apply_all(edit self, sender: Name, changes: [Change], quota: Q
   // **Privacy.** Only a habit that was shared before this push is ever withdrawn.
   claim if (old self).is_valid() { @withdraws_only_what_was_shared(old self) }
 
+  // This says exactly what the push does, for the proof that compares two of them.
+  claim if succeeds and (old self).is_valid() { @comes_from(old self, sender, changes) }
+
   // A habit that the push doesn't name is left as it was, and so is its place in the feed.
   claim every key: HabitKey {
     changes.any(change => change.key == key) or identical(@habits.row(key), (old @habits).row(key))
@@ -86,6 +89,9 @@ pub fn Dictionary.apply_all(edit self, sender: Name, changes: [Change], quota: Q
     }
 
     invariant every key: HabitKey { @keeps(old self, key) }
+    invariant if (old self).is_valid() {
+      @is_valid() and @comes_from(old self, sender, changes[..done])
+    }
 
     // No change so far has met a full quota, and the sender's counts have followed their new words.
     invariant not (old self).goes_over(sender, changes[..done], quota)
@@ -124,7 +130,9 @@ fn Dictionary.apply(edit self, sender: Name, change: Change, published: Version)
   claim (@habits.row(change.key) is none)
     == ((old @habits).row(change.key) is none and not change.action.says_something())
   claim @keeps(old self, change.key)
-  claim if (old self).is_valid() { @is_valid() }
+  claim if (old self).is_valid() {
+    @is_valid() and @follows(old self, sender, change, published)
+  }
 
   // `start` is the dictionary as it was before the push.
   claim every start: Dictionary {

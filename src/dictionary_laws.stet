@@ -52,3 +52,45 @@ pub fn order_does_not_matter(
   prove every key: HabitKey { one.level(key, :mark) == other.level(key, :mark) }
   same_visible_counts_rank_alike(one, other, viewer, reading)
 }
+
+// Whether this is `start` with each of the changes merged in turn.
+spec fn Dictionary.comes_from(self, start: Dictionary, sender: Name, changes: [Change]) -> Bool {
+  last = changes.last() else return identical(self, start)
+  any midway: Dictionary {
+    midway.comes_from(start, sender, changes[..changes.size - 1])
+      and @follows(midway, sender, last, start.latest)
+  }
+}
+
+// Whether this is `before` with one change merged, and with just the notices that it calls for.
+spec fn Dictionary.follows(
+  self,
+  before: Dictionary,
+  sender: Name,
+  change: Change,
+  published: Version,
+) -> Bool {
+  opaque
+  entry = before.habits.row(change.key)
+  known = before.habit_at(change.key)
+  if not (known.merged(change.action) returns _) { return false }
+
+  merged = known.merged(change.action)
+  if merged == known and (sender == change.key.1 or not known.is_private) {
+    return identical(self, before)
+  }
+
+  withdraws =
+    merged.is_private and not known.is_private and entry is some(was) and was.id <= published
+  @latest == before.latest + (if withdraws { 2 } else { 1 })
+    and @habits.differs_only_at(before.habits, change.key)
+    and identical(
+      @habits.row(change.key),
+      some(Entry { id: entry?.id else @latest, habit: merged, version: @latest }),
+    )
+    and every viewer: Name, version: Version {
+      is_new = withdraws and version == before.latest + 1 and viewer != change.key.1
+      @withdrawal_at(viewer, version)
+        == if is_new { entry?.id } else { before.withdrawal_at(viewer, version) }
+    }
+}

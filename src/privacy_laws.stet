@@ -135,19 +135,98 @@ pub fn repeated_mark_hides_word(
   prove dictionary.level(key, :mark) == 1
 }
 
-// The viewer learns nothing from the effects of a change of their own. They can only name
-// a colleague's habit if they've been shown it, so both dictionaries have it or neither does.
-pub fn own_change_shows_nothing(
+// Whether a change to this habit is the same event in both dictionaries. Either the habit is the
+// same in both, or the viewer is changing one that both have, as when they forget a withdrawn word.
+spec fn is_no_secret(
+  one: Dictionary,
+  other: Dictionary,
+  viewer: Name,
+  sender: Name,
+  key: HabitKey,
+) -> Bool {
+  identical(one.habits.row(key), other.habits.row(key))
+    or (sender == viewer and one.habits.row(key) is not none and other.habits.row(key) is not none)
+}
+
+// Nobody's push brings a private word to light. Whatever it uses, forgets or marks, dictionaries
+// that looked alike still do, so they have the same new ids, versions and withdrawals.
+pub fn push_shows_nothing(
   edit one: Dictionary,
   edit other: Dictionary,
   viewer: Name,
+  sender: Name,
+  changes: [Change],
+) {
+  proved require one.is_valid() and other.is_valid() and look_alike(one, other, viewer)
+  proved require every change in changes { is_no_secret(one, other, viewer, sender, change.key) }
+  claim if succeeds { look_alike(one, other, viewer) }
+
+  one.apply_all(sender, changes)
+  other.apply_all(sender, changes)
+  proof pushes_agree(old one, old other, one, other, viewer, sender, changes)
+}
+
+// Whether `first` and `second` keep all that `one` and `other` had in common.
+spec fn stay_alike(
+  one: Dictionary,
+  other: Dictionary,
+  first: Dictionary,
+  second: Dictionary,
+  viewer: Name,
+  sender: Name,
+) -> Bool {
+  look_alike(first, second, viewer) and every key: HabitKey {
+    if is_no_secret(one, other, viewer, sender, key) {
+      is_no_secret(first, second, viewer, sender, key)
+    }
+  }
+}
+
+proof fn pushes_agree(
+  one: Dictionary,
+  other: Dictionary,
+  first: Dictionary,
+  second: Dictionary,
+  viewer: Name,
+  sender: Name,
+  changes: [Change],
+) {
+  require look_alike(one, other, viewer)
+  require every change in changes { is_no_secret(one, other, viewer, sender, change.key) }
+  require first.comes_from(one, sender, changes) and second.comes_from(other, sender, changes)
+  claim stay_alike(one, other, first, second, viewer, sender)
+
+  if changes.last() is some(last) {
+    spec earlier = changes[..changes.size - 1]
+    prove every a: Dictionary, b: Dictionary {
+      if a.comes_from(one, sender, earlier)
+          and b.comes_from(other, sender, earlier)
+          and first.follows(a, sender, last, one.latest)
+          and second.follows(b, sender, last, one.latest) {
+        stay_alike(one, other, first, second, viewer, sender)
+      }
+    } by {
+      pushes_agree(one, other, a, b, viewer, sender, earlier)
+      changes_agree(a, b, first, second, viewer, sender, last, one.latest)
+    }
+  }
+}
+
+proof fn changes_agree(
+  one: Dictionary,
+  other: Dictionary,
+  first: Dictionary,
+  second: Dictionary,
+  viewer: Name,
+  sender: Name,
   change: Change,
   published: Version,
 ) {
-  proved require one.is_valid() and other.is_valid() and look_alike(one, other, viewer)
-  proved require (one.habits.row(change.key) is none) == (other.habits.row(change.key) is none)
-  claim look_alike(one, other, viewer)
+  require look_alike(one, other, viewer) and is_no_secret(one, other, viewer, sender, change.key)
+  require first.follows(one, sender, change, published)
+  require second.follows(other, sender, change, published)
+  claim stay_alike(one, other, first, second, viewer, sender)
 
-  one.apply(viewer, change, published)
-  other.apply(viewer, change, published)
+  unfold first.follows(one, sender, change, published)
+  unfold second.follows(other, sender, change, published)
 }
