@@ -14,6 +14,7 @@ import server/rules
 import server/saved_state
 import ./names { Device }
 import ./receipts { Signer }
+import ./requests
 import ./state { database }
 import ./talk { Secrets }
 
@@ -48,6 +49,10 @@ fn begin_run() {
 }
 
 fn serve(address: net.Address, secrets: Secrets) {
+  // A connection has no way to the saved data that the claims about requests don't cover.
+  claim never uses saved_state.Store except [requests.answer]
+  claim never uses requests.answer except [talk.converse]
+
   has_listened = listener.serve(
     address.host,
     address.port,

@@ -214,6 +214,10 @@ fn page_after(signer: Signer, caller: Device, cursor: Text?) -> protocol.Page {
     any Dictionary.changes returned page { version == page.through }
   }
 
+  claim if succeeds {
+    any Runs.cursor_at returned made { made == result.cursor }
+  }
+
   state = database.state()
   latest = state.dictionary.latest
   after = match cursor {

@@ -31,6 +31,11 @@ pub fn handle_connection(edit connection: listener.Connection, secrets: Secrets)
 }
 
 fn converse(edit connection: listener.Connection, secrets: Secrets) {
+  // Every request is carried out as the device that signed in on this connection.
+  claim before requests.answer(caller: device) {
+    any sign_in returned signed_in { signed_in == device }
+  }
+
   if secrets.identity is some(identity) {
     connection.start_tls(socket => Tls.accept(socket, identity, [], none) is :secured)
   }
@@ -44,6 +49,11 @@ fn converse(edit connection: listener.Connection, secrets: Secrets) {
 }
 
 fn sign_in(edit connection: listener.Connection, tokens: config.Tokens) -> Device {
+  // It's the device that the token's check named.
+  claim if succeeds {
+    any auth_throttle.verify_token_text returned :valid(name) { Device.parse(name) == result }
+  }
+
   :hello(hello) = protocol.decode<Greeting>(next_line(edit connection, max_greeting_size))
   match auth_throttle.verify_token_text(connection.socket, hello.token, tokens) {
     :valid(name) => Device.parse(name) else panic("main has checked the tokens' names")
