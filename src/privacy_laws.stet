@@ -226,7 +226,4 @@ proof fn changes_agree(
   require first.follows(one, sender, change, published)
   require second.follows(other, sender, change, published)
   claim stay_alike(one, other, first, second, viewer, sender)
-
-  unfold first.follows(one, sender, change, published)
-  unfold second.follows(other, sender, change, published)
 }
