@@ -199,6 +199,19 @@ test "a cursor outlasts a restart, but not the loss of the data" {
   })
 }
 
+test "a restore between two pages is noticed, if the first one skipped a habit that had changed" {
+  with_server(() => {
+    expect push("ann/pc", List.filled_by(501, i => use("字{i}", 1))) == saved
+    backup = scene.copy_data()
+    expect push("ann/pc", [use("字0", 2)]) == saved
+    first = pull("bob/pc")
+    expect first.more and not first.habits.any(habit => habit.spelling == "字0")
+
+    restore(backup)
+    expect code_of(ask("bob/pc", pull_line(first.cursor))) == "bad_cursor"
+  })
+}
+
 // ## Forgetting
 
 test "forgotten uses don't return when an old laptop reconnects" {

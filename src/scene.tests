@@ -11,15 +11,19 @@ pub type Backup = List<(Text, List<u8>)>
 
 pub fn back_up() -> Backup {
   scenarios.send_sigterm()
-  backup = scenarios.main_host()
+  backup = copy_data()
+  start([])
+  backup
+}
+
+// A backup that doesn't stop the peer, so that its run goes on past it.
+pub fn copy_data() -> Backup {
+  scenarios.main_host()
     .edit_disk(disk => disk.files.filter_map((path, bytes) => if path.starts_with("data/") {
       (path, bytes)
     } else {
       none
     }))
-
-  start([])
-  backup
 }
 
 pub fn restore(backup: Backup) {
