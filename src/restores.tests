@@ -1,0 +1,78 @@
+// A device pulls small pages while the dictionary changes, and then the peer is restored from a
+// backup of each moment in turn.
+import ./cursors { Runs }
+import ./dictionary { Change, Dictionary, HabitId, PageLimits, Update }
+import ./habit
+import ./model { Word }
+
+type Step = use(Word) | mark_private(Word) | restart | pull_page
+
+type Steps = List<Step> where it.size <= 24
+
+data Peer { dictionary: Dictionary = Dictionary(), runs: Runs = Runs() }
+
+data Computer { replica: Map<HabitId, Update> = Map(), cursor: Text? = none }
+
+type Pulled = more | caught_up | bad_cursor
+
+fn Peer.restart(edit self, run: Str) { @runs.begin(run, @dictionary.latest) }
+
+fn Peer.push(edit self, word: Word, action: habit.Edit) {
+  @dictionary.apply_all("ann", [Change { key: (word.reading, "ann", word.spelling), action }])
+}
+
+fn Computer.pull_page(edit self, peer: Peer) -> Pulled {
+  latest = peer.dictionary.latest
+  after = match @cursor {
+    none => 0
+    some(cursor) => peer.runs.version_at(cursor, latest) else return :bad_cursor
+  }
+
+  page = peer.dictionary.changes("bob", after, PageLimits { items: 1 })
+  for update in page.updates { @replica[update.id] = update }
+  for id in page.withdrawn { @replica.swap_remove(id) }
+  @cursor = peer.runs.cursor_at(page.through)
+  if page.through < latest { :more } else { :caught_up }
+}
+
+// Returns what the device has once it has caught up, or none if its cursor is refused.
+fn Computer.catch_up(take self, peer: Peer) -> Map<HabitId, Update>? {
+  var computer = self
+  loop {
+    match computer.pull_page(peer) {
+      :more => {}
+      :caught_up => return computer.replica
+      :bad_cursor => return none
+    }
+  }
+}
+
+test "after any restore, a device is told to start again, or ends up as a new one would" (
+  steps: Steps,
+) {
+  var peer = Peer {}, computer = Computer {}
+  peer.restart("first")
+  var backups: List<Peer> = [copy peer], last_pull = 0
+  for at, step in steps {
+    match step {
+      :use(word) => peer.push(word, :use("pc", habit.Count(at + 1)))
+      :mark_private(word) => peer.push(word, :mark_private)
+      :restart => peer.restart("run-{at}")
+      :pull_page => {
+        expect computer.pull_page(peer) is not :bad_cursor
+        last_pull = backups.size
+      }
+    }
+
+    backups.push(copy peer)
+  }
+
+  for at, edit restored in backups {
+    restored.restart("restored")
+    match computer.catch_up(restored) {
+      some(replica) => expect Computer {}.catch_up(restored) == replica
+      // A backup that's newer than the cursor has lost nothing of it.
+      none => expect at < last_pull
+    }
+  }
+}
