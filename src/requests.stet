@@ -209,9 +209,11 @@ fn page_after(signer: Signer, caller: Device, cursor: Text?) -> protocol.Page {
     }
   }
 
-  // Its cursor is made for the version where the page ends.
-  claim before Runs.cursor_at(version: version) {
-    any Dictionary.changes returned page { version == page.through }
+  // Its cursor is made for where the page ends, and for the whole feed that it was read from.
+  claim before Runs.cursor_at(version: version, latest: feed_end) {
+    any Dictionary.changes(dictionary) returned page {
+      version == page.through and feed_end == dictionary.latest
+    }
   }
 
   claim if succeeds {
@@ -229,7 +231,7 @@ fn page_after(signer: Signer, caller: Device, cursor: Text?) -> protocol.Page {
   protocol.Page {
     habits: describe_all(signer, page.updates),
     withdrawn: page.withdrawn,
-    cursor: state.runs.cursor_at(page.through),
+    cursor: state.runs.cursor_at(page.through, latest),
     more: page.through < latest,
   }
 }

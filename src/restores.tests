@@ -31,7 +31,7 @@ fn Computer.pull_page(edit self, peer: Peer) -> Pulled {
   page = peer.dictionary.changes("bob", after, PageLimits { items: 1 })
   for update in page.updates { @replica[update.id] = update }
   for id in page.withdrawn { @replica.swap_remove(id) }
-  @cursor = peer.runs.cursor_at(page.through)
+  @cursor = peer.runs.cursor_at(page.through, latest)
   if page.through < latest { :more } else { :caught_up }
 }
 
