@@ -319,6 +319,23 @@ test "a forget still counts if it reaches an empty peer before the uses do" {
   })
 }
 
+test "after a restore, a device can push a forget that it only pulled" {
+  with_server(() => {
+    expect push("ann/laptop", [use("幹事", 3)]) == saved
+    backup = back_up()
+    expect push("bob/pc", pull("bob/pc").forget("幹事")) == saved
+    expect push("ann/laptop", [use("幹事", 5)]) == saved
+    pulled = pull("ann/pc")
+    expect pulled.summary() == "幹事 ann/laptop=5-3"
+
+    restore(backup)
+    forget = Forget { ..pulled.forgets("幹事")[0], count: 3 }
+    expect push("ann/pc", [forget.json()]) == saved
+    expect push("ann/laptop", [use("幹事", 5)]) == saved
+    expect ranked("ann/pc") == "幹事=2+0"
+  })
+}
+
 // ## Private words
 
 test "a private word reaches the typist's other devices, and nobody else's" {
