@@ -24,9 +24,10 @@ pub type Steps = List<Step> where it.size <= 24
 
 data Push { sender: Machine, changes: List<Change>, facts: Facts }
 
-// `known` is the model's idea of the machine, and the rest is what a real one would keep.
+// The sets of uses are the model's idea of the machine, and the rest is what a real one would keep.
 data Computer {
   known: Set<Use> = Set(),
+  cancelled: Set<Use> = Set(),  // the forgotten ones that it has pulled
   marks: Set<Word> = Set(),
   replica: Map<Int, protocol.Habit> = Map(),
   cursor: Text? = none,
@@ -96,6 +97,35 @@ fn Computer.write_push(edit self, machine: Machine, word: Word, action: Action) 
   push
 }
 
+// A push of every forget that the machine has pulled, whoever made it.
+fn Computer.pulled_forgets(self, machine: Machine) -> Push {
+  var push = Push { sender: machine, changes: [], facts: Facts {} }
+  for word in Word.all {
+    (reading, spelling) = (names.Reading(word.reading), names.Spelling(word.spelling))
+    for habit in @replica.values().filter(habit => is_for(habit, word)) {
+      for tally in habit.tallies.filter(tally => tally.forgotten > 0) {
+        push.changes.push(:forget(Forget {
+          reading,
+          spelling,
+          typist: habit.typist,
+          device: tally.device,
+          count: tally.forgotten,
+          receipt: tally.receipt,
+        }))
+      }
+    }
+
+    if @marks.has(word) {
+      push.changes.push(:private(Private { reading, spelling }))
+      push.facts.private.add((machine.typist, word))
+    }
+  }
+
+  push.facts.uses = @cancelled
+  push.facts.cancelled = @cancelled
+  push
+}
+
 fn send(push: Push) {
   line = json.encode(Request.push(protocol.Push { changes: protocol.Changes(push.changes) }))
   expect ask(name_of(push.sender), line) == scene.saved
@@ -129,13 +159,14 @@ fn Office.catch_up(edit self, machine: Machine) {
   edit computer = @computers[Int(machine)]
   computer.known.retain(use => use.machine == machine)
   computer.known.add_all(shown)
+  computer.cancelled = shown.intersection(@model.cancelled)
   for word in Word.all {
     for user in Machine.all {
       habit =
         computer.replica.values().first_where(it => is_for(it, word) and it.typist == user.typist)
       tally = habit?.tallies.first_where(it => it.device == user.label)
       expect (tally?.uses else 0) == count_of(shown, user, word)
-      expect (tally?.forgotten else 0) == count_of(shown.intersection(@model.cancelled), user, word)
+      expect (tally?.forgotten else 0) == count_of(computer.cancelled, user, word)
 
       is_private = @model.private.has((user.typist, word))
       if user.typist == machine.typist {
@@ -155,6 +186,7 @@ fn Office.recover(edit self, machine: Machine) {
   }
 
   for push in @pushes.filter(push => push.sender == machine) { @deliver(push) }
+  @deliver(@computers[Int(machine)].pulled_forgets(machine))
   @computers[Int(machine)].replica.clear()
   @computers[Int(machine)].cursor = none
 }
@@ -212,18 +244,33 @@ fn Office.take_offline_step(edit self, machine: Machine, word: Word, action: Act
   @pushes.push(@computers[Int(machine)].write_push(machine, word, action))
 }
 
-// Takes the steps, and then sends every push to an empty peer in the order that `seed` gives.
+// Every word is used again, so that each forget is of only some of a tally's uses. Then every
+// machine has to recover what a restore has lost.
+fn Office.recover_from_restore(edit self) {
+  for machine in Machine.all {
+    for word in Word.all { @take_step(:act(machine, word, :choose)) }
+  }
+
+  for machine in Machine.all { @catch_up(machine) }
+  @take_step(:restore)
+  for machine in Machine.all { @take_step(:catch_up(machine)) }
+}
+
+// Takes the steps and a restore, and then sends every push to an empty peer in the order that
+// `seed` gives.
 pub fn play(steps: [Step], seed: u64) {
   var office = Office { backup: (scene.back_up(), Facts {}) }
   for step in steps { office.take_step(step) }
   for machine in Machine.all { office.catch_up(machine) }
 
-  var pushes = copy office.pushes, rng = random.new(seed)
-  for push in pushes { office.deliver(push) }
+  for push in copy office.pushes { office.deliver(push) }
   for machine in Machine.all { office.catch_up(machine) }
   for typist in ["ann", "bob", "cho"] { office.expect_rankings_match(Name(typist)) }
 
+  office.recover_from_restore()
+
   scenarios.start(["DATA=empty"])
+  var pushes = copy office.pushes, rng = random.new(seed)
   rng.shuffle(edit pushes)
   for push in pushes { send(push) }
   for typist in ["ann", "bob", "cho"] { office.expect_rankings_match(Name(typist)) }
