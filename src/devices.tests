@@ -111,6 +111,7 @@ fn Computer.pulled_forgets(self, machine: Machine) -> Push {
           device: tally.device,
           count: tally.forgotten,
           receipt: tally.receipt,
+          seen: tally.uses,
         }))
       }
     }

@@ -266,6 +266,9 @@ test "a device can't forget uses that it hasn't been shown" {
 
     for forged in [
       Forget { ..seen, count: 3 },
+      Forget { ..seen, count: 3, seen: 2 },
+      Forget { ..seen, count: 3, seen: 3 },
+      Forget { ..seen, seen: 3 },
       Forget { ..seen, reading: "かんじん" },
       Forget { ..seen, spelling: "漢字" },
       Forget { ..seen, typist: "cho" },
@@ -329,7 +332,7 @@ test "after a restore, a device can push a forget that it only pulled" {
     expect pulled.summary() == "幹事 ann/laptop=5-3"
 
     restore(backup)
-    forget = Forget { ..pulled.forgets("幹事")[0], count: 3 }
+    forget = Forget { ..pulled.forgets("幹事")[0], count: 3, seen: 5 }
     expect push("ann/pc", [forget.json()]) == saved
     expect push("ann/laptop", [use("幹事", 5)]) == saved
     expect ranked("ann/pc") == "幹事=2+0"

@@ -30,8 +30,8 @@ pub Change is Json { tag = :member("type") }
 // The sender has chosen this spelling `count` times in all.
 pub data Use { reading: Reading, spelling: Spelling, count: Count }
 
-// Cancels the first `count` uses by one device, which are those that the sender had seen. `receipt`
-// came with that count, and isn't needed for the sender's own uses.
+// Cancels the first `count` uses by one device, which the sender has to have seen. `receipt` came
+// with a tally of `seen` uses, or else of `count`. Neither is needed for the sender's own uses.
 pub data Forget {
   reading: Reading,
   spelling: Spelling,
@@ -39,6 +39,7 @@ pub data Forget {
   device: Name,
   count: Count,
   receipt: Receipt?,
+  seen: Count? = none,
 }
 
 // Keeps the sender's typist's habit for this word from their colleagues, for good.
@@ -78,7 +79,7 @@ pub data Refusal { code: Code, message: Text }
 pub type Code =
   | bad_request  // The line is malformed or too long.
   | bad_token    // No device has that token.
-  | bad_receipt  // A forget is for a count that the peer never handed out.
+  | bad_receipt  // A forget is for uses that the peer never handed out.
   | bad_cursor   // This peer's data doesn't have that cursor, as after a restore from a backup.
   | over_quota   // The typist has too many words.
   | unavailable  // Try again later. A push may have been saved, and is safe to repeat.

@@ -135,10 +135,14 @@ fn authorize(signer: Signer, caller: Device, change: protocol.Change) -> Change 
   // Only a forget of another device's uses can be refused, and its receipt alone decides that.
   claim never uses saved_state.Store
   claim if change is :forget(it) and (it.typist != caller.typist or it.device != caller.name) {
+    seen = it.seen else it.count
     if succeeds {
-      Signer.has_issued(habit: result.key, device: it.device, uses: it.count) returned true
+      it.count <= seen
+        and Signer.has_issued(habit: result.key, device: it.device, uses: seen) returned true
     } else {
-      it.receipt is none or (Signer.has_issued called and not Signer.has_issued returned true)
+      it.receipt is none
+        or it.count > seen
+        or (Signer.has_issued called and not Signer.has_issued returned true)
     }
   } else {
     succeeds
@@ -152,9 +156,11 @@ fn authorize(signer: Signer, caller: Device, change: protocol.Change) -> Change 
     :forget(forget) => {
       key: HabitKey = (forget.reading, forget.typist, forget.spelling)
       is_own = forget.typist == caller.typist and forget.device == caller.name
+      seen = forget.seen else forget.count
       has_seen = is_own
-        or (forget.receipt is some(receipt)
-          and signer.has_issued(receipt, key, forget.device, forget.count))
+        or (forget.count <= seen
+          and forget.receipt is some(receipt)
+          and signer.has_issued(receipt, key, forget.device, seen))
       if not has_seen { fail Reason.no_receipt }
 
       Change { key, action: :forget(forget.device, forget.count) }
