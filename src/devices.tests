@@ -9,7 +9,7 @@ import ./protocol { Change, Forget, Private, Reply, Request }
 import ./ranking { Candidate }
 import ./scene { Backup, ask }
 
-type Action = choose | forget | mark_private
+pub type Action = choose | forget | mark_private
 
 pub type Step =
   | act(Machine, Word, Action)          // It pushes at once, and hasn't necessarily caught up.
@@ -18,6 +18,7 @@ pub type Step =
   | catch_up(Machine)
   | power_loss
   | back_up
+  | back_up_while_running
   | restore
 
 pub type Steps = List<Step> where it.size <= 24
@@ -35,6 +36,7 @@ data Computer {
 
 data Office {
   model: Facts = Facts {},
+  confirmed: Facts = Facts {},  // all that was ever saved, even if a restore has lost it since
   computers: List<Computer> = Machine.all.map(_ => Computer {}),
   pushes: List<Push> = [],
   backup: (Backup, Facts),
@@ -135,6 +137,7 @@ fn send(push: Push) {
 fn Office.deliver(edit self, push: Push) {
   send(push)
   @model.add(push.facts)
+  @confirmed.add(push.facts)
 }
 
 // ## Pulling and ranking
@@ -233,6 +236,7 @@ fn Office.take_step(edit self, step: Step) {
       scenarios.start([])
     }
     :back_up => @backup = (scene.back_up(), @model)
+    :back_up_while_running => @backup = (scene.copy_data(), @model)
     :restore => {
       scene.restore(@backup.0)
       @model = @backup.1
@@ -262,7 +266,10 @@ fn Office.recover_from_restore(edit self) {
 pub fn play(steps: [Step], seed: u64) {
   var office = Office { backup: (scene.back_up(), Facts {}) }
   for step in steps { office.take_step(step) }
+
+  // Once every machine has reconnected, nothing that was confirmed is lost.
   for machine in Machine.all { office.catch_up(machine) }
+  expect office.model == office.confirmed
 
   for push in copy office.pushes { office.deliver(push) }
   for machine in Machine.all { office.catch_up(machine) }

@@ -515,6 +515,17 @@ test "devices that follow README.md agree with the model, in any order" (
   with_server(() => drawn.play(steps, seed))
 }
 
+test "a confirmed mark isn't lost if the peer is restored before its device has caught up" {
+  steps: List<drawn.Step> = [
+    :act(:ann_pc, :kanji, :choose),
+    :catch_up(:ann_pc),
+    :back_up_while_running,
+    :act(:ann_pc, :kanji, :mark_private),
+    :restore,
+  ]
+  with_server(() => drawn.play(steps, 0))
+}
+
 test "nothing that Bob is sent depends on his colleagues' private words" (steps: worlds.Steps) {
   with_server(() => {
     expect worlds.play(steps, is_first: true) == worlds.play(steps, is_first: false)
