@@ -21,7 +21,7 @@
 - A forget also cancels uses that the forgetter saw before their typist made the word private.
 - Cursors and ids show colleagues how many hidden changes there have been, and when, but not whose, or to what. They see the id of each shared habit that's withdrawn, so one who held it can tell that it became private.
 - Private words take time and room like any others, so they can slow a colleague's request, or help to fill the peer.
-- A restore from a backup loses later marks and forgets, until their devices push them again.
+- A restore from a backup loses later marks and forgets, until their devices reconnect and push them again.
 - Words are never removed, so a forgotten one still counts toward its typist's quota, and is still sent in pulls, with its counts, unless it's private.
 - After a restore, a colleague's forget can bring back a lost word even if that takes its typist past a quota.
 - When the peer is short of room, pushes with uses are refused first, and small ones with only forgets and marks still go through.

@@ -32,6 +32,7 @@ data Computer {
   marks: Set<Word> = Set(),
   replica: Map<Int, protocol.Habit> = Map(),
   cursor: Text? = none,
+  pending: List<Push> = [],  // the pushes that its cursor doesn't cover yet
 }
 
 data Office {
@@ -138,12 +139,15 @@ fn Office.deliver(edit self, push: Push) {
   send(push)
   @model.add(push.facts)
   @confirmed.add(push.facts)
+  @computers[Int(push.sender)].pending.push(push)
 }
 
 // ## Pulling and ranking
 
-// Afterward the machine has to have all that it may see, and no more.
+// The machine reconnects. Afterward it has to have all that it may see, and no more.
 fn Office.catch_up(edit self, machine: Machine) {
+  for push in copy @computers[Int(machine)].pending { @deliver(push) }
+
   loop {
     reply = ask(name_of(machine), scene.pull_line(@computers[Int(machine)].cursor))
     :changes(page) = json.decode<Reply>(reply) else {
@@ -156,6 +160,7 @@ fn Office.catch_up(edit self, machine: Machine) {
     for habit in page.habits { computer.replica[habit.id] = habit }
     for id in page.withdrawn { computer.replica.swap_remove(id) }
     computer.cursor = page.cursor
+    computer.pending.clear()
     if not page.more { break }
   }
 
