@@ -479,6 +479,18 @@ test "a push that goes over a quota saves nothing" {
   })
 }
 
+test "a typist whose quota is full can forget a word that only a colleague has used" {
+  with_server(() => {
+    expect push("bob/pc", [use("幹事", 2)]) == saved
+    seen = pull("ann/pc").forgets("幹事")[0]
+    expect push("ann/pc", List.filled_by(1_000, i => use("字{i}", 1))) == saved
+
+    own = Forget { ..seen, typist: "ann", count: 0, receipt: none }
+    expect push("ann/pc", [seen.json(), own.json()]) == saved
+    expect ranked("bob/pc").split(' ').all(it => it.starts_with("字"))
+  })
+}
+
 test "a colleague's forget isn't refused because of how many private words a typist has" {
   with_server(() => {
     expect push("ann/pc", [use("幹事", 2)]) == saved
