@@ -74,8 +74,15 @@ pub fn Dictionary.apply_all(edit self, sender: Name, changes: [Change], quota: Q
     changes.any(change => change.key == key) or identical(@habits.row(key), (old @habits).row(key))
   }
 
-  // A quota never stops a word that's already here from being forgotten or hidden.
-  claim if changes.all(change => (old @habits).row(change.key) is not none) { succeeds }
+  // A quota never stops a push that would give its sender no new word, such as one that forgets a
+  // colleague's, or hides one that's already here.
+  claim if fails {
+    any change in changes {
+      change.key.1 == sender
+        and (old @habits).row(change.key) is none
+        and any part: Part { change.action.level(part) > 0 }
+    }
+  }
 
   // Only the sender's own words decide whether the push is refused.
   claim fails == (old self).goes_over(sender, changes, quota)
