@@ -51,7 +51,7 @@ pub data Quota { words: Size = 200_000, spellings: Size = 1_000 }
 pub data OverQuota {}
 
 // Merges a push from one of the typist `sender`'s devices. If this fails, discard the dictionary,
-// since the earlier changes have been applied.
+// since some of the changes have been applied.
 pub fn Dictionary.apply_all(edit self, sender: Name, changes: [Change], quota: Quota = Quota {}) {
   claim if succeeds {
     every key: HabitKey, part: Part {
@@ -109,14 +109,22 @@ pub fn Dictionary.apply_all(edit self, sender: Name, changes: [Change], quota: Q
     // A colleague's forget only adds a word that the peer once had, and has lost in a restore.
     // Refusing it would tell them how many private words the typist has.
     is_new = change.key.1 == sender and not @habits.has(change.key)
-    if is_new and not @has_room_for(change.key, words, quota) {
-      proof stays_over(old self, sender, changes, done + 1, quota)
-      fail OverQuota {}
-    }
+    is_full = is_new and not @has_room_for(change.key, words, quota)
 
     spec midway = self
     @apply(sender, change, published)
-    if is_new and @habits.has(change.key) { words += 1 }
+
+    // A count of 0 adds no word, and so needs no room.
+    if is_new and @habits.has(change.key) {
+      if is_full {
+        proof habit.saying_something_raises_a_level(change.action)
+        proof stays_over(old self, sender, changes, done + 1, quota)
+        fail OverQuota {}
+      }
+
+      words += 1
+    }
+
     proof additions_add_up(old self, midway, self, sender, changes[..done + 1])
   }
 }

@@ -69,6 +69,16 @@ pub spec fn Edit.level(self, part: Part) -> Int {
 // A count of 0 tells the peer nothing, and so adds no word.
 pub spec fn Edit.says_something(self) -> Bool { not (self is :use(_, 0) | :forget(_, 0)) }
 
+pub proof fn saying_something_raises_a_level(change: Edit) {
+  require change.says_something()
+  claim any part: Part { change.level(part) > 0 }
+
+  match change {
+    :use(device, _) | :forget(device, _) => { prove change.level(:uses(device)) > 0 }
+    :mark_private => { prove change.level(:mark) > 0 }
+  }
+}
+
 pub fn Habit.merged(take self, change: Edit) -> Habit {
   claim every part: Part { result.level(part) == max(@level(part), change.level(part)) }
   claim result.includes(self)

@@ -25,7 +25,7 @@ spec fn Dictionary.new_words(self, sender: Name, changes: [Change]) -> [HabitKey
   }
 }
 
-// Whether some change names a new word of the sender's own, once one of their quotas is full.
+// Whether some change adds a new word of the sender's own, once one of their quotas is full.
 spec fn Dictionary.goes_over(self, sender: Name, changes: [Change], quota: Quota) -> Bool {
   last = changes.last() else return false
   earlier = changes[..changes.size - 1]
@@ -35,6 +35,7 @@ spec fn Dictionary.goes_over(self, sender: Name, changes: [Change], quota: Quota
   spellings = @spelling_count(reading, sender) + added.count(key => key.0 == reading)
   @goes_over(sender, earlier, quota)
     or (@is_new_word(sender, last.key, added)
+      and last.action.says_something()
       and (words >= quota.words or spellings >= quota.spellings))
 }
 
