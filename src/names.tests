@@ -20,3 +20,8 @@ test "readings have no katakana" {
   expect Reading.of(each("らーめん", "ゔぃ", "3じ")) is not none
   expect Reading.of(each("ヤマダ", "ﾔﾏﾀﾞ", "やまダ")) is none
 }
+
+test "a repeat mark or a rare letter in katakana doesn't give a reading a second form" {
+  expect Reading.of(each("いすゞ", "こゝろ", "わ\u{3099}いん", "じょん・すみす")) is not none
+  expect Reading.of(each("いすヾ", "こヽろ", "ヷいん", "ㇰ", "らｰめん", "かﾞす")) is none
+}
