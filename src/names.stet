@@ -42,5 +42,7 @@ fn is_compatibility_kanji(c: Char) -> Bool {
   c is '\u{f900}'..='\u{faff}' | '\u{2f800}'..='\u{2fa1f}'
 }
 
-// These are the katakana that can be written in hiragana, and all of the half-width ones.
-fn has_katakana(text: Str) -> Bool { text.char_list().any(c => c is 'ァ'..='ヶ' | 'ｦ'..='ﾟ') }
+// The half-width marks for a long vowel and for voicing belong to no script, so they're named here.
+fn has_katakana(text: Str) -> Bool {
+  text.char_list().any(c => unicode.script(c) is :katakana or c is 'ｰ' | 'ﾞ' | 'ﾟ')
+}
