@@ -5,8 +5,10 @@
 - **Whose word is a private word?** A mark hides the marking typist's uses of the word. A colleague who types the same word still shares theirs. Otherwise anyone could censor the office, and the gap would give the word away.
 - **What if a word is marked after it was shared?** It's never sent to a colleague again, and their devices are told to drop it. The peer can't make them.
 - **What about a restore from a backup that's older than a mark?** The peer can't know of the mark, so devices have to repeat it in every push of that word. One that was written to send it only once needs updating. A word that was shared before it was marked can be shared again, from the backup or by a colleague's forget, until the mark is pushed again.
+- **May a colleague learn of a private word from how long a ranking takes?** Today they can. A ranking steps over the reading's private habits, so a signed-in colleague who times some thousands of them can tell that someone has a private word with a reading that they've guessed. They don't get its spelling or its typist. Keeping private habits apart would hide most of that, and would change the saved layout.
 - **Can a mark be taken off?** No, since the spec says "never".
-- **Is a word its spelling?** It's a reading together with a spelling, so the same spelling under another reading needs a mark, or a forget, of its own.
+- **Is a word its spelling?** It's a reading together with a spelling, so the same spelling under another reading needs a mark, or a forget, of its own. So does a spelling with a compatibility kanji, such as U+FA19 for 神, though it can look just like the usual one.
+- **Should each colleague have an equal say in a ranking?** The office's share goes by uses, so one device that reports a billion takes nearly all of it, until someone forgets them.
 
 ## What must always hold
 1. Uses that I've forgotten never come back, even when an old laptop reconnects.
@@ -20,9 +22,11 @@
 - A word is shared until its mark reaches the peer, so a laptop that hasn't heard of the mark can share it if the mark is unsent, or lost in a restore.
 - A forget also cancels uses that the forgetter saw before their typist made the word private.
 - Cursors and ids show colleagues how many hidden changes there have been, and when, but not whose, or to what. They see the id of each shared habit that's withdrawn, so one who held it can tell that it became private.
-- Private words take time and room like any others, so they can slow a colleague's request, or help to fill the peer.
+- Private words take room like any others, so they can help to fill the peer.
 - A restore from a backup loses later marks and forgets, until their devices reconnect and push them again.
 - Words are never removed, so a forgotten one still counts toward its typist's quota, and is still sent in pulls, with its counts, unless it's private.
 - After a restore, a colleague's forget can bring back a lost word even if that takes its typist past a quota.
-- When the peer is short of room, pushes with uses are refused first, and small ones with only forgets and marks still go through.
+- When the peer is short of room, pushes with uses are refused first, and small ones that only forget or mark saved words still go through. Marks for new words do too, until they've used up the spare room.
+- The peer doesn't start if it can't write to its disk at all, since it has to record each run.
+- After RECEIPT_KEY is changed, a device has to pull from the start to get receipts that work.
 - A connection is closed after five idle minutes, or if one request takes over a minute to arrive.
