@@ -1,5 +1,5 @@
 #!/usr/bin/env python3
-"""Checks what an operator does with the built program: settings, TLS, a kill and a restore."""
+"""Checks what an operator does with the built program: settings, TLS, a restore and an upgrade."""
 import os
 import shutil
 import ssl
@@ -58,6 +58,39 @@ def a_restore_is_noticed():
         assert Device("bob/pc").ask(type="pull", after=after_backup)["code"] == "bad_cursor"
 
 
+def data_in_the_first_layout_opens():
+    """The program that saved support/first_layout also gave Bob this cursor and this receipt.
+
+    Ann had used かんじ/幹事 three times, and Bob had forgotten all three. Then she had marked
+    てんしょく/転職 and used it twice.
+    """
+    cursor = "4@066468405562d02fe557818f00f7ce51"
+    receipt = "amG3IWgseXbs7omlpzb3vf7TmnzASbXEemEZmdge1Hk="
+    word = {"reading": "かんじ", "spelling": "幹事", "typist": "ann"}
+    tally = {"device": "pc", "uses": 3, "forgotten": 3, "receipt": receipt}
+    forget = {"type": "forget", **word, "device": "pc", "count": 3, "receipt": receipt}
+    shutil.copytree(os.path.join(os.path.dirname(__file__), "support", "first_layout"), "upgraded")
+
+    for _ in ["the upgrade", "a restart"]:
+        with Peer([*DEVICES, "cho/pc"], DATA="upgraded"):
+            ann, bob, cho = Device("ann/pc"), Device("bob/pc"), Device("cho/pc")
+            page = bob.ask(type="pull", after=cursor)
+            assert (page["habits"], page["withdrawn"], page["more"]) == ([], [], False)
+            assert bob.push([forget]) == "saved"
+
+            habits, _ = cho.pull_all()
+            assert habits == [{"id": 1, **word, "private": False, "tallies": [tally]}]
+            assert ann.ask(type="rank", reading="てんしょく")["candidates"] == [
+                {"spelling": "転職", "score": 2000, "personal": 2, "office": 0}
+            ]
+            assert bob.rank("てんしょく") == []
+
+    with Peer(DEVICES, DATA="upgraded"):
+        assert Device("ann/pc").push([use("かんじ", "幹事", 4)]) == "saved"
+        assert Device("bob/pc").rank("かんじ") == ["幹事"]
+
+
 bad_settings_are_refused()
 tls_is_required_once_it_is_on()
 a_restore_is_noticed()
+data_in_the_first_layout_opens()

@@ -1,0 +1,2 @@
+
+4229885127 2531 8 2 1897

@@ -1,0 +1,1 @@
+ñ„û{!9B°*ñ”ÿçé‹ÈWg˜Þíß}Ñ‡Cõ ½ý*£
