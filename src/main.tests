@@ -4,6 +4,7 @@ import tasks
 import server/scenarios { checkpoint, power_loss, send_sigterm, start, stored_rows, write_bytes }
 import ./devices as drawn
 import ./protocol { Forget, Page, Reply, Tally }
+import ./ranking { Candidate }
 import ./scene {
   ask, back_up, code_of, hello, pull, pull_line, push, push_line, restore, saved, token_of,
 }
@@ -27,20 +28,30 @@ fn with_server(scene: fn()) {
   )
 }
 
-fn change(kind: Str, spelling: Str) -> json.Writer {
-  json.object().put("type", kind).put("reading", "かんじ").put("spelling", spelling)
+fn change(kind: Str, reading: Str, spelling: Str) -> json.Writer {
+  json.object().put("type", kind).put("reading", reading).put("spelling", spelling)
 }
 
-fn use(spelling: Str, count: Int) -> Text { change("use", spelling).put("count", count).finish() }
+fn use(spelling: Str, count: Int, reading: Str = "かんじ") -> Text {
+  change("use", reading, spelling).put("count", count).finish()
+}
 
-fn mark_private(spelling: Str) -> Text { change("private", spelling).finish() }
+fn mark_private(spelling: Str, reading: Str = "かんじ") -> Text {
+  change("private", reading, spelling).finish()
+}
+
+fn candidates(device: Str, reading: Str) -> List<Candidate> {
+  line = json.object().put("type", "rank").put("reading", reading).finish()
+  :ranking(ranking) = json.decode<Reply>(ask(device, line)) else panic("that isn't a ranking")
+  ranking.candidates
+}
 
 // Returns the candidates for かんじ in order, each as SPELLING=PERSONAL+OFFICE.
 fn ranked(device: Str) -> Text {
-  reply = json.decode<Reply>(ask(device, `{"type":"rank","reading":"かんじ"}`))
-  :ranking(ranking) = reply else panic("that isn't a ranking")
-  ranking.candidates.map(it => "{it.spelling}={it.personal}+{it.office}").join(" ")
+  candidates(device, "かんじ").map(it => "{it.spelling}={it.personal}+{it.office}").join(" ")
 }
+
+fn Page.is_empty(self) -> Bool { @habits.is_empty() and @withdrawn.is_empty() }
 
 fn Tally.counts(self) -> Text {
   if @forgotten == 0 { "{@uses}" } else { "{@uses}-{@forgotten}" }
@@ -465,6 +476,114 @@ test "another form of a private word can't get past its mark" {
     expect code_of(push("ann/laptop", [use("ガン", 1).replace("かんじ", "カンジ")]))
       == "bad_request"
     expect pull("bob/pc").habits.is_empty()
+  })
+}
+
+// ## Words that only a colleague's forget tells of
+
+const job_change = "てんしょく"
+
+fn anns_count(count: Int) -> Text { use("転職", count, job_change) }
+
+fn anns_mark() -> Text { mark_private("転職", job_change) }
+
+// Bob forgets Ann's first three uses, she pushes `later`, and the data is lost. Returns his forget.
+fn forget_and_lose_data(later: [Text]) -> Forget {
+  expect push("ann/pc", [anns_count(3)]) == saved
+  forget = pull("bob/pc").forgets("転職")[0]
+  expect push("bob/pc", [forget.json()]) == saved
+  expect push("ann/pc", later) == saved
+  restore([])
+  forget
+}
+
+test "a colleague's old forget doesn't give away a word whose mark was lost" {
+  with_server(() => {
+    forget = forget_and_lose_data([anns_mark(), anns_count(5)])
+    expect push("bob/pc", [forget.json()]) == saved
+    for _ in 0..2 {
+      expect pull("bob/pc").is_empty() and pull("cho/pc").is_empty()
+      expect pull("ann/laptop").summary() == "転職 ann/pc=3-3"
+      scenarios.kill()
+      start([])
+    }
+
+    cursor = pull("cho/pc").cursor
+    expect push("ann/pc", [anns_count(5), anns_mark()]) == saved
+    expect pull("cho/pc", cursor).is_empty() and candidates("cho/pc", job_change).is_empty()
+    own = pull("ann/laptop")
+    expect own.summary() == "転職 ann/pc=5-3" and own.habits[0].private
+    expect candidates("ann/pc", job_change)
+      == [Candidate { spelling: "転職", score: 2_000, personal: 2, office: 0 }]
+  })
+}
+
+test "a word is shared once its typist uses it, before or after a colleague's old forget" {
+  with_server(() => {
+    forget = forget_and_lose_data([anns_count(5)])
+    is_bob_first = each(true, false)
+    if is_bob_first { expect push("bob/pc", [forget.json()]) == saved }
+    before = pull("cho/pc")
+    expect before.is_empty()
+
+    expect push("ann/pc", [anns_count(5)]) == saved
+    if not is_bob_first { expect push("bob/pc", [forget.json()]) == saved }
+    expect pull("cho/pc", before.cursor).summary() == "転職 ann/pc=5-3"
+    expect candidates("cho/pc", job_change)
+      == [Candidate { spelling: "転職", score: 10_000, personal: 0, office: 2 }]
+  })
+}
+
+test "a typist's count above 0 shares their word, even if it changes no count" {
+  with_server(() => {
+    forget = forget_and_lose_data([anns_count(5)])
+    expect push("bob/pc", [forget.json()]) == saved
+    cursor = pull("cho/pc").cursor
+    expect push("ann/pc", [anns_count(0), Forget { ..forget, count: 0 }.json()]) == saved
+    before = pull("cho/pc", cursor)
+    expect before.is_empty()
+
+    (device, next) = each(("ann/pc", anns_count(3)), ("ann/laptop", forget.json()))
+    expect push(device, [next]) == saved
+    expect pull("cho/pc", before.cursor).summary() == "転職 ann/pc=3-3"
+    expect candidates("cho/pc", job_change).is_empty()
+  })
+}
+
+test "a word that's marked before it's shared again leaves no withdrawal" {
+  with_server(() => {
+    forget = forget_and_lose_data([anns_mark()])
+    expect push("bob/pc", [forget.json()]) == saved
+    expect push("ann/pc", [anns_mark()]) == saved
+    expect push("ann/pc", [anns_count(5)]) == saved
+    expect pull("cho/pc").is_empty()
+  })
+}
+
+test "a colleague's old forget and its typist's mark at once show nothing" {
+  with_server(() => {
+    forget = forget_and_lose_data([anns_mark()])
+    replies = simulate(
+      only: [],
+      () => tasks.all(
+        () => push("bob/pc", [forget.json()]),
+        () => push("ann/pc", [anns_count(5), anns_mark()]),
+        () => pull("cho/pc"),
+      ),
+    )
+    expect replies.0 == saved and replies.1 == saved and replies.2.is_empty()
+    expect pull("cho/pc").is_empty()
+    expect pull("ann/laptop").summary() == "転職 ann/pc=5-3"
+  })
+}
+
+test "a colleague's forget of no uses doesn't show whether the peer has a hidden word" {
+  with_server(() => {
+    forget = forget_and_lose_data([anns_mark()])
+    if each(true, false) { expect push("ann/pc", [anns_mark()]) == saved }
+    cursor = pull("bob/pc").cursor
+    expect push("bob/pc", [Forget { ..forget, count: 0, seen: 3 }.json()]) == saved
+    expect pull("bob/pc", cursor).cursor == cursor
   })
 }
 
