@@ -137,8 +137,8 @@ fn send(push: Push) {
 
 fn Office.deliver(edit self, push: Push) {
   send(push)
-  @model.add(push.facts)
-  @confirmed.add(push.facts)
+  @model.add(push.sender, push.facts)
+  @confirmed.add(push.sender, push.facts)
   @computers[Int(push.sender)].pending.push(push)
 }
 

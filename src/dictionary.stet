@@ -63,6 +63,14 @@ pub fn Dictionary.apply_all(edit self, sender: Name, changes: [Change], quota: Q
   claim @builds_on(old self)
   claim if (old self).is_valid() { @is_valid() and @announces_all_since(old self) }
 
+  // **Privacy.** A push never shows a colleague's habit to anyone who couldn't see it before, even
+  // if the dictionary has lost that habit.
+  claim every viewer: Name, key: HabitKey {
+    if key.1 != sender and key.1 != viewer and (old self).shown(viewer, key) is none {
+      @shown(viewer, key) is none
+    }
+  }
+
   // **Privacy.** Only a habit that was shared before this push is ever withdrawn.
   claim if (old self).is_valid() { @withdraws_only_what_was_shared(old self) }
 

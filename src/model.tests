@@ -27,20 +27,25 @@ pub data Facts {
   uses: Set<Use> = Set(),
   cancelled: Set<Use> = Set(),
   private: Set<(Name, Word)> = Set(),
+  vouched: Set<(Name, Word)> = Set(),  // The typist's own devices have told of a use of the word.
 }
 
 pub fn Facts.shows(self, viewer: Name, use: Use) -> Bool {
-  use.machine.typist == viewer or not @private.has((use.machine.typist, use.word))
+  owned = (use.machine.typist, use.word)
+  use.machine.typist == viewer or (@vouched.has(owned) and not @private.has(owned))
 }
 
 pub fn count_of(uses: Set<Use>, machine: Machine, word: Word) -> habit.Count {
   habit.Count(uses.count(use => use.machine == machine and use.word == word))
 }
 
-pub fn Facts.add(edit self, other: Facts) {
-  @uses.add_all(other.uses)
-  @cancelled.add_all(other.cancelled)
-  @private.add_all(other.private)
+pub fn Facts.add(edit self, sender: Machine, push: Facts) {
+  @uses.add_all(push.uses)
+  @cancelled.add_all(push.cancelled)
+  @private.add_all(push.private)
+  for use in push.uses {
+    if use.machine.typist == sender.typist { @vouched.add((sender.typist, use.word)) }
+  }
 }
 
 pub fn Facts.usages(self, viewer: Name, reading: WordText) -> Map<WordText, Usage> {

@@ -1,6 +1,6 @@
 // Plays a small office against the dictionary, and compares it with the model.
 import random
-import ./dictionary { Change, Dictionary, HabitId, PageLimits, Update, Version }
+import ./dictionary { Change, Dictionary, HabitId, HabitKey, PageLimits, Update, Version }
 import ./habit
 import ./model { Facts, Machine, Use, Word, count_of, readings }
 import ./names { Name }
@@ -13,6 +13,7 @@ type Step =
   | deliver(u8)  // Any push that has been written so far arrives, perhaps not for the first time.
   | deliver_latest
   | pull(Machine)
+  | lose_data
 
 data Push { sender: Machine, changes: List<Change>, facts: Facts }
 
@@ -63,6 +64,11 @@ fn Office.take_step(edit self, step: Step) {
     :deliver(n) => if not @pushes.is_empty() { @deliver(Int(n) % @pushes.size) }
     :deliver_latest => if not @pushes.is_empty() { @deliver(@pushes.size - 1) }
     :pull(machine) => @pull(machine)
+    :lose_data => {
+      @peer = Dictionary()
+      @model = Facts {}
+      for edit computer in @computers { computer = Computer { known: computer.known } }
+    }
   }
 }
 
@@ -72,7 +78,7 @@ fn Office.deliver(edit self, index: Int) {
     panic("this office is far below its quotas")
   }
 
-  @model.add(push.facts)
+  @model.add(push.sender, push.facts)
 }
 
 // Catches up in small pages, and checks that the machine then has all that it may see, and no more.
@@ -116,16 +122,48 @@ test "the peer and every device that catches up agree with the model" (steps: Li
   for machine in Machine.all { office.pull(machine) }
 }
 
-test "shuffled pushes give the same rankings" (steps: List<Step>, seed: u64) {
+// Every machine has seen a use of every word, so that any forget that's drawn has some to cancel.
+fn busy_office() -> Office {
+  var office = Office {}
+  for machine in Machine.all {
+    for word in Word.all {
+      office.take_step(:choose(machine, word))
+      office.take_step(:deliver_latest)
+    }
+  }
+
+  for machine in Machine.all { office.pull(machine) }
+  office
+}
+
+test "after a loss, everyone is shown what the model says, whichever pushes come back first" (
+  steps: List<Step>,
+) {
+  var office = busy_office()
+  office.take_step(:lose_data)
+  for step in steps {
+    office.take_step(step)
+    var watched = copy office
+    for machine in Machine.all { watched.pull(machine) }
+  }
+}
+
+fn habits_shown(peer: Dictionary, viewer: Name) -> Map<HabitKey, habit.Habit> {
+  Map.of(peer.changes(viewer, 0).updates, it => (it.key, it.habit))
+}
+
+test "shuffled changes give the same habits and rankings" (steps: List<Step>, seed: u64) {
   var office = Office {}
   for step in steps { office.take_step(step) }
   for index in 0..office.pushes.size { office.deliver(index) }
 
-  var changes = office.pushes.flat_map(push => push.changes), other = Dictionary()
-  var rng = random.new(seed)
+  var changes = office.pushes.flat_map(push => push.changes.map(change => (push.sender, change)))
+  var other = Dictionary(), rng = random.new(seed)
   rng.shuffle(edit changes)
-  other.apply_all("ann", changes)
+  for (sender, change) in changes { other.apply_all(sender.typist, [change]) }
   viewer = Name(each("ann", "bob", "cho"))
+  expect habits_shown(other, viewer) == habits_shown(office.peer, viewer)
+
   reading = each(readings)
   expect ranking.rank(other.usages(viewer, reading))
     == ranking.rank(office.peer.usages(viewer, reading))

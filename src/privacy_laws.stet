@@ -135,17 +135,10 @@ pub fn repeated_mark_hides_word(
   prove dictionary.level(key, :mark) == 1
 }
 
-// Whether a change to this habit is the same event in both dictionaries. Either the habit is the
-// same in both, or the viewer is changing one that both have, as when they forget a withdrawn word.
-spec fn is_no_secret(
-  one: Dictionary,
-  other: Dictionary,
-  viewer: Name,
-  sender: Name,
-  key: HabitKey,
-) -> Bool {
-  identical(one.habits.row(key), other.habits.row(key))
-    or (sender == viewer and one.habits.row(key) is not none and other.habits.row(key) is not none)
+// Whether a change to this habit is the same event in both dictionaries. Only a typist's change to
+// a habit of their own needs it to be the same in both, since they may be sharing it.
+spec fn is_no_secret(one: Dictionary, other: Dictionary, sender: Name, key: HabitKey) -> Bool {
+  key.1 != sender or identical(one.habits.row(key), other.habits.row(key))
 }
 
 // Nobody's push brings a private word to light. Whatever it uses, forgets or marks, dictionaries
@@ -158,7 +151,7 @@ pub fn push_shows_nothing(
   changes: [Change],
 ) {
   proved require one.is_valid() and other.is_valid() and look_alike(one, other, viewer)
-  proved require every change in changes { is_no_secret(one, other, viewer, sender, change.key) }
+  proved require every change in changes { is_no_secret(one, other, sender, change.key) }
   claim if succeeds { look_alike(one, other, viewer) }
 
   one.apply_all(sender, changes)
@@ -176,9 +169,7 @@ spec fn stay_alike(
   sender: Name,
 ) -> Bool {
   look_alike(first, second, viewer) and every key: HabitKey {
-    if is_no_secret(one, other, viewer, sender, key) {
-      is_no_secret(first, second, viewer, sender, key)
-    }
+    if is_no_secret(one, other, sender, key) { is_no_secret(first, second, sender, key) }
   }
 }
 
@@ -192,7 +183,7 @@ proof fn pushes_agree(
   changes: [Change],
 ) {
   require look_alike(one, other, viewer)
-  require every change in changes { is_no_secret(one, other, viewer, sender, change.key) }
+  require every change in changes { is_no_secret(one, other, sender, change.key) }
   require first.comes_from(one, sender, changes) and second.comes_from(other, sender, changes)
   claim stay_alike(one, other, first, second, viewer, sender)
 
@@ -222,7 +213,7 @@ proof fn changes_agree(
   change: Change,
   published: Version,
 ) {
-  require look_alike(one, other, viewer) and is_no_secret(one, other, viewer, sender, change.key)
+  require look_alike(one, other, viewer) and is_no_secret(one, other, sender, change.key)
   require first.follows(one, sender, change, published)
   require second.follows(other, sender, change, published)
   claim stay_alike(one, other, first, second, viewer, sender)
