@@ -4,7 +4,7 @@
 - **May a typist forget a colleague's uses?** The spec says that a forget cancels "the uses that device knew about", and a device knows its colleagues' counts. So it may, and they're then gone for the whole office.
 - **Whose word is a private word?** A mark hides the marking typist's uses of the word. A colleague who types the same word still shares theirs. Otherwise anyone could censor the office, and the gap would give the word away.
 - **What if a word is marked after it was shared?** It's never sent to a colleague again, and their devices are told to drop it. The peer can't make them.
-- **What about a restore from a backup that's older than a mark?** The peer can't know of the mark, so devices have to repeat it in every push of that word. One that was written to send it only once needs updating. A word that was shared before it was marked can be shared again, from the backup or by a colleague's forget, until the mark is pushed again.
+- **What about a restore from a backup that's older than a mark?** The peer can't know of the mark, so devices have to repeat it in every push of that word. One that was written to send it only once needs updating. A word that was shared before it was marked can be shared again from the backup, until the mark is pushed again.
 - **May a colleague learn of a private word from how long a ranking takes?** Today they can. A ranking steps over the reading's private habits, so a signed-in colleague who times some thousands of them can tell that someone has a private word with a reading that they've guessed. They don't get its spelling or its typist. Keeping private habits apart would hide most of that, and would change the saved layout.
 - **Can a mark be taken off?** No, since the spec says "never".
 - **Is a word its spelling?** It's a reading together with a spelling, so the same spelling under another reading needs a mark, or a forget, of its own. So does a spelling with a compatibility kanji, such as U+FA19 for 神, though it can look just like the usual one.
@@ -13,18 +13,22 @@
 ## What must always hold
 1. Uses that I've forgotten never come back, even when an old laptop reconnects.
 2. When someone forgets a word, the uses that their device hadn't seen survive.
-3. The same changes give the same counts and rankings, in any order and however often they're sent.
+3. The same changes leave everyone with the same habits and rankings, in any order and however often they're sent.
 4. A word that I've marked private never reaches another typist's devices.
-5. A device that has caught up has missed nothing, and a change that was confirmed isn't lost.
+5. A device that has caught up has missed nothing that it may see, and a change that was confirmed isn't lost.
 6. The office can't drown out my own clear habit.
+7. A colleague's push never makes a habit of mine shared, whatever the peer has lost.
 
 ## Other rules
-- A word is shared until its mark reaches the peer, so a laptop that hasn't heard of the mark can share it if the mark is unsent, or lost in a restore.
+- A word is shared until its mark reaches the peer, so a laptop that hasn't heard of the mark can share it if the mark is unsent, or lost in a restore. Repeating a forget that it has pulled is enough.
+- A word that's marked before it's shared, or in the push that would share it, leaves no withdrawal.
+- A habit that's known only from colleagues' forgets reaches its typist's devices with `private` false, and counts toward their quotas.
+- A habit that an earlier version of the peer shared stays shared, even if only a colleague's forget had told of it.
 - A forget also cancels uses that the forgetter saw before their typist made the word private.
 - Cursors and ids show colleagues how many hidden changes there have been, and when, but not whose, or to what. They see the id of each shared habit that's withdrawn, so one who held it can tell that it became private.
 - Private words take room like any others, so they can help to fill the peer.
 - A restore from a backup loses later marks and forgets, until their devices reconnect and push them again.
-- Words are never removed, so a forgotten one still counts toward its typist's quota, and is still sent in pulls, with its counts, unless it's private.
+- Words are never removed, so a forgotten one still counts toward its typist's quota, and is still sent in pulls, with its counts, to whoever may see it.
 - After a restore, a colleague's forget can bring back a lost word even if that takes its typist past a quota.
 - When the peer is short of room, pushes with uses are refused first, and small ones that only forget or mark saved words still go through. Marks for new words do too, until they've used up the spare room.
 - The peer doesn't start if it can't write to its disk at all, since it has to record each run.

@@ -195,7 +195,11 @@ fn Office.recover(edit self, machine: Machine) {
   }
 
   for push in @pushes.filter(push => push.sender == machine) { @deliver(push) }
-  @deliver(@computers[Int(machine)].pulled_forgets(machine))
+
+  // It keeps these like its own, since a pull may not bring them back.
+  repeated = @computers[Int(machine)].pulled_forgets(machine)
+  if not repeated.changes.is_empty() { @pushes.push(repeated) }
+  @deliver(repeated)
   @computers[Int(machine)].replica.clear()
   @computers[Int(machine)].cursor = none
 }

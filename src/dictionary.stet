@@ -55,7 +55,7 @@ pub data OverQuota {}
 pub fn Dictionary.apply_all(edit self, sender: Name, changes: [Change], quota: Quota = Quota {}) {
   claim if succeeds {
     every key: HabitKey, part: Part {
-      @level(key, part) == max((old self).level(key, part), highest(changes, key, part))
+      @level(key, part) == max((old self).level(key, part), highest(sender, changes, key, part))
     }
   }
 
@@ -95,12 +95,13 @@ pub fn Dictionary.apply_all(edit self, sender: Name, changes: [Change], quota: Q
   // Only the sender's own words decide whether the push is refused.
   claim fails == (old self).goes_over(sender, changes, quota)
 
-  published = @latest
+  published = copy self
   var words = @habits.count_by(it => it.typist, sender)
   for done, change in changes {
     // Each level is the highest that any change so far has given it, whichever of them came first.
     invariant every key: HabitKey, part: Part {
-      @level(key, part) == max((old self).level(key, part), highest(changes[..done], key, part))
+      @level(key, part)
+        == max((old self).level(key, part), highest(sender, changes[..done], key, part))
     }
 
     invariant every key: HabitKey { @keeps(old self, key) }
@@ -143,11 +144,11 @@ fn Dictionary.has_room_for(self, key: HabitKey, words: Int, quota: Quota) -> Boo
   words < quota.words and @habits.count_under((reading, typist)) < quota.spellings
 }
 
-// `published` is the last version that a device may have pulled.
-fn Dictionary.apply(edit self, sender: Name, change: Change, published: Version) {
+// `published` is the dictionary as it was before the push, which devices may have pulled.
+fn Dictionary.apply(edit self, sender: Name, change: Change, published: Dictionary) {
   claim @habits.differs_only_at(old @habits, change.key)
   claim every part: Part {
-    @level(change.key, part) == max((old self).level(change.key, part), change.action.level(part))
+    @level(change.key, part) == max((old self).level(change.key, part), change.level(sender, part))
   }
 
   claim (@habits.row(change.key) is none)
@@ -157,41 +158,44 @@ fn Dictionary.apply(edit self, sender: Name, change: Change, published: Version)
     @is_valid() and @follows(old self, sender, change, published)
   }
 
-  // `start` is the dictionary as it was before the push.
-  claim every start: Dictionary {
-    if start.is_valid()
-        and start.latest == published
-        and (old self).is_valid()
-        and (old self).announces_all_since(start)
-        and (old self).keeps(start, change.key) {
-      @announces_all_since(start)
-        and if (old self).withdraws_only_what_was_shared(start) {
-          @withdraws_only_what_was_shared(start)
-        }
-    }
+  claim if published.is_valid()
+      and (old self).is_valid()
+      and (old self).announces_all_since(published)
+      and (old self).keeps(published, change.key) {
+    @announces_all_since(published)
+      and if (old self).withdraws_only_what_was_shared(published) {
+        @withdraws_only_what_was_shared(published)
+      }
   }
 
+  if change.action is :use(_, 0) | :forget(_, 0) { return }
+
+  (_, typist, _) = change.key
   entry = @habits.get(change.key)
   known = entry?.habit else Habit()
-  merged = known.merged(change.action)
+  var merged = known.merged(change.action)
+  if sender == typist { merged = merged.vouched() }
 
-  // A colleague's forget of a private habit takes a version even if it changes nothing. Otherwise
-  // their cursor would show whether the typist had forgotten those uses already.
-  if merged == known and may_see(sender, change.key.1, known) { return }
+  // A colleague's forget of a hidden habit takes a version even if it changes nothing. Otherwise
+  // their cursor would show whether the peer had the habit, with those uses forgotten already.
+  if merged == known and may_see(sender, typist, known) { return }
 
   if entry is some(earlier) {
     @feed.remove(earlier.version)
 
     // This notice is never moved, so colleagues can't tell when the word is used again. A habit
-    // that this same push added needs none, since nobody has seen it.
-    if merged.is_private and not known.is_private and earlier.id <= published {
-      (_, typist, _) = change.key
+    // that this same push shared needs none, since no colleague has seen it.
+    if merged.is_private and known.is_shared() and published.shares(change.key) {
       _ = @announce(:withdrawn(earlier.id, typist))
     }
   }
 
   version = @announce(:changed(change.key))
   @habits.put(change.key, Entry { id: entry?.id else version, habit: merged, version })
+}
+
+fn Dictionary.shares(self, key: HabitKey) -> Bool {
+  @habits.get(key) is some(entry) and entry.habit.is_shared()
 }
 
 fn Dictionary.announce(edit self, notice: Notice) -> Version {
@@ -212,7 +216,7 @@ pub fn Dictionary.builds_on(self, before: Dictionary) -> Bool {
 // ## Reading
 
 fn may_see(viewer: Name, typist: Name, habit: Habit) -> Bool {
-  viewer == typist or not habit.is_private
+  viewer == typist or habit.is_shared()
 }
 
 pub data Update { id: HabitId, key: HabitKey, habit: Habit }
@@ -236,10 +240,11 @@ pub fn Dictionary.changes(
 ) -> Page {
   require after <= @latest
 
-  // **Privacy.** Each habit is sent as it's stored, and only to its own typist if it's private.
+  // **Privacy.** Each habit is sent as it's stored, and only to its own typist if it's private, or
+  // if they haven't vouched for it.
   claim every update in result.updates {
     update.habit == @habit_at(update.key)
-      and (update.key.1 == viewer or not @habit_at(update.key).is_private)
+      and (update.key.1 == viewer or (update.habit.is_vouched and not update.habit.is_private))
   }
 
   // The page has every habit that the viewer may see, among those whose last change it covers.
@@ -247,7 +252,7 @@ pub fn Dictionary.changes(
     every key: HabitKey {
       if @habits.row(key) is some(entry)
           and after < entry.version <= result.through
-          and (key.1 == viewer or not entry.habit.is_private) {
+          and (key.1 == viewer or entry.habit.is_shared()) {
         any update in result.updates { update.key == key }
       }
     }
@@ -298,7 +303,7 @@ pub fn Dictionary.usages(self, viewer: Name, reading: WordText) -> Map<WordText,
   claim every spelling, _ in result {
     any typist: Name {
       @habits.row((reading, typist, spelling)) is some(entry)
-        and (typist == viewer or not entry.habit.is_private)
+        and (typist == viewer or (entry.habit.is_vouched and not entry.habit.is_private))
     }
   }
 

@@ -43,9 +43,17 @@ test "the store's rule notices a lost habit, use, forget or mark" {
   expect not emptied.builds_on(before)
 
   lost = each(edits)
-  var habit = Habit(), after = copy before
+  var habit = Habit().vouched(), after = copy before
   for action in edits.filter(it => it != lost) { habit = habit.merged(action) }
   _ = after.habits.update(key, entry => { entry.habit = habit })
+  expect not after.builds_on(before)
+}
+
+test "the store's rule notices a shared habit that's no longer vouched for" {
+  change = first_use("あ", "ann", "亜")
+  before = dictionary_of([change])
+  var after = copy before
+  _ = after.habits.update(change.key, entry => { entry.habit = Habit().merged(change.action) })
   expect not after.builds_on(before)
 }
 

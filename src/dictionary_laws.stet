@@ -8,16 +8,25 @@ pub spec fn Dictionary.habit_at(self, key: HabitKey) -> Habit {
 
 pub spec fn Dictionary.level(self, key: HabitKey, part: Part) -> Int { @habit_at(key).level(part) }
 
-// The highest level that any of the changes gives to one part of one habit.
-pub spec fn highest(changes: [Change], key: HabitKey, part: Part) -> Int {
+// The least that a part has to be once this change is in. Only a habit's own typist vouches for it.
+pub spec fn Change.level(self, sender: Name, part: Part) -> Int {
+  if part is :vouched and sender == @key.1 and @action.says_something() {
+    1
+  } else {
+    @action.level(part)
+  }
+}
+
+// The highest level that any of the sender's changes gives to one part of one habit.
+pub spec fn highest(sender: Name, changes: [Change], key: HabitKey, part: Part) -> Int {
   claim result >= 0
-  claim every change in changes { change.key != key or change.action.level(part) <= result }
+  claim every change in changes { change.key != key or change.level(sender, part) <= result }
   claim result == 0
-    or any change in changes { change.key == key and change.action.level(part) == result }
+    or any change in changes { change.key == key and change.level(sender, part) == result }
 
   last = changes.last() else return 0
-  earlier = highest(changes[..changes.size - 1], key, part)
-  if last.key == key { max(earlier, last.action.level(part)) } else { earlier }
+  earlier = highest(sender, changes[..changes.size - 1], key, part)
+  if last.key == key { max(earlier, last.level(sender, part)) } else { earlier }
 }
 
 // Whether the habit at `key` has lost nothing since `before`.
@@ -27,30 +36,84 @@ spec fn Dictionary.keeps(self, before: Dictionary, key: HabitKey) -> Bool {
   }
 }
 
-// Two peers that start alike and get the same changes, in any order and with any repeats, end with
-// the same counts and marks, and give each typist the same ranking for each reading.
+pub data Push { sender: Name, changes: List<Change> }
+
+// Whether each change in `pushes` is somewhere in `others` too, from the same typist.
+spec fn are_among(pushes: [Push], others: [Push]) -> Bool {
+  every push in pushes {
+    every change in push.changes {
+      any other in others { other.sender == push.sender and other.changes.has(change) }
+    }
+  }
+}
+
+// Two peers that start alike and get the same changes, in any order, in any pushes and with any
+// repeats, end with the same counts and marks, share the same habits, and give each typist the same
+// ranking for each reading.
 pub fn order_does_not_matter(
   edit one: Dictionary,
   edit other: Dictionary,
-  senders: (Name, Name),
-  first: [Change],
-  second: [Change],
+  first: [Push],
+  second: [Push],
   viewer: Name,
   reading: WordText,
 ) -> Bool {
   proved require every key: HabitKey, part: Part { one.level(key, part) == other.level(key, part) }
-  proved require every change in first { second.has(change) }
-  proved require every change in second { first.has(change) }
+  proved require are_among(first, second) and are_among(second, first)
   claim if succeeds {
     every key: HabitKey, part: Part { one.level(key, part) == other.level(key, part) }
   }
 
+  claim if succeeds {
+    every key: HabitKey {
+      one.habit_at(key).is_shared() == other.habit_at(key).is_shared()
+    }
+  }
+
   claim if succeeds { result }
 
-  one.apply_all(senders.0, first)
-  other.apply_all(senders.1, second)
-  prove every key: HabitKey { one.level(key, :mark) == other.level(key, :mark) }
+  one.apply_each(first)
+  other.apply_each(second)
+  prove every key: HabitKey, part: Part { one.level(key, part) == other.level(key, part) } by {
+    prove highest_of_all(first, key, part) == highest_of_all(second, key, part)
+  }
+
+  prove every key: HabitKey {
+    one.level(key, :mark) == other.level(key, :mark)
+      and one.level(key, :vouched) == other.level(key, :vouched)
+  }
+
   same_visible_counts_rank_alike(one, other, viewer, reading)
+}
+
+fn Dictionary.apply_each(edit self, pushes: [Push]) {
+  claim if succeeds {
+    every key: HabitKey, part: Part {
+      @level(key, part) == max((old self).level(key, part), highest_of_all(pushes, key, part))
+    }
+  }
+
+  for done, push in pushes {
+    invariant every key: HabitKey, part: Part {
+      @level(key, part)
+        == max((old self).level(key, part), highest_of_all(pushes[..done], key, part))
+    }
+
+    @apply_all(push.sender, push.changes)
+  }
+}
+
+spec fn highest_of_all(pushes: [Push], key: HabitKey, part: Part) -> Int {
+  claim result >= 0
+  claim every push in pushes { highest(push.sender, push.changes, key, part) <= result }
+  claim result == 0
+    or any push in pushes { highest(push.sender, push.changes, key, part) == result }
+
+  last = pushes.last() else return 0
+  max(
+    highest_of_all(pushes[..pushes.size - 1], key, part),
+    highest(last.sender, last.changes, key, part),
+  )
 }
 
 // Whether this is `start` with each of the changes merged in turn.
@@ -58,7 +121,7 @@ spec fn Dictionary.comes_from(self, start: Dictionary, sender: Name, changes: [C
   last = changes.last() else return identical(self, start)
   any midway: Dictionary {
     midway.comes_from(start, sender, changes[..changes.size - 1])
-      and @follows(midway, sender, last, start.latest)
+      and @follows(midway, sender, last, start)
   }
 }
 
@@ -68,20 +131,22 @@ spec fn Dictionary.follows(
   before: Dictionary,
   sender: Name,
   change: Change,
-  published: Version,
+  published: Dictionary,
 ) -> Bool {
   opaque
+  if not change.action.says_something() { return identical(self, before) }
+
   entry = before.habits.row(change.key)
   known = before.habit_at(change.key)
   if not (known.merged(change.action) returns _) { return false }
 
-  merged = known.merged(change.action)
-  if merged == known and (sender == change.key.1 or not known.is_private) {
+  counted = known.merged(change.action)
+  merged = if sender == change.key.1 { counted.vouched() } else { counted }
+  if merged == known and (sender == change.key.1 or known.is_shared()) {
     return identical(self, before)
   }
 
-  withdraws =
-    merged.is_private and not known.is_private and entry is some(was) and was.id <= published
+  withdraws = merged.is_private and known.is_shared() and published.habit_at(change.key).is_shared()
   @latest == before.latest + (if withdraws { 2 } else { 1 })
     and @habits.differs_only_at(before.habits, change.key)
     and identical(

@@ -67,8 +67,8 @@ spec fn Dictionary.announces_change_since(self, before: Dictionary, key: HabitKe
     (some(_), none) => false
     (some(was), some(now)) => now.id == was.id
       and (identical(now, was) or before.latest < now.version)
-      and (was.habit.is_private
-        or not now.habit.is_private
+      and (not was.habit.is_shared()
+        or now.habit.is_shared()
         or @withdraws(was.id, key.1, before.latest))
   }
 }
@@ -86,7 +86,7 @@ spec fn Dictionary.withdraws_only_what_was_shared(self, before: Dictionary) -> B
     if @feed.row(version) is some(:withdrawn(id, typist))
         and before.feed.row(version) != some(:withdrawn(id, typist)) {
       any key: HabitKey {
-        before.habits.row(key) is some(was) and was.id == id and not was.habit.is_private
+        before.habits.row(key) is some(was) and was.id == id and was.habit.is_shared()
       }
     }
   }
@@ -98,7 +98,7 @@ spec fn Dictionary.withdraws_only_what_was_shared(self, before: Dictionary) -> B
 spec fn Dictionary.update_at(self, viewer: Name, version: Version) -> Update? {
   if @feed.row(version) is some(:changed(key))
       and @habits.row(key) is some(entry)
-      and (key.1 == viewer or not entry.habit.is_private) {
+      and (key.1 == viewer or entry.habit.is_shared()) {
     Update { id: entry.id, key, habit: entry.habit }
   } else {
     none

@@ -21,11 +21,17 @@ pub type Edit =
 pub type Habit {
   pub readonly tallies: Map<Name, Tally> = Map(),
   pub readonly is_private: Bool = false,
+  // False while the habit is known only from colleagues' forgets, since its mark may have been
+  // lost. The default is for habits that were saved without this field, which stay shared.
+  pub readonly is_vouched: Bool = true,
 }
 
 pub Habit is store.Row
 
-pub fn Habit.new() -> Habit { Habit {} }
+pub fn Habit.new() -> Habit { Habit { is_vouched: false } }
+
+// Whether the typist's colleagues may see it.
+pub fn Habit.is_shared(self) -> Bool { @is_vouched and not @is_private }
 
 pub fn Habit.tally(self, device: Name) -> Tally { @tallies.get(device) else Tally {} }
 
@@ -42,18 +48,19 @@ pub spec fn Habit.remembered_uses(self) -> Int {
   @tallies.entry_list().sum(entry => entry.value.uses - entry.value.forgotten)
 }
 
-// A habit consists of these numbers, and merging keeps the larger of each. A private mark is a 1.
-pub type Part = uses(device: Name) | forgotten(device: Name) | mark
+// A habit consists of these numbers, and merging keeps the larger of each. A flag is a 0 or a 1.
+pub type Part = uses(device: Name) | forgotten(device: Name) | mark | vouched
 
 pub spec fn Habit.level(self, part: Part) -> Int {
   match part {
     :uses(device) => @tally(device).uses
     :forgotten(device) => @tally(device).forgotten
     :mark => if @is_private { 1 } else { 0 }
+    :vouched => if @is_vouched { 1 } else { 0 }
   }
 }
 
-// The least that a part has to be once this change is in.
+// The least that a part has to be once this change is in, whoever sent it.
 pub spec fn Edit.level(self, part: Part) -> Int {
   match self {
     :use(device, count) => if part == :uses(device) { count } else { 0 }
@@ -94,6 +101,9 @@ pub fn Habit.merged(take self, change: Edit) -> Habit {
   habit
 }
 
+// The habit once one of its typist's own devices has told of it.
+pub fn Habit.vouched(take self) -> Habit { Habit { ..self, is_vouched: true } }
+
 fn Habit.raise(edit self, device: Name, reported: Tally) {
   known = @tally(device)
   raised = Tally {
@@ -104,11 +114,13 @@ fn Habit.raise(edit self, device: Name, reported: Tally) {
   if raised != known { @tallies[device] = raised }
 }
 
-// Whether this has all of the uses, forgets and marks that `earlier` has.
+// Whether this has all of the uses, forgets and flags that `earlier` has.
 pub fn Habit.includes(self, earlier: Habit) -> Bool {
-  (@is_private or not earlier.is_private) and earlier.tallies.all((device, tally) => {
-    tally.uses <= @tally(device).uses and tally.forgotten <= @tally(device).forgotten
-  })
+  (@is_private or not earlier.is_private)
+    and (@is_vouched or not earlier.is_vouched)
+    and earlier.tallies.all((device, tally) => {
+      tally.uses <= @tally(device).uses and tally.forgotten <= @tally(device).forgotten
+    })
 }
 
 // ## What typists rely on

@@ -577,6 +577,22 @@ test "a colleague's old forget and its typist's mark at once show nothing" {
   })
 }
 
+test "a forget that a device has repeated and kept outlasts a second loss" {
+  with_server(() => {
+    expect push("ann/pc", [anns_count(3)]) == saved
+    expect push("bob/pc", pull("bob/pc").forget("転職")) == saved
+    kept = pull("cho/pc").forget("転職")
+    for _ in 0..2 {
+      restore([])
+      expect push("cho/pc", kept) == saved
+      expect pull("cho/pc").is_empty()
+    }
+
+    expect push("ann/pc", [anns_count(5)]) == saved
+    expect pull("cho/pc").summary() == "転職 ann/pc=5-3"
+  })
+}
+
 test "a colleague's forget of no uses doesn't show whether the peer has a hidden word" {
   with_server(() => {
     forget = forget_and_lose_data([anns_mark()])

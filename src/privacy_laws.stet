@@ -2,9 +2,9 @@
 // about refusals is in quota_laws.stet.
 part of dictionary
 
-// Whether two dictionaries differ only in colleagues' private habits: which words those are, whose,
-// how many, and their counts and versions. The viewer may know how long the feed is, and which
-// shared habits have been withdrawn.
+// Whether two dictionaries differ only in colleagues' hidden habits, which are those that are
+// private or not vouched for: which words those are, whose, how many, and their counts and
+// versions. The viewer may know how long the feed is, and which shared habits have been withdrawn.
 pub spec fn look_alike(one: Dictionary, other: Dictionary, viewer: Name) -> Bool {
   one.latest == other.latest and show_alike(one, other, viewer)
 }
@@ -19,7 +19,7 @@ spec fn show_alike(one: Dictionary, other: Dictionary, viewer: Name) -> Bool {
 }
 
 spec fn Dictionary.visible_entry(self, viewer: Name, key: HabitKey) -> Entry? {
-  if key.1 == viewer or not @habit_at(key).is_private { @habits.row(key) } else { none }
+  if key.1 == viewer or @habit_at(key).is_shared() { @habits.row(key) } else { none }
 }
 
 // That covers the page's habits, their order, its withdrawals and where it ends, from any version.
@@ -95,7 +95,8 @@ proof fn news_only_grows(
 }
 
 // A push that only has a colleague's private words changes nothing that the viewer may see, apart
-// from the feed's length. Each word may be private already, or new and marked anywhere in the push.
+// from the feed's length. Each word may be private already, or else not yet shared, and marked
+// anywhere in the push.
 pub fn private_push_shows_nothing(
   edit dictionary: Dictionary,
   viewer: Name,
@@ -106,7 +107,7 @@ pub fn private_push_shows_nothing(
   proved require every change in changes {
     change.key.1 != viewer
       and (dictionary.habit_at(change.key).is_private
-        or (dictionary.habits.row(change.key) is none
+        or (not dictionary.habit_at(change.key).is_shared()
           and changes.has(Change { key: change.key, action: :mark_private })))
   }
 
@@ -192,13 +193,13 @@ proof fn pushes_agree(
     prove every a: Dictionary, b: Dictionary {
       if a.comes_from(one, sender, earlier)
           and b.comes_from(other, sender, earlier)
-          and first.follows(a, sender, last, one.latest)
-          and second.follows(b, sender, last, one.latest) {
+          and first.follows(a, sender, last, one)
+          and second.follows(b, sender, last, other) {
         stay_alike(one, other, first, second, viewer, sender)
       }
     } by {
       pushes_agree(one, other, a, b, viewer, sender, earlier)
-      changes_agree(a, b, first, second, viewer, sender, last, one.latest)
+      changes_agree(a, b, first, second, viewer, sender, last, (one, other))
     }
   }
 }
@@ -211,10 +212,12 @@ proof fn changes_agree(
   viewer: Name,
   sender: Name,
   change: Change,
-  published: Version,
+  published: (Dictionary, Dictionary),
 ) {
+  require look_alike(published.0, published.1, viewer)
+  require is_no_secret(published.0, published.1, sender, change.key)
   require look_alike(one, other, viewer) and is_no_secret(one, other, sender, change.key)
-  require first.follows(one, sender, change, published)
-  require second.follows(other, sender, change, published)
+  require first.follows(one, sender, change, published.0)
+  require second.follows(other, sender, change, published.1)
   claim stay_alike(one, other, first, second, viewer, sender)
 }

@@ -23,7 +23,7 @@ pub spec fn Replica.has_taken(self, page: Page, before: Replica) -> Bool {
 
 // The habit as a page would give it, or none if there's none that the viewer may see.
 pub spec fn Dictionary.shown(self, viewer: Name, key: HabitKey) -> Update? {
-  if @habits.row(key) is some(entry) and (key.1 == viewer or not entry.habit.is_private) {
+  if @habits.row(key) is some(entry) and (key.1 == viewer or entry.habit.is_shared()) {
     Update { id: entry.id, key, habit: entry.habit }
   } else {
     none
@@ -40,7 +40,7 @@ spec fn Replica.lacks_only_later_changes(self, dictionary: Dictionary, viewer: N
   every key: HabitKey {
     if dictionary.habits.row(key) is some(entry)
         and entry.version <= @cursor
-        and (key.1 == viewer or not entry.habit.is_private) {
+        and (key.1 == viewer or entry.habit.is_shared()) {
       identical(@habits.get(entry.id), some(Update { id: entry.id, key, habit: entry.habit }))
     }
   }
@@ -52,7 +52,7 @@ spec fn Replica.will_drop_what_it_may_not_see(self, dictionary: Dictionary, view
       dictionary.habits.row(held.key) is some(entry)
         and entry.id == id
         and (held.key.1 == viewer
-          or not entry.habit.is_private
+          or entry.habit.is_shared()
           or dictionary.withdraws(id, held.key.1, @cursor))
     }
   }

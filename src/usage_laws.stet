@@ -13,14 +13,14 @@ type Column = personal | office
 // One number in a typist's ranking.
 spec data Cell { viewer: Name, reading: WordText, spelling: WordText, column: Column }
 
-// What one habit adds to that number. A colleague's private habit adds nothing.
+// What one habit adds to that number. A colleague's hidden habit adds nothing.
 spec fn Dictionary.share(self, key: HabitKey, cell: Cell) -> Int {
   claim result >= 0
 
   habit = @habit_at(key)
   counts = match cell.column {
     :personal => key.1 == cell.viewer
-    :office => key.1 != cell.viewer and not habit.is_private
+    :office => key.1 != cell.viewer and habit.is_shared()
   }
 
   if counts and key.0 == cell.reading and key.2 == cell.spelling {
@@ -80,9 +80,9 @@ proof fn Dictionary.other_readings_add_nothing(
   }
 }
 
-// A count or a mark as the viewer knows it. To them, a colleague's private habit is like no habit.
+// A count or a flag as the viewer knows it. To them, a colleague's hidden habit is like no habit.
 pub spec fn Dictionary.visible_level(self, viewer: Name, key: HabitKey, part: Part) -> Int {
-  if key.1 == viewer or not @habit_at(key).is_private { @level(key, part) } else { 0 }
+  if key.1 == viewer or @habit_at(key).is_shared() { @level(key, part) } else { 0 }
 }
 
 // A ranking depends only on the counts that its viewer may see. So neither the order in which they
@@ -131,13 +131,13 @@ proof fn shares_agree(one: Dictionary, other: Dictionary, key: HabitKey, cell: C
 
   claim one.share(key, cell) == other.share(key, cell)
 
-  spec first = if key.1 == cell.viewer or not one.habit_at(key).is_private {
+  spec first = if key.1 == cell.viewer or one.habit_at(key).is_shared() {
     one.habit_at(key)
   } else {
     Habit()
   }
 
-  spec second = if key.1 == cell.viewer or not other.habit_at(key).is_private {
+  spec second = if key.1 == cell.viewer or other.habit_at(key).is_shared() {
     other.habit_at(key)
   } else {
     Habit()
