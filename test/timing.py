@@ -1,0 +1,48 @@
+#!/usr/bin/env python3
+"""Times a colleague's rankings in the built program, to see if they give a hidden word away."""
+import json
+import os
+import sys
+import time
+
+sys.path.insert(0, os.path.join(os.path.dirname(__file__), "support"))
+from peer import Device, Peer, private, use
+
+SECRET, UNUSED = "ひみつ", "ひみち"
+SPELLINGS = [f"秘{n}" for n in range(1000)]
+
+
+def time_rankings(device, reading):
+    """Returns the seconds that a batch of 500 rankings takes. Each has to be empty."""
+    batch = (json.dumps({"type": "rank", "reading": reading}).encode() + b"\n") * 500
+    started = time.perf_counter()
+    device.stream.write(batch)
+    device.stream.flush()
+    replies = [device.stream.readline() for _ in range(500)]
+    seconds = time.perf_counter() - started
+    assert set(replies) == {b'{"type":"ranking","candidates":[]}\n'}
+    return seconds
+
+
+def expect_secret_takes_no_longer(kind):
+    """Compares the fastest batches, taken in turns, since other work only ever adds time."""
+    bob = Device("bob/pc")
+    rounds = [(time_rankings(bob, SECRET), time_rankings(bob, UNUSED)) for _ in range(100)]
+    secret, unused = map(min, zip(*rounds))
+    print(f"{kind}: {secret * 1000:.2f} ms, against {unused * 1000:.2f} ms", flush=True)
+    assert secret < 1.5 * unused
+
+
+def private_words():
+    with Peer(["ann/pc", "bob/pc"], DATA="private"):
+        ann = Device("ann/pc")
+        assert ann.push([private(SECRET, spelling) for spelling in SPELLINGS]) == "saved"
+        assert ann.push([use(SECRET, spelling, 1) for spelling in SPELLINGS]) == "saved"
+        own = ann.ask(type="rank", reading=SECRET)["candidates"]
+        assert [(it["spelling"], it["score"]) for it in own] == [
+            (spelling, 1000) for spelling in sorted(SPELLINGS)
+        ]
+        expect_secret_takes_no_longer("private words")
+
+
+private_words()
