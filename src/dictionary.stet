@@ -321,6 +321,9 @@ pub fn Dictionary.usages(self, viewer: Name, reading: WordText) -> Map<WordText,
 
     invariant @adds_up_to(usages, walked, viewer, reading)
 
+    // **Privacy.** Even skipping a hidden habit would take time, and so give its reading away.
+    prove @shown(viewer, row.key()) is not none
+
     spec walked = walked + [row.key()]
     (_, typist, spelling) = row.key()
     habit = row.value().habit

@@ -6,7 +6,7 @@ import time
 from concurrent.futures import ThreadPoolExecutor
 
 sys.path.insert(0, os.path.join(os.path.dirname(__file__), "support"))
-from peer import Device, Peer, private, use
+from peer import Device, Peer, forget, private, use
 
 MAX_COUNT = 1_000_000_000
 
@@ -30,17 +30,7 @@ def a_typist_fills_their_quota():
         habits, _ = bob.pull_all()
         assert len(habits) == 199_999
 
-        forgets = [
-            {
-                "type": "forget",
-                **{field: habit[field] for field in ["reading", "spelling", "typist"]},
-                "device": "pc",
-                "count": MAX_COUNT,
-                "receipt": habit["tallies"][0]["receipt"],
-            }
-            for habit in habits[:1000]
-        ]
-        assert bob.push(forgets) == "saved"
+        assert bob.push([forget(habit) for habit in habits[:1000]]) == "saved"
         assert bob.rank(longest(0)) == []
         assert len(bob.rank(longest(1))) == 999
 

@@ -6,7 +6,7 @@ import sys
 import time
 
 sys.path.insert(0, os.path.join(os.path.dirname(__file__), "support"))
-from peer import Device, Peer, private, use
+from peer import Device, Peer, forget, private, use
 
 SECRET, UNUSED = "ひみつ", "ひみち"
 SPELLINGS = [f"秘{n}" for n in range(1000)]
@@ -45,4 +45,36 @@ def private_words():
         expect_secret_takes_no_longer("private words")
 
 
+def an_offices_private_words():
+    names = [f"typist-{n}/pc" for n in range(50)]
+    with Peer([*names, "bob/pc"], DATA="office"):
+        for name in names:
+            assert Device(name).push([private(SECRET, it) for it in SPELLINGS]) == "saved"
+        expect_secret_takes_no_longer("an office's private words")
+
+
+def withdrawn_words():
+    with Peer(["ann/pc", "bob/pc"], DATA="withdrawn"):
+        ann = Device("ann/pc")
+        assert ann.push([use(SECRET, spelling, 1) for spelling in SPELLINGS]) == "saved"
+        assert ann.push([private(SECRET, spelling) for spelling in SPELLINGS]) == "saved"
+        expect_secret_takes_no_longer("withdrawn words")
+
+    with Peer(["bob/pc"], DATA="withdrawn"):
+        expect_secret_takes_no_longer("withdrawn words, after a restart")
+
+
+def words_known_only_from_forgets():
+    with Peer(["ann/pc", "cho/pc"], DATA="lost"):
+        assert Device("ann/pc").push([use(SECRET, it, 1) for it in SPELLINGS]) == "saved"
+        habits, _ = Device("cho/pc").pull_all()
+
+    with Peer(["bob/pc", "cho/pc"], DATA="forgets"):
+        assert Device("cho/pc").push([forget(habit) for habit in habits]) == "saved"
+        expect_secret_takes_no_longer("words known only from forgets")
+
+
 private_words()
+an_offices_private_words()
+withdrawn_words()
+words_known_only_from_forgets()

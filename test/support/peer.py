@@ -72,5 +72,17 @@ def use(reading, spelling, count):
     return {"type": "use", "reading": reading, "spelling": spelling, "count": count}
 
 
+def forget(habit):
+    """Cancels the uses of a pulled habit that has one tally."""
+    [tally] = habit["tallies"]
+    return {
+        "type": "forget",
+        **{field: habit[field] for field in ["reading", "spelling", "typist"]},
+        "device": tally["device"],
+        "count": tally["uses"],
+        "receipt": tally["receipt"],
+    }
+
+
 def private(reading, spelling):
     return {"type": "private", "reading": reading, "spelling": spelling}
