@@ -5,7 +5,6 @@
 - **Whose word is a private word?** A mark hides the marking typist's uses of the word. A colleague who types the same word still shares theirs. Otherwise anyone could censor the office, and the gap would give the word away.
 - **What if a word is marked after it was shared?** It's never sent to a colleague again, and their devices are told to drop it. The peer can't make them.
 - **What about a restore from a backup that's older than a mark?** The peer can't know of the mark, so devices have to repeat it in every push of that word. One that was written to send it only once needs updating. A word that was shared before it was marked can be shared again from the backup, until the mark is pushed again.
-- **May a colleague learn of a private word from how long a ranking takes?** Today they can. A ranking steps over the reading's private habits, so a signed-in colleague who times some thousands of them can tell that someone has a private word with a reading that they've guessed. They don't get its spelling or its typist. Keeping private habits apart would hide most of that, and would change the saved layout.
 - **Can a mark be taken off?** No, since the spec says "never".
 - **Is a word its spelling?** It's a reading together with a spelling, so the same spelling under another reading needs a mark, or a forget, of its own. So does a spelling with a compatibility kanji, such as U+FA19 for 神, though it can look just like the usual one.
 - **Should each colleague have an equal say in a ranking?** The office's share goes by uses, so one device that reports a billion takes nearly all of it, until someone forgets them.
@@ -18,6 +17,7 @@
 5. A device that has caught up has missed nothing that it may see, and a change that was confirmed isn't lost.
 6. The office can't drown out my own clear habit.
 7. A colleague's push never makes a habit of mine shared, whatever the peer has lost.
+8. A ranking spends no time on my colleagues' private words.
 
 ## Other rules
 - A word is shared until its mark reaches the peer, so a laptop that hasn't heard of the mark can share it if the mark is unsent, or lost in a restore. Repeating a forget that it has pulled is enough.

@@ -8,7 +8,7 @@ import ./names { Name, WordText }
 import ./ranking { Usage }
 import ./sums
 
-// A reading, a typist and a spelling. In this order, the habits that a ranking needs are together.
+// A reading, a typist and a spelling. In this order, a typist's words for a reading are together.
 pub type HabitKey = (WordText, Name, WordText)
 
 pub data Change { key: HabitKey, action: Edit }
@@ -26,10 +26,21 @@ type Notice =
   | changed(HabitKey)
   | withdrawn(id: HabitId, typist: Name)  // The typist has made a shared habit private.
 
-data HabitIndexes { typist: store.Index<Name> }
+data HabitIndexes {
+  typist: store.Index<Name>,
+  // Who may see the habit, which is `everyone` or else just its typist, and then its reading. In
+  // this order, a search for a reading doesn't come near a colleague's hidden habits for it.
+  audience: store.Index<(Text, WordText)>,
+}
+
+const everyone = "*"  // This can't be a typist's name.
 
 HabitIndexes is store.Indexes<HabitKey, Entry> {
-  fn add_keys(edit self, key: HabitKey, _entry: Entry) { @typist.add(key.1) }
+  fn add_keys(edit self, key: HabitKey, entry: Entry) {
+    (reading, typist, _) = key
+    @typist.add(typist)
+    @audience.add((if entry.habit.is_shared() { everyone } else { typist }, reading))
+  }
 }
 
 pub type Dictionary {
@@ -312,28 +323,34 @@ pub fn Dictionary.usages(self, viewer: Name, reading: WordText) -> Map<WordText,
 
   var usages = Map<WordText, Usage>()
   spec var walked: [HabitKey] = []
-  for row in @habits.all().under(reading) {
+  audiences: List<Text> = [everyone, viewer]
+  for done, audience in audiences {
     invariant sums.has_no_repeats(walked)
-    invariant every key: HabitKey {
-      walked.has(key)
-        == (key.0 == reading and @habits.row(key) is not none and not _rest.rows_left().has(key))
-    }
-
+    invariant every key: HabitKey { walked.has(key) == @is_for(audiences[..done], reading, key) }
     invariant @adds_up_to(usages, walked, viewer, reading)
 
-    // **Privacy.** Even skipping a hidden habit would take time, and so give its reading away.
-    prove @shown(viewer, row.key()) is not none
+    for row in @habits.all_with_key(it => it.audience, (audience, reading)) {
+      invariant sums.has_no_repeats(walked)
+      invariant every key: HabitKey {
+        walked.has(key)
+          == (@is_for(audiences[..done + 1], reading, key) and not _rest.rows_left().has(key))
+      }
 
-    spec walked = walked + [row.key()]
-    (_, typist, spelling) = row.key()
-    habit = row.value().habit
-    weight = habit.weight()
-    if weight == 0 or not may_see(viewer, typist, habit) { continue }
+      invariant @adds_up_to(usages, walked, viewer, reading)
 
-    edit usage = usages.get_or_insert(spelling, Usage {})
-    if typist == viewer { usage.personal += weight } else { usage.office += weight }
+      // **Privacy.** Even skipping a hidden habit would take time, and so give its reading away.
+      prove @shown(viewer, row.key()) is not none
+
+      spec walked = walked + [row.key()]
+      (_, typist, spelling) = row.key()
+      weight = row.value().habit.weight()
+      if weight == 0 { continue }
+
+      edit usage = usages.get_or_insert(spelling, Usage {})
+      if typist == viewer { usage.personal += weight } else { usage.office += weight }
+    }
   }
 
-  proof @other_readings_add_nothing(usages, walked, viewer, reading)
+  proof @other_habits_add_nothing(usages, walked, viewer, reading)
   usages
 }

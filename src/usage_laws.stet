@@ -52,7 +52,14 @@ spec fn Dictionary.adds_up_to(
   }
 }
 
-proof fn Dictionary.other_readings_add_nothing(
+// Whether there's a habit at `key` that has this reading, and one of these audiences.
+spec fn Dictionary.is_for(self, audiences: [Text], reading: WordText, key: HabitKey) -> Bool {
+  key.0 == reading
+    and @habits.row(key) is some(entry)
+    and audiences.has(if entry.habit.is_shared() { everyone } else { key.1 })
+}
+
+proof fn Dictionary.other_habits_add_nothing(
   self,
   usages: Map<WordText, Usage>,
   keys: [HabitKey],
@@ -61,7 +68,7 @@ proof fn Dictionary.other_readings_add_nothing(
 ) {
   require sums.has_no_repeats(keys)
   require every key: HabitKey {
-    keys.has(key) == (key.0 == reading and @habits.row(key) is not none)
+    keys.has(key) == (key.0 == reading and @shown(viewer, key) is not none)
   }
 
   require @adds_up_to(usages, keys, viewer, reading)
