@@ -8,29 +8,30 @@ import time
 sys.path.insert(0, os.path.join(os.path.dirname(__file__), "support"))
 from peer import Device, Peer, forget, private, use
 
-SECRET, UNUSED = "ひみつ", "ひみち"
+SECRET, OTHER = "ひみつ", "ひみち"
 SPELLINGS = [f"秘{n}" for n in range(1000)]
 
 
-def time_rankings(device, reading):
-    """Returns the seconds that a batch of 500 rankings takes. Each has to be empty."""
+def time_rankings(device, reading, candidates):
+    """Returns the seconds that a batch of 500 rankings takes. Each has to have these candidates."""
     batch = (json.dumps({"type": "rank", "reading": reading}).encode() + b"\n") * 500
     started = time.perf_counter()
     device.stream.write(batch)
     device.stream.flush()
     replies = [device.stream.readline() for _ in range(500)]
     seconds = time.perf_counter() - started
-    assert set(replies) == {b'{"type":"ranking","candidates":[]}\n'}
+    [reply] = set(replies)
+    assert json.loads(reply) == {"type": "ranking", "candidates": list(candidates)}
     return seconds
 
 
-def expect_secret_takes_no_longer(kind):
+def expect_secret_takes_no_longer(kind, candidates=()):
     """Compares the fastest batches, taken in turns, since other work only ever adds time."""
     bob = Device("bob/pc")
-    rounds = [(time_rankings(bob, SECRET), time_rankings(bob, UNUSED)) for _ in range(100)]
-    secret, unused = map(min, zip(*rounds))
-    print(f"{kind}: {secret * 1000:.2f} ms, against {unused * 1000:.2f} ms", flush=True)
-    assert secret < 1.5 * unused
+    rounds = [[time_rankings(bob, it, candidates) for it in [SECRET, OTHER]] for _ in range(100)]
+    secret, other = map(min, zip(*rounds))
+    print(f"{kind}: {secret * 1000:.2f} ms, against {other * 1000:.2f} ms", flush=True)
+    assert secret < 1.5 * other
 
 
 def private_words():
@@ -51,6 +52,15 @@ def an_offices_private_words():
         for name in names:
             assert Device(name).push([private(SECRET, it) for it in SPELLINGS]) == "saved"
         expect_secret_takes_no_longer("an office's private words")
+
+
+def private_words_beside_shared_ones():
+    with Peer(["ann/pc", "bob/pc", "cho/pc"], DATA="mixed"):
+        assert Device("ann/pc").push([private(SECRET, it) for it in SPELLINGS]) == "saved"
+        for name in ["bob/pc", "cho/pc"]:
+            assert Device(name).push([use(it, "語", 1) for it in [SECRET, OTHER]]) == "saved"
+        shared = {"spelling": "語", "score": 11000, "personal": 1, "office": 1}
+        expect_secret_takes_no_longer("private words beside shared ones", [shared])
 
 
 def withdrawn_words():
@@ -76,5 +86,6 @@ def words_known_only_from_forgets():
 
 private_words()
 an_offices_private_words()
+private_words_beside_shared_ones()
 withdrawn_words()
 words_known_only_from_forgets()
