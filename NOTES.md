@@ -1,13 +1,7 @@
 # Notes
 
 ## Open questions
-- **May a typist forget a colleague's uses?** The spec says that a forget cancels "the uses that device knew about", and a device knows its colleagues' counts. So it may, and they're then gone for the whole office.
-- **Whose word is a private word?** A mark hides the marking typist's uses of the word. A colleague who types the same word still shares theirs. Otherwise anyone could censor the office, and the gap would give the word away.
-- **What if a word is marked after it was shared?** It's never sent to a colleague again, and their devices are told to drop it. The peer can't make them.
-- **What about a restore from a backup that's older than a mark?** The peer can't know of the mark, so devices have to repeat it in every push of that word. One that was written to send it only once needs updating. A word that was shared before it was marked can be shared again from the backup, until the mark is pushed again.
-- **Can a mark be taken off?** No, since the spec says "never".
-- **Is a word its spelling?** It's a reading together with a spelling, so the same spelling under another reading needs a mark, or a forget, of its own. So does a spelling with a compatibility kanji, such as U+FA19 for 神, though it can look just like the usual one.
-- **Should each colleague have an equal say in a ranking?** The office's share goes by uses, so one device that reports a billion takes nearly all of it, until someone forgets them.
+There are none.
 
 ## What must always hold
 1. Uses that I've forgotten never come back, even when an old laptop reconnects.
@@ -20,6 +14,12 @@
 8. A ranking spends no time on my colleagues' private words.
 
 ## Other rules
+- A forget may cancel colleagues' uses, for the whole office.
+- A mark hides only its own typist's uses, and can't be taken off. A colleague who types the same word still shares theirs.
+- A word that's marked after it was shared is withdrawn. Dropping it is up to the devices.
+- A backup that holds a word as shared shares it again, until the mark is pushed again. Devices go on repeating their marks.
+- A word is a reading with an exact spelling, so the same spelling under another reading needs its own mark or forget. A compatibility kanji, such as U+FA19 for 神, makes another spelling, since names depend on it.
+- The office's share of a ranking goes by uses, so one device that reports a billion takes nearly all of it, until someone forgets them.
 - A word is shared until its mark reaches the peer, so a laptop that hasn't heard of the mark can share it if the mark is unsent, or lost in a restore. Repeating a forget that it has pulled is enough.
 - A word that's marked before it's shared, or in the push that would share it, leaves no withdrawal.
 - A habit that's known only from colleagues' forgets reaches its typist's devices with `private` false, and counts toward their quotas.
@@ -31,6 +31,6 @@
 - Words are never removed, so a forgotten one still counts toward its typist's quota, and is still sent in pulls, with its counts, to whoever may see it.
 - After a restore, a colleague's forget can bring back a lost word even if that takes its typist past a quota.
 - When the peer is short of room, pushes with uses are refused first, and small ones that only forget or mark saved words still go through. Marks for new words do too, until they've used up the spare room.
-- The peer doesn't start if it can't write to its disk at all, since it has to record each run.
+- The peer needn't start on a disk that it can't write to, since it has to record each run.
 - After RECEIPT_KEY is changed, a device has to pull from the start to get receipts that work.
 - A connection is closed after five idle minutes, or if one request takes over a minute to arrive.
