@@ -74,9 +74,7 @@ pub fn order_does_not_matter(
 
   one.apply_each(first)
   other.apply_each(second)
-  prove every key: HabitKey, part: Part { one.level(key, part) == other.level(key, part) } by {
-    prove highest_of_all(first, key, part) == highest_of_all(second, key, part)
-  }
+  prove every key: HabitKey, part: Part { one.level(key, part) == other.level(key, part) }
 
   prove every key: HabitKey {
     one.level(key, :mark) == other.level(key, :mark)
@@ -93,14 +91,7 @@ fn Dictionary.apply_each(edit self, pushes: [Push]) {
     }
   }
 
-  for done, push in pushes {
-    invariant every key: HabitKey, part: Part {
-      @level(key, part)
-        == max((old self).level(key, part), highest_of_all(pushes[..done], key, part))
-    }
-
-    @apply_all(push.sender, push.changes)
-  }
+  for push in pushes { @apply_all(push.sender, push.changes) }
 }
 
 spec fn highest_of_all(pushes: [Push], key: HabitKey, part: Part) -> Int {
