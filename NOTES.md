@@ -6,31 +6,35 @@ There are none.
 ## What must always hold
 1. Uses that I've forgotten never come back, even when an old laptop reconnects.
 2. When someone forgets a word, the uses that their device hadn't seen survive.
-3. The same changes leave everyone with the same habits and rankings, in any order and however often they're sent.
+3. The same changes leave everyone with the same habits and rankings, and all my devices with the same preferences, in any order and however often they're sent.
 4. A word that I've marked private never reaches another typist's devices.
 5. A device that has caught up has missed nothing that it may see, and a change that was confirmed isn't lost.
-6. The office can't drown out my own clear habit.
+6. The office can't drown out my own clear habit. Only my own pin or block can.
 7. A colleague's push never makes a habit of mine shared, whatever the peer has lost.
-8. A ranking spends no time on my colleagues' private words.
+8. A ranking spends no time on my colleagues' private words or preferences.
+9. My pins and blocks are mine alone. They never reach a colleague's device, or change a colleague's habits or rankings.
+10. A word that I've blocked is never offered to me until I change that, whatever anyone types.
 
 ## Other rules
 - A forget may cancel colleagues' uses, for the whole office.
 - A mark hides only its own typist's uses, and can't be taken off. A colleague who types the same word still shares theirs.
 - A word that's marked after it was shared is withdrawn. Dropping it is up to the devices.
 - A backup that holds a word as shared shares it again, until the mark is pushed again. Devices go on repeating their marks.
-- A word is a reading with an exact spelling, so the same spelling under another reading needs its own mark or forget. A compatibility kanji, such as U+FA19 for 神, makes another spelling, since names depend on it.
+- A word is a reading with an exact spelling, so the same spelling under another reading needs its own mark, forget or preference. A compatibility kanji, such as U+FA19 for 神, makes another spelling, since names depend on it.
 - The office's share of a ranking goes by uses, so one device that reports a billion takes nearly all of it, until someone forgets them.
 - A word is shared until its mark reaches the peer, so a laptop that hasn't heard of the mark can share it if the mark is unsent, or lost in a restore. Repeating a forget that it has pulled is enough.
 - A word that's marked before it's shared, or in the push that would share it, leaves no withdrawal.
 - A habit that's known only from colleagues' forgets reaches its typist's devices with `private` false, and counts toward their quotas.
 - A habit that an earlier version of the peer shared stays shared, even if only a colleague's forget had told of it.
 - A forget also cancels uses that the forgetter saw before their typist made the word private.
-- Cursors and ids show colleagues how many hidden changes there have been, and when, but not whose, or to what. They see the id of each shared habit that's withdrawn, so one who held it can tell that it became private.
-- Private words take room like any others, so they can help to fill the peer.
-- A restore from a backup loses later marks and forgets, until their devices reconnect and push them again.
+- Cursors and ids show colleagues how many hidden changes there have been, and when, but not whose, or to what. A preference that wins is one such change, and one that loses or is repeated is none. They see the id of each shared habit that's withdrawn, so one who held it can tell that it became private.
+- Private words and preferences take room like any other words, so they can help to fill the peer.
+- A restore from a backup loses later marks, forgets and preferences, until their devices reconnect and push them again. Until then, a word whose block was lost is offered.
 - Words are never removed, so a forgotten one still counts toward its typist's quota, and is still sent in pulls, with its counts, to whoever may see it.
+- Preferences are never removed either, so `none` frees no room in their quota. After a restore, new ones can fill it before the lost ones are pushed again, and those are then refused.
+- No turn comes after a billion, so a block at that turn is for good.
 - After a restore, a colleague's forget can bring back a lost word even if that takes its typist past a quota.
-- When the peer is short of room, pushes with uses are refused first, and small ones that only forget or mark saved words still go through. Marks for new words do too, until they've used up the spare room.
+- When the peer is short of room, pushes with uses are refused first, and small ones that only forget or mark saved words, or change preferences, still go through. Marks and preferences for new words do too, until they've used up the spare room.
 - The peer needn't start on a disk that it can't write to, since it has to record each run.
 - After RECEIPT_KEY is changed, a device has to pull from the start to get receipts that work.
 - A connection is closed after five idle minutes, or if one request takes over a minute to arrive.
