@@ -1,10 +1,11 @@
-// Every typist's habits, and a feed of their changes for devices to catch up from. Nothing here
-// waits, so its tests need no fakes.
+// Every typist's habits and preferences, and a feed of their changes for devices to catch up from.
+// Nothing here waits, so its tests need no fakes.
 part dictionary_laws, feed_laws, privacy_laws, quota_laws, replica_laws, usage_laws
 
 import server/store
 import ./habit { Edit, Habit, Part }
 import ./names { Name, WordText }
+import ./preference { Preference }
 import ./ranking { Usage }
 import ./sums
 
@@ -12,6 +13,13 @@ import ./sums
 pub type HabitKey = (WordText, Name, WordText)
 
 pub data Change { key: HabitKey, action: Edit }
+
+// A typist, a reading and a spelling. In this order, a search for a reading doesn't come near a
+// colleague's preferences for it.
+type PreferenceKey = (Name, WordText, WordText)
+
+// It names no typist, since a device only ever sends or gets its own typist's.
+pub data WordPreference { reading: WordText, spelling: WordText, preference: Preference }
 
 // A position in the feed. The first notice is at 1.
 pub type Version = Size
@@ -22,9 +30,12 @@ pub type HabitId = Version
 // `version` is where the habit's notice is in the feed.
 data Entry { id: HabitId, habit: Habit, version: Version }
 
+data PreferenceEntry { preference: Preference, version: Version }
+
 type Notice =
   | changed(HabitKey)
   | withdrawn(id: HabitId, typist: Name)  // The typist has made a shared habit private.
+  | preferred(PreferenceKey)
 
 data HabitIndexes {
   typist: store.Index<Name>,
@@ -45,7 +56,9 @@ HabitIndexes is store.Indexes<HabitKey, Entry> {
 
 pub type Dictionary {
   habits: store.Table<HabitKey, Entry, store.InMemory, HabitIndexes> = store.Table(),
-  // Only a habit's latest change is here, so the feed doesn't grow with the amount of typing.
+  preferences: store.Table<PreferenceKey, PreferenceEntry> = store.Table(),
+  // Only the latest change to a habit or a preference is here, so the feed doesn't grow with the
+  // amount of typing.
   feed: store.Table<Version, Notice> = store.Table(),
   pub readonly latest: Version = 0,
 }
@@ -209,6 +222,21 @@ fn Dictionary.shares(self, key: HabitKey) -> Bool {
   @habits.get(key) is some(entry) and entry.habit.is_shared()
 }
 
+// Merges the preferences in a push from one of the typist `sender`'s devices.
+pub fn Dictionary.prefer_all(edit self, sender: Name, preferences: [WordPreference]) {
+  for it in preferences { @prefer((sender, it.reading, it.spelling), it.preference) }
+}
+
+fn Dictionary.prefer(edit self, key: PreferenceKey, preference: Preference) {
+  if @preferences.get(key) is some(earlier) {
+    if not preference.beats(earlier.preference) { return }
+    @feed.remove(earlier.version)
+  }
+
+  version = @announce(:preferred(key))
+  @preferences.put(key, PreferenceEntry { preference, version })
+}
+
 fn Dictionary.announce(edit self, notice: Notice) -> Version {
   @latest += 1
   @feed.put(@latest, notice)
@@ -224,6 +252,15 @@ pub fn Dictionary.builds_on(self, before: Dictionary) -> Bool {
   })
 }
 
+// Whether every preference in `before` is still here, or has given way to one that beats it.
+pub fn Dictionary.keeps_preferences_of(self, before: Dictionary) -> Bool {
+  @preferences.all_changes(before.preferences, (_, was, now) => match (was, now) {
+    (none, _) => true
+    (some(_), none) => false
+    (some(earlier), some(later)) => not earlier.preference.beats(later.preference)
+  })
+}
+
 // ## Reading
 
 fn may_see(viewer: Name, typist: Name, habit: Habit) -> Bool {
@@ -233,13 +270,20 @@ fn may_see(viewer: Name, typist: Name, habit: Habit) -> Bool {
 pub data Update { id: HabitId, key: HabitKey, habit: Habit }
 
 // What has changed up to the version `through`.
-pub data Page { updates: List<Update> = [], withdrawn: List<HabitId> = [], through: Version }
+pub data Page {
+  updates: List<Update> = [],
+  withdrawn: List<HabitId> = [],
+  preferences: List<WordPreference> = [],
+  through: Version,
+}
+
+fn Page.size(self) -> Int { @updates.size + @withdrawn.size + @preferences.size }
 
 pub type Limit = Size where it > 0
 
-// A page ends once it has `items` updates and withdrawals, or covers `versions` versions. The
-// second bounds the work of skipping hidden notices. Counting those instead would show where they
-// are, and so which private habit has changed.
+// A page ends once it has `items` updates, withdrawals and preferences, or covers `versions`
+// versions. The second bounds the work of skipping hidden notices. Counting those instead would
+// show where they are, and so which private habit has changed.
 pub data PageLimits { items: Limit = 500, versions: Limit = 20_000 }
 
 // Returns the next page of what the viewer may see, after the version `after`.
@@ -278,8 +322,7 @@ pub fn Dictionary.changes(
   last = min(after + limits.versions, @latest)
   var page = Page { through: after }
   for row in @feed.all().after(after).through(last) {
-    invariant after <= page.through <= last
-      and page.updates.size + page.withdrawn.size < limits.items
+    invariant after <= page.through <= last and page.size() < limits.items
     invariant @has_news(page, viewer, after)
     invariant every version: Version {
       _rest.rows_left().has(version)
@@ -297,9 +340,16 @@ pub fn Dictionary.changes(
         }
       }
       :withdrawn(id, typist) => if typist != viewer { page.withdrawn.push(id) }
+      :preferred(key) => {
+        (typist, reading, spelling) = key
+        if typist == viewer {
+          entry = @preferences.get(key) else panic("a preference is never removed")
+          page.preferences.push(WordPreference { reading, spelling, preference: entry.preference })
+        }
+      }
     }
 
-    if page.updates.size + page.withdrawn.size == limits.items { return page }
+    if page.size() == limits.items { return page }
   }
 
   proof @gap_adds_nothing(viewer, after, page.through, last)

@@ -1,3 +1,5 @@
+import ./preference { Turn }
+
 const small_quota: Quota = Quota { words: 3, spellings: 2 }
 
 fn first_use(reading: WordText, typist: Name, spelling: WordText) -> Change {
@@ -55,6 +57,21 @@ test "the store's rule notices a shared habit that's no longer vouched for" {
   var after = copy before
   _ = after.habits.update(change.key, entry => { entry.habit = Habit().merged(change.action) })
   expect not after.builds_on(before)
+}
+
+fn pin(spelling: WordText, turn: Turn = 1) -> WordPreference {
+  WordPreference { reading: "あ", spelling, preference: Preference { choice: :pin, turn } }
+}
+
+test "the store's rule notices a preference that's lost, or replaced by a loser" {
+  var before = Dictionary()
+  before.prefer_all("ann", [pin("亜", 2)])
+  var after = copy before
+  after.preferences.remove(("ann", "あ", "亜"))
+  expect not after.keeps_preferences_of(before)
+
+  after.prefer_all("ann", [pin("亜", 1)])
+  expect not after.keeps_preferences_of(before)
 }
 
 // ## What colleagues can tell

@@ -25,6 +25,7 @@ spec fn Dictionary.has_no_stray_notice(self) -> Bool {
     match @feed.row(version) {
       none => true
       some(:changed(key)) => @habits.row(key) is some(entry) and entry.version == version
+      some(:preferred(key)) => @preferences.row(key) is some(entry) and entry.version == version
       some(:withdrawn(id, typist)) => id < version <= @latest and every key: HabitKey {
         if @habits.row(key) is some(entry) and entry.id == id {
           entry.habit.is_private and key.1 == typist

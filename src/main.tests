@@ -40,6 +40,10 @@ fn mark_private(spelling: Str, reading: Str = "かんじ") -> Text {
   change("private", reading, spelling).finish()
 }
 
+fn prefer(spelling: Str, choice: Str, turn: Int, reading: Str = "かんじ") -> Text {
+  change("prefer", reading, spelling).put("choice", choice).put("turn", turn).finish()
+}
+
 fn candidates(device: Str, reading: Str) -> List<Candidate> {
   line = json.object().put("type", "rank").put("reading", reading).finish()
   :ranking(ranking) = json.decode<Reply>(ask(device, line)) else panic("that isn't a ranking")
@@ -51,7 +55,14 @@ fn ranked(device: Str) -> Text {
   candidates(device, "かんじ").map(it => "{it.spelling}={it.personal}+{it.office}").join(" ")
 }
 
-fn Page.is_empty(self) -> Bool { @habits.is_empty() and @withdrawn.is_empty() }
+fn Page.is_empty(self) -> Bool {
+  @habits.is_empty() and @withdrawn.is_empty() and @preferences.is_empty()
+}
+
+// Lists each preference as SPELLING CHOICE@TURN.
+fn Page.preferred(self) -> Text {
+  @preferences.map(it => "{it.spelling} {it.choice.name}@{it.turn}").join(", ")
+}
 
 fn Tally.counts(self) -> Text {
   if @forgotten == 0 { "{@uses}" } else { "{@uses}-{@forgotten}" }
@@ -600,6 +611,99 @@ test "a colleague's forget of no uses doesn't show whether the peer has a hidden
     cursor = pull("bob/pc").cursor
     expect push("bob/pc", [Forget { ..forget, count: 0, seen: 3 }.json()]) == saved
     expect pull("bob/pc", cursor).cursor == cursor
+  })
+}
+
+// ## Preferences
+
+// Returns the cursor that every device has once it has caught up.
+fn fill_office() -> Text {
+  expect push("bob/pc", [use("監事", 200), use("感じ", 5)]) == saved
+  expect push("cho/pc", [use("幹事", 20)]) == saved
+  expect push("ann/pc", [use("幹事", 6), use("監事", 1)]) == saved
+  pull("ann/pc").cursor
+}
+
+test "a preference reaches the typist's other devices once, and nobody else's" {
+  with_server(() => {
+    cursor = fill_office()
+    choice = each("pin", "block", "none")
+    expect push("ann/pc", [prefer("監事", choice, 1_000_000_000)]) == saved
+    expect ask("ann/laptop", pull_line(cursor)).contains(
+      `"habits":[],"withdrawn":[],"preferences":[{"reading":"かんじ","spelling":"監事",`
+        + `"choice":"`
+        + choice
+        + `","turn":1000000000}]`
+    )
+    expect pull("bob/pc", cursor).is_empty()
+
+    later = pull("ann/laptop", cursor).cursor
+    expect push("ann/pc", [prefer("監事", choice, 1_000_000_000), prefer("監事", "block", 1)])
+      == saved
+    expect pull("ann/laptop", later).is_empty()
+  })
+}
+
+test "devices that set preferences at once end with each typist's own winner" {
+  with_server(() => {
+    replies = simulate(
+      only: [],
+      () => tasks.all(
+        () => push("ann/pc", [prefer("感じ", "pin", 1), prefer("監事", "none", 2)]),
+        () => push("ann/laptop", [prefer("感じ", "block", 1), prefer("監事", "block", 1)]),
+        () => push("bob/pc", [prefer("感じ", "pin", 5)]),
+      ),
+    )
+    expect replies.0 == saved and replies.1 == saved and replies.2 == saved
+    expect pull("ann/pc").preferred() is "感じ block@1, 監事 neither@2"
+      | "監事 neither@2, 感じ block@1"
+    expect pull("bob/pc").preferred() == "感じ pin@5"
+  })
+}
+
+test "a preference takes room in a page as a habit does" {
+  with_server(() => {
+    expect push("ann/pc", List.filled_by(499, i => use("字{i}", 1))) == saved
+    expect push("ann/pc", [prefer("感じ", "pin", 1), prefer("監事", "block", 1)]) == saved
+    first = pull("ann/laptop")
+    expect first.habits.size == 499 and first.preferred() == "感じ pin@1" and first.more
+
+    expect push("ann/pc", [prefer("感じ", "none", 2)]) == saved
+    expect pull("ann/laptop", first.cursor).preferred() == "監事 block@1, 感じ neither@2"
+    expect not pull("bob/pc").more
+  })
+}
+
+test "a bad preference refuses its whole push" {
+  with_server(() => {
+    for bad in [
+      prefer("監事", "block", 0),
+      prefer("監事", "block", 1_000_000_001),
+      change("prefer", "かんじ", "監事").put("choice", "block").finish(),
+      change("prefer", "かんじ", "監事").put("turn", 1).finish(),
+      prefer("監事", "hide", 1),
+      prefer("監事", "neither", 1),
+      prefer("監事", "block", 1, "カンジ"),
+      prefer("カ\u{3099}ン", "block", 1),
+      prefer("監事", "block", 1).replace("}", `,"typist":"bob"}`),
+    ] {
+      expect code_of(push("ann/pc", [use("漢字", 1), prefer("感じ", "pin", 1), bad]))
+        == "bad_request"
+    }
+
+    expect pull("ann/pc").is_empty() and pull("bob/pc").is_empty()
+  })
+}
+
+// This runs many times, with a crash, a power loss or a bad disk at each write and sync in turn.
+test "whatever fails, a push's use and its preference are saved together or not at all" {
+  with_server(() => {
+    reply = simulate(() => push("ann/pc", [use("監事", 2), prefer("監事", "block", 1)]))
+    power_loss()
+    start([])
+    page = pull("ann/laptop")
+    expect (page.summary() == "監事 ann/pc=2" and page.preferred() == "監事 block@1")
+      or (page.is_empty() and reply != saved)
   })
 }
 

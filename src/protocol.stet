@@ -3,6 +3,7 @@ import json { Json }
 import ./dictionary { HabitId }
 import ./habit { Count }
 import ./names { Name, Reading, Spelling, WordText }
+import ./preference { Choice, Turn }
 import ./ranking { Candidate }
 import ./receipts { Receipt }
 
@@ -24,7 +25,7 @@ pub data Push { changes: Changes }
 pub type Changes = List<Change>
   where it.size <= max_changes_per_push, "must have at most 1000 changes"
 
-pub type Change = use(Use) | forget(Forget) | private(Private)
+pub type Change = use(Use) | forget(Forget) | private(Private) | prefer(Prefer)
 pub Change is Json { tag = :member("type") }
 
 // The sender has chosen this spelling `count` times in all.
@@ -45,6 +46,9 @@ pub data Forget {
 // Keeps the sender's typist's habit for this word from their colleagues, for good.
 pub data Private { reading: Reading, spelling: Spelling }
 
+// Pins or blocks the word for the sender's typist, or takes either off.
+pub data Prefer { reading: Reading, spelling: Spelling, choice: Choice, turn: Turn }
+
 // `after` is the cursor from the last pull, or none to get everything.
 pub data Pull { after: Text? }
 
@@ -58,7 +62,13 @@ pub Reply is Json { tag = :member("type") }
 pub data Welcome { typist: Name, device: Name }
 
 // `withdrawn` are the habits that the device has to drop, if it has them.
-pub data Page { habits: List<Habit>, withdrawn: List<HabitId>, cursor: Text, more: Bool }
+pub data Page {
+  habits: List<Habit>,
+  withdrawn: List<HabitId>,
+  preferences: List<Preference>,
+  cursor: Text,
+  more: Bool,
+}
 
 // A typist's whole habit for one word, which replaces any earlier copy.
 pub data Habit {
@@ -71,6 +81,9 @@ pub data Habit {
 }
 
 pub data Tally { device: Name, uses: Count, forgotten: Count, receipt: Receipt }
+
+// The caller's own typist's winning preference for one word, which replaces any earlier copy.
+pub data Preference { reading: WordText, spelling: WordText, choice: Choice, turn: Turn }
 
 pub data Ranking { candidates: List<Candidate> }
 

@@ -3,8 +3,11 @@ import error
 import server/rules
 import server/saved_state
 import ./cursors { Runs }
-import ./dictionary { Change, Dictionary, HabitKey, OverQuota, PageLimits, Quota, Update }
+import ./dictionary {
+  Change, Dictionary, HabitKey, OverQuota, PageLimits, Quota, Update, WordPreference,
+}
 import ./names { Device }
+import ./preference { Preference }
 import ./protocol { Code, Ranking, Refusal, Reply, Request }
 import ./ranking
 import ./receipts { Signer }
@@ -101,7 +104,8 @@ fn carry_out(signer: Signer, caller: Device, request: Request) -> Reply {
 
   match request {
     :push(push) => {
-      save(caller, push.changes.map(change => authorize(signer, caller, change)))
+      changes = push.changes.filter_map(change => authorize(signer, caller, change))
+      save(caller, changes, push.changes.filter_map(change => preference_in(change)))
       :saved
     }
     :pull(pull) => :changes(page_after(signer, caller, pull.after))
@@ -124,13 +128,16 @@ spec fn means(caller: Device, sent: protocol.Change, change: Change) -> Bool {
       and change.action == :forget(it.device, it.count)
     :private(it) =>
       change.key == (it.reading, caller.typist, it.spelling) and change.action == :mark_private
+    :prefer(_) => false
   }
 }
 
 // A device can only report its own uses, only forget those that it has seen, and only mark its own
-// typist's words.
-fn authorize(signer: Signer, caller: Device, change: protocol.Change) -> Change {
-  claim if succeeds { means(caller, change, result) }
+// typist's words. Returns none for a preference, which changes no habit.
+fn authorize(signer: Signer, caller: Device, change: protocol.Change) -> Change? {
+  claim if succeeds {
+    if result is some(merged) { means(caller, change, merged) } else { change is :prefer(_) }
+  }
 
   // Only a forget of another device's uses can be refused, and its receipt alone decides that.
   claim never uses saved_state.Store
@@ -138,7 +145,8 @@ fn authorize(signer: Signer, caller: Device, change: protocol.Change) -> Change 
     seen = it.seen else it.count
     if succeeds {
       it.count <= seen
-        and Signer.has_issued(habit: result.key, device: it.device, uses: seen) returned true
+        and result is some(merged)
+        and Signer.has_issued(habit: merged.key, device: it.device, uses: seen) returned true
     } else {
       it.receipt is none
         or it.count > seen
@@ -169,18 +177,29 @@ fn authorize(signer: Signer, caller: Device, change: protocol.Change) -> Change 
       key: (word.reading, caller.typist, word.spelling),
       action: :mark_private,
     }
+    :prefer(_) => none
+  }
+}
+
+fn preference_in(change: protocol.Change) -> WordPreference? {
+  :prefer(it) = change else return none
+  WordPreference {
+    reading: it.reading,
+    spelling: it.spelling,
+    preference: Preference { choice: it.choice, turn: it.turn },
   }
 }
 
 // Saves all of the changes or none, and returns once they're on disk.
-fn save(caller: Device, changes: [Change]) {
+fn save(caller: Device, changes: [Change], preferences: [WordPreference]) {
   database.change(rules.no_caller(), (state, tx) => {
     // Only the merge can refuse the change.
     claim fails == Dictionary.apply_all failed
 
-    // A typist can still forget or hide a word when the peer is short of room.
+    // A typist can still forget, hide, pin or block a word when the peer is short of room.
     if not changes.any(change => change.action is :use(_, _)) { tx.allow_when_full() }
     state.dictionary.apply_all(caller.typist, changes)
+    state.dictionary.prefer_all(caller.typist, preferences)
   }) catch e {
     match e {
       OverQuota(_) => fail Reason.over_quota
@@ -237,6 +256,12 @@ fn page_after(signer: Signer, caller: Device, cursor: Text?) -> protocol.Page {
   protocol.Page {
     habits: describe_all(signer, page.updates),
     withdrawn: page.withdrawn,
+    preferences: page.preferences.map(it => protocol.Preference {
+      reading: it.reading,
+      spelling: it.spelling,
+      choice: it.preference.choice,
+      turn: it.preference.turn,
+    }),
     cursor: state.runs.cursor_at(page.through, latest),
     more: page.through < latest,
   }

@@ -17,6 +17,10 @@ pub State is saved_state.Stored {
     kept_only_grows = tx.keeps_rule("no use, forget or private mark is ever undone", only_grows)
     proved require kept_only_grows
 
+    winners_stay = after.dictionary.keeps_preferences_of(before.dictionary)
+    kept_winners_stay = tx.keeps_rule("a preference only gives way to a winner", winners_stay)
+    proved require kept_winners_stay
+
     // The claims about pulls rely on this. It's proved of every change, and never runs.
     proved require if before.dictionary.is_valid() {
       after.dictionary.is_valid() and after.dictionary.announces_all_since(before.dictionary)
