@@ -214,6 +214,7 @@ fn expected_ranking(facts: Facts, viewer: Name, reading: WordText) -> List<Candi
       score: 1_000 * it.personal + 10_000 * it.office / total,
       personal: it.personal,
       office: it.office,
+      pinned: false,
     })
     .sorted_by(it => (-it.score, -it.personal, -it.office, it.spelling[..]))
 }

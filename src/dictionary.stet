@@ -5,7 +5,7 @@ part dictionary_laws, feed_laws, privacy_laws, quota_laws, replica_laws, usage_l
 import server/store
 import ./habit { Edit, Habit, Part }
 import ./names { Name, WordText }
-import ./preference { Preference }
+import ./preference { Choice, Preference }
 import ./ranking { Usage }
 import ./sums
 
@@ -403,4 +403,15 @@ pub fn Dictionary.usages(self, viewer: Name, reading: WordText) -> Map<WordText,
 
   proof @other_habits_add_nothing(usages, walked, viewer, reading)
   usages
+}
+
+// The viewer's own choice for each of a reading's spellings that they have a preference for.
+pub fn Dictionary.choices(self, viewer: Name, reading: WordText) -> Map<WordText, Choice> {
+  var choices = Map<WordText, Choice>()
+  for row in @preferences.all().under((viewer, reading)) {
+    (_, _, spelling) = row.key()
+    choices[spelling] = row.value().preference.choice
+  }
+
+  choices
 }

@@ -55,6 +55,15 @@ fn ranked(device: Str) -> Text {
   candidates(device, "かんじ").map(it => "{it.spelling}={it.personal}+{it.office}").join(" ")
 }
 
+// Returns the candidates in order, each as SPELLING SCORE (PERSONAL, OFFICE), and any pin.
+fn scored(device: Str, reading: Str = "かんじ") -> Text {
+  candidates(device, reading).map(it => it.scored()).join(", ")
+}
+
+fn Candidate.scored(self) -> Text {
+  "{@spelling} {@score} ({@personal}, {@office})" + if @pinned { " pinned" } else { "" }
+}
+
 fn Page.is_empty(self) -> Bool {
   @habits.is_empty() and @withdrawn.is_empty() and @preferences.is_empty()
 }
@@ -525,7 +534,7 @@ test "a colleague's old forget doesn't give away a word whose mark was lost" {
     own = pull("ann/laptop")
     expect own.summary() == "転職 ann/pc=5-3" and own.habits[0].private
     expect candidates("ann/pc", job_change)
-      == [Candidate { spelling: "転職", score: 2_000, personal: 2, office: 0 }]
+      == [Candidate { spelling: "転職", score: 2_000, personal: 2, office: 0, pinned: false }]
   })
 }
 
@@ -541,7 +550,7 @@ test "a word is shared once its typist uses it, before or after a colleague's ol
     if not is_bob_first { expect push("bob/pc", [forget.json()]) == saved }
     expect pull("cho/pc", before.cursor).summary() == "転職 ann/pc=5-3"
     expect candidates("cho/pc", job_change)
-      == [Candidate { spelling: "転職", score: 10_000, personal: 0, office: 2 }]
+      == [Candidate { spelling: "転職", score: 10_000, personal: 0, office: 2, pinned: false }]
   })
 }
 
@@ -704,6 +713,99 @@ test "whatever fails, a push's use and its preference are saved together or not 
     page = pull("ann/laptop")
     expect (page.summary() == "監事 ann/pc=2" and page.preferred() == "監事 block@1")
       or (page.is_empty() and reply != saved)
+  })
+}
+
+test "a block changes its typist's ranking alone, and costs nobody any counts" {
+  with_server(() => {
+    cursor = fill_office()
+    expect scored("ann/pc") == "監事 9888 (1, 200), 幹事 6888 (6, 20), 感じ 222 (0, 5)"
+    expect push("ann/pc", [prefer("監事", "block", 1)]) == saved
+    blocked = "幹事 14000 (6, 20), 感じ 2000 (0, 5)"
+    expect scored("ann/pc") == blocked and scored("ann/laptop") == blocked
+    page = pull("ann/laptop", cursor)
+    expect page.preferred() == "監事 block@1" and page.habits.is_empty()
+    expect pull("bob/pc", cursor).is_empty()
+    expect scored("bob/pc") == "監事 200370 (200, 1), 幹事 9629 (0, 26), 感じ 5000 (5, 0)"
+
+    expect push("ann/pc", [use("監事", 3)]) == saved
+    expect scored("ann/pc") == blocked
+    expect scored("bob/pc").starts_with("監事 201034 (200, 3),")
+
+    bobs = pull("bob/pc").forgets("監事").filter(it => it.typist == "bob")[0]
+    expect push("bob/pc", [Forget { ..bobs, count: 150, receipt: none }.json()]) == saved
+    expect push("ann/laptop", [prefer("監事", "none", 2)]) == saved
+    expect push("ann/pc", [prefer("監事", "block", 1)]) == saved
+    for _ in 0..2 {
+      expect scored("ann/pc") == "監事 9666 (3, 50), 幹事 8666 (6, 20), 感じ 666 (0, 5)"
+      expect pull("ann/pc").preferred() == "監事 neither@2"
+      scenarios.kill()
+      start([])
+    }
+  })
+}
+
+test "a block beats a pin at the same turn in either order, and a later pin beats it" {
+  with_server(() => {
+    cursor = fill_office()
+    pushes = [("ann/pc", prefer("感じ", "pin", 1)), ("ann/laptop", prefer("感じ", "block", 1))]
+    first = each(0, 1)
+    for (device, next) in [pushes[first], pushes[1 - first]] {
+      expect push(device, [next]) == saved
+    }
+
+    for (device, _) in pushes { expect pull(device, cursor).preferred() == "感じ block@1" }
+    expect scored("ann/pc") == "監事 10090 (1, 200), 幹事 6909 (6, 20)"
+
+    expect push("ann/pc", [prefer("感じ", "pin", 2)]) == saved
+    expect scored("ann/pc") == "感じ 222 (0, 5) pinned, 監事 9888 (1, 200), 幹事 6888 (6, 20)"
+  })
+}
+
+test "a pinned spelling that nobody has used comes first, and makes no habit" {
+  with_server(() => {
+    _ = fill_office()
+    expect push("ann/pc", [use("斉藤", 300, "さいとう"), prefer("齋藤", "pin", 1, "さいとう")])
+      == saved
+    expect scored("ann/pc", "さいとう") == "齋藤 0 (0, 0) pinned, 斉藤 300000 (300, 0)"
+    expect ask("bob/pc", `{"type":"rank","reading":"さいとう"}`)
+      == `{"type":"ranking","candidates":[`
+        + `{"spelling":"斉藤","score":10000,"personal":0,"office":300,"pinned":false}]}`
+    for device in devices {
+      expect pull(device).habits.all(habit => habit.spelling != "齋藤")
+    }
+
+    expect scored("ann/pc", "さいと") == ""
+
+    expect push("ann/pc", [prefer("斉藤", "pin", 1, "さいとう")]) == saved
+    expect scored("ann/pc", "さいとう") == "斉藤 300000 (300, 0) pinned, 齋藤 0 (0, 0) pinned"
+  })
+}
+
+test "a pin stays when a colleague makes the word private, and shows none of their uses" {
+  with_server(() => {
+    cursor = fill_office()
+    bobs = pull("ann/pc").habits.filter(habit => habit.spelling == "感じ").map(habit => habit.id)
+    expect push("ann/pc", [prefer("感じ", "pin", 1), prefer("監事", "block", 1)]) == saved
+    expect push("bob/pc", [mark_private("感じ")]) == saved
+    expect scored("ann/pc") == "感じ 0 (0, 0) pinned, 幹事 16000 (6, 20)"
+    page = pull("ann/laptop", cursor)
+    expect page.preferred() == "感じ pin@1, 監事 block@1" and page.withdrawn == bobs
+    expect scored("cho/pc") == "幹事 20289 (20, 6), 監事 9710 (0, 201)"
+  })
+}
+
+test "a preference doesn't share a word that only a colleague's forget tells of" {
+  with_server(() => {
+    _ = fill_office()
+    (block, pin) = (prefer("転職", "block", 1, job_change), prefer("転職", "pin", 2, job_change))
+    forget = forget_and_lose_data([block, pin])
+    expect push("bob/pc", [forget.json()]) == saved
+    expect push("ann/laptop", [pin]) == saved
+    expect push("ann/pc", [block]) == saved
+    expect pull("cho/pc").is_empty() and scored("cho/pc", job_change) == ""
+    expect pull("ann/pc").preferred() == "転職 pin@2"
+    expect scored("ann/pc", job_change) == "転職 0 (0, 0) pinned"
   })
 }
 

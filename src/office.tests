@@ -3,7 +3,7 @@ import random
 import ./dictionary { Change, Dictionary, HabitId, HabitKey, PageLimits, Update, Version }
 import ./habit
 import ./model { Facts, Machine, Use, Word, count_of, readings }
-import ./names { Name }
+import ./names { Name, WordText }
 import ./ranking
 
 type Step =
@@ -152,6 +152,10 @@ fn habits_shown(peer: Dictionary, viewer: Name) -> Map<HabitKey, habit.Habit> {
   Map.of(peer.changes(viewer, 0).updates, it => (it.key, it.habit))
 }
 
+fn ranking_in(peer: Dictionary, viewer: Name, reading: WordText) -> List<ranking.Candidate> {
+  ranking.rank(peer.usages(viewer, reading), peer.choices(viewer, reading))
+}
+
 test "shuffled changes give the same habits and rankings" (steps: List<Step>, seed: u64) {
   var office = Office {}
   for step in steps { office.take_step(step) }
@@ -165,6 +169,5 @@ test "shuffled changes give the same habits and rankings" (steps: List<Step>, se
   expect habits_shown(other, viewer) == habits_shown(office.peer, viewer)
 
   reading = each(readings)
-  expect ranking.rank(other.usages(viewer, reading))
-    == ranking.rank(office.peer.usages(viewer, reading))
+  expect ranking_in(other, viewer, reading) == ranking_in(office.peer, viewer, reading)
 }

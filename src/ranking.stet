@@ -2,10 +2,12 @@
 //
 // A spelling's score is the typist's own uses, plus its share of ten more that stand for the whole
 // office. So a newcomer gets the office's order, and however large the office is, it can't outvote
-// a clear habit. Scores are whole numbers, so that they're the same on every machine.
+// a clear habit. Scores are whole numbers, so that they're the same on every machine. The typist's
+// own blocks and pins go before all of that.
 part ranking_laws
 
 import ./names { WordText }
+import ./preference { Choice }
 
 const points_per_use = 1_000
 const office_points = 10 * points_per_use
@@ -14,9 +16,9 @@ const max_candidates = 1_000
 // The uses of a spelling by the typist's own devices, and by those of their colleagues.
 pub data Usage { personal: Size = 0, office: Size = 0 }
 
-pub data Candidate { spelling: WordText, score: Int, personal: Size, office: Size }
+pub data Candidate { spelling: WordText, score: Int, personal: Size, office: Size, pinned: Bool }
 
-// `office_total` is the colleagues' uses of all of the reading's spellings.
+// `office_total` is the colleagues' uses of all of the reading's spellings that aren't blocked.
 fn score(usage: Usage, office_total: Int) -> Int {
   require usage.office <= office_total
   claim result == exact_score(usage, office_total)
@@ -27,7 +29,28 @@ fn score(usage: Usage, office_total: Int) -> Int {
 }
 
 // Returns the best candidates first.
-pub fn rank(usages: Map<WordText, Usage>) -> List<Candidate> {
+pub fn rank(take usages: Map<WordText, Usage>, choices: Map<WordText, Choice>) -> List<Candidate> {
+  best_of(on_offer(usages, choices), choices)
+}
+
+// Leaves out the blocked spellings, and adds the pinned ones that have no uses.
+fn on_offer(
+  take usages: Map<WordText, Usage>,
+  choices: Map<WordText, Choice>,
+) -> Map<WordText, Usage> {
+  var offered = usages
+  for spelling, choice in choices {
+    match choice {
+      :neither => {}
+      :pin => if not offered.has(spelling) { offered[spelling] = Usage {} }
+      :block => { offered.swap_remove(spelling) }
+    }
+  }
+
+  offered
+}
+
+fn best_of(usages: Map<WordText, Usage>, choices: Map<WordText, Choice>) -> List<Candidate> {
   // Each candidate is a spelling that was passed in, with its own counts.
   claim every it in result {
     usages.get(it.spelling) is some(usage)
@@ -56,10 +79,11 @@ pub fn rank(usages: Map<WordText, Usage>) -> List<Candidate> {
     score: score(usage, office_total),
     personal: usage.personal,
     office: usage.office,
+    pinned: choices.get(spelling) == :pin,
   })
 
   // The spelling settles the last ties, so that the order of `usages` doesn't matter.
-  candidates.sort_by(it => (-it.score, -it.personal, -it.office, it.spelling[..]))
+  candidates.sort_by(it => (not it.pinned, -it.score, -it.personal, -it.office, it.spelling[..]))
   candidates.truncate(max_candidates)
   candidates
 }

@@ -52,10 +52,10 @@ pub spec fn is_ranking_of(list: [Candidate], usages: Map<WordText, Usage>) -> Bo
 // The order in which the spellings were found makes no difference.
 pub proof fn same_usages_rank_alike(one: Map<WordText, Usage>, other: Map<WordText, Usage>) {
   require one == other
-  claim rank(one) == rank(other)
+  claim best_of(one, Map()) == best_of(other, Map())
 
   permutation_of_equal_maps(one, other)
-  lists_agree(rank(one), rank(other), one, other, rank(one).size)
+  lists_agree(best_of(one, Map()), best_of(other, Map()), one, other, best_of(one, Map()).size)
 }
 
 proof fn lists_agree(

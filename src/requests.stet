@@ -110,8 +110,10 @@ fn carry_out(signer: Signer, caller: Device, request: Request) -> Reply {
     }
     :pull(pull) => :changes(page_after(signer, caller, pull.after))
     :rank(rank) => {
-      usages = database.state().dictionary.usages(caller.typist, rank.reading)
-      :ranking(Ranking { candidates: ranking.rank(usages) })
+      state = database.state()
+      usages = state.dictionary.usages(caller.typist, rank.reading)
+      choices = state.dictionary.choices(caller.typist, rank.reading)
+      :ranking(Ranking { candidates: ranking.rank(usages, choices) })
     }
   }
 }

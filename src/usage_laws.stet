@@ -114,7 +114,8 @@ pub fn same_visible_counts_rank_alike(
   }
 
   proof ranking.same_usages_rank_alike(first, second)
-  ranking.rank(first) == ranking.rank(second)
+  ranking.rank(first, one.choices(viewer, reading))
+    == ranking.rank(second, other.choices(viewer, reading))
 }
 
 proof fn totals_agree(one: Dictionary, other: Dictionary, cell: Cell) {

@@ -81,7 +81,7 @@ def data_in_the_first_layout_opens():
             habits, _ = cho.pull_all()
             assert habits == [{"id": 1, **word, "private": False, "tallies": [tally]}]
             assert ann.ask(type="rank", reading="てんしょく")["candidates"] == [
-                {"spelling": "転職", "score": 2000, "personal": 2, "office": 0}
+                {"spelling": "転職", "score": 2000, "personal": 2, "office": 0, "pinned": False}
             ]
             assert bob.rank("てんしょく") == []
 

@@ -59,7 +59,7 @@ def private_words_beside_shared_ones():
         assert Device("ann/pc").push([private(SECRET, it) for it in SPELLINGS]) == "saved"
         for name in ["bob/pc", "cho/pc"]:
             assert Device(name).push([use(it, "語", 1) for it in [SECRET, OTHER]]) == "saved"
-        shared = {"spelling": "語", "score": 11000, "personal": 1, "office": 1}
+        shared = {"spelling": "語", "score": 11000, "personal": 1, "office": 1, "pinned": False}
         expect_secret_takes_no_longer("private words beside shared ones", [shared])
 
 
