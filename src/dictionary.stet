@@ -69,8 +69,9 @@ pub fn Dictionary.new() -> Dictionary { Dictionary {} }
 
 // ## Merging
 
-// How many words one typist may have, in all and for one reading.
-pub data Quota { words: Size = 200_000, spellings: Size = 1_000 }
+// How many words one typist may have, in all and for one reading, and apart from those, how many
+// they may have preferences for.
+pub data Quota { words: Size = 200_000, spellings: Size = 1_000, preferences: Size = 10_000 }
 
 pub data OverQuota {}
 
@@ -222,9 +223,22 @@ fn Dictionary.shares(self, key: HabitKey) -> Bool {
   @habits.get(key) is some(entry) and entry.habit.is_shared()
 }
 
-// Merges the preferences in a push from one of the typist `sender`'s devices.
-pub fn Dictionary.prefer_all(edit self, sender: Name, preferences: [WordPreference]) {
-  for it in preferences { @prefer((sender, it.reading, it.spelling), it.preference) }
+// Merges the preferences in a push from one of the typist `sender`'s devices. If this fails,
+// discard the dictionary, since some of them have been applied.
+pub fn Dictionary.prefer_all(
+  edit self,
+  sender: Name,
+  preferences: [WordPreference],
+  quota: Quota = Quota {},
+) {
+  for it in preferences {
+    key: PreferenceKey = (sender, it.reading, it.spelling)
+    if not @preferences.has(key) and @preferences.count_under(sender) >= quota.preferences {
+      fail OverQuota {}
+    }
+
+    @prefer(key, it.preference)
+  }
 }
 
 fn Dictionary.prefer(edit self, key: PreferenceKey, preference: Preference) {

@@ -1,6 +1,6 @@
 import ./preference { Turn }
 
-const small_quota: Quota = Quota { words: 3, spellings: 2 }
+const small_quota: Quota = Quota { words: 3, spellings: 2, preferences: 2 }
 
 fn first_use(reading: WordText, typist: Name, spelling: WordText) -> Change {
   Change { key: (reading, typist, spelling), action: :use("pc", 1) }
@@ -61,6 +61,21 @@ test "the store's rule notices a shared habit that's no longer vouched for" {
 
 fn pin(spelling: WordText, turn: Turn = 1) -> WordPreference {
   WordPreference { reading: "あ", spelling, preference: Preference { choice: :pin, turn } }
+}
+
+test "a typist's preferences have a quota of their own, which a word at none counts toward" {
+  var dictionary = full_dictionary()
+  unpin = WordPreference { ..pin("吾"), preference: Preference { choice: :neither, turn: 2 } }
+  dictionary.prefer_all("ann", [pin("吾"), unpin, pin("唖"), pin("唖")], small_quota)
+  dictionary.prefer_all("ann", [pin("吾", 3)], small_quota)
+  dictionary.prefer_all("an", [pin("亜"), pin("阿")], small_quota)
+  dictionary.apply_all(
+    "an",
+    [first_use("あ", "an", "吾"), first_use("あ", "an", "唖")],
+    small_quota,
+  )
+  dictionary.prefer_all("ann", [WordPreference { ..unpin, spelling: "唖" }], small_quota)
+  expect dictionary.prefer_all("ann", [pin("亜")], small_quota) fails OverQuota {}
 }
 
 test "the store's rule notices a preference that's lost, or replaced by a loser" {

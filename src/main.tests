@@ -820,6 +820,52 @@ test "a push that goes over a quota saves nothing" {
   })
 }
 
+fn numbered(number: Int) -> Text { "s{number.zero_pad(4)}" }
+
+fn spellings(device: Str, reading: Str) -> List<Text> {
+  candidates(device, reading).map(it => Text(it.spelling))
+}
+
+test "a typist may have preferences for 10,000 words, and can go on changing those" {
+  with_server(() => {
+    var cursor = fill_office()
+    for first in 0..10_000 by 1_000 {
+      pins = List.filled_by(1_000, i => prefer(numbered(first + i), "pin", 1, "あ"))
+      expect push("ann/pc", pins) == saved
+    }
+
+    var pulled = List<Text>()
+    for number in 1..=20 {
+      page = pull("ann/laptop", cursor)
+      expect page.more == (number < 20)
+      for it in page.preferences { pulled.push(it.spelling) }
+      cursor = page.cursor
+    }
+
+    expect pulled == List.filled_by(10_000, i => numbered(i))
+    expect spellings("ann/pc", "あ") == pulled[..1_000]
+    expect push("ann/pc", [prefer("s0000", "block", 2, "あ")]) == saved
+    expect spellings("ann/pc", "あ") == pulled[1..1_001]
+
+    expect code_of(push("ann/pc", [use("幹事", 7), prefer("監事", "block", 1)])) == "over_quota"
+    expect scored("ann/pc") == "監事 9888 (1, 200), 幹事 6888 (6, 20), 感じ 222 (0, 5)"
+    expect push("ann/pc", [use("s9999", 1, "あ")]) == saved
+    expect scored("ann/pc", "あ").starts_with("s9999 1000 (1, 0) pinned, s0001 0 (0, 0) pinned,")
+    expect scored("bob/pc", "あ") == "s9999 10000 (0, 1)"
+    expect push("bob/pc", [prefer("監事", "pin", 1)]) == saved
+  })
+}
+
+test "a push whose uses go over a quota saves none of its preferences" {
+  with_server(() => {
+    expect push("ann/pc", List.filled_by(1_000, i => use("字{i}", 1))) == saved
+    cursor = pull("ann/pc", pull("ann/pc").cursor).cursor
+    expect code_of(push("ann/pc", [prefer("漢字", "pin", 1), use("漢字", 1)])) == "over_quota"
+    expect pull("ann/pc", cursor).is_empty()
+    expect push("ann/pc", [prefer("漢字", "pin", 1)]) == saved
+  })
+}
+
 test "a typist whose quota is full can forget a word that only a colleague has used" {
   with_server(() => {
     expect push("bob/pc", [use("幹事", 2)]) == saved
