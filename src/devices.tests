@@ -1,15 +1,15 @@
 // Devices that follow README.md, and talk to the real peer in a scene. They keep their own cursors,
-// receipts and marks, and every reply is compared with the model.
+// receipts, marks and preferences, and every reply is compared with the model.
 import json
 import random
 import server/scenarios
 import ./model { Facts, Machine, Use, Word, count_of, readings }
 import ./names { Name, WordText }
-import ./protocol { Change, Forget, Private, Reply, Request }
-import ./ranking { Candidate }
+import ./preference { Choice, Preference, Turn }
+import ./protocol { Change, Forget, Prefer, Private, Reply, Request }
 import ./scene { Backup, ask }
 
-pub type Action = choose | forget | mark_private
+pub type Action = choose | forget | mark_private | prefer(Choice)
 
 pub type Step =
   | act(Machine, Word, Action)          // It pushes at once, and hasn't necessarily caught up.
@@ -31,6 +31,8 @@ data Computer {
   cancelled: Set<Use> = Set(),  // the forgotten ones that it has pulled
   marks: Set<Word> = Set(),
   replica: Map<Int, protocol.Habit> = Map(),
+  preferences: Map<(WordText, WordText), Preference> = Map(),  // those that it has pulled
+  turns: Map<Word, Int> = Map(),                               // the last that it sent
   cursor: Text? = none,
   pending: List<Push> = [],  // the pushes that its cursor doesn't cover yet
 }
@@ -90,6 +92,13 @@ fn Computer.write_push(edit self, machine: Machine, word: Word, action: Action) 
       push.facts = Facts { uses: seen, cancelled: seen }
     }
     :mark_private => { @marks.add(word) }
+    :prefer(choice) => {
+      pulled = @preferences.get((word.reading, word.spelling))
+      turn = Turn(max(pulled?.turn else 0, @turns.get(word) else 0) + 1)
+      @turns[word] = turn
+      push.add_preference(word, Preference { choice, turn })
+      return push
+    }
   }
 
   if @marks.has(word) {
@@ -100,8 +109,19 @@ fn Computer.write_push(edit self, machine: Machine, word: Word, action: Action) 
   push
 }
 
-// A push of every forget that the machine has pulled, whoever made it.
-fn Computer.pulled_forgets(self, machine: Machine) -> Push {
+fn Push.add_preference(edit self, word: Word, preference: Preference) {
+  @changes.push(:prefer(Prefer {
+    reading: names.Reading(word.reading),
+    spelling: names.Spelling(word.spelling),
+    choice: preference.choice,
+    turn: preference.turn,
+  }))
+
+  @facts.preferences[(@sender.typist, word)] = preference
+}
+
+// A push of every forget and preference that the machine has pulled, whoever made it.
+fn Computer.pulled_changes(self, machine: Machine) -> Push {
   var push = Push { sender: machine, changes: [], facts: Facts {} }
   for word in Word.all {
     (reading, spelling) = (names.Reading(word.reading), names.Spelling(word.spelling))
@@ -123,6 +143,8 @@ fn Computer.pulled_forgets(self, machine: Machine) -> Push {
       push.changes.push(:private(Private { reading, spelling }))
       push.facts.private.add((machine.typist, word))
     }
+
+    if @preferences.get((word.reading, word.spelling)) is some(it) { push.add_preference(word, it) }
   }
 
   push.facts.uses = @cancelled
@@ -159,6 +181,13 @@ fn Office.catch_up(edit self, machine: Machine) {
     edit computer = @computers[Int(machine)]
     for habit in page.habits { computer.replica[habit.id] = habit }
     for id in page.withdrawn { computer.replica.swap_remove(id) }
+    for it in page.preferences {
+      computer.preferences[(it.reading, it.spelling)] = Preference {
+        choice: it.choice,
+        turn: it.turn,
+      }
+    }
+
     computer.cursor = page.cursor
     computer.pending.clear()
     if not page.more { break }
@@ -169,6 +198,7 @@ fn Office.catch_up(edit self, machine: Machine) {
   computer.known.retain(use => use.machine == machine)
   computer.known.add_all(shown)
   computer.cancelled = shown.intersection(@model.cancelled)
+  expect computer.preferences == @model.preferences_of(machine.typist)
   for word in Word.all {
     for user in Machine.all {
       habit =
@@ -197,32 +227,17 @@ fn Office.recover(edit self, machine: Machine) {
   for push in @pushes.filter(push => push.sender == machine) { @deliver(push) }
 
   // It keeps these like its own, since a pull may not bring them back.
-  repeated = @computers[Int(machine)].pulled_forgets(machine)
+  repeated = @computers[Int(machine)].pulled_changes(machine)
   if not repeated.changes.is_empty() { @pushes.push(repeated) }
   @deliver(repeated)
   @computers[Int(machine)].replica.clear()
   @computers[Int(machine)].cursor = none
 }
 
-// README.md's formula, on the model's counts.
-fn expected_ranking(facts: Facts, viewer: Name, reading: WordText) -> List<Candidate> {
-  usages = facts.usages(viewer, reading)
-  total = max(usages.values().sum(usage => usage.office), 1)
-  usages
-    .map((spelling, it) => Candidate {
-      spelling,
-      score: 1_000 * it.personal + 10_000 * it.office / total,
-      personal: it.personal,
-      office: it.office,
-      pinned: false,
-    })
-    .sorted_by(it => (-it.score, -it.personal, -it.office, it.spelling[..]))
-}
-
 fn Office.expect_rankings_match(self, typist: Name) {
   for reading in readings {
     line = json.encode(Request.rank(protocol.Rank { reading: names.Reading(reading) }))
-    expected = protocol.Ranking { candidates: expected_ranking(@model, typist, reading) }
+    expected = protocol.Ranking { candidates: @model.ranking(typist, reading) }
     expect ask("{typist}/pc", line) == json.encode(Reply.ranking(expected))
   }
 }

@@ -925,6 +925,19 @@ test "a confirmed mark isn't lost if the peer is restored before its device has 
   with_server(() => drawn.play(steps, 0))
 }
 
+test "after a restore, a device brings back a block that it only pulled" {
+  steps: List<drawn.Step> = [
+    :act(:bob_pc, :kanji, :choose),
+    :back_up_while_running,
+    :act(:ann_pc, :kanji, :prefer(:block)),
+    :catch_up(:ann_laptop),
+    :restore,
+    :catch_up(:ann_laptop),
+    :act(:ann_laptop, :kanji, :prefer(:neither)),
+  ]
+  with_server(() => drawn.play(steps, 0))
+}
+
 test "nothing that Bob is sent depends on his colleagues' private words" (steps: worlds.Steps) {
   with_server(() => {
     expect worlds.play(steps, is_first: true) == worlds.play(steps, is_first: false)
@@ -933,6 +946,13 @@ test "nothing that Bob is sent depends on his colleagues' private words" (steps:
 
 test "Bob is sent the same in two worlds whose private words are chosen to differ" {
   steps = worlds.differing_steps()
+  with_server(() => {
+    expect worlds.play(steps, is_first: true) == worlds.play(steps, is_first: false)
+  })
+}
+
+test "Bob is sent the same whether or not Ann has a preference for a word that she shares" {
+  steps = worlds.differing_preferences()
   with_server(() => {
     expect worlds.play(steps, is_first: true) == worlds.play(steps, is_first: false)
   })

@@ -2,7 +2,8 @@
 // separate event, and sets of those.
 import ./habit
 import ./names { Name, WordText }
-import ./ranking { Usage }
+import ./preference { Preference }
+import ./ranking { Candidate, Usage }
 
 pub table Machine | typist: Name | label: Name {
   ann_pc          | "ann"        | "pc"
@@ -28,6 +29,7 @@ pub data Facts {
   cancelled: Set<Use> = Set(),
   private: Set<(Name, Word)> = Set(),
   vouched: Set<(Name, Word)> = Set(),  // The typist's own devices have told of a use of the word.
+  preferences: Map<(Name, Word), Preference> = Map(),
 }
 
 pub fn Facts.shows(self, viewer: Name, use: Use) -> Bool {
@@ -39,10 +41,26 @@ pub fn count_of(uses: Set<Use>, machine: Machine, word: Word) -> habit.Count {
   habit.Count(uses.count(use => use.machine == machine and use.word == word))
 }
 
+// The highest turn wins. At the same turn, a block beats a pin, and a pin beats none.
+fn winner(one: Preference, other: Preference) -> Preference {
+  if one.turn != other.turn {
+    return if one.turn > other.turn { one } else { other }
+  }
+
+  match (one.choice, other.choice) {
+    (:block, _) | (_, :neither) => one
+    else => other
+  }
+}
+
 pub fn Facts.add(edit self, sender: Machine, push: Facts) {
   @uses.add_all(push.uses)
   @cancelled.add_all(push.cancelled)
   @private.add_all(push.private)
+  for owned, it in push.preferences {
+    @preferences[owned] = winner(it, @preferences.get(owned) else it)
+  }
+
   for use in push.uses {
     if use.machine.typist == sender.typist { @vouched.add((sender.typist, use.word)) }
   }
@@ -57,4 +75,38 @@ pub fn Facts.usages(self, viewer: Name, reading: WordText) -> Map<WordText, Usag
   }
 
   usages
+}
+
+// The viewer's preferences, by reading and spelling.
+pub fn Facts.preferences_of(self, viewer: Name) -> Map<(WordText, WordText), Preference> {
+  var own = Map<(WordText, WordText), Preference>()
+  for (typist, word), it in @preferences {
+    if typist == viewer { own[(word.reading, word.spelling)] = it }
+  }
+
+  own
+}
+
+// README.md's formula, on the model's counts and preferences.
+pub fn Facts.ranking(self, viewer: Name, reading: WordText) -> List<Candidate> {
+  usages = @usages(viewer, reading)
+  var offered = List<Candidate>()
+  for word in Word.all.filter(word => word.reading == reading) {
+    choice = @preferences.get((viewer, word))?.choice
+    if choice == :pin or (usages.has(word.spelling) and choice != :block) {
+      usage = usages.get(word.spelling) else Usage {}
+      offered.push(Candidate {
+        spelling: word.spelling,
+        score: 0,
+        personal: usage.personal,
+        office: usage.office,
+        pinned: choice == :pin,
+      })
+    }
+  }
+
+  total = max(offered.sum(it => it.office), 1)
+  for edit it in offered { it.score = 1_000 * it.personal + 10_000 * it.office / total }
+  offered.sort_by(it => (-it.score, -it.personal, -it.office, it.spelling[..]))
+  offered.filter(it => it.pinned) + offered.filter(it => not it.pinned)
 }

@@ -1,26 +1,38 @@
 // Plays a small office against the dictionary, and compares it with the model.
 import random
-import ./dictionary { Change, Dictionary, HabitId, HabitKey, PageLimits, Update, Version }
+import ./dictionary {
+  Change, Dictionary, HabitId, HabitKey, PageLimits, Update, Version, WordPreference,
+}
 import ./habit
 import ./model { Facts, Machine, Use, Word, count_of, readings }
 import ./names { Name, WordText }
+import ./preference { Choice, Preference, Turn }
 import ./ranking
+
+type EarlyTurn = Turn where it <= 3  // so that turns often tie
 
 type Step =
   | choose(Machine, Word)
   | forget(Machine, Word)
   | mark_private(Machine, Word)
+  | prefer(Machine, Word, Choice, EarlyTurn)
   | deliver(u8)  // Any push that has been written so far arrives, perhaps not for the first time.
   | deliver_latest
   | pull(Machine)
   | lose_data
 
-data Push { sender: Machine, changes: List<Change>, facts: Facts }
+data Push {
+  sender: Machine,
+  changes: List<Change> = [],
+  preferences: List<WordPreference> = [],
+  facts: Facts,
+}
 
 // `known` is the model's idea of the machine, and the rest is what a real one would keep.
 data Computer {
   known: Set<Use> = Set(),
   replica: Map<HabitId, Update> = Map(),
+  preferences: Map<(WordText, WordText), Preference> = Map(),
   cursor: Version = 0,
 }
 
@@ -61,6 +73,16 @@ fn Office.take_step(edit self, step: Step) {
       changes: [change_to(machine, word, :mark_private)],
       facts: Facts { private: Set.of([(machine.typist, word)]) },
     })
+    :prefer(machine, word, choice, turn) => {
+      preference = Preference { choice, turn }
+      @pushes.push(Push {
+        sender: machine,
+        preferences: [
+          WordPreference { reading: word.reading, spelling: word.spelling, preference },
+        ],
+        facts: Facts { preferences: Map.of_pairs([((machine.typist, word), preference)]) },
+      })
+    }
     :deliver(n) => if not @pushes.is_empty() { @deliver(Int(n) % @pushes.size) }
     :deliver_latest => if not @pushes.is_empty() { @deliver(@pushes.size - 1) }
     :pull(machine) => @pull(machine)
@@ -74,7 +96,10 @@ fn Office.take_step(edit self, step: Step) {
 
 fn Office.deliver(edit self, index: Int) {
   push = @pushes[index]
-  @peer.apply_all(push.sender.typist, push.changes) catch _ {
+  {
+    @peer.apply_all(push.sender.typist, push.changes)
+    @peer.prefer_all(push.sender.typist, push.preferences)
+  } catch _ {
     panic("this office is far below its quotas")
   }
 
@@ -88,8 +113,14 @@ fn Office.pull(edit self, machine: Machine) {
     page = @peer.changes(machine.typist, computer.cursor, PageLimits { items: 2, versions: 3 })
     for update in page.updates { computer.replica[update.id] = update }
     for id in page.withdrawn { computer.replica.swap_remove(id) }
+    for it in page.preferences {
+      computer.preferences[(it.reading, it.spelling)] = it.preference
+    }
+
     computer.cursor = page.through
   }
+
+  expect computer.preferences == @model.preferences_of(machine.typist)
 
   shown = @model.uses.filter(use => @model.shows(machine.typist, use))
   computer.known.retain(use => use.machine == machine)
@@ -114,6 +145,8 @@ test "the peer and every device that catches up agree with the model" (steps: Li
       for reading in readings {
         expect office.peer.usages(Name(viewer), reading)
           == office.model.usages(Name(viewer), reading)
+        expect ranking_in(office.peer, Name(viewer), reading)
+          == office.model.ranking(Name(viewer), reading)
       }
     }
   }
@@ -165,7 +198,14 @@ test "shuffled changes give the same habits and rankings" (steps: List<Step>, se
   var other = Dictionary(), rng = random.new(seed)
   rng.shuffle(edit changes)
   for (sender, change) in changes { other.apply_all(sender.typist, [change]) }
+
+  var pushes = copy office.pushes
+  rng.shuffle(edit pushes)
+  for push in pushes { other.prefer_all(push.sender.typist, push.preferences) }
+
   viewer = Name(each("ann", "bob", "cho"))
+  expect Set.of(other.changes(viewer, 0).preferences)
+    == Set.of(office.peer.changes(viewer, 0).preferences)
   expect habits_shown(other, viewer) == habits_shown(office.peer, viewer)
 
   reading = each(readings)

@@ -1,17 +1,24 @@
 // A device pulls small pages while the dictionary changes, and then the peer is restored from a
 // backup of each moment in turn.
 import ./cursors { Runs }
-import ./dictionary { Change, Dictionary, HabitId, PageLimits, Update }
+import ./dictionary { Change, Dictionary, HabitId, PageLimits, Update, WordPreference }
 import ./habit
 import ./model { Word }
+import ./names { WordText }
+import ./preference { Preference, Turn }
 
-type Step = use(Word) | mark_private(Word) | restart | pull_page
+type Step = use(Word) | mark_private(Word) | pin(Word) | restart | pull_page
 
 type Steps = List<Step> where it.size <= 24
 
 data Peer { dictionary: Dictionary = Dictionary(), runs: Runs = Runs() }
 
-data Computer { replica: Map<HabitId, Update> = Map(), cursor: Text? = none }
+data Replica {
+  habits: Map<HabitId, Update> = Map(),
+  preferences: Map<(WordText, WordText), Preference> = Map(),
+}
+
+data Computer { replica: Replica = Replica {}, cursor: Text? = none }
 
 type Pulled = more | caught_up | bad_cursor
 
@@ -19,6 +26,13 @@ fn Peer.restart(edit self, run: Str) { @runs.begin(run, @dictionary.latest) }
 
 fn Peer.push(edit self, word: Word, action: habit.Edit) {
   @dictionary.apply_all("ann", [Change { key: (word.reading, "ann", word.spelling), action }])
+}
+
+fn Peer.pin(edit self, word: Word, turn: Turn) {
+  preference = Preference { choice: :pin, turn }
+  @dictionary.prefer_all("bob", [
+    WordPreference { reading: word.reading, spelling: word.spelling, preference },
+  ])
 }
 
 fn Computer.pull_page(edit self, peer: Peer) -> Pulled {
@@ -29,14 +43,18 @@ fn Computer.pull_page(edit self, peer: Peer) -> Pulled {
   }
 
   page = peer.dictionary.changes("bob", after, PageLimits { items: 1 })
-  for update in page.updates { @replica[update.id] = update }
-  for id in page.withdrawn { @replica.swap_remove(id) }
+  for update in page.updates { @replica.habits[update.id] = update }
+  for id in page.withdrawn { @replica.habits.swap_remove(id) }
+  for it in page.preferences {
+    @replica.preferences[(it.reading, it.spelling)] = it.preference
+  }
+
   @cursor = peer.runs.cursor_at(page.through, latest)
   if page.through < latest { :more } else { :caught_up }
 }
 
 // Returns what the device has once it has caught up, or none if its cursor is refused.
-fn Computer.catch_up(take self, peer: Peer) -> Map<HabitId, Update>? {
+fn Computer.catch_up(take self, peer: Peer) -> Replica? {
   var computer = self
   loop {
     match computer.pull_page(peer) {
@@ -57,6 +75,7 @@ test "after any restore, a device is told to start again, or ends up as a new on
     match step {
       :use(word) => peer.push(word, :use("pc", habit.Count(at + 1)))
       :mark_private(word) => peer.push(word, :mark_private)
+      :pin(word) => peer.pin(word, Turn(at + 1))
       :restart => peer.restart("run-{at}")
       :pull_page => {
         expect computer.pull_page(peer) is not :bad_cursor

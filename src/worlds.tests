@@ -1,24 +1,27 @@
-// Plays one office in two worlds that differ only in its private words, and records what Bob is
-// sent in each. The library's two_worlds doesn't compare raw connections.
+// Plays one office in two worlds that differ only in Bob's colleagues' private words and
+// preferences, and records what he's sent in each. The library's two_worlds doesn't compare raw
+// connections.
 import json
 import server/scenarios
 import ./model { Word, readings }
 import ./names { Reading, Spelling }
-import ./protocol { Change, Forget, Private, Reply, Request }
+import ./preference { Choice, Turn }
+import ./protocol { Change, Forget, Prefer, Private, Reply, Request }
 import ./scene { ask }
 import ./habit
 
 type Colleague = ann | cho
 
-// Each is one hidden change, since Bob may know how many there are. If the word is new it's marked,
-// and otherwise it's used or forgotten.
-data Secret { typist: Colleague, word: Word, forgets: Bool }
+// Each is one hidden change, since Bob may know how many there are. With a choice, it's a
+// preference. Without one, a new word is marked, and any other is used or forgotten.
+data Secret { typist: Colleague, word: Word, forgets: Bool, choice: Choice? = none }
 
 pub type Step =
   | secretly(first_world: Secret, second_world: Secret)
   | share(Word)     // Ann uses the word, which is shared unless it has been withdrawn.
   | withdraw(Word)  // Ann marks it.
   | bob_uses(Word)
+  | bob_prefers(Word, Choice)
   | bob_forgets  // He forgets all that he has ever been shown, including withdrawn words.
   | bob_looks
 
@@ -27,6 +30,7 @@ pub type Steps = List<Step> where it.size <= 24
 data World {
   counts: Map<(Text, Word), Int> = Map(),  // each typist's words, with their uses
   marked: Set<(Text, Word)> = Set(),
+  turns: Map<Text, Int> = Map(),  // Each typist's only rises, so every preference wins.
   bobs_forgets: List<Change> = [],
   sent_to_bob: List<Text> = [],
 }
@@ -79,6 +83,12 @@ fn World.mark(edit self, typist: Text, word: Word) {
   ])
 }
 
+fn World.prefer(edit self, typist: Str, word: Word, choice: Choice) {
+  @turns.increment(typist)
+  (reading, spelling) = (Reading(word.reading), Spelling(word.spelling))
+  @push(typist, [:prefer(Prefer { reading, spelling, choice, turn: Turn(@turns[typist]) })])
+}
+
 fn World.look(edit self) {
   :changes(page) = @ask_as_bob(:pull(protocol.Pull { after: none })) else panic("that isn't a page")
   for habit in page.habits {
@@ -103,6 +113,7 @@ fn World.take_step(edit self, step: Step, is_first: Bool) {
   match step {
     :secretly(first, second) => {
       secret = if is_first { first } else { second }
+      if secret.choice is some(choice) { return @prefer(secret.typist.name, secret.word, choice) }
 
       // Ann's words are only secret once she has withdrawn them. All of Cho's are.
       is_anns = secret.typist is :ann and @marked.has(("ann", secret.word))
@@ -116,6 +127,7 @@ fn World.take_step(edit self, step: Step, is_first: Bool) {
     :share(word) => @use("ann", word)
     :withdraw(word) => @mark("ann", word)
     :bob_uses(word) => @use("bob", word)
+    :bob_prefers(word, choice) => @prefer("bob", word, choice)
     :bob_forgets => @push("bob", @bobs_forgets)
     :bob_looks => @look()
   }
@@ -127,6 +139,20 @@ pub fn differing_steps() -> List<Step> {
   second = Secret { typist: each(Colleague.all), word: :kanji, forgets: each(true, false) }
   secret: Step = :secretly(first, second)
   [:bob_uses(first.word), secret, :bob_looks, secret, :bob_looks, :bob_forgets]
+}
+
+// Steps in which Ann has a preference for a word that she shares, but only in the first world.
+pub fn differing_preferences() -> List<Step> {
+  first = Secret { typist: :ann, word: :secretary, forgets: false, choice: each(Choice.all) }
+  second = Secret { typist: :cho, word: :clipped, forgets: false }
+  [
+    :share(:secretary),
+    :secretly(first, second),
+    :bob_looks,
+    :bob_prefers(:kanji, :pin),
+    :share(:secretary),
+    :bob_uses(:secretary),
+  ]
 }
 
 // Returns every reply that Bob gets from a new peer.
