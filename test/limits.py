@@ -6,9 +6,9 @@ import time
 from concurrent.futures import ThreadPoolExecutor
 
 sys.path.insert(0, os.path.join(os.path.dirname(__file__), "support"))
-from peer import Device, Peer, forget, private, use
+from peer import Device, Peer, forget, prefer, private, use
 
-MAX_COUNT = 1_000_000_000
+MAX_COUNT = MAX_TURN = 1_000_000_000
 
 
 def longest(number):
@@ -61,6 +61,36 @@ def an_office_crowds_one_reading():
             assert spellings == sorted(f"{name}{n}" for n in range(1000))
 
 
+def a_typist_fills_their_preferences():
+    reading, spellings = longest(0), [longest(n) for n in range(10_000)]
+    names = [f"typist-{n}/pc" for n in range(10)]
+
+    def prefer_all(choice, turn, chosen):
+        ann = Device("ann/pc")
+        for first in range(0, len(chosen), 1000):
+            changes = [prefer(reading, it, choice, turn) for it in chosen[first : first + 1000]]
+            assert ann.push(changes) == "saved"
+
+    with Peer([*names, "ann/pc"], DATA="preferences"):
+        for n, name in enumerate(names):
+            changes = [use(reading, it, MAX_COUNT) for it in spellings[n::10]]
+            assert Device(name).push(changes) == "saved"
+        prefer_all("pin", 1, spellings)
+        assert Device("ann/pc").rank(reading) == spellings[:1000]
+        prefer_all("block", MAX_TURN, spellings[:-1])
+        assert Device("ann/pc").push([prefer("あ", "亜", "none")]) == "over_quota"
+
+    with Peer(["ann/laptop", "bob/pc"], DATA="preferences"):
+        ann, bob = Device("ann/laptop"), Device("bob/pc")
+        assert ann.ask(type="rank", reading=reading)["candidates"] == [
+            dict(spelling=spellings[-1], score=10_000, personal=0, office=MAX_COUNT, pinned=True)
+        ]
+        pulled, _ = ann.pull_all(field="preferences")
+        assert sorted(it["spelling"] for it in pulled) == spellings
+        assert bob.pull_all(field="preferences")[0] == []
+        assert bob.rank(reading) == spellings[:1000]
+
+
 def oversized_requests_are_refused():
     with Peer(["ann/pc"], DATA="oversized"):
         assert Device("ann/pc").push([use("あ", "亜", 1)] * 1001) == "bad_request"
@@ -68,7 +98,7 @@ def oversized_requests_are_refused():
         assert Device("ann/pc").push([use("あ", "x" * (4 << 20), 1)]) == "bad_request"
 
 
-def a_word_can_be_hidden_when_memory_is_short():
+def a_word_can_be_hidden_or_blocked_when_memory_is_short():
     with Peer(["ann/pc", "bob/pc"], DATA="memory", STET_MEMORY="100M"):
         ann = Device("ann/pc")
         assert ann.push([use("かんじ", "寛治", 1)]) == "saved"
@@ -79,14 +109,17 @@ def a_word_can_be_hidden_when_memory_is_short():
         assert outcome == "unavailable"
         assert Device("ann/pc").push([private("かんじ", "寛治")]) == "saved"
         assert Device("bob/pc").rank("かんじ") == []
+        assert Device("ann/pc").push([prefer("かんじ", "寛治", "block")]) == "saved"
+        assert Device("ann/pc").rank("かんじ") == []
 
 
 for check in [
     a_typist_fills_their_quota,
     a_pull_gets_past_a_full_quota_of_private_words,
     an_office_crowds_one_reading,
+    a_typist_fills_their_preferences,
     oversized_requests_are_refused,
-    a_word_can_be_hidden_when_memory_is_short,
+    a_word_can_be_hidden_or_blocked_when_memory_is_short,
 ]:
     started = time.monotonic()
     check()

@@ -7,7 +7,7 @@ import subprocess
 import sys
 
 sys.path.insert(0, os.path.join(os.path.dirname(__file__), "support"))
-from peer import Device, Peer, use
+from peer import Device, Peer, prefer, use
 
 DEVICES = ["ann/pc", "bob/pc"]
 
@@ -90,7 +90,46 @@ def data_in_the_first_layout_opens():
         assert Device("bob/pc").rank("かんじ") == ["幹事"]
 
 
+def scores(device):
+    candidates = device.ask(type="rank", reading="かんじ")["candidates"]
+    assert not any(it["pinned"] for it in candidates)
+    return [(it["spelling"], it["score"], it["personal"], it["office"]) for it in candidates]
+
+
+def news(device, cursor):
+    page = device.ask(type="pull", after=cursor)
+    return page["habits"], page["withdrawn"], page["preferences"]
+
+
+def data_from_before_preferences_opens():
+    """The program that saved support/before_preferences also gave out this cursor and receipt.
+
+    Under かんじ, Bob had 監事 200 and 感じ 5, Cho had 幹事 20, and Ann had 幹事 6 and 監事 1.
+    """
+    cursor = "5@0664744be8bdc06d618b804650532fb1"
+    receipt = "j/9kdzr2927ioODJcwjYz+hNDFn+p32Ia6NvIj7UvsQ="
+    word = {"reading": "かんじ", "spelling": "監事"}
+    support = os.path.join(os.path.dirname(__file__), "support")
+    shutil.copytree(os.path.join(support, "before_preferences"), "office")
+
+    with Peer([*DEVICES, "ann/laptop"], DATA="office"):
+        ann, laptop, bob = Device("ann/pc"), Device("ann/laptop"), Device("bob/pc")
+        assert scores(ann) == [("監事", 9888, 1, 200), ("幹事", 6888, 6, 20), ("感じ", 222, 0, 5)]
+        assert news(ann, cursor) == ([], [], [])
+        assert [habit["id"] for habit in ann.pull_all()[0]] == [1, 2, 3, 4, 5]
+
+        assert ann.push([prefer("かんじ", "監事", "block")]) == "saved"
+        assert scores(ann) == scores(laptop) == [("幹事", 14000, 6, 20), ("感じ", 2000, 0, 5)]
+        assert news(laptop, cursor) == ([], [], [{**word, "choice": "block", "turn": 1}])
+        assert news(bob, cursor) == ([], [], [])
+        assert scores(bob) == [("監事", 200370, 200, 1), ("幹事", 9629, 0, 26), ("感じ", 5000, 5, 0)]
+
+        tally = {"typist": "bob", "device": "pc", "count": 200, "receipt": receipt}
+        assert ann.push([{"type": "forget", **word, **tally}]) == "saved"
+
+
 bad_settings_are_refused()
 tls_is_required_once_it_is_on()
 a_restore_is_noticed()
 data_in_the_first_layout_opens()
+data_from_before_preferences_opens()

@@ -1,12 +1,12 @@
 #!/usr/bin/env python3
-"""Times a colleague's rankings in the built program, to see if they give a hidden word away."""
+"""Times a colleague's rankings in the built program, to see if they give a secret away."""
 import json
 import os
 import sys
 import time
 
 sys.path.insert(0, os.path.join(os.path.dirname(__file__), "support"))
-from peer import Device, Peer, forget, private, use
+from peer import Device, Peer, forget, prefer, private, use
 
 SECRET, OTHER = "ひみつ", "ひみち"
 SPELLINGS = [f"秘{n}" for n in range(1000)]
@@ -84,8 +84,19 @@ def words_known_only_from_forgets():
         expect_secret_takes_no_longer("words known only from forgets")
 
 
+def colleagues_preferences():
+    """Ann's come just before Bob's in the store, and Cho's just after."""
+    with Peer(["ann/pc", "bob/pc", "cho/pc"], DATA="preferences"):
+        for name, choice in [("ann/pc", "block"), ("cho/pc", "pin")]:
+            for n in range(10):
+                changes = [prefer(SECRET, f"{it}-{n}", choice) for it in SPELLINGS]
+                assert Device(name).push(changes) == "saved"
+        expect_secret_takes_no_longer("colleagues' preferences")
+
+
 private_words()
 an_offices_private_words()
 private_words_beside_shared_ones()
 withdrawn_words()
 words_known_only_from_forgets()
+colleagues_preferences()

@@ -55,14 +55,14 @@ class Device:
         reply = self.ask(type="push", changes=changes)
         return reply.get("code", reply["type"])
 
-    def pull_all(self, cursor=None):
-        habits = []
+    def pull_all(self, cursor=None, field="habits"):
+        items = []
         while True:
             page = self.ask(type="pull", after=cursor)
-            habits += page["habits"]
+            items += page[field]
             cursor = page["cursor"]
             if not page["more"]:
-                return habits, cursor
+                return items, cursor
 
     def rank(self, reading):
         return [each["spelling"] for each in self.ask(type="rank", reading=reading)["candidates"]]
@@ -86,3 +86,8 @@ def forget(habit):
 
 def private(reading, spelling):
     return {"type": "private", "reading": reading, "spelling": spelling}
+
+
+def prefer(reading, spelling, choice, turn=1):
+    word = {"reading": reading, "spelling": spelling}
+    return {"type": "prefer", **word, "choice": choice, "turn": turn}
