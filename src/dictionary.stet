@@ -1,6 +1,6 @@
 // Every typist's habits and preferences, and a feed of their changes for devices to catch up from.
 // Nothing here waits, so its tests need no fakes.
-part dictionary_laws, feed_laws, privacy_laws, quota_laws, replica_laws, usage_laws
+part dictionary_laws, feed_laws, preference_laws, privacy_laws, quota_laws, replica_laws, usage_laws
 
 import server/store
 import ./habit { Edit, Habit, Part }
@@ -83,6 +83,9 @@ pub fn Dictionary.apply_all(edit self, sender: Name, changes: [Change], quota: Q
       @level(key, part) == max((old self).level(key, part), highest(sender, changes, key, part))
     }
   }
+
+  // No use, forget or mark changes a preference.
+  claim identical(@preferences, old @preferences)
 
   // Nothing is undone, and the feed tells of whatever has changed.
   claim @builds_on(old self)
@@ -231,9 +234,59 @@ pub fn Dictionary.prefer_all(
   preferences: [WordPreference],
   quota: Quota = Quota {},
 ) {
-  for it in preferences {
+  claim if succeeds {
+    every key: PreferenceKey {
+      @preference_level(key)
+        == max((old self).preference_level(key), strongest(sender, preferences, key))
+    }
+  }
+
+  // A preference makes no habit, shares or withdraws none, and changes no count.
+  claim identical(@habits, old @habits)
+
+  // **Privacy.** Nor does it change anything else that a colleague may see.
+  claim if (old self).is_valid() {
+    every viewer: Name { viewer == sender or show_alike(self, old self, viewer) }
+  }
+
+  // No winner is undone, and the feed tells of whatever has changed.
+  claim @keeps_preferences_of(old self)
+  claim if (old self).is_valid() { @is_valid() and @announces_all_since(old self) }
+
+  // This says exactly what the push does, for the proof that compares two of them.
+  claim if succeeds and (old self).is_valid() { @prefers_from(old self, sender, preferences) }
+
+  // Only the sender's own preferences decide whether the push is refused.
+  claim fails == prefers_too_many(old @preferences, sender, preferences, quota)
+
+  for done, it in preferences {
+    invariant every key: PreferenceKey {
+      @preference_level(key)
+        == max((old self).preference_level(key), strongest(sender, preferences[..done], key))
+    }
+
+    invariant every key: PreferenceKey {
+      key.0 == sender or @preferences.row(key) == (old @preferences).row(key)
+    }
+
+    invariant if (old self).is_valid() {
+      @is_valid()
+        and @announces_all_since(old self)
+        and @withdraws_the_same_as(old self)
+        and @prefers_from(old self, sender, preferences[..done])
+    }
+
+    invariant not prefers_too_many(old @preferences, sender, preferences[..done], quota)
+    invariant has_added_preferences(
+      @preferences,
+      old @preferences,
+      sender,
+      newly_preferred(old @preferences, sender, preferences[..done]),
+    )
+
     key: PreferenceKey = (sender, it.reading, it.spelling)
     if not @preferences.has(key) and @preferences.count_under(sender) >= quota.preferences {
+      proof new_preferences_only_grow(old @preferences, sender, preferences, done + 1)
       fail OverQuota {}
     }
 
@@ -242,6 +295,15 @@ pub fn Dictionary.prefer_all(
 }
 
 fn Dictionary.prefer(edit self, key: PreferenceKey, preference: Preference) {
+  claim @preferences.differs_only_at(old @preferences, key)
+  claim @preference_level(key) == max((old self).preference_level(key), preference.level())
+  claim if (old self).is_valid() {
+    @is_valid()
+      and @announces_all_since(old self)
+      and @withdraws_the_same_as(old self)
+      and @follows_preference(old self, key, preference)
+  }
+
   if @preferences.get(key) is some(earlier) {
     if not preference.beats(earlier.preference) { return }
     @feed.remove(earlier.version)
@@ -325,6 +387,11 @@ pub fn Dictionary.changes(
         any update in result.updates { update.key == key }
       }
     }
+  }
+
+  // **Privacy.** Each preference is the viewer's own, as it's stored.
+  claim every it in result.preferences {
+    @preference_at((viewer, it.reading, it.spelling)) == it.preference
   }
 
   // Each page moves on, until the device has caught up.
@@ -421,8 +488,24 @@ pub fn Dictionary.usages(self, viewer: Name, reading: WordText) -> Map<WordText,
 
 // The viewer's own choice for each of a reading's spellings that they have a preference for.
 pub fn Dictionary.choices(self, viewer: Name, reading: WordText) -> Map<WordText, Choice> {
+  claim every spelling: WordText {
+    result.get(spelling) == @preference_at((viewer, reading, spelling))?.choice
+  }
+
   var choices = Map<WordText, Choice>()
   for row in @preferences.all().under((viewer, reading)) {
+    invariant every spelling: WordText {
+      choices.get(spelling)
+        == if _rest.rows_left().has((viewer, reading, spelling)) {
+          none
+        } else {
+          @preference_at((viewer, reading, spelling))?.choice
+        }
+    }
+
+    // **Privacy.** Even skipping a colleague's preference would take time.
+    prove row.key().0 == viewer
+
     (_, _, spelling) = row.key()
     choices[spelling] = row.value().preference.choice
   }

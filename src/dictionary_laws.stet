@@ -36,20 +36,24 @@ spec fn Dictionary.keeps(self, before: Dictionary, key: HabitKey) -> Bool {
   }
 }
 
-pub data Push { sender: Name, changes: List<Change> }
+pub data Push { sender: Name, changes: List<Change>, preferences: List<WordPreference> }
 
-// Whether each change in `pushes` is somewhere in `others` too, from the same typist.
+// Whether each change and preference in `pushes` is somewhere in `others` too, from the same
+// typist.
 spec fn are_among(pushes: [Push], others: [Push]) -> Bool {
   every push in pushes {
-    every change in push.changes {
+    (every change in push.changes {
       any other in others { other.sender == push.sender and other.changes.has(change) }
-    }
+    })
+      and every it in push.preferences {
+        any other in others { other.sender == push.sender and other.preferences.has(it) }
+      }
   }
 }
 
 // Two peers that start alike and get the same changes, in any order, in any pushes and with any
-// repeats, end with the same counts and marks, share the same habits, and give each typist the same
-// ranking for each reading.
+// repeats, end with the same counts, marks and preferences, share the same habits, and give each
+// typist the same ranking for each reading.
 pub fn order_does_not_matter(
   edit one: Dictionary,
   edit other: Dictionary,
@@ -59,6 +63,7 @@ pub fn order_does_not_matter(
   reading: WordText,
 ) -> Bool {
   proved require every key: HabitKey, part: Part { one.level(key, part) == other.level(key, part) }
+  proved require every key: PreferenceKey { one.preference_at(key) == other.preference_at(key) }
   proved require are_among(first, second) and are_among(second, first)
   claim if succeeds {
     every key: HabitKey, part: Part { one.level(key, part) == other.level(key, part) }
@@ -68,6 +73,10 @@ pub fn order_does_not_matter(
     every key: HabitKey {
       one.habit_at(key).is_shared() == other.habit_at(key).is_shared()
     }
+  }
+
+  claim if succeeds {
+    every key: PreferenceKey { one.preference_at(key) == other.preference_at(key) }
   }
 
   claim if succeeds { result }
@@ -81,6 +90,7 @@ pub fn order_does_not_matter(
       and one.level(key, :vouched) == other.level(key, :vouched)
   }
 
+  prove every key: PreferenceKey { one.preference_level(key) == other.preference_level(key) }
   same_visible_counts_rank_alike(one, other, viewer, reading)
 }
 
@@ -91,7 +101,29 @@ fn Dictionary.apply_each(edit self, pushes: [Push]) {
     }
   }
 
-  for push in pushes { @apply_all(push.sender, push.changes) }
+  claim if succeeds {
+    every key: PreferenceKey {
+      @preference_level(key) == max((old self).preference_level(key), strongest_of_all(pushes, key))
+    }
+  }
+
+  for push in pushes {
+    @apply_all(push.sender, push.changes)
+    @prefer_all(push.sender, push.preferences)
+  }
+}
+
+spec fn strongest_of_all(pushes: [Push], key: PreferenceKey) -> Int {
+  claim result >= 0
+  claim every push in pushes { strongest(push.sender, push.preferences, key) <= result }
+  claim result == 0
+    or any push in pushes { strongest(push.sender, push.preferences, key) == result }
+
+  last = pushes.last() else return 0
+  max(
+    strongest_of_all(pushes[..pushes.size - 1], key),
+    strongest(last.sender, last.preferences, key),
+  )
 }
 
 spec fn highest_of_all(pushes: [Push], key: HabitKey, part: Part) -> Int {
@@ -139,6 +171,7 @@ spec fn Dictionary.follows(
 
   withdraws = merged.is_private and known.is_shared() and published.habit_at(change.key).is_shared()
   @latest == before.latest + (if withdraws { 2 } else { 1 })
+    and identical(@preferences, before.preferences)
     and @habits.differs_only_at(before.habits, change.key)
     and identical(
       @habits.row(change.key),

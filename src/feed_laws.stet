@@ -3,9 +3,13 @@ part of dictionary
 
 // ## A valid feed
 
-// Whether the feed and the habits agree. `State.rules` requires every save to keep this true.
+// Whether the feed agrees with the habits and the preferences. `State.rules` requires every save to
+// keep this true.
 pub spec fn Dictionary.is_valid(self) -> Bool {
-  @lists_every_habit() and @has_no_stray_notice() and @has_distinct_ids()
+  @lists_every_habit()
+    and @lists_every_preference()
+    and @has_no_stray_notice()
+    and @has_distinct_ids()
 }
 
 // Every habit has a notice in the feed, at the version of its last change.
@@ -14,6 +18,16 @@ spec fn Dictionary.lists_every_habit(self) -> Bool {
     if @habits.row(key) is some(entry) {
       0 < entry.id <= entry.version <= @latest
         and @feed.row(entry.version) is some(:changed(listed))
+        and listed == key
+    }
+  }
+}
+
+spec fn Dictionary.lists_every_preference(self) -> Bool {
+  every key: PreferenceKey {
+    if @preferences.row(key) is some(entry) {
+      0 < entry.version <= @latest
+        and @feed.row(entry.version) is some(:preferred(listed))
         and listed == key
     }
   }
@@ -48,7 +62,16 @@ spec fn Dictionary.has_distinct_ids(self) -> Bool {
 pub spec fn Dictionary.announces_all_since(self, before: Dictionary) -> Bool {
   before.latest <= @latest
     and @keeps_withdrawals_of(before)
+    and @announces_preferences_since(before)
     and every key: HabitKey { @announces_change_since(before, key) }
+}
+
+// A preference is never removed, and gets a new version whenever it changes.
+spec fn Dictionary.announces_preferences_since(self, before: Dictionary) -> Bool {
+  every key: PreferenceKey {
+    @preferences.row(key) == before.preferences.row(key)
+      or (@preferences.row(key) is some(now) and before.latest < now.version)
+  }
 }
 
 spec fn Dictionary.keeps_withdrawals_of(self, before: Dictionary) -> Bool {
@@ -111,6 +134,17 @@ spec fn Dictionary.withdrawal_at(self, viewer: Name, version: Version) -> HabitI
   if @feed.row(version) is some(:withdrawn(id, typist)) and typist != viewer { id } else { none }
 }
 
+// The preference whose notice is at `version`, if it's the viewer's own.
+spec fn Dictionary.preferred_at(self, viewer: Name, version: Version) -> WordPreference? {
+  if @feed.row(version) is some(:preferred(key))
+      and key.0 == viewer
+      and @preferences.row(key) is some(entry) {
+    WordPreference { reading: key.1, spelling: key.2, preference: entry.preference }
+  } else {
+    none
+  }
+}
+
 spec fn Dictionary.updates_in(self, viewer: Name, after: Version, through: Version) -> [Update] {
   decreases through
   claim every update in result {
@@ -148,14 +182,37 @@ spec fn Dictionary.withdrawals_in(
   if @withdrawal_at(viewer, through) is some(id) { earlier + [id] } else { earlier }
 }
 
+spec fn Dictionary.preferences_in(
+  self,
+  viewer: Name,
+  after: Version,
+  through: Version,
+) -> [WordPreference] {
+  decreases through
+  claim every it in result {
+    any version in after + 1..=through { @preferred_at(viewer, version) == it }
+  }
+
+  claim every version: Version {
+    if after < version <= through and @preferred_at(viewer, version) is some(it) { result.has(it) }
+  }
+
+  if through <= after { return [] }
+  earlier = @preferences_in(viewer, after, through - 1)
+  if @preferred_at(viewer, through) is some(it) { earlier + [it] } else { earlier }
+}
+
 // Whether the page has just what the viewer may see in the stretch that it covers, in order.
 spec fn Dictionary.has_news(self, page: Page, viewer: Name, after: Version) -> Bool {
   identical(page.updates[..], @updates_in(viewer, after, page.through))
     and page.withdrawn == @withdrawals_in(viewer, after, page.through)
+    and page.preferences == @preferences_in(viewer, after, page.through)
 }
 
 spec fn Dictionary.news_count(self, viewer: Name, after: Version, through: Version) -> Int {
-  @updates_in(viewer, after, through).size + @withdrawals_in(viewer, after, through).size
+  @updates_in(viewer, after, through).size
+    + @withdrawals_in(viewer, after, through).size
+    + @preferences_in(viewer, after, through).size
 }
 
 // Whether the page also ends at the first version where it reaches a limit, or the feed's end.
@@ -188,6 +245,7 @@ proof fn Dictionary.gap_adds_nothing(
   decreases end
   claim identical(@updates_in(viewer, after, end), @updates_in(viewer, after, start))
   claim @withdrawals_in(viewer, after, end) == @withdrawals_in(viewer, after, start)
+  claim @preferences_in(viewer, after, end) == @preferences_in(viewer, after, start)
 
   if start < end { @gap_adds_nothing(viewer, after, start, end - 1) }
 }

@@ -16,5 +16,16 @@ table precedence(choice: Choice) -> Int {
 }
 
 pub fn Preference.beats(self, other: Preference) -> Bool {
+  claim result == (@level() > other.level())
+
   (@turn, precedence(@choice)) > (other.turn, precedence(other.choice))
+}
+
+// Merging keeps the preference with the higher level, and no two have the same one.
+pub spec fn Preference.level(self) -> Int {
+  3 * @turn + match @choice {
+    :block => 2
+    :pin => 1
+    :neither => 0
+  }
 }

@@ -1,10 +1,11 @@
-// Proves that a colleague's private words make no difference to what a typist is sent. The proof
-// about refusals is in quota_laws.stet.
+// Proves that a colleague's private words and preferences make no difference to what a typist is
+// sent. The proof about refusals is in quota_laws.stet.
 part of dictionary
 
-// Whether two dictionaries differ only in colleagues' hidden habits, which are those that are
-// private or not vouched for: which words those are, whose, how many, and their counts and
-// versions. The viewer may know how long the feed is, and which shared habits have been withdrawn.
+// Whether two dictionaries differ only in colleagues' preferences and hidden habits, which are
+// those that are private or not vouched for: which words those are, whose, how many, and their
+// counts and versions. The viewer may know how long the feed is, and which shared habits have been
+// withdrawn.
 pub spec fn look_alike(one: Dictionary, other: Dictionary, viewer: Name) -> Bool {
   one.latest == other.latest and show_alike(one, other, viewer)
 }
@@ -13,6 +14,9 @@ spec fn show_alike(one: Dictionary, other: Dictionary, viewer: Name) -> Bool {
   (every key: HabitKey {
     identical(one.visible_entry(viewer, key), other.visible_entry(viewer, key))
   })
+    and (every key: PreferenceKey {
+      key.0 != viewer or one.preferences.row(key) == other.preferences.row(key)
+    })
     and every version: Version {
       one.withdrawal_at(viewer, version) == other.withdrawal_at(viewer, version)
     }
@@ -22,7 +26,8 @@ spec fn Dictionary.visible_entry(self, viewer: Name, key: HabitKey) -> Entry? {
   if key.1 == viewer or @habit_at(key).is_shared() { @habits.row(key) } else { none }
 }
 
-// That covers the page's habits, their order, its withdrawals and where it ends, from any version.
+// That covers the page's habits, their order, its withdrawals, its preferences and where it ends,
+// from any version.
 pub fn pages_ignore_private_words(
   one: Dictionary,
   other: Dictionary,
@@ -56,7 +61,7 @@ pub fn rankings_ignore_private_words(
   viewer: Name,
   reading: WordText,
 ) -> Bool {
-  proved require look_alike(one, other, viewer)
+  proved require show_alike(one, other, viewer)
   claim result
 
   same_visible_counts_rank_alike(one, other, viewer, reading)
@@ -73,9 +78,11 @@ proof fn news_agrees(
   decreases through
   claim identical(one.updates_in(viewer, after, through), other.updates_in(viewer, after, through))
   claim one.withdrawals_in(viewer, after, through) == other.withdrawals_in(viewer, after, through)
+  claim one.preferences_in(viewer, after, through) == other.preferences_in(viewer, after, through)
 
   if after < through {
     prove identical(one.update_at(viewer, through), other.update_at(viewer, through))
+    prove one.preferred_at(viewer, through) == other.preferred_at(viewer, through)
     news_agrees(one, other, viewer, after, through - 1)
   }
 }
@@ -220,4 +227,89 @@ proof fn changes_agree(
   require first.follows(one, sender, change, published.0)
   require second.follows(other, sender, change, published.1)
   claim stay_alike(one, other, first, second, viewer, sender)
+}
+
+// The same goes for a push's preferences, if the sender's own for those words are the same in both.
+// They always are if the sender is the viewer.
+pub fn preferences_show_nothing(
+  edit one: Dictionary,
+  edit other: Dictionary,
+  viewer: Name,
+  sender: Name,
+  preferences: [WordPreference],
+) {
+  proved require one.is_valid() and other.is_valid() and look_alike(one, other, viewer)
+  proved require every it in preferences {
+    one.preference_at(it.key(sender)) == other.preference_at(it.key(sender))
+  }
+
+  claim if succeeds { look_alike(one, other, viewer) }
+
+  one.prefer_all(sender, preferences)
+  other.prefer_all(sender, preferences)
+  proof preferences_agree(old one, old other, one, other, viewer, sender, preferences)
+}
+
+// Whether `first` and `second` look alike, and agree on each preference that `one` and `other` did.
+spec fn prefer_alike(
+  one: Dictionary,
+  other: Dictionary,
+  first: Dictionary,
+  second: Dictionary,
+  viewer: Name,
+) -> Bool {
+  look_alike(first, second, viewer) and every key: PreferenceKey {
+    if one.preference_at(key) == other.preference_at(key) {
+      first.preference_at(key) == second.preference_at(key)
+    }
+  }
+}
+
+proof fn preferences_agree(
+  one: Dictionary,
+  other: Dictionary,
+  first: Dictionary,
+  second: Dictionary,
+  viewer: Name,
+  sender: Name,
+  preferences: [WordPreference],
+) {
+  require look_alike(one, other, viewer)
+  require every it in preferences {
+    one.preference_at(it.key(sender)) == other.preference_at(it.key(sender))
+  }
+
+  require first.prefers_from(one, sender, preferences)
+    and second.prefers_from(other, sender, preferences)
+  claim prefer_alike(one, other, first, second, viewer)
+
+  if preferences.last() is some(last) {
+    spec earlier = preferences[..preferences.size - 1]
+    prove every a: Dictionary, b: Dictionary {
+      if a.prefers_from(one, sender, earlier)
+          and b.prefers_from(other, sender, earlier)
+          and first.follows_preference(a, last.key(sender), last.preference)
+          and second.follows_preference(b, last.key(sender), last.preference) {
+        prefer_alike(one, other, first, second, viewer)
+      }
+    } by {
+      preferences_agree(one, other, a, b, viewer, sender, earlier)
+      one_preference_agrees(a, b, first, second, viewer, last.key(sender), last.preference)
+    }
+  }
+}
+
+proof fn one_preference_agrees(
+  one: Dictionary,
+  other: Dictionary,
+  first: Dictionary,
+  second: Dictionary,
+  viewer: Name,
+  key: PreferenceKey,
+  preference: Preference,
+) {
+  require look_alike(one, other, viewer) and one.preference_at(key) == other.preference_at(key)
+  require first.follows_preference(one, key, preference)
+    and second.follows_preference(other, key, preference)
+  claim prefer_alike(one, other, first, second, viewer)
 }

@@ -1,4 +1,5 @@
-// When a push goes over a quota, and the proof that colleagues' words play no part in that.
+// When a push goes over a quota, and the proofs that colleagues' words and preferences play no part
+// in that.
 part of dictionary
 
 spec fn Dictionary.word_count(self, typist: Name) -> Int {
@@ -90,13 +91,12 @@ proof fn stays_over(
 // is refused.
 pub fn refusal_ignores_colleagues_words(
   edit one: Dictionary,
-  sender: Name,
-  changes: [Change],
+  push: Push,
   quota: Quota,
   key: HabitKey,
   other_habit: Habit?,
 ) -> Bool fails nothing {
-  proved require key.1 != sender
+  proved require key.1 != push.sender
   claim result
 
   var other = copy one
@@ -106,12 +106,13 @@ pub fn refusal_ignores_colleagues_words(
     none => other.habits.remove(key)
   }
 
-  proof same_own_words_go_over_alike(one, other, sender, changes, quota)
-  is_refused(edit one, sender, changes, quota) == is_refused(edit other, sender, changes, quota)
+  proof same_own_words_go_over_alike(one, other, push.sender, push.changes, quota)
+  is_refused(edit one, push, quota) == is_refused(edit other, push, quota)
 }
 
-fn is_refused(edit dictionary: Dictionary, sender: Name, changes: [Change], quota: Quota) -> Bool {
-  dictionary.apply_all(sender, changes, quota) catch OverQuota(_) { return true }
+fn is_refused(edit dictionary: Dictionary, push: Push, quota: Quota) -> Bool {
+  dictionary.apply_all(push.sender, push.changes, quota) catch OverQuota(_) { return true }
+  dictionary.prefer_all(push.sender, push.preferences, quota) catch OverQuota(_) { return true }
   false
 }
 
@@ -128,5 +129,102 @@ proof fn same_own_words_go_over_alike(
 
   if not changes.is_empty() {
     same_own_words_go_over_alike(one, other, sender, changes[..changes.size - 1], quota)
+  }
+}
+
+// ## Preferences
+
+// These terms take just this table, since no habit has any bearing on its quota.
+type Preferences = store.Table<PreferenceKey, PreferenceEntry>
+
+// The sender's words that would get their first preference.
+spec fn newly_preferred(
+  saved: Preferences,
+  sender: Name,
+  preferences: [WordPreference],
+) -> [PreferenceKey] {
+  last = preferences.last() else return []
+  added = newly_preferred(saved, sender, preferences[..preferences.size - 1])
+  key = last.key(sender)
+  if saved.row(key) is none and not added.has(key) { added + [key] } else { added }
+}
+
+spec fn prefers_too_many(
+  saved: Preferences,
+  sender: Name,
+  preferences: [WordPreference],
+  quota: Quota,
+) -> Bool {
+  added = newly_preferred(saved, sender, preferences).size
+  added > 0 and saved.count_in(:under(sender)) + added > quota.preferences
+}
+
+// Whether the sender has preferences for the words that they had them for in `before`, and `added`.
+spec fn has_added_preferences(
+  now: Preferences,
+  before: Preferences,
+  sender: Name,
+  added: [PreferenceKey],
+) -> Bool {
+  now.count_in(:under(sender)) == before.count_in(:under(sender)) + added.size
+    and every key: PreferenceKey {
+      if key.0 == sender {
+        (now.row(key) is none) == (before.row(key) is none and not added.has(key))
+      }
+    }
+}
+
+proof fn new_preferences_only_grow(
+  saved: Preferences,
+  sender: Name,
+  preferences: [WordPreference],
+  count: Int,
+) {
+  require 0 <= count <= preferences.size
+  claim newly_preferred(saved, sender, preferences[..count]).size
+    <= newly_preferred(saved, sender, preferences).size
+
+  if count < preferences.size {
+    new_preferences_only_grow(saved, sender, preferences[..preferences.size - 1], count)
+  }
+}
+
+// Adding, replacing or removing any preference of a colleague's makes no difference to whether a
+// push is refused, by any quota.
+pub fn refusal_ignores_colleagues_preferences(
+  edit one: Dictionary,
+  push: Push,
+  quota: Quota,
+  key: PreferenceKey,
+  other_preference: Preference?,
+) -> Bool fails nothing {
+  proved require key.0 != push.sender
+  claim result
+
+  var other = copy one
+  match other_preference {
+    // allow(lost-edit): the copy is only there to be compared
+    some(preference) => other.preferences.put(key, PreferenceEntry { preference, version: 0 })
+    none => other.preferences.remove(key)
+  }
+
+  proof same_own_words_go_over_alike(one, other, push.sender, push.changes, quota)
+  proof same_own_preferences_add_alike(
+    one.preferences, other.preferences, push.sender, push.preferences,
+  )
+  is_refused(edit one, push, quota) == is_refused(edit other, push, quota)
+}
+
+proof fn same_own_preferences_add_alike(
+  one: Preferences,
+  other: Preferences,
+  sender: Name,
+  preferences: [WordPreference],
+) {
+  require has_added_preferences(other, one, sender, [])
+  claim newly_preferred(one, sender, preferences) == newly_preferred(other, sender, preferences)
+
+  if not preferences.is_empty() {
+    same_own_preferences_add_alike(one, other, sender, preferences[..preferences.size - 1])
   }
 }

@@ -28,16 +28,15 @@ fn score(usage: Usage, office_total: Int) -> Int {
   usage.personal * points_per_use + share
 }
 
-// Returns the best candidates first.
-pub fn rank(take usages: Map<WordText, Usage>, choices: Map<WordText, Choice>) -> List<Candidate> {
-  best_of(on_offer(usages, choices), choices)
-}
-
 // Leaves out the blocked spellings, and adds the pinned ones that have no uses.
 fn on_offer(
   take usages: Map<WordText, Usage>,
   choices: Map<WordText, Choice>,
 ) -> Map<WordText, Usage> {
+  claim every spelling: WordText {
+    result.get(spelling) == offer_of(old usages, choices, spelling)
+  }
+
   var offered = usages
   for spelling, choice in choices {
     match choice {
@@ -50,31 +49,52 @@ fn on_offer(
   offered
 }
 
-fn best_of(usages: Map<WordText, Usage>, choices: Map<WordText, Choice>) -> List<Candidate> {
-  // Each candidate is a spelling that was passed in, with its own counts.
+// Returns the best candidates first.
+pub fn rank(take usages: Map<WordText, Usage>, choices: Map<WordText, Choice>) -> List<Candidate> {
+  // Each candidate is a spelling that was passed in, with its own counts, or else is pinned.
   claim every it in result {
-    usages.get(it.spelling) is some(usage)
-      and it.personal == usage.personal
-      and it.office == usage.office
+    it.pinned == (choices.get(it.spelling) == :pin) and match (old usages).get(it.spelling) {
+      some(usage) => it.personal == usage.personal and it.office == usage.office
+      none => it.pinned and it.score == 0 and it.personal == 0 and it.office == 0
+    }
   }
 
-  claim result.size == min(usages.size, 1_000)
+  claim every it in result { choices.get(it.spelling) != :block }
+  claim result.size == min(on_offer(old usages, choices).size, 1_000)
 
-  // The office can't put a spelling above one that has over ten more of the typist's own uses.
+  // Only other pins can crowd out a pinned spelling.
+  claim every spelling, choice in choices {
+    choice != :pin
+      or result.any(it => it.spelling == spelling)
+      or (result.size == 1_000 and result.all(it => it.pinned))
+  }
+
+  // Pins come first. Apart from that, the office can't put a spelling above one that has over ten
+  // more of the typist's own uses.
   claim every later in 0..result.size {
-    every earlier in 0..later { result[later].personal <= result[earlier].personal + 10 }
+    every earlier in 0..later {
+      if result[earlier].pinned == result[later].pinned {
+        result[later].personal <= result[earlier].personal + 10
+      } else {
+        result[earlier].pinned
+      }
+    }
   }
 
   // Nor can it crowd such a spelling off the end of the list.
-  claim every spelling, usage in usages {
-    result.any(it => it.spelling == spelling)
-      or result.all(it => usage.personal <= it.personal + 10)
+  claim every spelling, usage in old usages {
+    choices.get(spelling) == :block
+      or result.any(it => it.spelling == spelling)
+      or result.all(it => {
+        (it.pinned and choices.get(spelling) != :pin) or usage.personal <= it.personal + 10
+      })
   }
 
-  claim is_ranking_of(result, usages)
+  claim is_ranking_of(result, on_offer(old usages, choices), choices)
 
-  office_total = usages.values().sum(usage => usage.office)
-  var candidates = usages.map((spelling, usage) => Candidate {
+  offered = on_offer(usages, choices)
+  office_total = offered.values().sum(usage => usage.office)
+  var candidates = offered.map((spelling, usage) => Candidate {
     spelling,
     score: score(usage, office_total),
     personal: usage.personal,

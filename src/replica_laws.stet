@@ -1,22 +1,38 @@
 // Proves that a device which pulls as README.md says ends up with just the habits that it may see,
-// whatever is saved between its pages.
+// and its own typist's preferences, whatever is saved between its pages.
 //
 // The proof is an induction on "the device is in step with the dictionary". That's so of a new
 // device, and stays so after each save and each page.
 part of dictionary
 
 // What a device has pulled.
-pub spec data Replica { habits: SpecMap<HabitId, Update>, cursor: Version }
+pub spec data Replica {
+  habits: SpecMap<HabitId, Update>,
+  preferences: SpecMap<(WordText, WordText), Preference>,
+  cursor: Version,
+}
 
 // Whether this is `before` once it has taken in the page.
 pub spec fn Replica.has_taken(self, page: Page, before: Replica) -> Bool {
-  @cursor == page.through and every id: HabitId {
+  @cursor == page.through and @has_taken_preferences(page, before) and every id: HabitId {
     if page.withdrawn.has(id) {
       @habits.get(id) is none
     } else if page.updates.any(update => update.id == id) {
       any update in page.updates { update.id == id and identical(@habits.get(id), some(update)) }
     } else {
       identical(@habits.get(id), before.habits.get(id))
+    }
+  }
+}
+
+spec fn Replica.has_taken_preferences(self, page: Page, before: Replica) -> Bool {
+  every word: (WordText, WordText) {
+    if page.preferences.any(it => (it.reading, it.spelling) == word) {
+      any it in page.preferences {
+        (it.reading, it.spelling) == word and @preferences.get(word) == it.preference
+      }
+    } else {
+      @preferences.get(word) == before.preferences.get(word)
     }
   }
 }
@@ -34,6 +50,16 @@ pub spec fn Replica.is_in_step(self, dictionary: Dictionary, viewer: Name) -> Bo
   @cursor <= dictionary.latest
     and @lacks_only_later_changes(dictionary, viewer)
     and @will_drop_what_it_may_not_see(dictionary, viewer)
+    and @lacks_only_later_preferences(dictionary, viewer)
+}
+
+spec fn Replica.lacks_only_later_preferences(self, dictionary: Dictionary, viewer: Name) -> Bool {
+  every word: (WordText, WordText) {
+    match dictionary.preferences.row((viewer, word.0, word.1)) {
+      some(entry) => @cursor < entry.version or @preferences.get(word) == entry.preference
+      none => @preferences.get(word) is none
+    }
+  }
 }
 
 spec fn Replica.lacks_only_later_changes(self, dictionary: Dictionary, viewer: Name) -> Bool {
@@ -60,7 +86,11 @@ spec fn Replica.will_drop_what_it_may_not_see(self, dictionary: Dictionary, view
 
 pub proof fn new_device_is_in_step(dictionary: Dictionary, viewer: Name) {
   require dictionary.is_valid()
-  claim Replica { habits: SpecMap<HabitId, Update>(), cursor: 0 }.is_in_step(dictionary, viewer)
+  claim Replica {
+    habits: SpecMap<HabitId, Update>(),
+    preferences: SpecMap<(WordText, WordText), Preference>(),
+    cursor: 0,
+  }.is_in_step(dictionary, viewer)
 }
 
 pub proof fn save_keeps_device_in_step(
@@ -89,7 +119,7 @@ pub proof fn page_keeps_device_in_step(
 }
 
 // It has every habit that it may see, as it's stored. It has no others, so it has dropped any that
-// a colleague has made private.
+// a colleague has made private. It also has just its own typist's preferences.
 pub proof fn caught_up_device_has_just_what_it_may_see(
   replica: Replica,
   viewer: Name,
@@ -107,5 +137,9 @@ pub proof fn caught_up_device_has_just_what_it_may_see(
     if replica.habits.get(id) is some(held) {
       identical(dictionary.shown(viewer, held.key), some(held))
     }
+  }
+
+  claim every word: (WordText, WordText) {
+    replica.preferences.get(word) == dictionary.preference_at((viewer, word.0, word.1))
   }
 }

@@ -53,13 +53,20 @@ fn carry_out(signer: Signer, caller: Device, request: Request) -> Reply {
   claim before Dictionary.apply_all(sender: sender, changes: merged) {
     request is :push(push)
       and sender == caller.typist
-      and merged.size == push.changes.size
-      and every at in 0..merged.size { means(caller, push.changes[at], merged[at]) }
+      and are_meant(caller, push.changes.filter(change => change is not :prefer(_)), merged)
+  }
+
+  claim before Dictionary.prefer_all(sender: sender, preferences: merged) {
+    request is :push(push)
+      and sender == caller.typist
+      and are_preferred(push.changes.filter(change => change is :prefer(_)), merged)
   }
 
   // A push is confirmed only after the store has said that it's saved.
   claim if succeeds and request is :push(_) {
-    Dictionary.apply_all returned _ and saved_state.Database.change returned _
+    Dictionary.apply_all returned _
+      and Dictionary.prefer_all returned _
+      and saved_state.Database.change returned _
   }
 
   // The dictionary is read as the caller's own typist.
@@ -68,8 +75,13 @@ fn carry_out(signer: Signer, caller: Device, request: Request) -> Reply {
     viewer == caller.typist and request is :rank(rank) and reading == rank.reading
   }
 
+  claim before Dictionary.choices(viewer: viewer, reading: reading) {
+    viewer == caller.typist and request is :rank(rank) and reading == rank.reading
+  }
+
   // The limits are the same for everyone, so they can't tell of anything.
   claim before Dictionary.apply_all(quota: quota) { quota == Quota {} }
+  claim before Dictionary.prefer_all(quota: quota) { quota == Quota {} }
   claim before Dictionary.changes(limits: limits) { limits == PageLimits {} }
 
   // A pull is answered with the page after its own cursor.
@@ -78,9 +90,13 @@ fn carry_out(signer: Signer, caller: Device, request: Request) -> Reply {
       and any page_after(cursor: cursor) returned page { cursor == pull.after and page == sent }
   }
 
-  // A ranking is made from the dictionary's counts, and is sent as it's made.
+  // A ranking is made from the dictionary's counts and choices, and is sent as it's made.
   claim before ranking.rank(usages) {
     any Dictionary.usages returned counts { identical(counts, usages) }
+  }
+
+  claim before ranking.rank(choices: choices) {
+    any Dictionary.choices returned own { identical(own, choices) }
   }
 
   claim if succeeds and request is :rank(_) {
@@ -131,6 +147,19 @@ spec fn means(caller: Device, sent: protocol.Change, change: Change) -> Bool {
     :private(it) =>
       change.key == (it.reading, caller.typist, it.spelling) and change.action == :mark_private
     :prefer(_) => false
+  }
+}
+
+spec fn are_meant(caller: Device, sent: [protocol.Change], merged: [Change]) -> Bool {
+  merged.size == sent.size and every at in 0..sent.size { means(caller, sent[at], merged[at]) }
+}
+
+// Whether `merged` has the words, choices and turns that were sent.
+spec fn are_preferred(sent: [protocol.Change], merged: [WordPreference]) -> Bool {
+  merged.size == sent.size and every at in 0..sent.size {
+    sent[at] is :prefer(it)
+      and (merged[at].reading, merged[at].spelling) == (it.reading, it.spelling)
+      and merged[at].preference == Preference { choice: it.choice, turn: it.turn }
   }
 }
 
@@ -196,7 +225,7 @@ fn preference_in(change: protocol.Change) -> WordPreference? {
 fn save(caller: Device, changes: [Change], preferences: [WordPreference]) {
   database.change(rules.no_caller(), (state, tx) => {
     // Only the merge can refuse the change.
-    claim fails == Dictionary.apply_all failed
+    claim fails == (Dictionary.apply_all failed or Dictionary.prefer_all failed)
 
     // A typist can still forget, hide, pin or block a word when the peer is short of room.
     if not changes.any(change => change.action is :use(_, _)) { tx.allow_when_full() }
@@ -236,6 +265,14 @@ fn page_after(signer: Signer, caller: Device, cursor: Text?) -> protocol.Page {
     }
   }
 
+  claim if succeeds {
+    every Dictionary.changes returned page {
+      result.preferences.size == page.preferences.size and every at in 0..page.preferences.size {
+        states(result.preferences[at], page.preferences[at])
+      }
+    }
+  }
+
   // Its cursor is made for where the page ends, and for the whole feed that it was read from.
   claim before Runs.cursor_at(version: version, latest: feed_end) {
     any Dictionary.changes(dictionary) returned page {
@@ -267,6 +304,11 @@ fn page_after(signer: Signer, caller: Device, cursor: Text?) -> protocol.Page {
     cursor: state.runs.cursor_at(page.through, latest),
     more: page.through < latest,
   }
+}
+
+spec fn states(sent: protocol.Preference, it: WordPreference) -> Bool {
+  (sent.reading, sent.spelling) == (it.reading, it.spelling)
+    and Preference { choice: sent.choice, turn: sent.turn } == it.preference
 }
 
 // Whether `sent` has the habit's id, word and mark, and just its counts.

@@ -92,8 +92,9 @@ pub spec fn Dictionary.visible_level(self, viewer: Name, key: HabitKey, part: Pa
   if key.1 == viewer or @habit_at(key).is_shared() { @level(key, part) } else { 0 }
 }
 
-// A ranking depends only on the counts that its viewer may see. So neither the order in which they
-// arrived nor a colleague's private words make any difference to its counts, scores or order.
+// A ranking depends only on the counts that its viewer may see, and their own preferences. So
+// neither the order in which those arrived, nor a colleague's private words or preferences, make
+// any difference to its counts, scores or order.
 pub fn same_visible_counts_rank_alike(
   one: Dictionary,
   other: Dictionary,
@@ -102,6 +103,10 @@ pub fn same_visible_counts_rank_alike(
 ) -> Bool {
   proved require every key: HabitKey, part: Part {
     one.visible_level(viewer, key, part) == other.visible_level(viewer, key, part)
+  }
+
+  proved require every key: PreferenceKey {
+    key.0 != viewer or one.preference_at(key) == other.preference_at(key)
   }
 
   claim result
@@ -113,9 +118,12 @@ pub fn same_visible_counts_rank_alike(
     totals_agree(one, other, Cell { viewer, reading, spelling, column: :office })
   }
 
-  proof ranking.same_usages_rank_alike(first, second)
-  ranking.rank(first, one.choices(viewer, reading))
-    == ranking.rank(second, other.choices(viewer, reading))
+  choices = one.choices(viewer, reading)
+  other_choices = other.choices(viewer, reading)
+  prove every spelling: WordText { choices.get(spelling) == other_choices.get(spelling) }
+
+  proof ranking.same_usages_rank_alike(first, second, choices, other_choices)
+  ranking.rank(first, choices) == ranking.rank(second, other_choices)
 }
 
 proof fn totals_agree(one: Dictionary, other: Dictionary, cell: Cell) {
