@@ -208,7 +208,6 @@ pub fn refusal_ignores_colleagues_preferences(
     none => other.preferences.remove(key)
   }
 
-  proof same_own_words_go_over_alike(one, other, push.sender, push.changes, quota)
   proof same_own_preferences_add_alike(
     one.preferences, other.preferences, push.sender, push.preferences,
   )

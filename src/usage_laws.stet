@@ -120,7 +120,6 @@ pub fn same_visible_counts_rank_alike(
 
   choices = one.choices(viewer, reading)
   other_choices = other.choices(viewer, reading)
-  prove every spelling: WordText { choices.get(spelling) == other_choices.get(spelling) }
 
   proof ranking.same_usages_rank_alike(first, second, choices, other_choices)
   ranking.rank(first, choices) == ranking.rank(second, other_choices)
