@@ -8,12 +8,14 @@ There are none.
 2. When someone forgets a word, the uses that their device hadn't seen survive.
 3. The same changes leave everyone with the same habits and rankings, and all my devices with the same preferences, in any order and however often they're sent.
 4. A word that I've marked private never reaches another typist's devices.
-5. A device that has caught up has missed nothing that it may see, and a change that was confirmed isn't lost.
+5. A device that has caught up has missed nothing that it may see, and a change that was confirmed isn't lost. That holds for a pull of the whole office, whatever pulls for only its own came before.
 6. The office can't drown out my own clear habit. Only my own pin or block can.
 7. A colleague's push never makes a habit of mine shared, whatever the peer has lost.
 8. A ranking spends no time on my colleagues' private words or preferences.
 9. My pins and blocks are mine alone. They never reach a colleague's device, or change a colleague's habits or rankings.
 10. A word that I've blocked is never offered to me until I change that, whatever anyone types.
+11. When I ask for only my own, I'm sent no colleague's habit.
+12. Asking for only my own still gets me every count, mark and preference of mine, from all my devices.
 
 ## Other rules
 - A forget may cancel colleagues' uses, for the whole office.
@@ -36,5 +38,8 @@ There are none.
 - After a restore, a colleague's forget can bring back a lost word even if that takes its typist past a quota.
 - When the peer is short of room, pushes with uses are refused first, and small ones that only forget or mark saved words, or change preferences, still go through. Marks and preferences for new words do too, until they've used up the spare room.
 - The peer needn't start on a disk that it can't write to, since it has to record each run.
+- Any cursor is good for either kind of pull. A pull for the whole office goes on from where the last such pull ended, so it brings the habits and withdrawals that own pulls left out, and repeats what they brought.
+- A device that only pulls its own isn't told of withdrawals, so it keeps a colleague's word that has since been marked until it next pulls the whole office.
+- A page covers at most 20,000 of the office's changes, whoever made them. So in a large office an own pull can have short or empty pages, with `more` true.
 - After RECEIPT_KEY is changed, a device has to pull from the start to get receipts that work.
 - A connection is closed after five idle minutes, or if one request takes over a minute to arrive.
