@@ -343,6 +343,27 @@ fn may_see(viewer: Name, typist: Name, habit: Habit) -> Bool {
   viewer == typist or habit.is_shared()
 }
 
+// Whose changes a pull is for: everyone's, or only those of the viewer's own typist.
+pub type Scope = office | own
+
+// How far a device has pulled. It has its colleagues' changes up to the version `office`, and its
+// own typist's up to `own`. They differ once it has pulled only its own.
+pub data Progress { office: Version = 0, own: Version = 0 } where office <= own
+
+// The version that the next page starts after. One for the office goes back for all that own pages
+// have left out.
+pub fn Progress.start(self, scope: Scope) -> Version {
+  match scope {
+    :office => @office
+    :own => @own
+  }
+}
+
+// The progress once the device has that page, which ends at `through`.
+pub fn Progress.advanced(self, scope: Scope, through: Version) -> Progress {
+  Progress { office: if scope is :office { through } else { @office }, own: max(@own, through) }
+}
+
 pub data Update { id: HabitId, key: HabitKey, habit: Habit }
 
 // What has changed up to the version `through`.

@@ -4,7 +4,7 @@ import server/rules
 import server/saved_state
 import ./cursors { Runs }
 import ./dictionary {
-  Change, Dictionary, HabitKey, OverQuota, PageLimits, Quota, Update, WordPreference,
+  Change, Dictionary, HabitKey, OverQuota, PageLimits, Progress, Quota, Update, WordPreference,
 }
 import ./names { Device }
 import ./preference { Preference }
@@ -110,7 +110,7 @@ fn carry_out(signer: Signer, caller: Device, request: Request) -> Reply {
   claim if fails Reason(reason) {
     match reason {
       :no_receipt => authorize failed Reason.no_receipt
-      :bad_cursor => Runs.version_at returned none
+      :bad_cursor => Runs.progress_at returned none
       :over_quota | :not_saved => saved_state.Database.change failed
       :no_key => false
     }
@@ -248,7 +248,9 @@ fn page_after(signer: Signer, caller: Device, cursor: Text?) -> protocol.Page {
   // The page is read from the start, or from the version that the cursor stands for.
   claim before Dictionary.changes(after: after) {
     if cursor is some(text) {
-      any Runs.version_at(cursor: asked) returned version { asked == text and version == after }
+      any Runs.progress_at(cursor: asked) returned some(progress) {
+        asked == text and progress.office == after
+      }
     } else {
       after == 0
     }
@@ -274,9 +276,9 @@ fn page_after(signer: Signer, caller: Device, cursor: Text?) -> protocol.Page {
   }
 
   // Its cursor is made for where the page ends, and for the whole feed that it was read from.
-  claim before Runs.cursor_at(version: version, latest: feed_end) {
+  claim before Runs.cursor_at(progress: progress, latest: feed_end) {
     any Dictionary.changes(dictionary) returned page {
-      version == page.through and feed_end == dictionary.latest
+      progress.office == page.through and feed_end == dictionary.latest
     }
   }
 
@@ -286,12 +288,12 @@ fn page_after(signer: Signer, caller: Device, cursor: Text?) -> protocol.Page {
 
   state = database.state()
   latest = state.dictionary.latest
-  after = match cursor {
-    none => 0
-    some(text) => state.runs.version_at(text, latest) else fail Reason.bad_cursor
+  progress = match cursor {
+    none => Progress {}
+    some(text) => state.runs.progress_at(text, latest) else fail Reason.bad_cursor
   }
 
-  page = state.dictionary.changes(caller.typist, after)
+  page = state.dictionary.changes(caller.typist, progress.start(:office))
   protocol.Page {
     habits: describe_all(signer, page.updates),
     withdrawn: page.withdrawn,
@@ -301,7 +303,7 @@ fn page_after(signer: Signer, caller: Device, cursor: Text?) -> protocol.Page {
       choice: it.preference.choice,
       turn: it.preference.turn,
     }),
-    cursor: state.runs.cursor_at(page.through, latest),
+    cursor: state.runs.cursor_at(progress.advanced(:office, page.through), latest),
     more: page.through < latest,
   }
 }

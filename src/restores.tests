@@ -1,7 +1,7 @@
 // A device pulls small pages while the dictionary changes, and then the peer is restored from a
 // backup of each moment in turn.
 import ./cursors { Runs }
-import ./dictionary { Change, Dictionary, HabitId, PageLimits, Update, WordPreference }
+import ./dictionary { Change, Dictionary, HabitId, PageLimits, Progress, Update, WordPreference }
 import ./habit
 import ./model { Word }
 import ./names { WordText }
@@ -37,19 +37,19 @@ fn Peer.pin(edit self, word: Word, turn: Turn) {
 
 fn Computer.pull_page(edit self, peer: Peer) -> Pulled {
   latest = peer.dictionary.latest
-  after = match @cursor {
-    none => 0
-    some(cursor) => peer.runs.version_at(cursor, latest) else return :bad_cursor
+  progress = match @cursor {
+    none => Progress {}
+    some(cursor) => peer.runs.progress_at(cursor, latest) else return :bad_cursor
   }
 
-  page = peer.dictionary.changes("bob", after, PageLimits { items: 1 })
+  page = peer.dictionary.changes("bob", progress.start(:office), PageLimits { items: 1 })
   for update in page.updates { @replica.habits[update.id] = update }
   for id in page.withdrawn { @replica.habits.swap_remove(id) }
   for it in page.preferences {
     @replica.preferences[(it.reading, it.spelling)] = it.preference
   }
 
-  @cursor = peer.runs.cursor_at(page.through, latest)
+  @cursor = peer.runs.cursor_at(progress.advanced(:office, page.through), latest)
   if page.through < latest { :more } else { :caught_up }
 }
 
