@@ -383,12 +383,13 @@ pub type Limit = Size where it > 0
 // show where they are, and so which private habit has changed.
 pub data PageLimits { items: Limit = 500, versions: Limit = 20_000 }
 
-// Returns the next page of what the viewer may see, after the version `after`.
+// Returns the next page of what the viewer may see within the scope, after the version `after`.
 pub fn Dictionary.changes(
   self,
   viewer: Name,
   after: Version,
   limits: PageLimits = PageLimits {},
+  scope: Scope = :office,
 ) -> Page {
   require after <= @latest
 
@@ -435,13 +436,15 @@ pub fn Dictionary.changes(
     page.through = row.key()
     match row.value() {
       :changed(key) => {
-        entry = @habits.get(key) else panic("a habit is never removed")
         (_, typist, _) = key
+        if scope is :own and typist != viewer { continue }
+
+        entry = @habits.get(key) else panic("a habit is never removed")
         if may_see(viewer, typist, entry.habit) {
           page.updates.push(Update { id: entry.id, key, habit: entry.habit })
         }
       }
-      :withdrawn(id, typist) => if typist != viewer { page.withdrawn.push(id) }
+      :withdrawn(id, typist) => if scope is :office and typist != viewer { page.withdrawn.push(id) }
       :preferred(key) => {
         (typist, reading, spelling) = key
         if typist == viewer {

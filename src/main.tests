@@ -6,7 +6,8 @@ import ./devices as drawn
 import ./protocol { Forget, Page, Reply, Tally }
 import ./ranking { Candidate }
 import ./scene {
-  ask, back_up, code_of, hello, pull, pull_line, push, push_line, restore, saved, token_of,
+  ask, back_up, code_of, hello, page_in, pull, pull_line, pull_own, push, push_line, restore, saved,
+  token_of,
 }
 import ./worlds
 
@@ -806,6 +807,194 @@ test "a preference doesn't share a word that only a colleague's forget tells of"
     expect pull("cho/pc").is_empty() and scored("cho/pc", job_change) == ""
     expect pull("ann/pc").preferred() == "転職 pin@2"
     expect scored("ann/pc", job_change) == "転職 0 (0, 0) pinned"
+  })
+}
+
+// ## Pulling only one's own
+
+test "an own pull has just the typist's habits, as any pull gives them" {
+  with_server(() => {
+    _ = fill_office()
+    own = page_in(ask("ann/laptop", `{"type":"pull","mine":true}`))
+    expect own.summary() == "幹事 ann/pc=6, 監事 ann/pc=1" and not own.more
+
+    whole = page_in(ask("ann/pc", each(`{"type":"pull"}`, `{"type":"pull","mine":false}`)))
+    expect whole.habits.size == 5
+    expect whole.habits.filter(habit => habit.typist == "ann") == own.habits
+    expect scored("ann/laptop") == "監事 9888 (1, 200), 幹事 6888 (6, 20), 感じ 222 (0, 5)"
+  })
+}
+
+test "own pulls bring a typist's marks, preferences and forgets, and no colleague's changes" {
+  with_server(() => {
+    _ = fill_office()
+    var page = pull_own("ann/laptop")
+    changes = [mark_private("病", "やまい"), use("病", 2, "やまい"), prefer("監事", "block", 1)]
+    expect push("ann/pc", changes) == saved
+    expect push("bob/pc", [use("感じ", 9)]) == saved
+    page = pull_own("ann/laptop", page.cursor)
+    expect page.summary() == "病 ann/pc=2" and page.habits[0].private
+    expect page.preferred() == "監事 block@1"
+    expect scored("ann/laptop") == "幹事 12896 (6, 20), 感じ 3103 (0, 9)"
+    bobs = pull_own("bob/pc")
+    expect bobs.summary() == "監事 bob/pc=200, 感じ bob/pc=9" and bobs.preferences.is_empty()
+
+    anns = pull("bob/pc").forgets("幹事").filter(it => it.typist == "ann")
+    expect push("bob/pc", anns.map(it => it.json())) == saved
+    expect push("ann/pc", [use("幹事", 8)]) == saved
+    page = pull_own("ann/laptop", page.cursor)
+    expect page.summary() == "幹事 ann/pc=8-6"
+    expect push("ann/laptop", page.forget("幹事")) == saved
+    page = pull_own("ann/laptop", page.cursor)
+    expect page.summary() == "幹事 ann/pc=8-8"
+
+    expect push("cho/pc", [mark_private("幹事")]) == saved
+    expect pull_own("ann/laptop", page.cursor).is_empty()
+    expect scored("ann/laptop") == "感じ 10000 (0, 9)"
+  })
+}
+
+test "an own pull has a habit that's known only from a colleague's forget" {
+  with_server(() => {
+    forget = forget_and_lose_data([])
+    expect push("bob/pc", [forget.json()]) == saved
+    expect pull_own("ann/laptop").summary() == "転職 ann/pc=3-3"
+    expect pull_own("bob/pc").is_empty()
+  })
+}
+
+fn first_uses(reading: Str, count: Size) -> List<Text> {
+  List.filled_by(count, i => use("s{i.zero_pad(3)}", 1, reading))
+}
+
+test "colleagues' habits take no room in an own page" {
+  with_server(() => {
+    _ = fill_office()
+    for reading in ["あ", "い", "う"] { expect push("bob/pc", first_uses(reading, 1_000)) == saved }
+    expect push("ann/pc", [use("絵", 1, "え")]) == saved
+    var page = pull_own("ann/laptop")
+    expect page.summary() == "幹事 ann/pc=6, 監事 ann/pc=1, 絵 ann/pc=1" and not page.more
+
+    for reading in ["お", "か"] { expect push("ann/pc", first_uses(reading, 600)) == saved }
+    var pulled = List<Text>()
+    for size in [500, 500, 200] {
+      page = pull_own("ann/laptop", page.cursor)
+      expect page.habits.size == size and page.more == (size == 500)
+      expect page.withdrawn.is_empty() and page.preferences.is_empty()
+      for it in page.habits {
+        pulled.push(use(it.spelling, it.tallies[0].uses, it.reading))
+      }
+    }
+
+    expect pulled == first_uses("お", 600) + first_uses("か", 600)
+  })
+}
+
+test "an own pull's cursor outlasts a restart, but not a restore" {
+  with_server(() => {
+    _ = fill_office()
+    var page = pull_own("ann/laptop")
+    backup = back_up()
+    expect push("ann/pc", [use("幹事", 7)]) == saved
+    page = pull_own("ann/laptop", page.cursor)
+    expect page.summary() == "幹事 ann/pc=7"
+    scenarios.kill()
+    start([])
+    page = pull_own("ann/laptop", page.cursor)
+    expect page.is_empty()
+
+    restore(backup)
+    expect push("bob/pc", first_uses("あ", 3)) == saved
+    expect code_of(ask("ann/laptop", pull_line(page.cursor, each(true, false)))) == "bad_cursor"
+    expect pull_own("ann/laptop").summary() == "幹事 ann/pc=6, 監事 ann/pc=1"
+  })
+}
+
+test "an own pull confirms a forget of a colleague's uses, though it doesn't bring it back" {
+  with_server(() => {
+    cursor = fill_office()
+    backup = scene.copy_data()
+    lines = "{push_line(pull("ann/pc").forget("感じ"))}\n{pull_line(cursor, mine: true)}"
+    replies = ask("ann/pc", lines)
+    page = page_in(replies.lines()[1])
+    expect replies.lines()[0] == saved and page.is_empty()
+
+    restore(backup)
+    expect push("bob/pc", first_uses("あ", 3)) == saved
+    expect code_of(ask("ann/pc", pull_line(page.cursor, each(true, false)))) == "bad_cursor"
+  })
+}
+
+test "a pull for the whole office brings the habits and withdrawals that own pulls left out" {
+  with_server(() => {
+    _ = fill_office()
+    expect pull("ann/pc", pull_own("ann/pc").cursor) == pull("ann/pc")
+
+    before = pull("ann/laptop")
+    chos = before.habits.filter(habit => habit.typist == "cho").map(habit => habit.id)
+    expect push("bob/pc", [use("感じ", 9)]) == saved
+    expect push("cho/pc", [mark_private("幹事")]) == saved
+    expect push("ann/pc", [use("幹事", 7)]) == saved
+    own = pull_own("ann/laptop", before.cursor)
+    expect own.summary() == "幹事 ann/pc=7" and own.withdrawn.is_empty()
+
+    scenarios.kill()
+    start([])
+    whole = pull("ann/laptop", pull_own("ann/laptop", own.cursor).cursor)
+    expect whole.summary() == "感じ bob/pc=9, 幹事 ann/pc=7" and whole.withdrawn == chos
+    expect pull("ann/laptop", whole.cursor).is_empty()
+    expect pull_own("ann/laptop", whole.cursor).is_empty()
+  })
+}
+
+test "an own pull between two of the office's pages sets neither kind of pull back" {
+  with_server(() => {
+    expect push("bob/pc", first_uses("あ", 1_000)) == saved
+    expect push("bob/pc", [use("感じ", 1)]) == saved
+    expect push("ann/pc", [use("幹事", 1)]) == saved
+    var page = pull_own("ann/laptop")
+    expect page.summary() == "幹事 ann/pc=1"
+    for first in ["s000", "s500"] {
+      page = pull("ann/laptop", page.cursor)
+      expect page.habits[0].spelling == first and page.more
+      page = pull_own("ann/laptop", page.cursor)
+      expect page.is_empty() and not page.more
+    }
+
+    expect pull("ann/laptop", page.cursor).summary() == "感じ bob/pc=1, 幹事 ann/pc=1"
+  })
+}
+
+test "an own pull loses nothing that's pushed at the same time" {
+  with_server(() => {
+    cursor = fill_office()
+    (first, anns, bobs) = simulate(
+      only: [],
+      () => tasks.all(
+        () => pull_own("ann/laptop", cursor),
+        () => push("ann/pc", [use("幹事", 7)]),
+        () => push("bob/pc", [use("感じ", 9)]),
+      ),
+    )
+    expect anns == saved and bobs == saved
+    second = pull_own("ann/laptop", first.cursor)
+    expect first.summary() + second.summary() == "幹事 ann/pc=7"
+    expect pull("ann/laptop", second.cursor) == pull("ann/laptop", cursor)
+  })
+}
+
+test "mine has to be true or false, and is only for a pull" {
+  with_server(() => {
+    for bad in [
+      `{"type":"pull","mine":"yes"}`,
+      `{"type":"pull","mine":"true"}`,
+      `{"type":"pull","mine":1}`,
+      `{"type":"pull","mine":null}`,
+      `{"type":"rank","reading":"かんじ","mine":true}`,
+      `{"type":"push","changes":[],"mine":true}`,
+    ] {
+      expect code_of(ask("ann/pc", bad)) == "bad_request"
+    }
   })
 }
 

@@ -49,8 +49,9 @@ pub data Private { reading: Reading, spelling: Spelling }
 // Pins or blocks the word for the sender's typist, or takes either off.
 pub data Prefer { reading: Reading, spelling: Spelling, choice: Choice, turn: Turn }
 
-// `after` is the cursor from the last pull, or none to get everything.
-pub data Pull { after: Text? }
+// `after` is the cursor from the last pull, or none to get everything. `mine` asks for only the
+// changes of the caller's own typist.
+pub data Pull { after: Text?, mine: Bool = false }
 
 pub data Rank { reading: Reading }
 

@@ -4,7 +4,8 @@ import server/rules
 import server/saved_state
 import ./cursors { Runs }
 import ./dictionary {
-  Change, Dictionary, HabitKey, OverQuota, PageLimits, Progress, Quota, Update, WordPreference,
+  Change, Dictionary, HabitKey, OverQuota, PageLimits, Progress, Quota, Scope, Update,
+  WordPreference,
 }
 import ./names { Device }
 import ./preference { Preference }
@@ -124,7 +125,8 @@ fn carry_out(signer: Signer, caller: Device, request: Request) -> Reply {
       save(caller, changes, push.changes.filter_map(change => preference_in(change)))
       :saved
     }
-    :pull(pull) => :changes(page_after(signer, caller, pull.after))
+    :pull(pull) =>
+      :changes(page_after(signer, caller, pull.after, if pull.mine { :own } else { :office }))
     :rank(rank) => {
       state = database.state()
       usages = state.dictionary.usages(caller.typist, rank.reading)
@@ -244,7 +246,7 @@ fn save(caller: Device, changes: [Change], preferences: [WordPreference]) {
 
 // ## Pulling
 
-fn page_after(signer: Signer, caller: Device, cursor: Text?) -> protocol.Page {
+fn page_after(signer: Signer, caller: Device, cursor: Text?, scope: Scope) -> protocol.Page {
   // The page is read from the start, or from the version that the cursor stands for.
   claim before Dictionary.changes(after: after) {
     if cursor is some(text) {
@@ -293,7 +295,7 @@ fn page_after(signer: Signer, caller: Device, cursor: Text?) -> protocol.Page {
     some(text) => state.runs.progress_at(text, latest) else fail Reason.bad_cursor
   }
 
-  page = state.dictionary.changes(caller.typist, progress.start(:office))
+  page = state.dictionary.changes(caller.typist, progress.start(scope), scope: scope)
   protocol.Page {
     habits: describe_all(signer, page.updates),
     withdrawn: page.withdrawn,
@@ -303,7 +305,7 @@ fn page_after(signer: Signer, caller: Device, cursor: Text?) -> protocol.Page {
       choice: it.preference.choice,
       turn: it.preference.turn,
     }),
-    cursor: state.runs.cursor_at(progress.advanced(:office, page.through), latest),
+    cursor: state.runs.cursor_at(progress.advanced(scope, page.through), latest),
     more: page.through < latest,
   }
 }

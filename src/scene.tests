@@ -59,13 +59,20 @@ pub fn push_line(changes: [Text]) -> Text {
 
 pub fn push(device: Str, changes: [Text]) -> Text { ask(device, push_line(changes)) }
 
-pub fn pull_line(after: Text?) -> Text {
-  json.encode(protocol.Request.pull(protocol.Pull { after }))
+// A pull for the whole office leaves `mine` out, as older keyboards do.
+pub fn pull_line(after: Text?, mine: Bool = false) -> Text {
+  json.encode(protocol.Request.pull(protocol.Pull { after, mine })).replace(`,"mine":false`, "")
 }
 
-pub fn pull(device: Str, after: Text? = none) -> Page {
-  :changes(page) = json.decode<Reply>(ask(device, pull_line(after))) else panic("that isn't a page")
+pub fn page_in(reply: Str) -> Page {
+  :changes(page) = json.decode<Reply>(reply) else panic("that isn't a page")
   page
+}
+
+pub fn pull(device: Str, after: Text? = none) -> Page { page_in(ask(device, pull_line(after))) }
+
+pub fn pull_own(device: Str, after: Text? = none) -> Page {
+  page_in(ask(device, pull_line(after, mine: true)))
 }
 
 pub fn code_of(reply: Str) -> Text { json.parse(reply).at("code").text() }
