@@ -16,6 +16,7 @@ pub type Step =
   | act_offline(Machine, Word, Action)  // It writes the push, and doesn't send it yet.
   | deliver(u8)                         // Any push arrives, perhaps not for the first time.
   | catch_up(Machine)
+  | catch_up_own(Machine)
   | power_loss
   | back_up
   | back_up_while_running
@@ -166,16 +167,20 @@ fn Office.deliver(edit self, push: Push) {
 
 // ## Pulling and ranking
 
-// The machine reconnects. Afterward it has to have all that it may see, and no more.
-fn Office.catch_up(edit self, machine: Machine) {
+// The machine reconnects. Afterward it has to have all that it asked for and may see, and no more.
+fn Office.catch_up(edit self, machine: Machine, mine: Bool = false) {
   for push in copy @computers[Int(machine)].pending { @deliver(push) }
 
   loop {
-    reply = ask(name_of(machine), scene.pull_line(@computers[Int(machine)].cursor))
+    reply = ask(name_of(machine), scene.pull_line(@computers[Int(machine)].cursor, mine))
     :changes(page) = json.decode<Reply>(reply) else {
       expect scene.code_of(reply) == "bad_cursor" and @has_restored
       @recover(machine)
       continue
+    }
+
+    if mine {
+      expect page.habits.all(habit => habit.typist == machine.typist) and page.withdrawn.is_empty()
     }
 
     edit computer = @computers[Int(machine)]
@@ -193,14 +198,17 @@ fn Office.catch_up(edit self, machine: Machine) {
     if not page.more { break }
   }
 
-  shown = @model.uses.filter(use => @model.shows(machine.typist, use))
+  shown = @model.uses.filter(
+    use => @model.shows(machine.typist, use) and use.is_asked_for(machine.typist, mine)
+  )
   edit computer = @computers[Int(machine)]
-  computer.known.retain(use => use.machine == machine)
+  computer.known.retain(use => use.machine == machine or not use.is_asked_for(machine.typist, mine))
   computer.known.add_all(shown)
-  computer.cancelled = shown.intersection(@model.cancelled)
+  computer.cancelled.retain(use => not use.is_asked_for(machine.typist, mine))
+  computer.cancelled.add_all(shown.intersection(@model.cancelled))
   expect computer.preferences == @model.preferences_of(machine.typist)
   for word in Word.all {
-    for user in Machine.all {
+    for user in Machine.all.filter(user => not mine or user.typist == machine.typist) {
       habit =
         computer.replica.values().first_where(it => is_for(it, word) and it.typist == user.typist)
       tally = habit?.tallies.first_where(it => it.device == user.label)
@@ -230,8 +238,11 @@ fn Office.recover(edit self, machine: Machine) {
   repeated = @computers[Int(machine)].pulled_changes(machine)
   if not repeated.changes.is_empty() { @pushes.push(repeated) }
   @deliver(repeated)
-  @computers[Int(machine)].replica.clear()
-  @computers[Int(machine)].cursor = none
+  edit computer = @computers[Int(machine)]
+  computer.known.retain(use => use.machine == machine)
+  computer.cancelled.clear()
+  computer.replica.clear()
+  computer.cursor = none
 }
 
 fn Office.expect_rankings_match(self, typist: Name) {
@@ -256,6 +267,7 @@ fn Office.take_step(edit self, step: Step) {
       @catch_up(machine)
       @expect_rankings_match(machine.typist)
     }
+    :catch_up_own(machine) => @catch_up(machine, mine: true)
     :power_loss => {
       scenarios.power_loss()
       scenarios.start([])
@@ -292,9 +304,14 @@ pub fn play(steps: [Step], seed: u64) {
   var office = Office { backup: (scene.back_up(), Facts {}) }
   for step in steps { office.take_step(step) }
 
-  // Once every machine has reconnected, nothing that was confirmed is lost.
-  for machine in Machine.all { office.catch_up(machine) }
+  // Once every machine has reconnected, with either kind of pull, nothing that was confirmed is
+  // lost.
+  mine = seed % 2 == 1
+  for machine in Machine.all { office.catch_up(machine, mine) }
   expect office.model == office.confirmed
+  if mine {
+    for machine in Machine.all { office.catch_up(machine) }
+  }
 
   for push in copy office.pushes { office.deliver(push) }
   for machine in Machine.all { office.catch_up(machine) }

@@ -37,6 +37,11 @@ pub fn Facts.shows(self, viewer: Name, use: Use) -> Bool {
   use.machine.typist == viewer or (@vouched.has(owned) and not @private.has(owned))
 }
 
+// Whether a pull asks for the use. With `mine`, it only asks for those of the viewer's own devices.
+pub fn Use.is_asked_for(self, viewer: Name, mine: Bool) -> Bool {
+  not mine or @machine.typist == viewer
+}
+
 pub fn count_of(uses: Set<Use>, machine: Machine, word: Word) -> habit.Count {
   habit.Count(uses.count(use => use.machine == machine and use.word == word))
 }

@@ -1,7 +1,7 @@
 // Plays a small office against the dictionary, and compares it with the model.
 import random
 import ./dictionary {
-  Change, Dictionary, HabitId, HabitKey, PageLimits, Update, Version, WordPreference,
+  Change, Dictionary, HabitId, HabitKey, PageLimits, Progress, Scope, Update, WordPreference,
 }
 import ./habit
 import ./model { Facts, Machine, Use, Word, count_of, readings }
@@ -18,7 +18,8 @@ type Step =
   | prefer(Machine, Word, Choice, EarlyTurn)
   | deliver(u8)  // Any push that has been written so far arrives, perhaps not for the first time.
   | deliver_latest
-  | pull(Machine)
+  | pull(Machine, Scope)
+  | pull_page(Machine, Scope)  // It stops there, even if there's more.
   | lose_data
 
 data Push {
@@ -33,7 +34,7 @@ data Computer {
   known: Set<Use> = Set(),
   replica: Map<HabitId, Update> = Map(),
   preferences: Map<(WordText, WordText), Preference> = Map(),
-  cursor: Version = 0,
+  cursor: Progress = Progress {},
 }
 
 data Office {
@@ -85,7 +86,8 @@ fn Office.take_step(edit self, step: Step) {
     }
     :deliver(n) => if not @pushes.is_empty() { @deliver(Int(n) % @pushes.size) }
     :deliver_latest => if not @pushes.is_empty() { @deliver(@pushes.size - 1) }
-    :pull(machine) => @pull(machine)
+    :pull(machine, scope) => @pull(machine, scope)
+    :pull_page(machine, scope) => @pull_page(machine, scope)
     :lose_data => {
       @peer = Dictionary()
       @model = Facts {}
@@ -106,27 +108,39 @@ fn Office.deliver(edit self, index: Int) {
   @model.add(push.sender, push.facts)
 }
 
-// Catches up in small pages, and checks that the machine then has all that it may see, and no more.
-fn Office.pull(edit self, machine: Machine) {
+fn Office.pull_page(edit self, machine: Machine, scope: Scope) {
   edit computer = @computers[Int(machine)]
-  while computer.cursor < @peer.latest {
-    page = @peer.changes(machine.typist, computer.cursor, PageLimits { items: 2, versions: 3 })
-    for update in page.updates { computer.replica[update.id] = update }
-    for id in page.withdrawn { computer.replica.swap_remove(id) }
-    for it in page.preferences {
-      computer.preferences[(it.reading, it.spelling)] = it.preference
-    }
-
-    computer.cursor = page.through
+  limits = PageLimits { items: 2, versions: 3 }
+  page = @peer.changes(machine.typist, computer.cursor.start(scope), limits, scope)
+  if scope is :own {
+    expect page.updates.all(update => update.key.1 == machine.typist) and page.withdrawn.is_empty()
   }
 
+  for update in page.updates { computer.replica[update.id] = update }
+  for id in page.withdrawn { computer.replica.swap_remove(id) }
+  for it in page.preferences {
+    computer.preferences[(it.reading, it.spelling)] = it.preference
+  }
+
+  computer.cursor = computer.cursor.advanced(scope, page.through)
+}
+
+// Catches up in small pages, and checks that the machine then has all that it asked for and may
+// see, and no more.
+fn Office.pull(edit self, machine: Machine, scope: Scope = :office) {
+  while @computers[Int(machine)].cursor.start(scope) < @peer.latest { @pull_page(machine, scope) }
+
+  mine = scope is :own
+  edit computer = @computers[Int(machine)]
   expect computer.preferences == @model.preferences_of(machine.typist)
 
-  shown = @model.uses.filter(use => @model.shows(machine.typist, use))
-  computer.known.retain(use => use.machine == machine)
+  shown = @model.uses.filter(
+    use => @model.shows(machine.typist, use) and use.is_asked_for(machine.typist, mine)
+  )
+  computer.known.retain(use => use.machine == machine or not use.is_asked_for(machine.typist, mine))
   computer.known.add_all(shown)
 
-  for user in Machine.all {
+  for user in Machine.all.filter(user => not mine or user.typist == machine.typist) {
     for word in Word.all {
       update = computer.replica.values()
         .first_where(it => it.key == (word.reading, user.typist, word.spelling))
@@ -152,7 +166,10 @@ test "the peer and every device that catches up agree with the model" (steps: Li
   }
 
   for index in 0..office.pushes.size { office.deliver(index) }
-  for machine in Machine.all { office.pull(machine) }
+  for machine in Machine.all {
+    office.pull(machine, :own)
+    office.pull(machine)
+  }
 }
 
 // Every machine has seen a use of every word, so that any forget that's drawn has some to cancel.

@@ -1,13 +1,16 @@
 // A device pulls small pages while the dictionary changes, and then the peer is restored from a
 // backup of each moment in turn.
 import ./cursors { Runs }
-import ./dictionary { Change, Dictionary, HabitId, PageLimits, Progress, Update, WordPreference }
+import ./dictionary {
+  Change, Dictionary, HabitId, PageLimits, Progress, Scope, Update, WordPreference,
+}
 import ./habit
 import ./model { Word }
 import ./names { WordText }
 import ./preference { Preference, Turn }
 
-type Step = use(Word) | mark_private(Word) | pin(Word) | restart | pull_page
+// The device is Bob's. Ann uses and marks words, and he pins them.
+type Step = use(Word) | mark_private(Word) | pin(Word) | restart | pull_page(Scope)
 
 type Steps = List<Step> where it.size <= 24
 
@@ -35,29 +38,29 @@ fn Peer.pin(edit self, word: Word, turn: Turn) {
   ])
 }
 
-fn Computer.pull_page(edit self, peer: Peer) -> Pulled {
+fn Computer.pull_page(edit self, peer: Peer, scope: Scope) -> Pulled {
   latest = peer.dictionary.latest
   progress = match @cursor {
     none => Progress {}
     some(cursor) => peer.runs.progress_at(cursor, latest) else return :bad_cursor
   }
 
-  page = peer.dictionary.changes("bob", progress.start(:office), PageLimits { items: 1 })
+  page = peer.dictionary.changes("bob", progress.start(scope), PageLimits { items: 1 }, scope)
   for update in page.updates { @replica.habits[update.id] = update }
   for id in page.withdrawn { @replica.habits.swap_remove(id) }
   for it in page.preferences {
     @replica.preferences[(it.reading, it.spelling)] = it.preference
   }
 
-  @cursor = peer.runs.cursor_at(progress.advanced(:office, page.through), latest)
+  @cursor = peer.runs.cursor_at(progress.advanced(scope, page.through), latest)
   if page.through < latest { :more } else { :caught_up }
 }
 
 // Returns what the device has once it has caught up, or none if its cursor is refused.
-fn Computer.catch_up(take self, peer: Peer) -> Replica? {
+fn Computer.catch_up(take self, peer: Peer, scope: Scope) -> Replica? {
   var computer = self
   loop {
-    match computer.pull_page(peer) {
+    match computer.pull_page(peer, scope) {
       :more => {}
       :caught_up => return computer.replica
       :bad_cursor => return none
@@ -77,8 +80,8 @@ test "after any restore, a device is told to start again, or ends up as a new on
       :mark_private(word) => peer.push(word, :mark_private)
       :pin(word) => peer.pin(word, Turn(at + 1))
       :restart => peer.restart("run-{at}")
-      :pull_page => {
-        expect computer.pull_page(peer) is not :bad_cursor
+      :pull_page(scope) => {
+        expect computer.pull_page(peer, scope) is not :bad_cursor
         last_pull = backups.size
       }
     }
@@ -88,10 +91,12 @@ test "after any restore, a device is told to start again, or ends up as a new on
 
   for at, edit restored in backups {
     restored.restart("restored")
-    match computer.catch_up(restored) {
-      some(replica) => expect Computer {}.catch_up(restored) == replica
+    fresh = Computer {}.catch_up(restored, :office)
+    own = computer.catch_up(restored, :own)
+    match computer.catch_up(restored, :office) {
+      some(replica) => expect fresh == replica and own?.preferences == replica.preferences
       // A backup that's newer than the cursor has lost nothing of it.
-      none => expect at < last_pull
+      none => expect at < last_pull and own is none
     }
   }
 }

@@ -104,6 +104,7 @@ fn World.look(edit self) {
     }
   }
 
+  _ = @ask_as_bob(:pull(protocol.Pull { after: none, mine: true }))
   for reading in readings {
     _ = @ask_as_bob(:rank(protocol.Rank { reading: Reading(reading) }))
   }
