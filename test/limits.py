@@ -25,8 +25,11 @@ def a_typist_fills_their_quota():
         assert ann.push([use("あ", "亜", 1)]) == "over_quota"
         assert Device("ann/pc").push([private(longest(0), longest(0))]) == "saved"
 
-    with Peer(["bob/pc"], DATA="quota"):
+    with Peer(["ann/laptop", "bob/pc"], DATA="quota"):
+        assert len(Device("ann/laptop").pull_all(mine=True)[0]) == 200_000
+
         bob = Device("bob/pc")
+        assert bob.pull_all(mine=True)[0] == []
         habits, _ = bob.pull_all()
         assert len(habits) == 199_999
 
@@ -87,6 +90,7 @@ def a_typist_fills_their_preferences():
         ]
         pulled, _ = ann.pull_all(field="preferences")
         assert sorted(it["spelling"] for it in pulled) == spellings
+        assert ann.pull_all(field="preferences", mine=True)[0] == pulled
         assert bob.pull_all(field="preferences")[0] == []
         assert bob.rank(reading) == spellings[:1000]
 

@@ -127,6 +127,11 @@ def data_from_before_preferences_opens():
         tally = {"typist": "bob", "device": "pc", "count": 200, "receipt": receipt}
         assert ann.push([{"type": "forget", **word, **tally}]) == "saved"
 
+        own = laptop.ask(type="pull", after=cursor, mine=True)
+        assert (own["habits"], own["preferences"]) == ([], [{**word, "choice": "block", "turn": 1}])
+        assert [habit["id"] for habit in laptop.pull_all(own["cursor"])[0]] == [1]
+        assert [habit["id"] for habit in laptop.pull_all(mine=True)[0]] == [4, 5]
+
 
 bad_settings_are_refused()
 tls_is_required_once_it_is_on()

@@ -55,10 +55,10 @@ class Device:
         reply = self.ask(type="push", changes=changes)
         return reply.get("code", reply["type"])
 
-    def pull_all(self, cursor=None, field="habits"):
+    def pull_all(self, cursor=None, field="habits", **fields):
         items = []
         while True:
-            page = self.ask(type="pull", after=cursor)
+            page = self.ask(type="pull", after=cursor, **fields)
             items += page[field]
             cursor = page["cursor"]
             if not page["more"]:
