@@ -361,6 +361,9 @@ pub fn Progress.start(self, scope: Scope) -> Version {
 
 // The progress once the device has that page, which ends at `through`.
 pub fn Progress.advanced(self, scope: Scope, through: Version) -> Progress {
+  // The next page of this scope goes on from where this one ended.
+  claim if @start(scope) <= through { result.start(scope) == through }
+
   Progress { office: if scope is :office { through } else { @office }, own: max(@own, through) }
 }
 
@@ -400,12 +403,18 @@ pub fn Dictionary.changes(
       and (update.key.1 == viewer or (update.habit.is_vouched and not update.habit.is_private))
   }
 
-  // The page has every habit that the viewer may see, among those whose last change it covers.
+  // A page of the viewer's own has nothing of a colleague's.
+  claim if scope is :own {
+    result.withdrawn.is_empty() and every update in result.updates { update.key.1 == viewer }
+  }
+
+  // Among the habits whose last change it covers, the page has all of the viewer's own. One for the
+  // office has all of the shared ones too.
   claim if @is_valid() {
     every key: HabitKey {
       if @habits.row(key) is some(entry)
           and after < entry.version <= result.through
-          and (key.1 == viewer or entry.habit.is_shared()) {
+          and (key.1 == viewer or (scope is :office and entry.habit.is_shared())) {
         any update in result.updates { update.key == key }
       }
     }
@@ -420,19 +429,19 @@ pub fn Dictionary.changes(
   claim result.through <= @latest and (after < result.through or result.through == @latest)
 
   // This says exactly what the page is, for the proofs that compare two of them.
-  claim @is_next_page(result, viewer, after, limits)
+  claim @is_next_page(result, viewer, scope, after, limits)
 
   last = min(after + limits.versions, @latest)
   var page = Page { through: after }
   for row in @feed.all().after(after).through(last) {
     invariant after <= page.through <= last and page.size() < limits.items
-    invariant @has_news(page, viewer, after)
+    invariant @has_news(page, viewer, scope, after)
     invariant every version: Version {
       _rest.rows_left().has(version)
         == (page.through < version <= last and @feed.row(version) is not none)
     }
 
-    proof @gap_adds_nothing(viewer, after, page.through, row.key() - 1)
+    proof @gap_adds_nothing(viewer, scope, after, page.through, row.key() - 1)
     page.through = row.key()
     match row.value() {
       :changed(key) => {
@@ -457,7 +466,7 @@ pub fn Dictionary.changes(
     if page.size() == limits.items { return page }
   }
 
-  proof @gap_adds_nothing(viewer, after, page.through, last)
+  proof @gap_adds_nothing(viewer, scope, after, page.through, last)
   page.through = last
   page
 }

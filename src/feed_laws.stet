@@ -118,11 +118,11 @@ spec fn Dictionary.withdraws_only_what_was_shared(self, before: Dictionary) -> B
 
 // ## Pages
 
-// The habit whose notice is at `version`, if the viewer may see it.
-spec fn Dictionary.update_at(self, viewer: Name, version: Version) -> Update? {
+// The habit whose notice is at `version`, if the viewer may see it and has asked for it.
+spec fn Dictionary.update_at(self, viewer: Name, scope: Scope, version: Version) -> Update? {
   if @feed.row(version) is some(:changed(key))
       and @habits.row(key) is some(entry)
-      and (key.1 == viewer or entry.habit.is_shared()) {
+      and (key.1 == viewer or (scope is :office and entry.habit.is_shared())) {
     Update { id: entry.id, key, habit: entry.habit }
   } else {
     none
@@ -145,40 +145,54 @@ spec fn Dictionary.preferred_at(self, viewer: Name, version: Version) -> WordPre
   }
 }
 
-spec fn Dictionary.updates_in(self, viewer: Name, after: Version, through: Version) -> [Update] {
+spec fn Dictionary.updates_in(
+  self,
+  viewer: Name,
+  scope: Scope,
+  after: Version,
+  through: Version,
+) -> [Update] {
   decreases through
   claim every update in result {
-    any version in after + 1..=through { identical(@update_at(viewer, version), some(update)) }
+    any version in after + 1..=through {
+      identical(@update_at(viewer, scope, version), some(update))
+    }
   }
 
   claim every version: Version {
-    if after < version <= through and @update_at(viewer, version) is some(update) {
+    if after < version <= through and @update_at(viewer, scope, version) is some(update) {
       any listed in result { identical(listed, update) }
     }
   }
 
   if through <= after { return [] }
-  earlier = @updates_in(viewer, after, through - 1)
-  if @update_at(viewer, through) is some(update) { earlier + [update] } else { earlier }
+  earlier = @updates_in(viewer, scope, after, through - 1)
+  if @update_at(viewer, scope, through) is some(update) { earlier + [update] } else { earlier }
 }
 
 spec fn Dictionary.withdrawals_in(
   self,
   viewer: Name,
+  scope: Scope,
   after: Version,
   through: Version,
 ) -> [HabitId] {
   decreases through
   claim every id in result {
-    any version in after + 1..=through { @withdrawal_at(viewer, version) == id }
+    scope is :office
+      and any version in after + 1..=through { @withdrawal_at(viewer, version) == id }
   }
 
   claim every version: Version {
-    if after < version <= through and @withdrawal_at(viewer, version) is some(id) { result.has(id) }
+    if scope is :office
+        and after < version <= through
+        and @withdrawal_at(viewer, version) is some(id) {
+      result.has(id)
+    }
   }
 
-  if through <= after { return [] }
-  earlier = @withdrawals_in(viewer, after, through - 1)
+  if scope is :own or through <= after { return [] }
+  earlier = @withdrawals_in(viewer, scope, after, through - 1)
   if @withdrawal_at(viewer, through) is some(id) { earlier + [id] } else { earlier }
 }
 
@@ -202,16 +216,23 @@ spec fn Dictionary.preferences_in(
   if @preferred_at(viewer, through) is some(it) { earlier + [it] } else { earlier }
 }
 
-// Whether the page has just what the viewer may see in the stretch that it covers, in order.
-spec fn Dictionary.has_news(self, page: Page, viewer: Name, after: Version) -> Bool {
-  identical(page.updates[..], @updates_in(viewer, after, page.through))
-    and page.withdrawn == @withdrawals_in(viewer, after, page.through)
+// Whether the page has just what the viewer may see of the scope, in the stretch that it covers, in
+// order.
+spec fn Dictionary.has_news(self, page: Page, viewer: Name, scope: Scope, after: Version) -> Bool {
+  identical(page.updates[..], @updates_in(viewer, scope, after, page.through))
+    and page.withdrawn == @withdrawals_in(viewer, scope, after, page.through)
     and page.preferences == @preferences_in(viewer, after, page.through)
 }
 
-spec fn Dictionary.news_count(self, viewer: Name, after: Version, through: Version) -> Int {
-  @updates_in(viewer, after, through).size
-    + @withdrawals_in(viewer, after, through).size
+spec fn Dictionary.news_count(
+  self,
+  viewer: Name,
+  scope: Scope,
+  after: Version,
+  through: Version,
+) -> Int {
+  @updates_in(viewer, scope, after, through).size
+    + @withdrawals_in(viewer, scope, after, through).size
     + @preferences_in(viewer, after, through).size
 }
 
@@ -220,19 +241,22 @@ spec fn Dictionary.is_next_page(
   self,
   page: Page,
   viewer: Name,
+  scope: Scope,
   after: Version,
   limits: PageLimits,
 ) -> Bool {
   last = min(after + limits.versions, @latest)
-  @has_news(page, viewer, after)
+  @has_news(page, viewer, scope, after)
     and after <= page.through <= last
-    and (page.through == last or @news_count(viewer, after, page.through) == limits.items)
-    and (page.through == after or @news_count(viewer, after, page.through - 1) < limits.items)
+    and (page.through == last or @news_count(viewer, scope, after, page.through) == limits.items)
+    and (page.through == after
+      or @news_count(viewer, scope, after, page.through - 1) < limits.items)
 }
 
 proof fn Dictionary.gap_adds_nothing(
   self,
   viewer: Name,
+  scope: Scope,
   after: Version,
   start: Version,
   end: Version,
@@ -243,9 +267,9 @@ proof fn Dictionary.gap_adds_nothing(
   }
 
   decreases end
-  claim identical(@updates_in(viewer, after, end), @updates_in(viewer, after, start))
-  claim @withdrawals_in(viewer, after, end) == @withdrawals_in(viewer, after, start)
+  claim identical(@updates_in(viewer, scope, after, end), @updates_in(viewer, scope, after, start))
+  claim @withdrawals_in(viewer, scope, after, end) == @withdrawals_in(viewer, scope, after, start)
   claim @preferences_in(viewer, after, end) == @preferences_in(viewer, after, start)
 
-  if start < end { @gap_adds_nothing(viewer, after, start, end - 1) }
+  if start < end { @gap_adds_nothing(viewer, scope, after, start, end - 1) }
 }

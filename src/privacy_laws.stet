@@ -27,28 +27,29 @@ spec fn Dictionary.visible_entry(self, viewer: Name, key: HabitKey) -> Entry? {
 }
 
 // That covers the page's habits, their order, its withdrawals, its preferences and where it ends,
-// from any version.
+// from any version and in either scope.
 pub fn pages_ignore_private_words(
   one: Dictionary,
   other: Dictionary,
   viewer: Name,
+  scope: Scope,
   after: Version,
   limits: PageLimits,
 ) -> ProofOnly<Bool> {
   proved require one.is_valid() and other.is_valid() and look_alike(one, other, viewer)
   claim result
 
-  first = one.changes(viewer, after, limits)
-  second = other.changes(viewer, after, limits)
+  first = one.changes(viewer, after, limits, scope)
+  second = other.changes(viewer, after, limits, scope)
   proof {
-    news_agrees(one, other, viewer, after, first.through)
-    news_agrees(one, other, viewer, after, second.through)
+    news_agrees(one, other, viewer, scope, after, first.through)
+    news_agrees(one, other, viewer, scope, after, second.through)
     if first.through < second.through {
-      news_only_grows(other, viewer, after, first.through, second.through - 1)
+      news_only_grows(other, viewer, scope, after, first.through, second.through - 1)
     }
 
     if second.through < first.through {
-      news_only_grows(one, viewer, after, second.through, first.through - 1)
+      news_only_grows(one, viewer, scope, after, second.through, first.through - 1)
     }
   }
 
@@ -71,34 +72,43 @@ proof fn news_agrees(
   one: Dictionary,
   other: Dictionary,
   viewer: Name,
+  scope: Scope,
   after: Version,
   through: Version,
 ) {
   require one.is_valid() and other.is_valid() and show_alike(one, other, viewer)
   decreases through
-  claim identical(one.updates_in(viewer, after, through), other.updates_in(viewer, after, through))
-  claim one.withdrawals_in(viewer, after, through) == other.withdrawals_in(viewer, after, through)
+  claim identical(
+    one.updates_in(viewer, scope, after, through),
+    other.updates_in(viewer, scope, after, through),
+  )
+  claim one.withdrawals_in(viewer, scope, after, through)
+    == other.withdrawals_in(viewer, scope, after, through)
   claim one.preferences_in(viewer, after, through) == other.preferences_in(viewer, after, through)
 
   if after < through {
-    prove identical(one.update_at(viewer, through), other.update_at(viewer, through))
+    prove identical(one.update_at(viewer, scope, through), other.update_at(viewer, scope, through))
     prove one.preferred_at(viewer, through) == other.preferred_at(viewer, through)
-    news_agrees(one, other, viewer, after, through - 1)
+    news_agrees(one, other, viewer, scope, after, through - 1)
   }
 }
 
 proof fn news_only_grows(
   dictionary: Dictionary,
   viewer: Name,
+  scope: Scope,
   after: Version,
   start: Version,
   end: Version,
 ) {
   require start <= end
   decreases end
-  claim dictionary.news_count(viewer, after, start) <= dictionary.news_count(viewer, after, end)
+  claim dictionary.news_count(viewer, scope, after, start)
+    <= dictionary.news_count(viewer, scope, after, end)
 
-  if start < end { news_only_grows(dictionary, viewer, after, start, end - 1) }
+  if start < end {
+    news_only_grows(dictionary, viewer, scope, after, start, end - 1)
+  }
 }
 
 // A push that only has a colleague's private words changes nothing that the viewer may see, apart

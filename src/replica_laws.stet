@@ -1,5 +1,6 @@
 // Proves that a device which pulls as README.md says ends up with just the habits that it may see,
-// and its own typist's preferences, whatever is saved between its pages.
+// and its own typist's preferences, whatever is saved between its pages, and whichever scope it
+// asks for in each.
 //
 // The proof is an induction on "the device is in step with the dictionary". That's so of a new
 // device, and stays so after each save and each page.
@@ -9,20 +10,22 @@ part of dictionary
 pub spec data Replica {
   habits: SpecMap<HabitId, Update>,
   preferences: SpecMap<(WordText, WordText), Preference>,
-  cursor: Version,
+  cursor: Progress,
 }
 
 // Whether this is `before` once it has taken in the page.
-pub spec fn Replica.has_taken(self, page: Page, before: Replica) -> Bool {
-  @cursor == page.through and @has_taken_preferences(page, before) and every id: HabitId {
-    if page.withdrawn.has(id) {
-      @habits.get(id) is none
-    } else if page.updates.any(update => update.id == id) {
-      any update in page.updates { update.id == id and identical(@habits.get(id), some(update)) }
-    } else {
-      identical(@habits.get(id), before.habits.get(id))
+pub spec fn Replica.has_taken(self, page: Page, scope: Scope, before: Replica) -> Bool {
+  @cursor == before.cursor.advanced(scope, page.through)
+    and @has_taken_preferences(page, before)
+    and every id: HabitId {
+      if page.withdrawn.has(id) {
+        @habits.get(id) is none
+      } else if page.updates.any(update => update.id == id) {
+        any update in page.updates { update.id == id and identical(@habits.get(id), some(update)) }
+      } else {
+        identical(@habits.get(id), before.habits.get(id))
+      }
     }
-  }
 }
 
 spec fn Replica.has_taken_preferences(self, page: Page, before: Replica) -> Bool {
@@ -47,7 +50,7 @@ pub spec fn Dictionary.shown(self, viewer: Name, key: HabitKey) -> Update? {
 }
 
 pub spec fn Replica.is_in_step(self, dictionary: Dictionary, viewer: Name) -> Bool {
-  @cursor <= dictionary.latest
+  @cursor.own <= dictionary.latest
     and @lacks_only_later_changes(dictionary, viewer)
     and @will_drop_what_it_may_not_see(dictionary, viewer)
     and @lacks_only_later_preferences(dictionary, viewer)
@@ -56,7 +59,7 @@ pub spec fn Replica.is_in_step(self, dictionary: Dictionary, viewer: Name) -> Bo
 spec fn Replica.lacks_only_later_preferences(self, dictionary: Dictionary, viewer: Name) -> Bool {
   every word: (WordText, WordText) {
     match dictionary.preferences.row((viewer, word.0, word.1)) {
-      some(entry) => @cursor < entry.version or @preferences.get(word) == entry.preference
+      some(entry) => @cursor.own < entry.version or @preferences.get(word) == entry.preference
       none => @preferences.get(word) is none
     }
   }
@@ -65,8 +68,8 @@ spec fn Replica.lacks_only_later_preferences(self, dictionary: Dictionary, viewe
 spec fn Replica.lacks_only_later_changes(self, dictionary: Dictionary, viewer: Name) -> Bool {
   every key: HabitKey {
     if dictionary.habits.row(key) is some(entry)
-        and entry.version <= @cursor
-        and (key.1 == viewer or entry.habit.is_shared()) {
+        and ((key.1 == viewer and entry.version <= @cursor.own)
+          or (entry.habit.is_shared() and entry.version <= @cursor.office)) {
       identical(@habits.get(entry.id), some(Update { id: entry.id, key, habit: entry.habit }))
     }
   }
@@ -79,7 +82,7 @@ spec fn Replica.will_drop_what_it_may_not_see(self, dictionary: Dictionary, view
         and entry.id == id
         and (held.key.1 == viewer
           or entry.habit.is_shared()
-          or dictionary.withdraws(id, held.key.1, @cursor))
+          or dictionary.withdraws(id, held.key.1, @cursor.office))
     }
   }
 }
@@ -89,7 +92,7 @@ pub proof fn new_device_is_in_step(dictionary: Dictionary, viewer: Name) {
   claim Replica {
     habits: SpecMap<HabitId, Update>(),
     preferences: SpecMap<(WordText, WordText), Preference>(),
-    cursor: 0,
+    cursor: Progress {},
   }.is_in_step(dictionary, viewer)
 }
 
@@ -110,23 +113,25 @@ pub proof fn page_keeps_device_in_step(
   viewer: Name,
   dictionary: Dictionary,
   limits: PageLimits,
+  scope: Scope,
 ) {
   require dictionary.is_valid() and before.is_in_step(dictionary, viewer)
-  claim if dictionary.changes(viewer, before.cursor, limits) returns page
-      and after.has_taken(page, before) {
+  claim if dictionary.changes(viewer, before.cursor.start(scope), limits, scope) returns page
+      and after.has_taken(page, scope, before) {
     after.is_in_step(dictionary, viewer)
   }
 }
 
-// It has every habit that it may see, as it's stored. It has no others, so it has dropped any that
-// a colleague has made private. It also has just its own typist's preferences.
+// Once a page for the office has reached the end, the device has every habit that it may see, as
+// it's stored. It has no others, so it has dropped any that a colleague has made private. It also
+// has just its own typist's preferences.
 pub proof fn caught_up_device_has_just_what_it_may_see(
   replica: Replica,
   viewer: Name,
   dictionary: Dictionary,
 ) {
   require dictionary.is_valid() and replica.is_in_step(dictionary, viewer)
-  require replica.cursor == dictionary.latest
+  require replica.cursor.office == dictionary.latest
   claim every key: HabitKey {
     if dictionary.shown(viewer, key) is some(update) {
       identical(replica.habits.get(update.id), some(update))
@@ -136,6 +141,29 @@ pub proof fn caught_up_device_has_just_what_it_may_see(
   claim every id: HabitId {
     if replica.habits.get(id) is some(held) {
       identical(dictionary.shown(viewer, held.key), some(held))
+    }
+  }
+
+  claim every word: (WordText, WordText) {
+    replica.preferences.get(word) == dictionary.preference_at((viewer, word.0, word.1))
+  }
+}
+
+// Once a page of either scope has reached the end, the device has every habit of its own typist's,
+// as it's stored, and just their preferences.
+pub proof fn caught_up_device_has_all_its_own(
+  replica: Replica,
+  viewer: Name,
+  dictionary: Dictionary,
+) {
+  require dictionary.is_valid() and replica.is_in_step(dictionary, viewer)
+  require replica.cursor.own == dictionary.latest
+  claim every key: HabitKey {
+    if key.1 == viewer and dictionary.habits.row(key) is some(entry) {
+      identical(
+        replica.habits.get(entry.id),
+        some(Update { id: entry.id, key, habit: entry.habit }),
+      )
     }
   }
 

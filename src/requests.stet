@@ -85,10 +85,18 @@ fn carry_out(signer: Signer, caller: Device, request: Request) -> Reply {
   claim before Dictionary.prefer_all(quota: quota) { quota == Quota {} }
   claim before Dictionary.changes(limits: limits) { limits == PageLimits {} }
 
-  // A pull is answered with the page after its own cursor.
+  // A pull is answered with the page after its own cursor, in the scope that it asked for.
   claim if succeeds and request is :pull(pull) {
+    result is :changes(sent) and any page_after(cursor: cursor, scope: scope) returned page {
+      cursor == pull.after and (scope is :own) == pull.mine and page == sent
+    }
+  }
+
+  // A device that asks for only its own is sent no colleague's habit or withdrawal.
+  claim if succeeds and request is :pull(pull) and pull.mine {
     result is :changes(sent)
-      and any page_after(cursor: cursor) returned page { cursor == pull.after and page == sent }
+      and sent.withdrawn.is_empty()
+      and every habit in sent.habits { habit.typist == caller.typist }
   }
 
   // A ranking is made from the dictionary's counts and choices, and is sent as it's made.
@@ -247,11 +255,16 @@ fn save(caller: Device, changes: [Change], preferences: [WordPreference]) {
 // ## Pulling
 
 fn page_after(signer: Signer, caller: Device, cursor: Text?, scope: Scope) -> protocol.Page {
-  // The page is read from the start, or from the version that the cursor stands for.
+  claim before Dictionary.changes(scope: asked) { asked == scope }
+  claim if succeeds and scope is :own {
+    result.withdrawn.is_empty() and every habit in result.habits { habit.typist == caller.typist }
+  }
+
+  // The page is read from the start, or from the version that the cursor has for its scope.
   claim before Dictionary.changes(after: after) {
     if cursor is some(text) {
       any Runs.progress_at(cursor: asked) returned some(progress) {
-        asked == text and progress.office == after
+        asked == text and progress.start(scope) == after
       }
     } else {
       after == 0
@@ -278,9 +291,16 @@ fn page_after(signer: Signer, caller: Device, cursor: Text?, scope: Scope) -> pr
   }
 
   // Its cursor is made for where the page ends, and for the whole feed that it was read from.
-  claim before Runs.cursor_at(progress: progress, latest: feed_end) {
+  claim before Runs.cursor_at(progress: reached, latest: feed_end) {
     any Dictionary.changes(dictionary) returned page {
-      progress.office == page.through and feed_end == dictionary.latest
+      feed_end == dictionary.latest
+        and if cursor is some(text) {
+          any Runs.progress_at(cursor: asked) returned some(progress) {
+            asked == text and reached == progress.advanced(scope, page.through)
+          }
+        } else {
+          reached == Progress {}.advanced(scope, page.through)
+        }
     }
   }
 
