@@ -1,7 +1,7 @@
 # Notes
 
 ## Open questions
-There are none.
+- Colleagues' habits "take no room" in an own page. Should such a page also go past the 20,000 changes that any page covers at most? For now it doesn't, since that bounds the work of one request. So in a large office, an own pull has some short or empty pages, with `more` true.
 
 ## What must always hold
 1. Uses that I've forgotten never come back, even when an old laptop reconnects.
@@ -38,8 +38,5 @@ There are none.
 - After a restore, a colleague's forget can bring back a lost word even if that takes its typist past a quota.
 - When the peer is short of room, pushes with uses are refused first, and small ones that only forget or mark saved words, or change preferences, still go through. Marks and preferences for new words do too, until they've used up the spare room.
 - The peer needn't start on a disk that it can't write to, since it has to record each run.
-- Any cursor is good for either kind of pull. A pull for the whole office goes on from where the last such pull ended, so it brings the habits and withdrawals that own pulls left out, and repeats what they brought.
-- A device that only pulls its own isn't told of withdrawals, so it keeps a colleague's word that has since been marked until it next pulls the whole office.
-- A page covers at most 20,000 of the office's changes, whoever made them. So in a large office an own pull can have short or empty pages, with `more` true.
 - After RECEIPT_KEY is changed, a device has to pull from the start to get receipts that work.
 - A connection is closed after five idle minutes, or if one request takes over a minute to arrive.
