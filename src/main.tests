@@ -500,6 +500,41 @@ test "another form of a private word can't get past its mark" {
   })
 }
 
+// ## Whose push had a hidden change
+
+// Ann and then Cho push two shared words, and one of them has `hidden` at the position `at`.
+// Returns what Bob pulls from a new peer afterward.
+fn pull_beside(hidden: [Text], device: Str, at: Size) -> List<Text> {
+  restore([])
+  for sender in ["ann/pc", "cho/pc"] {
+    shared: List<Text> = [use("野菜", 1, "やさい"), use("山梨", 1, "やまなし")]
+    changes = if sender == device { shared[..at] + hidden + shared[at..] } else { shared }
+    expect push(sender, changes) == saved
+  }
+
+  reply = ask("bob/pc", pull_line(none))
+  page = page_in(reply)
+  expect page.summary() == "野菜 ann/pc=1, 山梨 ann/pc=1, 野菜 cho/pc=1, 山梨 cho/pc=1"
+  expect page.withdrawn.is_empty() and not page.more
+  expect scored("bob/pc", "やさい") == "野菜 10000 (0, 2)" and scored("bob/pc", "やまい") == ""
+  [reply]
+}
+
+test "a pull doesn't show whose push had a private word or a block, or where in it" {
+  with_server(() => {
+    hidden: List<Text> = each(
+      [mark_private("病", "やまい"), use("病", 1, "やまい")],
+      [prefer("病", "block", 1, "やまい")],
+    )
+    (device, at) = (each("ann/pc", "cho/pc"), Size(each(0..=2)))
+    worlds.expect_same(is_first => if is_first {
+      pull_beside(hidden, "ann/pc", 1)
+    } else {
+      pull_beside(hidden, device, at)
+    })
+  })
+}
+
 // ## Words that only a colleague's forget tells of
 
 const job_change = "てんしょく"

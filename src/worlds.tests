@@ -166,3 +166,27 @@ pub fn play(steps: [Step], is_first: Bool) -> List<Text> {
   for step in opening + steps + [:bob_looks] { world.take_step(step, is_first) }
   world.sent_to_bob
 }
+
+// ## Comparing
+
+const separators = ascii_set(`{}[]":,@/`)
+
+fn parts_of(replies: [Text]) -> List<Text> {
+  replies.join(",").split_in(separators).map(part => Text(part))
+}
+
+// `replies` returns what Bob gets from a new peer, in the first world or the second. They may
+// differ only in what's drawn at random for each peer, which is whatever differs between two peers
+// of the first world. Even those parts have to be as long, and repeat in the same places.
+pub fn expect_same(replies: fn(Bool) -> List<Text>) {
+  (first, again) = (parts_of(replies(true)), parts_of(replies(true)))
+  second = parts_of(replies(false))
+  expect first.size == again.size and first.size == second.size
+  for at, part in first {
+    if part == again[at] {
+      expect second[at] == part
+    } else {
+      expect second[at].size == part.size and second.find(second[at]) == first.find(part)
+    }
+  }
+}
