@@ -1163,21 +1163,20 @@ test "after a restore, a device brings back a block that it only pulled" {
 }
 
 test "nothing that Bob is sent depends on his colleagues' private words" (steps: worlds.Steps) {
-  with_server(() => {
-    expect worlds.play(steps, is_first: true) == worlds.play(steps, is_first: false)
-  })
+  with_server(() => worlds.expect_same(is_first => worlds.play(steps, is_first)))
 }
 
 test "Bob is sent the same in two worlds whose private words are chosen to differ" {
   steps = worlds.differing_steps()
-  with_server(() => {
-    expect worlds.play(steps, is_first: true) == worlds.play(steps, is_first: false)
-  })
+  with_server(() => worlds.expect_same(is_first => worlds.play(steps, is_first)))
 }
 
 test "Bob is sent the same whether or not Ann has a preference for a word that she shares" {
   steps = worlds.differing_preferences()
-  with_server(() => {
-    expect worlds.play(steps, is_first: true) == worlds.play(steps, is_first: false)
-  })
+  with_server(() => worlds.expect_same(is_first => worlds.play(steps, is_first)))
+}
+
+test "Bob is sent the same whoever's upload had a secret, even if he pulled before a restore" {
+  steps = worlds.differing_uploads()
+  with_server(() => worlds.expect_same(is_first => worlds.play(steps, is_first)))
 }

@@ -2,7 +2,6 @@
 // preferences, and records what he's sent in each. The library's two_worlds doesn't compare raw
 // connections.
 import json
-import server/scenarios
 import ./model { Word, readings }
 import ./names { Reading, Spelling }
 import ./preference { Choice, Turn }
@@ -16,9 +15,16 @@ type Colleague = ann | cho
 // preference. Without one, a new word is marked, and any other is used or forgotten.
 data Secret { typist: Colleague, word: Word, forgets: Bool, choice: Choice? = none }
 
+// Where a new private word goes, or else a block: in whose push, and after how many shared words.
+data Slot { typist: Colleague, at: Position, blocks: Bool }
+
+type Position = Size where it <= 2
+
 pub type Step =
   | secretly(first_world: Secret, second_world: Secret)
-  | share(Word)     // Ann uses the word, which is shared unless it has been withdrawn.
+  | upload(first_world: Slot, second_world: Slot)  // Ann and then Cho push two new shared words.
+  | restore  // The backup is from just before the steps.
+  | share(Word)  // Ann uses the word, which is shared unless it has been withdrawn.
   | withdraw(Word)  // Ann marks it.
   | bob_uses(Word)
   | bob_prefers(Word, Choice)
@@ -31,6 +37,9 @@ data World {
   counts: Map<(Text, Word), Int> = Map(),  // each typist's words, with their uses
   marked: Set<(Text, Word)> = Set(),
   turns: Map<Text, Int> = Map(),  // Each typist's only rises, so every preference wins.
+  uploads: Int = 0,
+  backup: scene.Backup = [],
+  bobs_cursor: Text? = none,
   bobs_forgets: List<Change> = [],
   sent_to_bob: List<Text> = [],
 }
@@ -39,11 +48,7 @@ fn World.ask_as_bob(edit self, request: Request) -> Reply {
   line = ask("bob/pc", json.encode(request))
   reply = json.decode<Reply>(line)
   expect reply is not :error(_)  // Two worlds that both refused him would look alike too.
-
-  // The id of the run differs between worlds, and has nothing to do with the words.
-  @sent_to_bob.push(
-    if reply is :changes(page) { line.replace(page.cursor.cut('@').1 else "", "") } else { line }
-  )
+  @sent_to_bob.push(line)
   reply
 }
 
@@ -89,8 +94,30 @@ fn World.prefer(edit self, typist: Str, word: Word, choice: Choice) {
   @push(typist, [:prefer(Prefer { reading, spelling, choice, turn: Turn(@turns[typist]) })])
 }
 
+fn World.upload(edit self, slot: Slot) {
+  @uploads += 1
+  reading = Reading("よみ{@uploads}")
+  hidden: Change = if slot.blocks {
+    :prefer(Prefer { reading, spelling: "秘", choice: :block, turn: 1 })
+  } else {
+    :private(Private { reading, spelling: "秘" })
+  }
+
+  for typist in Colleague.all {
+    var changes: List<Change> = [
+      :use(protocol.Use { reading, spelling: "甲", count: 1 }),
+      :use(protocol.Use { reading, spelling: "乙", count: 1 }),
+    ]
+    if typist == slot.typist { changes.insert(slot.at, hidden) }
+    @push(typist.name, changes)
+  }
+}
+
 fn World.look(edit self) {
+  _ = @ask_as_bob(:pull(protocol.Pull { after: @bobs_cursor, mine: true }))
+  _ = @ask_as_bob(:pull(protocol.Pull { after: @bobs_cursor }))
   :changes(page) = @ask_as_bob(:pull(protocol.Pull { after: none })) else panic("that isn't a page")
+  @bobs_cursor = page.cursor
   for habit in page.habits {
     for tally in habit.tallies {
       @bobs_forgets.push_unique(:forget(Forget {
@@ -125,6 +152,12 @@ fn World.take_step(edit self, step: Step, is_first: Bool) {
         @mark(typist, secret.word)
       }
     }
+    :upload(first, second) => @upload(if is_first { first } else { second })
+    :restore => {
+      scene.restore(@backup)
+      @marked.retain(it => it == ("ann", Word.kanji))
+      @bobs_cursor = none
+    }
     :share(word) => @use("ann", word)
     :withdraw(word) => @mark("ann", word)
     :bob_uses(word) => @use("bob", word)
@@ -156,14 +189,23 @@ pub fn differing_preferences() -> List<Step> {
   ]
 }
 
+// Steps in which a restore gives the same places in the feed to other changes.
+pub fn differing_uploads() -> List<Step> {
+  first = Slot { typist: :ann, at: 1, blocks: false }
+  second = Slot { typist: each(Colleague.all), at: 2, blocks: true }
+  [:upload(first, first), :bob_looks, :restore, :upload(first, second)]
+}
+
 // Returns every reply that Bob gets from a new peer.
 pub fn play(steps: [Step], is_first: Bool) -> List<Text> {
-  scenarios.start(["DATA=world-{is_first}"])
+  scene.restore([])
   var world = World {}
 
   // So that Bob starts with a receipt for a withdrawn word.
   opening: List<Step> = [:share(:kanji), :bob_looks, :withdraw(:kanji)]
-  for step in opening + steps + [:bob_looks] { world.take_step(step, is_first) }
+  for step in opening { world.take_step(step, is_first) }
+  world.backup = scene.copy_data()
+  for step in steps + [:bob_looks] { world.take_step(step, is_first) }
   world.sent_to_bob
 }
 
