@@ -1,49 +1,92 @@
-// Cursors, with which a device says how much of the feed it has.
+// What devices are given in place of the feed's versions: cursors, and ids for habits.
 //
-// A version alone won't do. After a restore from a backup, the same versions are given to other
-// changes, and a device would skip those without knowing. So a cursor also names the run of the
-// program that issued it, and is good only if the data has that run, as far as the feed then went.
-// That can be past the end of the page, which skips the habits that later changes have moved on.
+// A version mustn't leave the peer, since the gaps between those that a device saw would show where
+// its colleagues' hidden changes are. So an id is a keyed hash of one, and a cursor is encrypted.
 //
-// A cursor is `OFFICE,OWN/FEED_END@RUN`. The second and third versions are each left out if they're
-// the same as the one before.
+// After a restore from a backup, the same versions are given to other changes. So each run of the
+// program has its own secret for the versions that it gives out. An id then never comes back for
+// another habit, and a cursor is good only if the data has the same run at the version where the
+// feed then ended. That can be past the end of the page, which skips the habits that later changes
+// have moved on.
+import codec
+import sha256
 import server/store
-import ./dictionary { Progress, Version }
+import ./dictionary { HabitId, Progress, Version }
 
-pub type Runs {
-  current: Text? = none,
-  last_versions: store.Table<Text, Version> = store.Table(),  // where each earlier run ended
-}
+const secret_size = 32
+const digest_size = 16  // of an id, and of a cursor's tag
+const versions_size = 3 * 8
 
-pub Runs is store.Tables
+pub type Secret = List<u8> where it.size == secret_size
+
+pub fn new_secret() -> Secret { Secret(Random.bytes(secret_size)) }
+
+// Each run's secret, by the first version that it's for. The first run's is at 0, so it's also for
+// whatever an earlier version of the program saved.
+pub type Runs { secrets: store.Table<Version, Secret> = store.Table() }
+
+pub Runs is store.Tables { removed = ["current", "last_versions"] }
 
 pub fn Runs.new() -> Runs { Runs {} }
 
-// `id` has to be new, even to runs that a restore has erased. `latest` is the feed's last version.
-pub fn Runs.begin(edit self, id: Str, latest: Version) {
-  if @current is some(previous) { @last_versions.put(previous, latest) }
-  @current = id
+// `secret` has to be new, even to runs that a restore has erased. `latest` is the feed's last
+// version.
+pub fn Runs.begin(edit self, secret: Secret, latest: Version) {
+  @secrets.put(if @secrets.has(0) { latest + 1 } else { 0 }, secret)
 }
+
+fn Runs.secret_for(self, version: Version) -> Secret {
+  @secrets.all().through(version).reversed().first()?.value()
+    else panic("main begins a run before it listens")
+}
+
+// The first byte of what's hashed keeps the three uses of a secret apart.
+fn Runs.hash(self, version: Version, purpose: u8, message: [u8]) -> [u8; 32] {
+  sha256.hmac_bytes(@secret_for(version), concat([[purpose], message]))
+}
+
+// ## Ids
+
+pub type PublicId = Text
+
+pub fn Runs.public_id(self, id: HabitId) -> PublicId {
+  codec.base64_url(@hash(id, 'i', u64(id).be_bytes())[..digest_size])
+}
+
+// ## Cursors
+// A cursor is a tag, and then three versions: the office's, the typist's own and the feed's end.
+// The tag is a keyed hash of those, and is also the nonce that they're encrypted with, as in SIV.
 
 // The cursor for a device that has come this far, in a feed that ends at `latest`.
 pub fn Runs.cursor_at(self, progress: Progress, latest: Version) -> Text {
-  run = @current else panic("main begins a run before it listens")
-  own = if progress.own == progress.office { "" } else { ",{progress.own}" }
-  feed_end = if latest == progress.own { "" } else { "/{latest}" }
-  "{progress.office}{own}{feed_end}@{run}"
+  var versions = List<u8>()
+  for version in [progress.office, progress.own, latest] { versions.put_be64(u64(version)) }
+
+  tag = @tag(versions, latest)
+  codec.base64_url(tag + @masked(versions, tag))
 }
 
 // Returns none unless the cursor is a point in this data's own history.
 pub fn Runs.progress_at(self, cursor: Str, latest: Version) -> Progress? {
-  (position, rest) = cursor.cut('@')
-  run = try rest
-  (page_ends, feed_end) = position.cut('/')
-  (office_end, own_end) = page_ends.cut(',')
-  office = try parse_version(office_end)
-  own = if own_end is some(digits) { try parse_version(digits) } else { office }
-  needed = if feed_end is some(digits) { try parse_version(digits) } else { own }
-  last = if @current == run { latest } else { try @last_versions.get(run) }
-  if office <= own <= needed <= last { Progress { office, own } } else { none }
+  bytes = try codec.from_base64_exact(cursor, codec.base64_url_safe)
+  if bytes.size != digest_size + versions_size { return none }
+
+  tag = bytes[..digest_size]
+  versions = @masked(bytes[digest_size..], tag)
+  feed_end = try version_at(versions, 2)
+  if not sha256.constant_time_eq(tag, @tag(versions, feed_end)) or latest < feed_end { return none }
+
+  Progress { office: try version_at(versions, 0), own: try version_at(versions, 1) }
 }
 
-fn parse_version(digits: Str) -> Version? { Size.of(try digits.parse_digits(10)) }
+fn version_at(versions: [u8], index: Int) -> Version? { Size.of(try versions.be64(8 * index)) }
+
+fn Runs.tag(self, versions: [u8], feed_end: Version) -> List<u8> {
+  copy @hash(feed_end, 't', versions)[..digest_size]
+}
+
+// Encrypts or decrypts, with the first run's secret.
+fn Runs.masked(self, versions: [u8], tag: [u8]) -> List<u8> {
+  mask = @hash(0, 'm', tag)
+  List.filled_by(versions_size, at => versions[at] ^ mask[at])
+}

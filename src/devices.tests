@@ -31,7 +31,7 @@ data Computer {
   known: Set<Use> = Set(),
   cancelled: Set<Use> = Set(),  // the forgotten ones that it has pulled
   marks: Set<Word> = Set(),
-  replica: Map<Int, protocol.Habit> = Map(),
+  replica: Map<Text, protocol.Habit> = Map(),
   preferences: Map<(WordText, WordText), Preference> = Map(),  // those that it has pulled
   turns: Map<Word, Int> = Map(),                               // the last that it sent
   cursor: Text? = none,

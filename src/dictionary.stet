@@ -24,7 +24,7 @@ pub data WordPreference { reading: WordText, spelling: WordText, preference: Pre
 // A position in the feed. The first notice is at 1.
 pub type Version = Size
 
-// Stands for a habit without giving its word away. It's the version at which the habit was added.
+// The version at which a habit was added. Devices only get a hash of it.
 pub type HabitId = Version
 
 // `version` is where the habit's notice is in the feed.

@@ -12,6 +12,7 @@ import server/config
 import server/listener
 import server/rules
 import server/saved_state
+import ./cursors
 import ./names { Device }
 import ./receipts { Signer }
 import ./requests
@@ -42,9 +43,10 @@ fn read_identity(options: Options) -> tls.Identity? {
 }
 
 fn begin_run() {
+  secret = cursors.new_secret()
   database.change(rules.no_caller(), (state, tx) => {
     tx.allow_when_full()  // A peer that's out of room can still answer pulls.
-    state.runs.begin(tx.new_id(), state.dictionary.latest)
+    state.runs.begin(secret, state.dictionary.latest)
   })
 }
 

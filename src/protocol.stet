@@ -1,6 +1,6 @@
 // The messages, each of which is one line of JSON. README.md describes them.
 import json { Json }
-import ./dictionary { HabitId }
+import ./cursors { PublicId }
 import ./habit { Count }
 import ./names { Name, Reading, Spelling, WordText }
 import ./preference { Choice, Turn }
@@ -65,7 +65,7 @@ pub data Welcome { typist: Name, device: Name }
 // `withdrawn` are the habits that the device has to drop, if it has them.
 pub data Page {
   habits: List<Habit>,
-  withdrawn: List<HabitId>,
+  withdrawn: List<PublicId>,
   preferences: List<Preference>,
   cursor: Text,
   more: Bool,
@@ -73,7 +73,7 @@ pub data Page {
 
 // A typist's whole habit for one word, which replaces any earlier copy.
 pub data Habit {
-  id: HabitId,
+  id: PublicId,
   reading: WordText,
   spelling: WordText,
   typist: Name,

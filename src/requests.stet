@@ -275,10 +275,8 @@ fn page_after(signer: Signer, caller: Device, cursor: Text?, scope: Scope) -> pr
   claim if succeeds { Dictionary.changes returned _ }
   claim if succeeds {
     every Dictionary.changes(dictionary) returned page {
-      result.withdrawn == page.withdrawn
-        and result.more == (page.through != dictionary.latest)
-        and result.habits.size == page.updates.size
-        and every at in 0..page.updates.size { describes(result.habits[at], page.updates[at]) }
+      result.more == (page.through != dictionary.latest)
+        and any runs: Runs { conveys(result, runs, page) }
     }
   }
 
@@ -317,8 +315,8 @@ fn page_after(signer: Signer, caller: Device, cursor: Text?, scope: Scope) -> pr
 
   page = state.dictionary.changes(caller.typist, progress.start(scope), scope: scope)
   protocol.Page {
-    habits: describe_all(signer, page.updates),
-    withdrawn: page.withdrawn,
+    habits: describe_all(signer, state.runs, page.updates),
+    withdrawn: page.withdrawn.map(id => state.runs.public_id(id)),
     preferences: page.preferences.map(it => protocol.Preference {
       reading: it.reading,
       spelling: it.spelling,
@@ -330,16 +328,23 @@ fn page_after(signer: Signer, caller: Device, cursor: Text?, scope: Scope) -> pr
   }
 }
 
+// Whether `sent` has the page's habits and withdrawals, under the ids that `runs` gives them.
+spec fn conveys(sent: protocol.Page, runs: Runs, page: dictionary.Page) -> Bool {
+  sent.withdrawn == page.withdrawn.map(id => runs.public_id(id))
+    and sent.habits.size == page.updates.size
+    and every at in 0..page.updates.size { describes(sent.habits[at], runs, page.updates[at]) }
+}
+
 spec fn states(sent: protocol.Preference, it: WordPreference) -> Bool {
   (sent.reading, sent.spelling) == (it.reading, it.spelling)
     and Preference { choice: sent.choice, turn: sent.turn } == it.preference
 }
 
 // Whether `sent` has the habit's id, word and mark, and just its counts.
-spec fn describes(sent: protocol.Habit, update: Update) -> Bool {
+spec fn describes(sent: protocol.Habit, runs: Runs, update: Update) -> Bool {
   opaque
   (sent.reading, sent.typist, sent.spelling) == update.key
-    and sent.id == update.id
+    and sent.id == runs.public_id(update.id)
     and sent.private == update.habit.is_private
     and sent.tallies.size == update.habit.tallies.size
     and every device, tally in update.habit.tallies {
@@ -349,17 +354,17 @@ spec fn describes(sent: protocol.Habit, update: Update) -> Bool {
     }
 }
 
-fn describe_all(signer: Signer, updates: [Update]) -> List<protocol.Habit> {
+fn describe_all(signer: Signer, runs: Runs, updates: [Update]) -> List<protocol.Habit> {
   claim if succeeds {
     result.size == updates.size
-      and every at in 0..updates.size { describes(result[at], updates[at]) }
+      and every at in 0..updates.size { describes(result[at], runs, updates[at]) }
   }
 
-  updates.map(update => describe(signer, update))
+  updates.map(update => describe(signer, runs, update))
 }
 
-fn describe(signer: Signer, update: Update) -> protocol.Habit {
-  claim if succeeds { describes(result, update) }
+fn describe(signer: Signer, runs: Runs, update: Update) -> protocol.Habit {
+  claim if succeeds { describes(result, runs, update) }
 
   // A receipt is only made for a count that's being sent.
   claim before Signer.issue(habit: key, device: device, uses: uses) {
@@ -376,7 +381,7 @@ fn describe(signer: Signer, update: Update) -> protocol.Habit {
   // The Map is in the order that the devices reported, which mustn't show.
   tallies.sort_by(tally => tally.device[..])
   protocol.Habit {
-    id: update.id,
+    id: runs.public_id(update.id),
     reading,
     spelling,
     typist,

@@ -25,7 +25,7 @@ data Computer { replica: Replica = Replica {}, cursor: Text? = none }
 
 type Pulled = more | caught_up | bad_cursor
 
-fn Peer.restart(edit self, run: Str) { @runs.begin(run, @dictionary.latest) }
+fn Peer.restart(edit self) { @runs.begin(cursors.new_secret(), @dictionary.latest) }
 
 fn Peer.push(edit self, word: Word, action: habit.Edit) {
   @dictionary.apply_all("ann", [Change { key: (word.reading, "ann", word.spelling), action }])
@@ -72,14 +72,14 @@ test "after any restore, a device is told to start again, or ends up as a new on
   steps: Steps,
 ) {
   var peer = Peer {}, computer = Computer {}
-  peer.restart("first")
+  peer.restart()
   var backups: List<Peer> = [copy peer], last_pull = 0
   for at, step in steps {
     match step {
       :use(word) => peer.push(word, :use("pc", habit.Count(at + 1)))
       :mark_private(word) => peer.push(word, :mark_private)
       :pin(word) => peer.pin(word, Turn(at + 1))
-      :restart => peer.restart("run-{at}")
+      :restart => peer.restart()
       :pull_page(scope) => {
         expect computer.pull_page(peer, scope) is not :bad_cursor
         last_pull = backups.size
@@ -90,7 +90,7 @@ test "after any restore, a device is told to start again, or ends up as a new on
   }
 
   for at, edit restored in backups {
-    restored.restart("restored")
+    restored.restart()
     fresh = Computer {}.catch_up(restored, :office)
     own = computer.catch_up(restored, :own)
     match computer.catch_up(restored, :office) {

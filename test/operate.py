@@ -71,15 +71,19 @@ def data_in_the_first_layout_opens():
     forget = {"type": "forget", **word, "device": "pc", "count": 3, "receipt": receipt}
     shutil.copytree(os.path.join(os.path.dirname(__file__), "support", "first_layout"), "upgraded")
 
+    ids, new_cursor = set(), None
     for _ in ["the upgrade", "a restart"]:
         with Peer([*DEVICES, "cho/pc"], DATA="upgraded"):
             ann, bob, cho = Device("ann/pc"), Device("bob/pc"), Device("cho/pc")
-            page = bob.ask(type="pull", after=cursor)
+            assert Device("bob/pc").ask(type="pull", after=cursor)["code"] == "bad_cursor"
+            new_cursor = new_cursor or bob.pull_all()[1]
+            page = bob.ask(type="pull", after=new_cursor)
             assert (page["habits"], page["withdrawn"], page["more"]) == ([], [], False)
             assert bob.push([forget]) == "saved"
 
-            habits, _ = cho.pull_all()
-            assert habits == [{"id": 1, **word, "private": False, "tallies": [tally]}]
+            [habit], _ = cho.pull_all()
+            ids.add(habit.pop("id"))
+            assert habit == {**word, "private": False, "tallies": [tally]} and len(ids) == 1
             assert ann.ask(type="rank", reading="てんしょく")["candidates"] == [
                 {"spelling": "転職", "score": 2000, "personal": 2, "office": 0, "pinned": False}
             ]
@@ -115,8 +119,11 @@ def data_from_before_preferences_opens():
     with Peer([*DEVICES, "ann/laptop"], DATA="office"):
         ann, laptop, bob = Device("ann/pc"), Device("ann/laptop"), Device("bob/pc")
         assert scores(ann) == [("監事", 9888, 1, 200), ("幹事", 6888, 6, 20), ("感じ", 222, 0, 5)]
+        assert Device("ann/pc").ask(type="pull", after=cursor)["code"] == "bad_cursor"
+        habits, cursor = ann.pull_all()
+        ids = [habit["id"] for habit in habits]
+        assert len(set(ids)) == len(ids) == 5
         assert news(ann, cursor) == ([], [], [])
-        assert [habit["id"] for habit in ann.pull_all()[0]] == [1, 2, 3, 4, 5]
 
         assert ann.push([prefer("かんじ", "監事", "block")]) == "saved"
         assert scores(ann) == scores(laptop) == [("幹事", 14000, 6, 20), ("感じ", 2000, 0, 5)]
@@ -129,8 +136,8 @@ def data_from_before_preferences_opens():
 
         own = laptop.ask(type="pull", after=cursor, mine=True)
         assert (own["habits"], own["preferences"]) == ([], [{**word, "choice": "block", "turn": 1}])
-        assert [habit["id"] for habit in laptop.pull_all(own["cursor"])[0]] == [1]
-        assert [habit["id"] for habit in laptop.pull_all(mine=True)[0]] == [4, 5]
+        assert [habit["id"] for habit in laptop.pull_all(own["cursor"])[0]] == ids[:1]
+        assert [habit["id"] for habit in laptop.pull_all(mine=True)[0]] == ids[3:]
 
 
 bad_settings_are_refused()
