@@ -535,6 +535,47 @@ test "a pull doesn't show whose push had a private word or a block, or where in 
   })
 }
 
+// Ann uploads 5,000 readings in order. After every 250th, starting from `first`, is a private one.
+// Returns the pages that Bob then pulls.
+fn pull_sorted_upload(first: Int) -> List<Text> {
+  restore([])
+  for part in 0..5_000 by 500 {
+    var changes = List<Text>()
+    for number in part..part + 500 {
+      changes.push(use("字", 1, numbered(number)))
+      if number % 250 == first {
+        changes += [mark_private("字", "{numbered(number)}+"), use("字", 1, "{numbered(number)}+")]
+      }
+    }
+
+    expect push("ann/pc", changes) == saved
+  }
+
+  pages = pages_for("bob/pc")
+  expect pages.flat_map(page => page_in(page).habits).map(habit => Text(habit.reading))
+    == List.filled_by(5_000, number => numbered(number))
+  expect pages_for("ann/pc").sum(page => page_in(page).habits.size) == 5_020
+  pages
+}
+
+fn pages_for(device: Str) -> List<Text> {
+  var pages = List<Text>(), cursor: Text? = none
+  loop {
+    reply = ask(device, pull_line(cursor))
+    page = page_in(reply)
+    pages.push(reply)
+    if not page.more { return pages }
+    cursor = page.cursor
+  }
+}
+
+test "the pages of a sorted upload don't show where its private readings are" {
+  set_time_limit(120s)
+  with_server(() => {
+    worlds.expect_same(is_first => pull_sorted_upload(if is_first { 100 } else { 249 }))
+  })
+}
+
 // ## Words that only a colleague's forget tells of
 
 const job_change = "てんしょく"

@@ -224,11 +224,14 @@ pub fn expect_same(replies: fn(Bool) -> List<Text>) {
   (first, again) = (parts_of(replies(true)), parts_of(replies(true)))
   second = parts_of(replies(false))
   expect first.size == again.size and first.size == second.size
+  var renamed = Map<Text, Text>(), named_back = Map<Text, Text>()
   for at, part in first {
     if part == again[at] {
       expect second[at] == part
     } else {
-      expect second[at].size == part.size and second.find(second[at]) == first.find(part)
+      expect second[at].size == part.size
+      expect renamed.get_or_insert(part, second[at]) == second[at]
+      expect named_back.get_or_insert(second[at], part) == part
     }
   }
 }

@@ -1,9 +1,7 @@
 #!/usr/bin/env python3
-"""Times a colleague's rankings in the built program, to see if they give a secret away."""
-import json
+"""Times a colleague's rankings and pulls in the built program, to see if they give a secret away."""
 import os
 import sys
-import time
 
 sys.path.insert(0, os.path.join(os.path.dirname(__file__), "support"))
 from peer import Device, Peer, forget, prefer, private, use
@@ -14,14 +12,8 @@ SPELLINGS = [f"秘{n}" for n in range(1000)]
 
 def time_rankings(device, reading, candidates):
     """Returns the seconds that a batch of 500 rankings takes. Each has to have these candidates."""
-    batch = (json.dumps({"type": "rank", "reading": reading}).encode() + b"\n") * 500
-    started = time.perf_counter()
-    device.stream.write(batch)
-    device.stream.flush()
-    replies = [device.stream.readline() for _ in range(500)]
-    seconds = time.perf_counter() - started
-    [reply] = set(replies)
-    assert json.loads(reply) == {"type": "ranking", "candidates": list(candidates)}
+    seconds, reply = device.time(500, type="rank", reading=reading)
+    assert reply == {"type": "ranking", "candidates": list(candidates)}
     return seconds
 
 
@@ -94,9 +86,47 @@ def colleagues_preferences():
         expect_secret_takes_no_longer("colleagues' preferences")
 
 
+def time_empty_pulls(device, cursor, mine):
+    seconds, page = device.time(100, type="pull", after=cursor, mine=mine)
+    assert not (page["habits"] or page["withdrawn"] or page["preferences"] or page["more"])
+    return seconds
+
+
+def expect_pull_takes_no_longer(kind, sender, changes):
+    """Compares Bob's pulls from before the hidden changes with his pulls from after them."""
+    bob = Device("bob/pc")
+    _, before = bob.pull_all()
+    assert Device(sender).push(changes) == "saved"
+    _, after = bob.pull_all(before)
+    for mine in [False, True]:
+        rounds = [[time_empty_pulls(bob, it, mine) for it in [before, after]] for _ in range(50)]
+        secret, other = map(min, zip(*rounds))
+        print(f"pulls past {kind}: {secret * 1000:.2f} ms, against {other * 1000:.2f} ms", flush=True)
+        assert secret < 1.5 * other
+
+
+def pulls_past_hidden_changes():
+    marks, uses = [private(SECRET, it) for it in SPELLINGS], [use(SECRET, it, 1) for it in SPELLINGS]
+    with Peer(["ann/pc", "bob/pc", "cho/pc"], DATA="pulls"):
+        ann = Device("ann/pc")
+        assert ann.push(uses) == "saved"
+        habits, _ = Device("cho/pc").pull_all()
+        assert ann.push(marks) == "saved"
+        again = [use(SECRET, it, 2) for it in SPELLINGS]
+        expect_pull_takes_no_longer("withdrawn words that are used again", "ann/pc", again)
+        expect_pull_takes_no_longer("private words", "cho/pc", marks)
+        blocks = [prefer(SECRET, it, "block") for it in SPELLINGS]
+        expect_pull_takes_no_longer("preferences", "ann/pc", blocks)
+
+    with Peer(["bob/pc", "cho/pc"], DATA="pulls-after-a-loss"):
+        forgets = [forget(habit) for habit in habits]
+        expect_pull_takes_no_longer("words known only from forgets", "cho/pc", forgets)
+
+
 private_words()
 an_offices_private_words()
 private_words_beside_shared_ones()
 withdrawn_words()
 words_known_only_from_forgets()
 colleagues_preferences()
+pulls_past_hidden_changes()

@@ -3,6 +3,7 @@ import json
 import os
 import socket
 import subprocess
+import time
 
 PORT = int(os.environ["PORT"])
 
@@ -49,6 +50,17 @@ class Device:
         self.stream.write(json.dumps(request).encode() + b"\n")
         self.stream.flush()
         return json.loads(self.stream.readline())
+
+    def time(self, count, **request):
+        """Pipelines a request `count` times. Returns the seconds taken, and the one reply."""
+        batch = (json.dumps(request).encode() + b"\n") * count
+        started = time.perf_counter()
+        self.stream.write(batch)
+        self.stream.flush()
+        replies = [self.stream.readline() for _ in range(count)]
+        seconds = time.perf_counter() - started
+        [reply] = set(replies)
+        return seconds, json.loads(reply)
 
     def push(self, changes):
         """Returns "saved", or the error's code."""
