@@ -441,6 +441,10 @@ pub fn Dictionary.changes(
         == (page.through < version <= last and @feed.row(version) is not none)
     }
 
+    // **Privacy.** Even skipping a colleague's hidden habit or preference would take time.
+    prove if row.value() is :changed(key) { @shown(viewer, key) is not none }
+    prove if row.value() is :preferred(key) { key.0 == viewer }
+
     proof @gap_adds_nothing(viewer, scope, after, page.through, row.key() - 1)
     page.through = row.key()
     match row.value() {

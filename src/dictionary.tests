@@ -116,6 +116,46 @@ test "where a page ends doesn't show which private word was used" {
   expect one.changes("bob", after, limits) == other.changes("bob", after, limits)
 }
 
+type Few = Int where 0 <= it <= 3
+
+// Bob may see the first three, unless Ann has withdrawn the word. Cho's are always hidden.
+type Event = ann_uses(Few) | ann_marks(Few) | bob_pins(Few) | cho_uses(Few) | cho_pins(Few)
+
+// What Bob pulls with pages of this size: each page's spellings, and whether it says there's more.
+fn pages_for_bob(events: [Event], items: Limit, scope: Scope) -> List<Text> {
+  var dictionary = Dictionary()
+  for at, event in events {
+    used: Edit = :use("pc", habit.Count(at + 1))
+    match event {
+      :ann_uses(n) => dictionary.apply_all("ann", [change_to("ann", "字{n}", used)])
+      :ann_marks(n) => dictionary.apply_all("ann", [change_to("ann", "字{n}", :mark_private)])
+      :bob_pins(n) => dictionary.prefer_all("bob", [pin("字{n}", Turn(at + 1))])
+      :cho_uses(n) => dictionary.apply_all("cho", [
+        change_to("cho", "字{n}", used),
+        change_to("cho", "字{n}", :mark_private),
+      ])
+      :cho_pins(n) => dictionary.prefer_all("cho", [pin("字{n}", Turn(at + 1))])
+    }
+  }
+
+  var pages = List<Text>(), after: Version = 0
+  loop {
+    page = dictionary.changes("bob", after, PageLimits { items, versions: 5 }, scope)
+    (habits, pins) = (page.updates.map(it => it.key.2), page.preferences.map(it => it.spelling))
+    pages.push("{habits} {page.withdrawn.size} {pins} {page.through == after}")
+    if page.through == dictionary.latest { return pages }
+    after = page.through
+  }
+}
+
+test "pages have the same words, and end alike, as if there were no hidden changes" (
+  events: List<Event>,
+) {
+  (items, scope) = (Limit(each(1, 2, 500)), each(Scope.all))
+  visible = events.filter(event => event is not (:cho_uses(_) | :cho_pins(_)))
+  expect pages_for_bob(events, items, scope) == pages_for_bob(visible, items, scope)
+}
+
 // Whether the cursor moves is all that the colleague sees.
 test "a colleague's forget doesn't show whether a withdrawn word has been forgotten" {
   withdrawn: List<Change> = [
