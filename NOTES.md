@@ -1,8 +1,5 @@
 # Notes
 
-## Open questions
-- Colleagues' habits "take no room" in an own page. Should such a page also go past the 20,000 changes that any page covers at most? For now it doesn't, since that bounds the work of one request. So in a large office, an own pull has some short or empty pages, with `more` true.
-
 ## What must always hold
 1. Uses that I've forgotten never come back, even when an old laptop reconnects.
 2. When someone forgets a word, the uses that their device hadn't seen survive.
@@ -16,6 +13,8 @@
 10. A word that I've blocked is never offered to me until I change that, whatever anyone types.
 11. When I ask for only my own, I'm sent no colleague's habit.
 12. Asking for only my own still gets me every count, mark and preference of mine, from all my devices.
+13. What a colleague's pull is sent never shows whose push had a hidden change, or where in it, beyond how many came between their pulls.
+14. A pull spends no time on my colleagues' private words or preferences.
 
 ## Other rules
 - A forget may cancel colleagues' uses, for the whole office.
@@ -29,7 +28,9 @@
 - A habit that's known only from colleagues' forgets reaches its typist's devices with `private` false, and counts toward their quotas.
 - A habit that an earlier version of the peer shared stays shared, even if only a colleague's forget had told of it.
 - A forget also cancels uses that the forgetter saw before their typist made the word private.
-- Cursors and ids show colleagues how many hidden changes there have been, and when, but not whose, or to what. A preference that wins is one such change, and one that loses or is repeated is none. They see the id of each shared habit that's withdrawn, so one who held it can tell that it became private.
+- A preference that wins is a hidden change, and one that loses or is repeated is none. A colleague's forget of a hidden habit is one, even if it changes no count.
+- Colleagues see the id of each shared habit that's withdrawn, so one who held it can tell that it became private.
+- A page has up to 500 habits, withdrawals and preferences. In a pull for the whole office, the typist's own withdrawals count toward that, though they aren't sent.
 - Private words and preferences take room like any other words, so they can help to fill the peer.
 - A restore from a backup loses later marks, forgets and preferences, until their devices reconnect and push them again. Until then, a word whose block was lost is offered.
 - Words are never removed, so a forgotten one still counts toward its typist's quota, and is still sent in pulls, with its counts, to whoever may see it.

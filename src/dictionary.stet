@@ -21,27 +21,42 @@ type PreferenceKey = (Name, WordText, WordText)
 // It names no typist, since a device only ever sends or gets its own typist's.
 pub data WordPreference { reading: WordText, spelling: WordText, preference: Preference }
 
-// A position in the feed. The first notice is at 1.
+// Each change takes the next of these numbers, starting from 1. The *feed* is the latest change to
+// each habit and preference, and every withdrawal, in that order.
 pub type Version = Size
 
 // The version at which a habit was added. Devices only get a hash of it.
 pub type HabitId = Version
 
-// `version` is where the habit's notice is in the feed.
+// `version` is that of the habit's latest change.
 data Entry { id: HabitId, habit: Habit, version: Version }
 
 data PreferenceEntry { preference: Preference, version: Version }
 
+// The typist has made a shared habit private.
+data Withdrawal { id: HabitId, typist: Name }
+
+// What the feed has at one version.
 type Notice =
-  | changed(HabitKey)
-  | withdrawn(id: HabitId, typist: Name)  // The typist has made a shared habit private.
-  | preferred(PreferenceKey)
+  | changed(HabitKey, Entry)
+  | withdrawn(Version, Withdrawal)
+  | preferred(PreferenceKey, PreferenceEntry)
+
+fn Notice.version(self) -> Version {
+  match self {
+    :changed(_, entry) => entry.version
+    :withdrawn(version, _) => version
+    :preferred(_, entry) => entry.version
+  }
+}
 
 data HabitIndexes {
   typist: store.Index<Name>,
   // Who may see the habit, which is `everyone` or else just its typist, and then its reading. In
   // this order, a search for a reading doesn't come near a colleague's hidden habits for it.
   audience: store.Index<(Text, WordText)>,
+  own: store.Index<(Name, Version)>,
+  shared: store.Index<Version>,
 }
 
 const everyone = "*"  // This can't be a typist's name.
@@ -51,19 +66,32 @@ HabitIndexes is store.Indexes<HabitKey, Entry> {
     (reading, typist, _) = key
     @typist.add(typist)
     @audience.add((if entry.habit.is_shared() { everyone } else { typist }, reading))
+    @own.add((typist, entry.version))
+    if entry.habit.is_shared() { @shared.add(entry.version) }
   }
 }
 
+data PreferenceIndexes { own: store.Index<(Name, Version)> }
+
+PreferenceIndexes is store.Indexes<PreferenceKey, PreferenceEntry> {
+  fn add_keys(edit self, key: PreferenceKey, entry: PreferenceEntry) {
+    (typist, _, _) = key
+    @own.add((typist, entry.version))
+  }
+}
+
+type Preferences = store.Table<PreferenceKey, PreferenceEntry, store.InMemory, PreferenceIndexes>
+
 pub type Dictionary {
   habits: store.Table<HabitKey, Entry, store.InMemory, HabitIndexes> = store.Table(),
-  preferences: store.Table<PreferenceKey, PreferenceEntry> = store.Table(),
-  // Only the latest change to a habit or a preference is here, so the feed doesn't grow with the
-  // amount of typing.
-  feed: store.Table<Version, Notice> = store.Table(),
+  preferences: Preferences = store.Table(),
+  withdrawals: store.Table<Version, Withdrawal> = store.Table(),
   pub readonly latest: Version = 0,
 }
 
-pub Dictionary is store.Tables
+// Earlier versions saved the feed as a table. No cursor of theirs is good, so no device needs the
+// withdrawals in it.
+pub Dictionary is store.Tables { removed = ["feed"] }
 
 pub fn Dictionary.new() -> Dictionary { Dictionary {} }
 
@@ -208,17 +236,17 @@ fn Dictionary.apply(edit self, sender: Name, change: Change, published: Dictiona
   // their cursor would show whether the peer had the habit, with those uses forgotten already.
   if merged == known and may_see(sender, typist, known) { return }
 
-  if entry is some(earlier) {
-    @feed.remove(earlier.version)
-
-    // This notice is never moved, so colleagues can't tell when the word is used again. A habit
-    // that this same push shared needs none, since no colleague has seen it.
-    if merged.is_private and known.is_shared() and published.shares(change.key) {
-      _ = @announce(:withdrawn(earlier.id, typist))
-    }
+  // A withdrawal is never moved, so colleagues can't tell when the word is used again. A habit that
+  // this same push shared needs none, since no colleague has seen it.
+  if entry is some(earlier)
+      and merged.is_private
+      and known.is_shared()
+      and published.shares(change.key) {
+    withdrawn_at = @next_version()
+    @withdrawals.put(withdrawn_at, Withdrawal { id: earlier.id, typist })
   }
 
-  version = @announce(:changed(change.key))
+  version = @next_version()
   @habits.put(change.key, Entry { id: entry?.id else version, habit: merged, version })
 }
 
@@ -304,18 +332,14 @@ fn Dictionary.prefer(edit self, key: PreferenceKey, preference: Preference) {
       and @follows_preference(old self, key, preference)
   }
 
-  if @preferences.get(key) is some(earlier) {
-    if not preference.beats(earlier.preference) { return }
-    @feed.remove(earlier.version)
-  }
+  if @preferences.get(key) is some(earlier) and not preference.beats(earlier.preference) { return }
 
-  version = @announce(:preferred(key))
+  version = @next_version()
   @preferences.put(key, PreferenceEntry { preference, version })
 }
 
-fn Dictionary.announce(edit self, notice: Notice) -> Version {
+fn Dictionary.next_version(edit self) -> Version {
   @latest += 1
-  @feed.put(@latest, notice)
   @latest
 }
 
@@ -369,29 +393,69 @@ pub fn Progress.advanced(self, scope: Scope, through: Version) -> Progress {
 
 pub data Update { id: HabitId, key: HabitKey, habit: Habit }
 
-// What has changed up to the version `through`.
+// What has changed up to the version `through`, and whether there's more for the viewer after that.
 pub data Page {
   updates: List<Update> = [],
   withdrawn: List<HabitId> = [],
   preferences: List<WordPreference> = [],
   through: Version,
+  more: Bool = false,
 }
-
-fn Page.size(self) -> Int { @updates.size + @withdrawn.size + @preferences.size }
 
 pub type Limit = Size where it > 0
 
-// A page ends once it has `items` updates, withdrawals and preferences, or covers `versions`
-// versions. The second bounds the work of skipping hidden notices. Counting those instead would
-// show where they are, and so which private habit has changed.
-pub data PageLimits { items: Limit = 500, versions: Limit = 20_000 }
+// The most notices in a page. A typist's own withdrawals count, though they aren't sent.
+pub const page_size: Limit = 500
+
+// The parts of the feed that a viewer may see. Each has its own index or table, so a pull can find
+// its next notice without passing over anything else.
+type Strand = own_habits | own_preferences | shared_habits | withdrawals
+
+table strands(scope: Scope) -> List<Strand> {
+  :own    => [:own_habits, :own_preferences]
+  :office => [:own_habits, :own_preferences, :shared_habits, :withdrawals]
+}
+
+// The strand's first notice after the version `after`.
+fn Dictionary.next_in(self, strand: Strand, viewer: Name, after: Version) -> Notice? {
+  claim if result is some(notice) {
+    @has_notice(notice) and strand.has(viewer, notice) and after < notice.version()
+  }
+
+  claim every notice: Notice {
+    if @has_notice(notice) and strand.has(viewer, notice) and after < notice.version() <= @latest {
+      result is some(first) and first.version() <= notice.version()
+    }
+  }
+
+  match strand {
+    :own_habits => {
+      rows = @habits.all_by(it => it.own).after((viewer, after)).through((viewer, @latest))
+      (key, entry) = try rows.limit(1).to_list().pop()
+      :changed(key, entry)
+    }
+    :own_preferences => {
+      rows = @preferences.all_by(it => it.own).after((viewer, after)).through((viewer, @latest))
+      (key, entry) = try rows.limit(1).to_list().pop()
+      :preferred(key, entry)
+    }
+    :shared_habits => {
+      (key, entry) = try @habits.all_by(it => it.shared).after(after).limit(1).to_list().pop()
+      :changed(key, entry)
+    }
+    :withdrawals => {
+      (version, withdrawal) = try @withdrawals.all().after(after).limit(1).to_list().pop()
+      :withdrawn(version, withdrawal)
+    }
+  }
+}
 
 // Returns the next page of what the viewer may see within the scope, after the version `after`.
 pub fn Dictionary.changes(
   self,
   viewer: Name,
   after: Version,
-  limits: PageLimits = PageLimits {},
+  limit: Limit = page_size,
   scope: Scope = :office,
 ) -> Page {
   require after <= @latest
@@ -425,54 +489,49 @@ pub fn Dictionary.changes(
     @preference_at((viewer, it.reading, it.spelling)) == it.preference
   }
 
-  // Each page moves on, until the device has caught up.
-  claim result.through <= @latest and (after < result.through or result.through == @latest)
+  // A page moves on whenever there's more, and says so until the device has caught up.
+  claim after <= result.through <= @latest or not @is_valid()
+  claim if result.more { after < result.through }
+  claim if @is_valid() { result.more != @has_no_news(viewer, scope, result.through) }
 
   // This says exactly what the page is, for the proofs that compare two of them.
-  claim @is_next_page(result, viewer, scope, after, limits)
+  claim if @is_valid() { @is_next_page(result, viewer, scope, after, limit) }
 
-  last = min(after + limits.versions, @latest)
+  followed = strands(scope)
+  var heads = followed.map(strand => @next_in(strand, viewer, after))
   var page = Page { through: after }
-  for row in @feed.all().after(after).through(last) {
-    invariant after <= page.through <= last and page.size() < limits.items
-    invariant @has_news(page, viewer, scope, after)
-    invariant every version: Version {
-      _rest.rows_left().has(version)
-        == (page.through < version <= last and @feed.row(version) is not none)
-    }
+  for _ in 0..limit {
+    some(some(first)) = heads.min_by(head => head?.version() else Int.max_value()) else return page
 
     // **Privacy.** Even skipping a colleague's hidden habit or preference would take time.
-    prove if row.value() is :changed(key) { @shown(viewer, key) is not none }
-    prove if row.value() is :preferred(key) { key.0 == viewer }
-
-    proof @gap_adds_nothing(viewer, scope, after, page.through, row.key() - 1)
-    page.through = row.key()
-    match row.value() {
-      :changed(key) => {
-        (_, typist, _) = key
-        if scope is :own and typist != viewer { continue }
-
-        entry = @habits.get(key) else panic("a habit is never removed")
-        if may_see(viewer, typist, entry.habit) {
-          page.updates.push(Update { id: entry.id, key, habit: entry.habit })
-        }
-      }
-      :withdrawn(id, typist) => if scope is :office and typist != viewer { page.withdrawn.push(id) }
-      :preferred(key) => {
-        (typist, reading, spelling) = key
-        if typist == viewer {
-          entry = @preferences.get(key) else panic("a preference is never removed")
-          page.preferences.push(WordPreference { reading, spelling, preference: entry.preference })
-        }
-      }
+    prove every head in heads {
+      if head is some(notice) { notice.is_news(viewer, scope) }
     }
 
-    if page.size() == limits.items { return page }
+    proof if @is_valid() {
+      @gap_adds_nothing(viewer, scope, after, page.through, first.version() - 1)
+    }
+
+    page.through = first.version()
+    page.add(viewer, first)
+
+    // The viewer's own shared habits are in two strands, so two heads may have this version.
+    for at, strand in followed {
+      if heads[at]?.version() == page.through { heads[at] = @next_in(strand, viewer, page.through) }
+    }
   }
 
-  proof @gap_adds_nothing(viewer, scope, after, page.through, last)
-  page.through = last
+  page.more = heads.any(head => head is not none)
   page
+}
+
+fn Page.add(edit self, viewer: Name, notice: Notice) {
+  match notice {
+    :changed(key, entry) => @updates.push(Update { id: entry.id, key, habit: entry.habit })
+    :withdrawn(_, it) => if it.typist != viewer { @withdrawn.push(it.id) }
+    :preferred((_, reading, spelling), entry) =>
+      @preferences.push(WordPreference { reading, spelling, preference: entry.preference })
+  }
 }
 
 // Adds up the uses of each of a reading's spellings, for one typist.

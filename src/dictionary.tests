@@ -101,8 +101,7 @@ fn change_to(typist: Name, spelling: WordText, action: Edit) -> Change {
   Change { key: ("あ", typist, spelling), action }
 }
 
-// A colleague can ask for a page from any version, so they could find the gap that a habit leaves
-// when its notice moves.
+// A habit leaves a gap in the feed when it changes again.
 test "where a page ends doesn't show which private word was used" {
   marks: List<Change> = [
     change_to("ann", "亜", :mark_private),
@@ -112,8 +111,8 @@ test "where a page ends doesn't show which private word was used" {
   one = dictionary_of(marks + padding + [change_to("ann", "亜", :use("pc", 1))])
   other = dictionary_of(marks + padding + [change_to("ann", "阿", :use("pc", 1))])
   after = Version(each(0..=5))
-  limits = PageLimits { items: 1, versions: Limit(each(1, 2, 9)) }
-  expect one.changes("bob", after, limits) == other.changes("bob", after, limits)
+  limit = Limit(each(1, 2, 9))
+  expect one.changes("bob", after, limit) == other.changes("bob", after, limit)
 }
 
 type Few = Int where 0 <= it <= 3
@@ -140,10 +139,10 @@ fn pages_for_bob(events: [Event], items: Limit, scope: Scope) -> List<Text> {
 
   var pages = List<Text>(), after: Version = 0
   loop {
-    page = dictionary.changes("bob", after, PageLimits { items, versions: 5 }, scope)
+    page = dictionary.changes("bob", after, items, scope)
     (habits, pins) = (page.updates.map(it => it.key.2), page.preferences.map(it => it.spelling))
     pages.push("{habits} {page.withdrawn.size} {pins} {page.through == after}")
-    if page.through == dictionary.latest { return pages }
+    if not page.more { return pages }
     after = page.through
   }
 }
@@ -167,5 +166,5 @@ test "a colleague's forget doesn't show whether a withdrawn word has been forgot
   var other = dictionary_of(withdrawn + [change_to("ann", "亜", :use("pc", 3))])
   one.apply_all("bob", [forget])
   other.apply_all("bob", [forget])
-  expect one.changes("bob", 0) == other.changes("bob", 0)
+  expect one.changes("bob", 0) == other.changes("bob", 0) and one.latest == other.latest
 }

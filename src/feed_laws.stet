@@ -3,46 +3,52 @@ part of dictionary
 
 // ## A valid feed
 
-// Whether the feed agrees with the habits and the preferences. `State.rules` requires every save to
-// keep this true.
+// Whether every change has a version of its own, and every habit an id. `State.rules` requires
+// every save to keep this true.
 pub spec fn Dictionary.is_valid(self) -> Bool {
-  @lists_every_habit()
-    and @lists_every_preference()
-    and @has_no_stray_notice()
+  @dates_every_habit()
+    and @dates_every_preference()
+    and @withdraws_only_private_habits()
     and @has_distinct_ids()
 }
 
-// Every habit has a notice in the feed, at the version of its last change.
-spec fn Dictionary.lists_every_habit(self) -> Bool {
-  every key: HabitKey {
+spec fn Dictionary.dates_every_habit(self) -> Bool {
+  (every key: HabitKey {
     if @habits.row(key) is some(entry) {
-      0 < entry.id <= entry.version <= @latest
-        and @feed.row(entry.version) is some(:changed(listed))
-        and listed == key
+      0 < entry.id <= entry.version <= @latest and @withdrawals.row(entry.version) is none
     }
-  }
+  })
+    and every a: HabitKey, b: HabitKey {
+      if @habits.row(a) is some(one) and @habits.row(b) is some(other) {
+        a == b or one.version != other.version
+      }
+    }
 }
 
-spec fn Dictionary.lists_every_preference(self) -> Bool {
-  every key: PreferenceKey {
+spec fn Dictionary.dates_every_preference(self) -> Bool {
+  (every key: PreferenceKey {
     if @preferences.row(key) is some(entry) {
-      0 < entry.version <= @latest
-        and @feed.row(entry.version) is some(:preferred(listed))
-        and listed == key
+      0 < entry.version <= @latest and @withdrawals.row(entry.version) is none
     }
-  }
+  })
+    and (every a: PreferenceKey, b: PreferenceKey {
+      if @preferences.row(a) is some(one) and @preferences.row(b) is some(other) {
+        a == b or one.version != other.version
+      }
+    })
+    and every a: PreferenceKey, b: HabitKey {
+      if @preferences.row(a) is some(one) and @habits.row(b) is some(other) {
+        one.version != other.version
+      }
+    }
 }
 
-// The feed has no other notices, apart from withdrawals of habits that are private.
-spec fn Dictionary.has_no_stray_notice(self) -> Bool {
+spec fn Dictionary.withdraws_only_private_habits(self) -> Bool {
   every version: Version {
-    match @feed.row(version) {
-      none => true
-      some(:changed(key)) => @habits.row(key) is some(entry) and entry.version == version
-      some(:preferred(key)) => @preferences.row(key) is some(entry) and entry.version == version
-      some(:withdrawn(id, typist)) => id < version <= @latest and every key: HabitKey {
-        if @habits.row(key) is some(entry) and entry.id == id {
-          entry.habit.is_private and key.1 == typist
+    if @withdrawals.row(version) is some(it) {
+      it.id < version <= @latest and every key: HabitKey {
+        if @habits.row(key) is some(entry) and entry.id == it.id {
+          entry.habit.is_private and key.1 == it.typist
         }
       }
     }
@@ -76,9 +82,7 @@ spec fn Dictionary.announces_preferences_since(self, before: Dictionary) -> Bool
 
 spec fn Dictionary.keeps_withdrawals_of(self, before: Dictionary) -> Bool {
   every version: Version {
-    if before.feed.row(version) is some(:withdrawn(id, typist)) {
-      @feed.row(version) == some(:withdrawn(id, typist))
-    }
+    if before.withdrawals.row(version) is some(it) { @withdrawals.row(version) == it }
   }
 }
 
@@ -100,17 +104,16 @@ spec fn Dictionary.announces_change_since(self, before: Dictionary, key: HabitKe
 // Whether the habit's withdrawal comes later in the feed than `after`.
 spec fn Dictionary.withdraws(self, id: HabitId, typist: Name, after: Version) -> Bool {
   any version: Version {
-    after < version and @feed.row(version) == some(:withdrawn(id, typist))
+    after < version and @withdrawals.row(version) == Withdrawal { id, typist }
   }
 }
 
 // Whether each withdrawal that's new since `before` is of a habit that was shared then.
 spec fn Dictionary.withdraws_only_what_was_shared(self, before: Dictionary) -> Bool {
   every version: Version {
-    if @feed.row(version) is some(:withdrawn(id, typist))
-        and before.feed.row(version) != some(:withdrawn(id, typist)) {
+    if @withdrawals.row(version) is some(it) and before.withdrawals.row(version) != it {
       any key: HabitKey {
-        before.habits.row(key) is some(was) and was.id == id and was.habit.is_shared()
+        before.habits.row(key) is some(was) and was.id == it.id and was.habit.is_shared()
       }
     }
   }
@@ -118,10 +121,64 @@ spec fn Dictionary.withdraws_only_what_was_shared(self, before: Dictionary) -> B
 
 // ## Pages
 
+spec fn Dictionary.has_notice(self, notice: Notice) -> Bool {
+  match notice {
+    :changed(key, entry) => identical(@habits.row(key), some(entry))
+    :withdrawn(version, withdrawal) => @withdrawals.row(version) == withdrawal
+    :preferred(key, entry) => @preferences.row(key) == entry
+  }
+}
+
+// What the feed has at `version`. A valid one has one notice there at most.
+spec fn Dictionary.notice_at(self, version: Version) -> Notice? {
+  opaque
+
+  claim if result is some(notice) { @has_notice(notice) and notice.version() == version }
+  claim every notice: Notice {
+    if @has_notice(notice) and notice.version() == version { result is not none }
+  }
+
+  if @withdrawals.row(version) is some(withdrawal) { return :withdrawn(version, withdrawal) }
+  if @habits.entries().first_where(it => it.1.version == version) is some((key, entry)) {
+    return :changed(key, entry)
+  }
+
+  (key, entry) = @preferences.entries().first_where(it => it.1.version == version) else return none
+  :preferred(key, entry)
+}
+
+spec fn Strand.has(self, viewer: Name, notice: Notice) -> Bool {
+  match self {
+    :own_habits => notice is :changed(key, _) and key.1 == viewer
+    :own_preferences => notice is :preferred(key, _) and key.0 == viewer
+    :shared_habits => notice is :changed(_, entry) and entry.habit.is_shared()
+    :withdrawals => notice is :withdrawn(_, _)
+  }
+}
+
+// Whether the viewer may see the notice, and has asked for it.
+spec fn Notice.is_news(self, viewer: Name, scope: Scope) -> Bool {
+  match self {
+    :changed(key, entry) => key.1 == viewer or (scope is :office and entry.habit.is_shared())
+    :withdrawn(_, _) => scope is :office
+    :preferred(key, _) => key.0 == viewer
+  }
+}
+
+spec fn Dictionary.has_news_at(self, viewer: Name, scope: Scope, version: Version) -> Bool {
+  @notice_at(version) is some(notice) and notice.is_news(viewer, scope)
+}
+
+// Whether the viewer has nothing to pull after the version `after`.
+pub spec fn Dictionary.has_no_news(self, viewer: Name, scope: Scope, after: Version) -> Bool {
+  every version: Version {
+    if after < version { not @has_news_at(viewer, scope, version) }
+  }
+}
+
 // The habit whose notice is at `version`, if the viewer may see it and has asked for it.
 spec fn Dictionary.update_at(self, viewer: Name, scope: Scope, version: Version) -> Update? {
-  if @feed.row(version) is some(:changed(key))
-      and @habits.row(key) is some(entry)
+  if @notice_at(version) is some(:changed(key, entry))
       and (key.1 == viewer or (scope is :office and entry.habit.is_shared())) {
     Update { id: entry.id, key, habit: entry.habit }
   } else {
@@ -131,14 +188,12 @@ spec fn Dictionary.update_at(self, viewer: Name, scope: Scope, version: Version)
 
 // The habit that a colleague of the viewer withdrew at `version`.
 spec fn Dictionary.withdrawal_at(self, viewer: Name, version: Version) -> HabitId? {
-  if @feed.row(version) is some(:withdrawn(id, typist)) and typist != viewer { id } else { none }
+  if @withdrawals.row(version) is some(it) and it.typist != viewer { it.id } else { none }
 }
 
 // The preference whose notice is at `version`, if it's the viewer's own.
 spec fn Dictionary.preferred_at(self, viewer: Name, version: Version) -> WordPreference? {
-  if @feed.row(version) is some(:preferred(key))
-      and key.0 == viewer
-      and @preferences.row(key) is some(entry) {
+  if @notice_at(version) is some(:preferred(key, entry)) and key.0 == viewer {
     WordPreference { reading: key.1, spelling: key.2, preference: entry.preference }
   } else {
     none
@@ -231,26 +286,29 @@ spec fn Dictionary.news_count(
   after: Version,
   through: Version,
 ) -> Int {
-  @updates_in(viewer, scope, after, through).size
-    + @withdrawals_in(viewer, scope, after, through).size
-    + @preferences_in(viewer, after, through).size
+  decreases through
+
+  if through <= after { return 0 }
+  @news_count(viewer, scope, after, through - 1)
+    + if @has_news_at(viewer, scope, through) { 1 } else { 0 }
 }
 
-// Whether the page also ends at the first version where it reaches a limit, or the feed's end.
+// Whether the page also ends at a notice that's news to the viewer, and is full if there's another.
+// So neither its end nor `more` has anything to do with a hidden change.
 spec fn Dictionary.is_next_page(
   self,
   page: Page,
   viewer: Name,
   scope: Scope,
   after: Version,
-  limits: PageLimits,
+  limit: Limit,
 ) -> Bool {
-  last = min(after + limits.versions, @latest)
+  count = @news_count(viewer, scope, after, page.through)
   @has_news(page, viewer, scope, after)
-    and after <= page.through <= last
-    and (page.through == last or @news_count(viewer, scope, after, page.through) == limits.items)
     and (page.through == after
-      or @news_count(viewer, scope, after, page.through - 1) < limits.items)
+      or (after < page.through and @has_news_at(viewer, scope, page.through)))
+    and page.more != @has_no_news(viewer, scope, page.through)
+    and if page.more { count == limit } else { count <= limit }
 }
 
 proof fn Dictionary.gap_adds_nothing(
@@ -261,15 +319,16 @@ proof fn Dictionary.gap_adds_nothing(
   start: Version,
   end: Version,
 ) {
-  require after <= start <= end
+  require @is_valid() and after <= start <= end
   require every version: Version {
-    if start < version <= end { @feed.row(version) is none }
+    if start < version <= end { not @has_news_at(viewer, scope, version) }
   }
 
   decreases end
   claim identical(@updates_in(viewer, scope, after, end), @updates_in(viewer, scope, after, start))
   claim @withdrawals_in(viewer, scope, after, end) == @withdrawals_in(viewer, scope, after, start)
   claim @preferences_in(viewer, after, end) == @preferences_in(viewer, after, start)
+  claim @news_count(viewer, scope, after, end) == @news_count(viewer, scope, after, start)
 
   if start < end { @gap_adds_nothing(viewer, scope, after, start, end - 1) }
 }

@@ -1,7 +1,7 @@
 // Plays a small office against the dictionary, and compares it with the model.
 import random
 import ./dictionary {
-  Change, Dictionary, HabitId, HabitKey, PageLimits, Progress, Scope, Update, WordPreference,
+  Change, Dictionary, HabitId, HabitKey, Progress, Scope, Update, WordPreference,
 }
 import ./habit
 import ./model { Facts, Machine, Use, Word, count_of, readings }
@@ -87,7 +87,7 @@ fn Office.take_step(edit self, step: Step) {
     :deliver(n) => if not @pushes.is_empty() { @deliver(Int(n) % @pushes.size) }
     :deliver_latest => if not @pushes.is_empty() { @deliver(@pushes.size - 1) }
     :pull(machine, scope) => @pull(machine, scope)
-    :pull_page(machine, scope) => @pull_page(machine, scope)
+    :pull_page(machine, scope) => { _ = @pull_page(machine, scope) }
     :lose_data => {
       @peer = Dictionary()
       @model = Facts {}
@@ -108,10 +108,10 @@ fn Office.deliver(edit self, index: Int) {
   @model.add(push.sender, push.facts)
 }
 
-fn Office.pull_page(edit self, machine: Machine, scope: Scope) {
+// Returns whether there's more.
+fn Office.pull_page(edit self, machine: Machine, scope: Scope) -> Bool {
   edit computer = @computers[Int(machine)]
-  limits = PageLimits { items: 2, versions: 3 }
-  page = @peer.changes(machine.typist, computer.cursor.start(scope), limits, scope)
+  page = @peer.changes(machine.typist, computer.cursor.start(scope), 2, scope)
   if scope is :own {
     expect page.updates.all(update => update.key.1 == machine.typist) and page.withdrawn.is_empty()
   }
@@ -123,12 +123,13 @@ fn Office.pull_page(edit self, machine: Machine, scope: Scope) {
   }
 
   computer.cursor = computer.cursor.advanced(scope, page.through)
+  page.more
 }
 
 // Catches up in small pages, and checks that the machine then has all that it asked for and may
 // see, and no more.
 fn Office.pull(edit self, machine: Machine, scope: Scope = :office) {
-  while @computers[Int(machine)].cursor.start(scope) < @peer.latest { @pull_page(machine, scope) }
+  while @pull_page(machine, scope) {}
 
   mine = scope is :own
   edit computer = @computers[Int(machine)]

@@ -34,13 +34,13 @@ pub fn pages_ignore_private_words(
   viewer: Name,
   scope: Scope,
   after: Version,
-  limits: PageLimits,
+  limit: Limit,
 ) -> ProofOnly<Bool> {
   proved require one.is_valid() and other.is_valid() and look_alike(one, other, viewer)
   claim result
 
-  first = one.changes(viewer, after, limits, scope)
-  second = other.changes(viewer, after, limits, scope)
+  first = one.changes(viewer, after, limit, scope)
+  second = other.changes(viewer, after, limit, scope)
   proof {
     news_agrees(one, other, viewer, scope, after, first.through)
     news_agrees(one, other, viewer, scope, after, second.through)

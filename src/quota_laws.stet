@@ -133,9 +133,7 @@ proof fn same_own_words_go_over_alike(
 }
 
 // ## Preferences
-
-// These terms take just this table, since no habit has any bearing on its quota.
-type Preferences = store.Table<PreferenceKey, PreferenceEntry>
+// These terms take just the one table, since no habit has any bearing on its quota.
 
 // The sender's words that would get their first preference.
 spec fn newly_preferred(

@@ -112,26 +112,26 @@ pub proof fn page_keeps_device_in_step(
   after: Replica,
   viewer: Name,
   dictionary: Dictionary,
-  limits: PageLimits,
+  limit: Limit,
   scope: Scope,
 ) {
   require dictionary.is_valid() and before.is_in_step(dictionary, viewer)
-  claim if dictionary.changes(viewer, before.cursor.start(scope), limits, scope) returns page
+  claim if dictionary.changes(viewer, before.cursor.start(scope), limit, scope) returns page
       and after.has_taken(page, scope, before) {
     after.is_in_step(dictionary, viewer)
   }
 }
 
-// Once a page for the office has reached the end, the device has every habit that it may see, as
-// it's stored. It has no others, so it has dropped any that a colleague has made private. It also
-// has just its own typist's preferences.
+// Once a page for the office says that there's no more, the device has every habit that it may see,
+// as it's stored. It has no others, so it has dropped any that a colleague has made private. It
+// also has just its own typist's preferences.
 pub proof fn caught_up_device_has_just_what_it_may_see(
   replica: Replica,
   viewer: Name,
   dictionary: Dictionary,
 ) {
   require dictionary.is_valid() and replica.is_in_step(dictionary, viewer)
-  require replica.cursor.office == dictionary.latest
+  require dictionary.has_no_news(viewer, :office, replica.cursor.office)
   claim every key: HabitKey {
     if dictionary.shown(viewer, key) is some(update) {
       identical(replica.habits.get(update.id), some(update))
@@ -149,15 +149,16 @@ pub proof fn caught_up_device_has_just_what_it_may_see(
   }
 }
 
-// Once a page of either scope has reached the end, the device has every habit of its own typist's,
-// as it's stored, and just their preferences.
+// Once a page of either scope says that there's no more, the device has every habit of its own
+// typist's, as it's stored, and just their preferences.
 pub proof fn caught_up_device_has_all_its_own(
   replica: Replica,
   viewer: Name,
+  scope: Scope,
   dictionary: Dictionary,
 ) {
   require dictionary.is_valid() and replica.is_in_step(dictionary, viewer)
-  require replica.cursor.own == dictionary.latest
+  require dictionary.has_no_news(viewer, scope, replica.cursor.start(scope))
   claim every key: HabitKey {
     if key.1 == viewer and dictionary.habits.row(key) is some(entry) {
       identical(

@@ -4,8 +4,7 @@ import server/rules
 import server/saved_state
 import ./cursors { Runs }
 import ./dictionary {
-  Change, Dictionary, HabitKey, OverQuota, PageLimits, Progress, Quota, Scope, Update,
-  WordPreference,
+  Change, Dictionary, HabitKey, OverQuota, Progress, Quota, Scope, Update, WordPreference,
 }
 import ./names { Device }
 import ./preference { Preference }
@@ -83,7 +82,7 @@ fn carry_out(signer: Signer, caller: Device, request: Request) -> Reply {
   // The limits are the same for everyone, so they can't tell of anything.
   claim before Dictionary.apply_all(quota: quota) { quota == Quota {} }
   claim before Dictionary.prefer_all(quota: quota) { quota == Quota {} }
-  claim before Dictionary.changes(limits: limits) { limits == PageLimits {} }
+  claim before Dictionary.changes(limit: limit) { limit == dictionary.page_size }
 
   // A pull is answered with the page after its own cursor, in the scope that it asked for.
   claim if succeeds and request is :pull(pull) {
@@ -271,12 +270,11 @@ fn page_after(signer: Signer, caller: Device, cursor: Text?, scope: Scope) -> pr
     }
   }
 
-  // The reply has all of that page, and says that there's more unless the page reached the end.
+  // The reply has all of that page, and says whether there's more.
   claim if succeeds { Dictionary.changes returned _ }
   claim if succeeds {
-    every Dictionary.changes(dictionary) returned page {
-      result.more == (page.through != dictionary.latest)
-        and any runs: Runs { conveys(result, runs, page) }
+    every Dictionary.changes returned page {
+      result.more == page.more and any runs: Runs { conveys(result, runs, page) }
     }
   }
 
@@ -290,8 +288,8 @@ fn page_after(signer: Signer, caller: Device, cursor: Text?, scope: Scope) -> pr
 
   // Its cursor is made for where the page ends, and for the whole feed that it was read from.
   claim before Runs.cursor_at(progress: reached, latest: feed_end) {
-    any Dictionary.changes(dictionary) returned page {
-      feed_end == dictionary.latest
+    any Dictionary.changes(saved) returned page {
+      feed_end == saved.latest
         and if cursor is some(text) {
           any Runs.progress_at(cursor: asked) returned some(progress) {
             asked == text and reached == progress.advanced(scope, page.through)
@@ -324,7 +322,7 @@ fn page_after(signer: Signer, caller: Device, cursor: Text?, scope: Scope) -> pr
       turn: it.preference.turn,
     }),
     cursor: state.runs.cursor_at(progress.advanced(scope, page.through), latest),
-    more: page.through < latest,
+    more: page.more,
   }
 }
 

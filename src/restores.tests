@@ -1,9 +1,7 @@
 // A device pulls small pages while the dictionary changes, and then the peer is restored from a
 // backup of each moment in turn.
 import ./cursors { Runs }
-import ./dictionary {
-  Change, Dictionary, HabitId, PageLimits, Progress, Scope, Update, WordPreference,
-}
+import ./dictionary { Change, Dictionary, HabitId, Progress, Scope, Update, WordPreference }
 import ./habit
 import ./model { Word }
 import ./names { WordText }
@@ -45,7 +43,7 @@ fn Computer.pull_page(edit self, peer: Peer, scope: Scope) -> Pulled {
     some(cursor) => peer.runs.progress_at(cursor, latest) else return :bad_cursor
   }
 
-  page = peer.dictionary.changes("bob", progress.start(scope), PageLimits { items: 1 }, scope)
+  page = peer.dictionary.changes("bob", progress.start(scope), 1, scope)
   for update in page.updates { @replica.habits[update.id] = update }
   for id in page.withdrawn { @replica.habits.swap_remove(id) }
   for it in page.preferences {
@@ -53,7 +51,7 @@ fn Computer.pull_page(edit self, peer: Peer, scope: Scope) -> Pulled {
   }
 
   @cursor = peer.runs.cursor_at(progress.advanced(scope, page.through), latest)
-  if page.through < latest { :more } else { :caught_up }
+  if page.more { :more } else { :caught_up }
 }
 
 // Returns what the device has once it has caught up, or none if its cursor is refused.

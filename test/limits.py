@@ -46,10 +46,8 @@ def a_pull_gets_past_a_full_quota_of_private_words():
         bob = Device("bob/pc")
         assert bob.push([use("あ", "亜", 1)]) == "saved"
 
-        first = bob.ask(type="pull")
-        assert first["habits"] == [] and first["more"]
-        habits, _ = bob.pull_all(first["cursor"])
-        assert [habit["spelling"] for habit in habits] == ["亜"]
+        page = bob.ask(type="pull")
+        assert [habit["spelling"] for habit in page["habits"]] == ["亜"] and not page["more"]
 
 
 def an_office_crowds_one_reading():

@@ -7,7 +7,7 @@ import subprocess
 import sys
 
 sys.path.insert(0, os.path.join(os.path.dirname(__file__), "support"))
-from peer import Device, Peer, prefer, use
+from peer import Device, Peer, prefer, private, use
 
 DEVICES = ["ann/pc", "bob/pc"]
 
@@ -140,8 +140,36 @@ def data_from_before_preferences_opens():
         assert [habit["id"] for habit in laptop.pull_all(mine=True)[0]] == ids[3:]
 
 
+def data_with_numbered_ids_opens():
+    """The program that saved support/numbered_ids gave Bob this cursor, and the ids 1, 4 and 5.
+
+    Ann had used 野菜, a private 病, 山梨 and 転職, and had pinned 野菜. After Bob's pull, she marked 転職.
+    """
+    cursor = "6@0664776ee243c02e647489ba67d8e99f"
+    support = os.path.join(os.path.dirname(__file__), "support")
+    pulls = []
+    for copy in ["one", "other"]:
+        shutil.copytree(os.path.join(support, "numbered_ids"), copy)
+        with Peer(DEVICES, DATA=copy):
+            assert Device("bob/pc").ask(type="pull", after=cursor)["code"] == "bad_cursor"
+            ann, bob = Device("ann/pc"), Device("bob/pc")
+            habits, withdrawn, preferences = news(ann, None)
+            own = [(habit["spelling"], habit["private"]) for habit in habits]
+            assert own == [("野菜", False), ("病", True), ("山梨", False), ("転職", True)]
+            assert withdrawn == [] and [it["spelling"] for it in preferences] == ["野菜"]
+
+            shared, later = bob.pull_all()
+            assert shared == [habits[0], habits[2]]
+            assert ann.push([private("やまなし", "山梨")]) == "saved"
+            assert news(bob, later) == ([], [shared[1]["id"]], [])
+            pulls.append({habit["id"] for habit in shared})
+
+    assert not pulls[0] & pulls[1], "the ids could show the old gaps"
+
+
 bad_settings_are_refused()
 tls_is_required_once_it_is_on()
 a_restore_is_noticed()
 data_in_the_first_layout_opens()
 data_from_before_preferences_opens()
+data_with_numbered_ids_opens()

@@ -1,0 +1,2 @@
+
+248049324 3119 7 2 2280

@@ -1,0 +1,2 @@
+—/4îCÿU¡Œ&ù/Z2¿ÞÂXyŸŒÎ
+ó'jH„ÌÕTTŒÂ;
