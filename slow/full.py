@@ -1,0 +1,25 @@
+#!/usr/bin/env python3
+"""Fills the built program and starts it again, with several memory limits and kinds of word.
+
+Run it in an empty folder, with PROGRAM set to the built program and PORT to a free port.
+"""
+import os
+import sys
+import zlib
+
+sys.path.insert(0, os.path.join(os.path.dirname(__file__), "..", "test", "support"))
+from filling import a_full_peer_starts_again, short_word
+
+
+def scattered_word(push, n):
+    return f"よみ{zlib.crc32(f'{push}-{n}'.encode())}-{push}", "字"
+
+
+def longest_word(push, n):
+    return f"{push:06}{n:03}" + "あ" * 82, "亜" * 85
+
+
+for memory in ["64M", "100M", "128M", "256M"]:
+    for word in [short_word, scattered_word, longest_word]:
+        for spare_room_too in [False, True]:
+            a_full_peer_starts_again(memory, word, spare_room_too)

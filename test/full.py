@@ -1,0 +1,9 @@
+#!/usr/bin/env python3
+"""Runs the built program with its memory full. slow/full.py has larger limits, and other words."""
+import os
+import sys
+
+sys.path.insert(0, os.path.join(os.path.dirname(__file__), "support"))
+from filling import a_full_peer_starts_again
+
+a_full_peer_starts_again("64M")

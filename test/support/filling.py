@@ -1,0 +1,59 @@
+"""Fills the built program's memory, and checks what it does then."""
+import itertools
+
+from peer import Device, Peer, private, use
+
+NAMES = [f"t{n}/pc" for n in range(20)]
+
+
+def short_word(push, n):
+    return f"よみ{push}-{n}", "字"
+
+
+def fill(word=short_word):
+    """Typists take turns to push 100 new words, until that's refused. Returns the saved words."""
+    devices, saved = [Device(name) for name in NAMES], set()
+    for push in itertools.count():
+        words = [word(push, n) for n in range(100)]
+        outcome = devices[push % 20].push([use(*it, 1) for it in words])
+        if outcome != "saved":
+            assert outcome == "unavailable"
+            return saved
+        saved.update(words)
+
+
+def use_up_spare_room():
+    """Returns how many single marks of new words were saved."""
+    device = Device("t0/pc")
+    for count in itertools.count():
+        outcome = device.push([private(f"よび{count}", "秘")])
+        if outcome != "saved":
+            assert outcome == "unavailable"
+            return count
+
+
+def a_full_peer_starts_again(memory, word=short_word, spare_room_too=False):
+    data = f"{memory}-{word.__name__}-{spare_room_too}"
+    peer = Peer(NAMES, DATA=data, STET_MEMORY=memory)
+    with peer:
+        saved = fill(word)
+        marks = use_up_spare_room() if spare_room_too else 0
+        peer.process.terminate()
+        assert peer.process.wait(30) == 0
+    print(f"{data}: {len(saved)} words, and {marks} marks", flush=True)
+
+    reading, spelling = word(0, 0)
+    with peer:
+        habits, cursor = Device("t1/pc").pull_all()
+        assert sorted((it["reading"], it["spelling"]) for it in habits) == sorted(saved)
+        assert Device("t0/pc").ask(type="rank", reading=reading)["candidates"] == [
+            dict(spelling=spelling, score=1000, personal=1, office=0, pinned=False)
+        ]
+        assert Device("t0/pc").push([private(reading, spelling)]) == "saved"
+        withdrawn, cursor = Device("t1/pc").pull_all(cursor, field="withdrawn")
+        assert withdrawn == [it["id"] for it in habits if it["reading"] == reading]
+
+    for n in range(1, 3):
+        with peer:
+            assert Device("t1/pc").pull_all(cursor)[0] == []
+            assert Device("t0/pc").push([private(*word(0, n))]) == "saved"
