@@ -2,6 +2,7 @@
 // receipts, marks and preferences, and every reply is compared with the model.
 import json
 import random
+import runtime
 import server/scenarios
 import ./model { Facts, Machine, Use, Word, count_of, readings }
 import ./names { Name, WordText }
@@ -18,6 +19,7 @@ pub type Step =
   | catch_up(Machine)
   | catch_up_own(Machine)
   | power_loss
+  | restart_when_full(Machine)  // It still has to get its rankings.
   | back_up
   | back_up_while_running
   | restore
@@ -271,6 +273,13 @@ fn Office.take_step(edit self, step: Step) {
     :power_loss => {
       scenarios.power_loss()
       scenarios.start([])
+    }
+    :restart_when_full(machine) => {
+      runtime.simulate_memory_shortage(true)
+      scenarios.kill()
+      scenarios.start([])
+      @expect_rankings_match(machine.typist)
+      runtime.simulate_memory_shortage(false)
     }
     :back_up => @backup = (scene.back_up(), @model)
     :back_up_while_running => @backup = (scene.copy_data(), @model)
