@@ -15,6 +15,7 @@
 12. Asking for only my own still gets me every count, mark and preference of mine, from all my devices.
 13. What a colleague's pull is sent never shows whose push had a hidden change, or where in it, beyond how many came between their pulls.
 14. A pull spends no time on my colleagues' private words or preferences.
+15. A peer that was running starts again on its data, with the same settings.
 
 ## Other rules
 - A forget may cancel colleagues' uses, for the whole office.
@@ -38,6 +39,6 @@
 - No turn comes after a billion, so a block at that turn is for good.
 - After a restore, a colleague's forget can bring back a lost word even if that takes its typist past a quota.
 - When the peer is short of room, pushes with uses are refused first, and small ones that only forget or mark saved words, or change preferences, still go through. Marks and preferences for new words do too, until they've used up the spare room.
-- The peer needn't start on a disk that it can't write to, since it has to record each run.
+- The peer needn't start on a disk that it can't write to.
 - After RECEIPT_KEY is changed, a device has to pull from the start to get receipts that work.
 - A connection is closed after five idle minutes, or if one request takes over a minute to arrive.

@@ -29,15 +29,21 @@ pub Runs is store.Tables { removed = ["current", "last_versions"] }
 
 pub fn Runs.new() -> Runs { Runs {} }
 
-// `secret` has to be new, even to runs that a restore has erased. `latest` is the feed's last
-// version.
-pub fn Runs.begin(edit self, secret: Secret, latest: Version) {
-  @secrets.put(if @secrets.has(0) { latest + 1 } else { 0 }, secret)
+pub fn Runs.is_empty(self) -> Bool { not @secrets.has(0) }
+
+// Makes `run` the secret for the versions after `latest`, unless it already is. It has to be new to
+// each run, even to those that a restore has erased.
+pub fn Runs.record(edit self, run: Secret, latest: Version) {
+  if @is_empty() {
+    @secrets.put(0, run)
+  } else if @secret_for(latest + 1) != run {
+    @secrets.put(latest + 1, run)
+  }
 }
 
 fn Runs.secret_for(self, version: Version) -> Secret {
   @secrets.all().through(version).reversed().first()?.value()
-    else panic("main begins a run before it listens")
+    else panic("main records the first run before it listens")
 }
 
 // The first byte of what's hashed keeps the three uses of a secret apart.

@@ -2,7 +2,7 @@ fn both_at(version: Version) -> Progress { Progress { office: version, own: vers
 
 fn first_run() -> Runs {
   var runs = Runs()
-  runs.begin(new_secret(), 0)
+  runs.record(new_secret(), 0)
   runs
 }
 
@@ -11,7 +11,7 @@ test "a cursor and an id stay good through later runs" {
   (cursor, id) = (runs.cursor_at(both_at(7), 7), runs.public_id(7))
   expect runs.progress_at(cursor, 7) == both_at(7)
 
-  runs.begin(new_secret(), 7)
+  runs.record(new_secret(), 7)
   expect runs.progress_at(cursor, 9) == both_at(7) and runs.public_id(7) == id
 }
 
@@ -21,10 +21,10 @@ test "after a restore, a cursor is good only if it's no later than the backup" {
   at_backup = runs.cursor_at(both_at(5), 5)
   after_backup =
     runs.cursor_at(each(both_at(5), both_at(6), Progress { own: 5 }, Progress { own: 6 }), 6)
-  runs.begin(new_secret(), 6)
+  runs.record(new_secret(), 6)
   next_day = runs.cursor_at(both_at(6), 6)
 
-  restored.begin(new_secret(), 5)
+  restored.record(new_secret(), 5)
   expect restored.progress_at(at_backup, 100) == both_at(5)
   expect restored.progress_at(after_backup, 100) is none
   expect restored.progress_at(next_day, 100) is none
@@ -33,7 +33,7 @@ test "after a restore, a cursor is good only if it's no later than the backup" {
 test "no id comes twice, even if a restore gives its version to another habit" {
   runs = first_run()
   var restored = copy runs, ids = Set<PublicId>()
-  restored.begin(new_secret(), 5)
+  restored.record(new_secret(), 5)
   for version in 1..=300 { expect ids.add(runs.public_id(version)) }
   for version in 1..=300 { expect ids.add(restored.public_id(version)) == (version > 5) }
 }

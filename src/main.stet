@@ -42,11 +42,12 @@ fn read_identity(options: Options) -> tls.Identity? {
   }
 }
 
-fn begin_run() {
-  secret = cursors.new_secret()
+// Every cursor needs the first run's secret. Later runs are recorded by their pushes, so a restart
+// saves nothing, and works however full the peer is.
+fn record_first_run(run: cursors.Secret) {
   database.change(rules.no_caller(), (state, tx) => {
-    tx.allow_when_full()  // A peer that's out of room can still answer pulls.
-    state.runs.begin(secret, state.dictionary.latest)
+    tx.allow_when_full()  // The data may be from an earlier version.
+    state.runs.record(run, state.dictionary.latest)
   })
 }
 
@@ -73,10 +74,11 @@ fn main() {
     tokens: read_tokens(),
     signer: Signer.from_env(),
     identity: read_identity(options),
+    run: cursors.new_secret(),
   }
 
   with saved_state.Store = database.open() {
-    begin_run()
+    if database.state().runs.is_empty() { record_first_run(secrets.run) }
     database.upkeep().run(() => serve(options.listen, secrets))
   }
 }

@@ -1,5 +1,6 @@
 // These tests run the real main on a simulated network, disk and clock.
 import json
+import runtime
 import tasks
 import server/scenarios { checkpoint, power_loss, send_sigterm, start, stored_rows, write_bytes }
 import ./devices as drawn
@@ -1167,6 +1168,26 @@ test "with a full disk, a push is refused and reads go on" {
     expect push("ann/pc", [mark_private("寛治")]) == saved
     expect ranked("ann/pc") == "寛治=1+0"
     expect ranked("bob/pc") == ""
+  })
+}
+
+test "a peer starts with its memory full, and a later restore is still noticed" {
+  with_server(() => {
+    expect push("ann/pc", [use("漢字", 1)]) == saved
+    before = pull("bob/pc")
+    backup = scene.copy_data()
+    runtime.simulate_memory_shortage(true)
+    scenarios.kill()
+    start([])
+    expect pull("bob/pc") == before
+
+    runtime.simulate_memory_shortage(false)
+    expect push("ann/pc", [use("感じ", 1)]) == saved
+    later = pull("bob/pc", before.cursor)
+    restore(backup)
+    expect push("ann/pc", [use("幹事", 1)]) == saved
+    expect pull("bob/pc", before.cursor).summary() == "幹事 ann/pc=1"
+    expect code_of(ask("bob/pc", pull_line(later.cursor))) == "bad_cursor"
   })
 }
 

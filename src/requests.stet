@@ -2,7 +2,7 @@
 import error
 import server/rules
 import server/saved_state
-import ./cursors { Runs }
+import ./cursors { Runs, Secret }
 import ./dictionary {
   Change, Dictionary, HabitKey, OverQuota, Progress, Quota, Scope, Update, WordPreference,
 }
@@ -22,7 +22,8 @@ table Reason | code: Code   | message: Str {
   no_key     | :unavailable | "receipts can't be signed or checked"
 }
 
-pub fn answer(signer: Signer, caller: Device, request: Request) -> Reply fails Refusal {
+pub fn answer(signer: Signer, run: Secret, caller: Device, request: Request) -> Reply
+    fails Refusal {
   // The outcome of the caller's own request is passed on, with nothing added.
   claim before carry_out(caller: device, request: asked) { device == caller and asked == request }
   claim if succeeds {
@@ -34,7 +35,7 @@ pub fn answer(signer: Signer, caller: Device, request: Request) -> Reply fails R
       or (carry_out failed receipts.Unavailable(_) and is_worded_as(refusal, :no_key))
   }
 
-  carry_out(signer, caller, request) catch failure {
+  carry_out(signer, run, caller, request) catch failure {
     reason: Reason = match failure {
       Reason(given) => given
       receipts.Unavailable(_) => :no_key
@@ -48,7 +49,7 @@ spec fn is_worded_as(refusal: Refusal, reason: Reason) -> Bool {
   refusal.code == reason.code and refusal.message == reason.message
 }
 
-fn carry_out(signer: Signer, caller: Device, request: Request) -> Reply {
+fn carry_out(signer: Signer, run: Secret, caller: Device, request: Request) -> Reply {
   // What's merged is the push's changes, with none added, altered or left out.
   claim before Dictionary.apply_all(sender: sender, changes: merged) {
     request is :push(push)
@@ -129,7 +130,7 @@ fn carry_out(signer: Signer, caller: Device, request: Request) -> Reply {
   match request {
     :push(push) => {
       changes = push.changes.filter_map(change => authorize(signer, caller, change))
-      save(caller, changes, push.changes.filter_map(change => preference_in(change)))
+      save(run, caller, changes, push.changes.filter_map(change => preference_in(change)))
       :saved
     }
     :pull(pull) =>
@@ -231,13 +232,14 @@ fn preference_in(change: protocol.Change) -> WordPreference? {
 }
 
 // Saves all of the changes or none, and returns once they're on disk.
-fn save(caller: Device, changes: [Change], preferences: [WordPreference]) {
+fn save(run: Secret, caller: Device, changes: [Change], preferences: [WordPreference]) {
   database.change(rules.no_caller(), (state, tx) => {
     // Only the merge can refuse the change.
     claim fails == (Dictionary.apply_all failed or Dictionary.prefer_all failed)
 
     // A typist can still forget, hide, pin or block a word when the peer is short of room.
     if not changes.any(change => change.action is :use(_, _)) { tx.allow_when_full() }
+    state.runs.record(run, state.dictionary.latest)
     state.dictionary.apply_all(caller.typist, changes)
     state.dictionary.prefer_all(caller.typist, preferences)
   }) catch e {

@@ -23,7 +23,7 @@ data Computer { replica: Replica = Replica {}, cursor: Text? = none }
 
 type Pulled = more | caught_up | bad_cursor
 
-fn Peer.restart(edit self) { @runs.begin(cursors.new_secret(), @dictionary.latest) }
+fn Peer.restart(edit self) { @runs.record(cursors.new_secret(), @dictionary.latest) }
 
 fn Peer.push(edit self, word: Word, action: habit.Edit) {
   @dictionary.apply_all("ann", [Change { key: (word.reading, "ann", word.spelling), action }])

@@ -4,6 +4,7 @@ import tls
 import server/auth_throttle
 import server/config
 import server/listener
+import ./cursors { Secret }
 import ./names { Device }
 import ./protocol { Greeting, Refusal, Reply, Request, Welcome }
 import ./receipts { Signer }
@@ -20,8 +21,8 @@ pub const options: listener.Options = listener.Options {
   memory_per_connection: 1 << 20,
 }
 
-// What the operator has configured.
-pub data Secrets { tokens: config.Tokens, signer: Signer, identity: tls.Identity? }
+// What the operator has configured, and the secret that's drawn for this run of the program.
+pub data Secrets { tokens: config.Tokens, signer: Signer, identity: tls.Identity?, run: Secret }
 
 // Any refusal ends the connection, since the requests behind it may rely on the one that failed.
 pub fn handle_connection(edit connection: listener.Connection, secrets: Secrets) {
@@ -44,7 +45,7 @@ fn converse(edit connection: listener.Connection, secrets: Secrets) {
   connection.send(Reply.welcome(Welcome { typist: caller.typist, device: caller.name }).line())
   loop {
     request = protocol.decode<Request>(next_line(edit connection, max_request_size))
-    connection.send(requests.answer(secrets.signer, caller, request).line())
+    connection.send(requests.answer(secrets.signer, secrets.run, caller, request).line())
   }
 }
 
