@@ -4,6 +4,7 @@ import os
 import sys
 
 sys.path.insert(0, os.path.join(os.path.dirname(__file__), "support"))
-from filling import a_full_peer_starts_again
+from filling import a_full_peer_saves_single_marks, a_full_peer_starts_again
 
+a_full_peer_saves_single_marks("100M")
 a_full_peer_starts_again("64M")

@@ -57,3 +57,25 @@ def a_full_peer_starts_again(memory, word=short_word, spare_room_too=False):
         with peer:
             assert Device("t1/pc").pull_all(cursor)[0] == []
             assert Device("t0/pc").push([private(*word(0, n))]) == "saved"
+
+
+def mark_alone(reading, spelling):
+    return Device("t0/pc").push([private(reading, spelling)])
+
+
+def a_full_peer_saves_single_marks(memory):
+    with Peer(NAMES, DATA=f"{memory}-marks", STET_MEMORY=memory):
+        fill()
+        words = [(f"ひみつ{n}", "秘") for n in range(8)]
+        if Device("t0/pc").push([private(*it) for it in words]) != "saved":
+            assert all(mark_alone(*it) == "saved" for it in words)
+        for word in [("あ" * 70, "い" * 70), ("あ" * 85, "い" * 85)]:
+            assert mark_alone(*word) == "saved"
+            words.append(word)
+
+        own, _ = Device("t0/pc").pull_all(mine=True)
+        assert [(it["reading"], it["spelling"]) for it in own if it["private"]] == words
+        assert all(it["spelling"] == "字" for it in Device("t1/pc").pull_all()[0])
+
+        # A use that adds no word and no tally takes no room.
+        assert Device("t0/pc").push([use(*short_word(0, n), 2) for n in range(100)]) == "saved"
