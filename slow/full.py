@@ -1,5 +1,5 @@
 #!/usr/bin/env python3
-"""Fills the built program and starts it again, with several memory limits and kinds of word.
+"""Runs the built program with its memory full, with several memory limits and kinds of word.
 
 Run it in an empty folder, with PROGRAM set to the built program and PORT to a free port.
 """
@@ -8,7 +8,7 @@ import sys
 import zlib
 
 sys.path.insert(0, os.path.join(os.path.dirname(__file__), "..", "test", "support"))
-from filling import a_full_peer_starts_again, short_word
+import filling
 
 
 def scattered_word(push, n):
@@ -20,6 +20,9 @@ def longest_word(push, n):
 
 
 for memory in ["64M", "100M", "128M", "256M"]:
-    for word in [short_word, scattered_word, longest_word]:
+    for word in [filling.short_word, scattered_word, longest_word]:
         for spare_room_too in [False, True]:
-            a_full_peer_starts_again(memory, word, spare_room_too)
+            filling.a_full_peer_starts_again(memory, word, spare_room_too)
+    filling.a_full_peer_saves_single_marks(memory)
+    for seed in range(3):
+        filling.marks_are_saved_until_none_is(memory, seed)

@@ -4,7 +4,8 @@ import os
 import sys
 
 sys.path.insert(0, os.path.join(os.path.dirname(__file__), "support"))
-from filling import a_full_peer_saves_single_marks, a_full_peer_starts_again
+import filling
 
-a_full_peer_saves_single_marks("100M")
-a_full_peer_starts_again("64M")
+filling.marks_are_saved_until_none_is("64M", seed=1)
+filling.a_full_peer_saves_single_marks("100M")
+filling.a_full_peer_starts_again("64M")

@@ -1,5 +1,7 @@
 """Fills the built program's memory, and checks what it does then."""
 import itertools
+import random
+from concurrent.futures import ThreadPoolExecutor
 
 from peer import Device, Peer, private, use
 
@@ -79,3 +81,33 @@ def a_full_peer_saves_single_marks(memory):
 
         # A use that adds no word and no tally takes no room.
         assert Device("t0/pc").push([use(*short_word(0, n), 2) for n in range(100)]) == "saved"
+
+
+def marks_are_saved_until_none_is(memory, seed):
+    """Devices fill the peer all at once, with drawn pushes. Then they send marks of drawn lengths."""
+    draw = random.Random(seed)
+    numbers = itertools.count()
+
+    def new_word():
+        return f"{next(numbers):06}" + "あ" * draw.randint(0, 83), "亜" * draw.randint(1, 85)
+
+    def push_until_refused(name, most):
+        device, saved = Device(name), []
+        while True:
+            words = [new_word() for _ in range(draw.randint(1, most))]
+            if device.push([use(*it, 1) for it in words]) != "saved":
+                return saved
+            saved += words
+
+    with Peer(NAMES, DATA=f"{memory}-{seed}", STET_MEMORY=memory), ThreadPoolExecutor(8) as pool:
+        saved = push_until_refused("t0/pc", 100)[:20]
+        for most in [300, 1]:
+            list(pool.map(push_until_refused, NAMES[:8], [most] * 8))
+
+        device, marks = Device("t0/pc"), 0
+        while device.push([private(*new_word())]) == "saved":
+            marks += 1
+        print(f"{memory}, seed {seed}: {marks} marks", flush=True)
+        assert marks >= 100, "uses took the spare room"
+        assert mark_alone("あ", "亜") == "unavailable", "a mark was refused while there was room"
+        assert all(mark_alone(*it) == "saved" for it in saved)
