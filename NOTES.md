@@ -38,7 +38,8 @@
 - Preferences are never removed either, so `none` frees no room in their quota. After a restore, new ones can fill it before the lost ones are pushed again, and those are then refused.
 - No turn comes after a billion, so a block at that turn is for good.
 - After a restore, a colleague's forget can bring back a lost word even if that takes its typist past a quota.
-- When the peer is short of room, pushes with uses are refused first, and small ones that only forget or mark saved words, or change preferences, still go through. Marks and preferences for new words do too, until they've used up the spare room.
+- When the disk is full, pushes with uses are refused first, and small ones that only forget, mark or prefer go through for a while.
+- A forget of a colleague's uses isn't refused for lack of spare room, even if it brings back a lost word, since that would show whether the peer has the word.
 - The peer needn't start on a disk that it can't write to.
 - After RECEIPT_KEY is changed, a device has to pull from the start to get receipts that work.
 - A connection is closed after five idle minutes, or if one request takes over a minute to arrive.

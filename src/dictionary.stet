@@ -343,6 +343,24 @@ fn Dictionary.next_version(edit self) -> Version {
   @latest
 }
 
+// Whether a push would need more room for its sender: for a word, a preference, or a device's first
+// use of a word. It reads nothing of a colleague's, so a refusal can't tell of that.
+pub fn Dictionary.grows_by(
+  self,
+  sender: Name,
+  changes: [Change],
+  preferences: [WordPreference],
+) -> Bool {
+  preferences.any(it => not @preferences.has((sender, it.reading, it.spelling)))
+    or changes.any(
+      change => change.key.1 == sender and match change.action {
+        :use(_, 0) | :forget(_, 0) => false
+        :use(device, _) => @habits.get(change.key)?.habit.tallies.get(device) is none
+        :forget(_, _) | :mark_private => not @habits.has(change.key)
+      }
+    )
+}
+
 // Whether every habit in `before` is still here, with no count lower and no mark taken off.
 pub fn Dictionary.builds_on(self, before: Dictionary) -> Bool {
   @habits.all_changes(before.habits, (_, was, now) => match (was, now) {

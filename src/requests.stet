@@ -11,6 +11,7 @@ import ./preference { Preference }
 import ./protocol { Code, Ranking, Refusal, Reply, Request }
 import ./ranking
 import ./receipts { Signer }
+import ./room
 import ./state { database }
 
 // Why a request can be refused. The wording is fixed, so that it can't name a word.
@@ -18,6 +19,7 @@ table Reason | code: Code   | message: Str {
   no_receipt | :bad_receipt | "a forget needs the receipt for its count"
   over_quota | :over_quota  | "the typist has too many words"
   bad_cursor | :bad_cursor  | "push everything again, and pull from the start"
+  no_room    | :unavailable | "the peer is short of memory"
   not_saved  | :unavailable | "the push may not have been saved"
   no_key     | :unavailable | "receipts can't be signed or checked"
 }
@@ -113,14 +115,15 @@ fn carry_out(signer: Signer, run: Secret, caller: Device, request: Request) -> R
       and any ranking.rank returned candidates { candidates == sent.candidates }
   }
 
-  // **Privacy.** Only a receipt, a cursor, the key or a save can cause a refusal, so a ranking has
-  // none.
+  // **Privacy.** Only a receipt, a cursor, the key, room or a save can cause a refusal, so a
+  // ranking has none.
   claim if request is :rank(_) { succeeds }
   claim if fails Reason(reason) {
     match reason {
       :no_receipt => authorize failed Reason.no_receipt
       :bad_cursor => Runs.progress_at returned none
       :over_quota | :not_saved => saved_state.Database.change failed
+      :no_room => room.fits returned false
       :no_key => false
     }
   }
@@ -233,11 +236,17 @@ fn preference_in(change: protocol.Change) -> WordPreference? {
 
 // Saves all of the changes or none, and returns once they're on disk.
 fn save(run: Secret, caller: Device, changes: [Change], preferences: [WordPreference]) {
+  if not room.fits(changes, preferences.size)
+      and database.state().dictionary.grows_by(caller.typist, changes, preferences) {
+    Log.line("can't save a push: memory is short")
+    fail Reason.no_room
+  }
+
   database.change(rules.no_caller(), (state, tx) => {
     // Only the merge can refuse the change.
     claim fails == (Dictionary.apply_all failed or Dictionary.prefer_all failed)
 
-    // A typist can still forget, hide, pin or block a word when the peer is short of room.
+    // A typist can still forget, hide, pin or block a word when the store itself is full.
     if not changes.any(change => change.action is :use(_, _)) { tx.allow_when_full() }
     state.runs.record(run, state.dictionary.latest)
     state.dictionary.apply_all(caller.typist, changes)
