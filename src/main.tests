@@ -16,8 +16,10 @@ with scenarios
 
 const devices: List<Text> = ["ann/pc", "ann/laptop", "bob/pc", "cho/pc"]
 
+const new_name = "ann/pc2"  // for Ann's pc, once it has been reset
+
 fn with_server(scene: fn()) {
-  tokens = devices.map(device => "{device}:{token_of(device)}").join(",")
+  tokens = (devices + [new_name]).map(device => "{device}:{token_of(device)}").join(",")
   scenarios.run(
     main,
     settings: [
@@ -369,6 +371,34 @@ test "after a restore, a device can push a forget that it only pulled" {
     expect push("ann/pc", [forget.json()]) == saved
     expect push("ann/laptop", [use("幹事", 5)]) == saved
     expect ranked("ann/pc") == "幹事=2+0"
+  })
+}
+
+// What README.md tells Ann's pc to do once it has lost its data, if the peer has been restored. It
+// then chooses 幹事 `uses` times.
+fn rejoin_and_use(uses: Int) {
+  restored = pull_own("ann/pc").habits.sum(habit => habit.tallies.sum(tally => tally.uses))
+  expect push("ann/pc", [use("幹事", restored + uses)]) == saved
+}
+
+// The peer is backed up when Ann's pc is at `backed_up` uses, and restored after Bob has forgotten
+// `seen`. Returns his forget.
+fn restore_behind_forget(backed_up: Int, seen: Int) -> List<Text> {
+  expect push("ann/pc", [use("幹事", backed_up)]) == saved
+  backup = back_up()
+  expect push("ann/pc", [use("幹事", seen)]) == saved
+  forget = pull("bob/pc").forget("幹事")
+  expect push("bob/pc", forget) == saved
+  restore(backup)
+  forget
+}
+
+test "after a restore, a reset computer's new uses survive an earlier forget" {
+  with_server(() => {
+    forget = restore_behind_forget(3, 10)
+    rejoin_and_use(4)
+    expect push("bob/pc", forget) == saved
+    expect scored("ann/laptop") == "幹事 4000 (4, 0)" and scored("bob/pc") == "幹事 10000 (0, 4)"
   })
 }
 
