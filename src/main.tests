@@ -402,6 +402,21 @@ test "after a restore, a reset computer's new uses survive an earlier forget" {
   })
 }
 
+test "a reset computer keeps just its new uses, whatever was restored and forgotten" (
+  backed_up: u8,
+  lost: u8,
+  new: u8,
+  is_forget_first: Bool,
+) {
+  with_server(() => {
+    forget = restore_behind_forget(backed_up, Int(backed_up) + lost)
+    if is_forget_first { expect push("bob/pc", forget) == saved }
+    rejoin_and_use(new)
+    if not is_forget_first { expect push("bob/pc", forget) == saved }
+    expect candidates("ann/laptop", "かんじ").sum(it => it.personal) == new
+  })
+}
+
 // ## Private words
 
 test "a private word reaches the typist's other devices, and nobody else's" {
