@@ -2,7 +2,7 @@
 
 ## What must always hold
 1. Uses that I've forgotten never come back, even when an old laptop reconnects.
-2. When someone forgets a word, the uses that their device hadn't seen survive.
+2. When someone forgets a word, the uses that their device hadn't seen survive. After a restore, that takes a new name for any computer that loses its data.
 3. The same changes leave everyone with the same habits and rankings, and all my devices with the same preferences, in any order and however often they're sent.
 4. A word that I've marked private never reaches another typist's devices.
 5. A device that has caught up has missed nothing that it may see, and a change that was confirmed isn't lost. That holds for a pull of the whole office, whatever pulls for only its own came before.

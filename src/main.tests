@@ -376,10 +376,7 @@ test "after a restore, a device can push a forget that it only pulled" {
 
 // What README.md tells Ann's pc to do once it has lost its data, if the peer has been restored. It
 // then chooses 幹事 `uses` times.
-fn rejoin_and_use(uses: Int) {
-  restored = pull_own("ann/pc").habits.sum(habit => habit.tallies.sum(tally => tally.uses))
-  expect push("ann/pc", [use("幹事", restored + uses)]) == saved
-}
+fn rejoin_and_use(uses: Int) { expect push(new_name, [use("幹事", uses)]) == saved }
 
 // The peer is backed up when Ann's pc is at `backed_up` uses, and restored after Bob has forgotten
 // `seen`. Returns his forget.
