@@ -436,29 +436,20 @@ table strands(scope: Scope) -> List<Strand> {
 
 // The strand's first notice after the version `after`.
 fn Dictionary.next_in(self, strand: Strand, viewer: Name, after: Version) -> Notice? {
-  claim if result is some(notice) {
-    @has_notice(notice) and strand.has(viewer, notice) and after < notice.version()
-  }
-
-  claim every notice: Notice {
-    if @has_notice(notice) and strand.has(viewer, notice) and after < notice.version() <= @latest {
-      result is some(first) and first.version() <= notice.version()
-    }
-  }
+  // **Privacy.** The walk's very first row is in the strand, so nothing has been skipped.
+  claim @is_head(result, strand, viewer, after)
 
   match strand {
     :own_habits => {
-      rows = @habits.all_by(it => it.own).after((viewer, after)).through((viewer, @latest))
-      (key, entry) = try rows.limit(1).to_list().pop()
+      (key, entry) = try @own_habits_after(viewer, after, 1).pop()
       :changed(key, entry)
     }
     :own_preferences => {
-      rows = @preferences.all_by(it => it.own).after((viewer, after)).through((viewer, @latest))
-      (key, entry) = try rows.limit(1).to_list().pop()
+      (key, entry) = try @own_preferences_after(viewer, after, 1).pop()
       :preferred(key, entry)
     }
     :shared_habits => {
-      (key, entry) = try @habits.all_by(it => it.shared).after(after).limit(1).to_list().pop()
+      (key, entry) = try @shared_habits_after(after, 1).pop()
       :changed(key, entry)
     }
     :withdrawals => {
@@ -466,6 +457,100 @@ fn Dictionary.next_in(self, strand: Strand, viewer: Name, after: Version) -> Not
       :withdrawn(version, withdrawal)
     }
   }
+}
+
+// These three return the first `count` rows of an index that come after a version. The prover only
+// follows such a walk if its limit is a variable.
+fn Dictionary.own_habits_after(
+  self,
+  typist: Name,
+  after: Version,
+  count: Size,
+) -> List<(HabitKey, Entry)> {
+  claim result.size <= count and every it in result {
+    it.0.1 == typist and after < it.1.version and identical(@habits.row(it.0), some(it.1))
+  }
+
+  claim every key: HabitKey {
+    if @habits.row(key) is some(entry) and key.1 == typist and after < entry.version {
+      (any it in result { it.0 == key })
+        or (result.size == count and every it in result { it.1.version <= entry.version })
+    }
+  }
+
+  @habits.all_by(it => it.own).after((typist, after)).through(typist).limit(count).to_list()
+}
+
+fn Dictionary.own_preferences_after(
+  self,
+  typist: Name,
+  after: Version,
+  count: Size,
+) -> List<(PreferenceKey, PreferenceEntry)> {
+  claim result.size <= count and every it in result {
+    it.0.0 == typist and after < it.1.version and @preferences.row(it.0) == it.1
+  }
+
+  claim every key: PreferenceKey {
+    if @preferences.row(key) is some(entry) and key.0 == typist and after < entry.version {
+      (any it in result { it.0 == key })
+        or (result.size == count and every it in result { it.1.version <= entry.version })
+    }
+  }
+
+  @preferences.all_by(it => it.own).after((typist, after)).through(typist).limit(count).to_list()
+}
+
+fn Dictionary.shared_habits_after(self, after: Version, count: Size) -> List<(HabitKey, Entry)> {
+  claim result.size <= count and every it in result {
+    it.1.habit.is_shared() and after < it.1.version and identical(@habits.row(it.0), some(it.1))
+  }
+
+  claim every key: HabitKey {
+    if @habits.row(key) is some(entry) and entry.habit.is_shared() and after < entry.version {
+      (any it in result { it.0 == key })
+        or (result.size == count and every it in result { it.1.version <= entry.version })
+    }
+  }
+
+  @habits.all_by(it => it.shared).after(after).limit(count).to_list()
+}
+
+// `heads` has the next notice of each of the scope's strands. Returns the first of those, and moves
+// the heads past it.
+fn Dictionary.take_next(
+  self,
+  edit heads: List<Notice?>,
+  viewer: Name,
+  scope: Scope,
+  after: Version,
+) -> Notice? {
+  proved require @are_heads(heads, viewer, scope, after)
+  claim if result is some(first) {
+    @has_notice(first) and first.is_news(viewer, scope) and after < first.version()
+  }
+
+  claim if result is some(first) { @are_heads(heads, viewer, scope, first.version()) }
+  claim every notice: Notice {
+    if @has_notice(notice) and notice.is_news(viewer, scope) and after < notice.version() {
+      result is some(first) and first.version() <= notice.version()
+    }
+  }
+
+  earliest = try heads.find_min_by(head => head?.version() else Int.max_value())
+  first = try copy heads[earliest]
+  through = first.version()
+
+  // The viewer's own shared habits are in two strands, so two heads may have this version.
+  for at, strand in strands(scope) {
+    invariant heads.size == strands(scope).size
+    invariant every i in 0..at { @is_head(heads[i], strands(scope)[i], viewer, through) }
+    invariant every i in at..heads.size { identical(heads[i], (old heads)[i]) }
+
+    if heads[at]?.version() == through { heads[at] = @next_in(strand, viewer, through) }
+  }
+
+  first
 }
 
 // Returns the next page of what the viewer may see within the scope, after the version `after`.
@@ -508,38 +593,47 @@ pub fn Dictionary.changes(
   }
 
   // A page moves on whenever there's more, and says so until the device has caught up.
-  claim after <= result.through <= @latest or not @is_valid()
-  claim if result.more { after < result.through }
-  claim if @is_valid() { result.more != @has_no_news(viewer, scope, result.through) }
+  claim after <= result.through and (after < result.through or not result.more)
+  claim if @is_valid() {
+    result.through <= @latest and result.more != @has_no_news(viewer, scope, result.through)
+  }
 
   // This says exactly what the page is, for the proofs that compare two of them.
   claim if @is_valid() { @is_next_page(result, viewer, scope, after, limit) }
 
-  followed = strands(scope)
-  var heads = followed.map(strand => @next_in(strand, viewer, after))
-  var page = Page { through: after }
-  for _ in 0..limit {
-    some(some(first)) = heads.min_by(head => head?.version() else Int.max_value()) else return page
-
-    // **Privacy.** Even skipping a colleague's hidden habit or preference would take time.
-    prove every head in heads {
-      if head is some(notice) { notice.is_news(viewer, scope) }
-    }
-
-    proof if @is_valid() {
-      @gap_adds_nothing(viewer, scope, after, page.through, first.version() - 1)
-    }
-
-    page.through = first.version()
-    page.add(viewer, first)
-
-    // The viewer's own shared habits are in two strands, so two heads may have this version.
-    for at, strand in followed {
-      if heads[at]?.version() == page.through { heads[at] = @next_in(strand, viewer, page.through) }
+  prove if @is_valid() {
+    every key: HabitKey {
+      if @habits.row(key) is some(entry) {
+        identical(@notice_at(entry.version), some(Notice.changed(key, entry)))
+      }
     }
   }
 
-  page.more = heads.any(head => head is not none)
+  var heads = strands(scope).map(strand => @next_in(strand, viewer, after))
+  var page = Page { through: after }
+  for done in 0..limit {
+    invariant @are_heads(heads, viewer, scope, page.through) and not page.more
+    invariant if done == 0 { page.through == after } else { after < page.through }
+    invariant @may_send(page, viewer, scope)
+    invariant if @is_valid() {
+      @has_news(page, viewer, scope, after)
+        and @news_count(viewer, scope, after, page.through) == done
+        and (done == 0 or @has_news_at(viewer, scope, page.through))
+    }
+
+    notice = @take_next(edit heads, viewer, scope, page.through) else return page
+    proof if @is_valid() {
+      @gap_adds_nothing(viewer, scope, after, page.through, notice.version() - 1)
+      @has_one_notice_at_a_version(notice)
+    }
+
+    page.through = notice.version()
+    page.add(viewer, notice)
+  }
+
+  next = @take_next(edit heads, viewer, scope, page.through)
+  proof if @is_valid() and next is some(notice) { @has_one_notice_at_a_version(notice) }
+  page.more = next is not none
   page
 }
 

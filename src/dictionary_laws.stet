@@ -177,9 +177,12 @@ spec fn Dictionary.follows(
       @habits.row(change.key),
       some(Entry { id: entry?.id else @latest, habit: merged, version: @latest }),
     )
-    and every viewer: Name, version: Version {
-      is_new = withdraws and version == before.latest + 1 and viewer != change.key.1
-      @withdrawal_at(viewer, version)
-        == if is_new { entry?.id } else { before.withdrawal_at(viewer, version) }
+    and every version: Version {
+      @withdrawals.row(version)
+        == if withdraws and version == before.latest + 1 and entry is some(earlier) {
+          some(Withdrawal { id: earlier.id, typist: change.key.1 })
+        } else {
+          before.withdrawals.row(version)
+        }
     }
 }

@@ -147,6 +147,11 @@ spec fn Dictionary.notice_at(self, version: Version) -> Notice? {
   :preferred(key, entry)
 }
 
+proof fn Dictionary.has_one_notice_at_a_version(self, notice: Notice) {
+  require @is_valid() and @has_notice(notice)
+  claim identical(@notice_at(notice.version()), some(notice))
+}
+
 spec fn Strand.has(self, viewer: Name, notice: Notice) -> Bool {
   match self {
     :own_habits => notice is :changed(key, _) and key.1 == viewer
@@ -154,6 +159,35 @@ spec fn Strand.has(self, viewer: Name, notice: Notice) -> Bool {
     :shared_habits => notice is :changed(_, entry) and entry.habit.is_shared()
     :withdrawals => notice is :withdrawn(_, _)
   }
+}
+
+// Whether `head` is the strand's first notice after the version `after`, or none if it has none.
+spec fn Dictionary.is_head(
+  self,
+  head: Notice?,
+  strand: Strand,
+  viewer: Name,
+  after: Version,
+) -> Bool {
+  (if head is some(first) {
+    @has_notice(first) and strand.has(viewer, first) and after < first.version()
+  })
+    and every notice: Notice {
+      if @has_notice(notice) and strand.has(viewer, notice) and after < notice.version() {
+        head is some(first) and first.version() <= notice.version()
+      }
+    }
+}
+
+spec fn Dictionary.are_heads(
+  self,
+  heads: [Notice?],
+  viewer: Name,
+  scope: Scope,
+  after: Version,
+) -> Bool {
+  heads.size == strands(scope).size
+    and every at in 0..heads.size { @is_head(heads[at], strands(scope)[at], viewer, after) }
 }
 
 // Whether the viewer may see the notice, and has asked for it.
@@ -269,6 +303,18 @@ spec fn Dictionary.preferences_in(
   if through <= after { return [] }
   earlier = @preferences_in(viewer, after, through - 1)
   if @preferred_at(viewer, through) is some(it) { earlier + [it] } else { earlier }
+}
+
+// Whether all that the page has is as it's stored, and is for the viewer.
+spec fn Dictionary.may_send(self, page: Page, viewer: Name, scope: Scope) -> Bool {
+  (every update in page.updates {
+    identical(update.habit, @habit_at(update.key))
+      and (update.key.1 == viewer or (scope is :office and update.habit.is_shared()))
+  })
+    and (scope is :office or page.withdrawn.is_empty())
+    and every it in page.preferences {
+      @preference_at((viewer, it.reading, it.spelling)) == it.preference
+    }
 }
 
 // Whether the page has just what the viewer may see of the scope, in the stretch that it covers, in

@@ -55,9 +55,7 @@ spec fn Dictionary.follows_preference(
 }
 
 spec fn Dictionary.withdraws_the_same_as(self, before: Dictionary) -> Bool {
-  every viewer: Name, version: Version {
-    @withdrawal_at(viewer, version) == before.withdrawal_at(viewer, version)
-  }
+  identical(@withdrawals, before.withdrawals)
 }
 
 // A blocked word isn't offered after any push, unless that push is its typist's own, and has a

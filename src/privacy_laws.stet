@@ -4,7 +4,7 @@ part of dictionary
 
 // Whether two dictionaries differ only in colleagues' preferences and hidden habits, which are
 // those that are private or not vouched for: which words those are, whose, how many, and their
-// counts and versions. The viewer may know how long the feed is, and which shared habits have been
+// counts and versions. They agree on the latest version, and on which shared habits have been
 // withdrawn.
 pub spec fn look_alike(one: Dictionary, other: Dictionary, viewer: Name) -> Bool {
   one.latest == other.latest and show_alike(one, other, viewer)
@@ -18,7 +18,7 @@ spec fn show_alike(one: Dictionary, other: Dictionary, viewer: Name) -> Bool {
       key.0 != viewer or one.preferences.row(key) == other.preferences.row(key)
     })
     and every version: Version {
-      one.withdrawal_at(viewer, version) == other.withdrawal_at(viewer, version)
+      one.withdrawals.row(version) == other.withdrawals.row(version)
     }
 }
 
@@ -36,7 +36,7 @@ pub fn pages_ignore_private_words(
   after: Version,
   limit: Limit,
 ) -> ProofOnly<Bool> {
-  proved require one.is_valid() and other.is_valid() and look_alike(one, other, viewer)
+  proved require one.is_valid() and other.is_valid() and show_alike(one, other, viewer)
   claim result
 
   first = one.changes(viewer, after, limit, scope)
@@ -44,6 +44,12 @@ pub fn pages_ignore_private_words(
   proof {
     news_agrees(one, other, viewer, scope, after, first.through)
     news_agrees(one, other, viewer, scope, after, second.through)
+    prove every version: Version {
+      one.has_news_at(viewer, scope, version) == other.has_news_at(viewer, scope, version)
+    } by {
+      notices_agree(one, other, viewer, scope, version)
+    }
+
     if first.through < second.through {
       news_only_grows(other, viewer, scope, after, first.through, second.through - 1)
     }
@@ -85,11 +91,34 @@ proof fn news_agrees(
   claim one.withdrawals_in(viewer, scope, after, through)
     == other.withdrawals_in(viewer, scope, after, through)
   claim one.preferences_in(viewer, after, through) == other.preferences_in(viewer, after, through)
+  claim one.news_count(viewer, scope, after, through)
+    == other.news_count(viewer, scope, after, through)
 
   if after < through {
-    prove identical(one.update_at(viewer, scope, through), other.update_at(viewer, scope, through))
-    prove one.preferred_at(viewer, through) == other.preferred_at(viewer, through)
+    notices_agree(one, other, viewer, scope, through)
     news_agrees(one, other, viewer, scope, after, through - 1)
+  }
+}
+
+proof fn notices_agree(
+  one: Dictionary,
+  other: Dictionary,
+  viewer: Name,
+  scope: Scope,
+  version: Version,
+) {
+  require one.is_valid() and other.is_valid() and show_alike(one, other, viewer)
+  claim one.has_news_at(viewer, scope, version) == other.has_news_at(viewer, scope, version)
+  claim if one.has_news_at(viewer, scope, version) {
+    identical(one.notice_at(version), other.notice_at(version))
+  }
+
+  if one.notice_at(version) is some(notice) and notice.is_news(viewer, scope) {
+    other.has_one_notice_at_a_version(notice)
+  }
+
+  if other.notice_at(version) is some(notice) and notice.is_news(viewer, scope) {
+    one.has_one_notice_at_a_version(notice)
   }
 }
 
