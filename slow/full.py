@@ -15,12 +15,8 @@ def scattered_word(push, n):
     return f"よみ{zlib.crc32(f'{push}-{n}'.encode())}-{push}", "字"
 
 
-def longest_word(push, n):
-    return f"{push:06}{n:03}" + "あ" * 82, "亜" * 85
-
-
 for memory in ["64M", "100M", "128M", "256M"]:
-    for word in [filling.short_word, scattered_word, longest_word]:
+    for word in [filling.short_word, scattered_word, filling.longest_word]:
         for spare_room_too in [False, True]:
             filling.a_full_peer_starts_again(memory, word, spare_room_too)
     filling.a_full_peer_saves_single_marks(memory)

@@ -9,3 +9,4 @@ import filling
 filling.marks_are_saved_until_none_is("64M", seed=1)
 filling.a_full_peer_saves_single_marks("100M")
 filling.a_full_peer_starts_again("64M")
+filling.a_full_peer_starts_again("64M", filling.longest_word, spare_room_too=True)

@@ -12,6 +12,10 @@ def short_word(push, n):
     return f"よみ{push}-{n}", "字"
 
 
+def longest_word(push, n):
+    return f"{push:06}{n:03}" + "あ" * 82, "亜" * 85
+
+
 def fill(word=short_word):
     """Typists take turns to push 100 new words, until that's refused. Returns the saved words."""
     devices, saved = [Device(name) for name in NAMES], set()
