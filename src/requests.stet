@@ -115,15 +115,14 @@ fn carry_out(signer: Signer, run: Secret, caller: Device, request: Request) -> R
       and any ranking.rank returned candidates { candidates == sent.candidates }
   }
 
-  // **Privacy.** Only a receipt, a cursor, the key, room or a save can cause a refusal, so a
+  // **Privacy.** Only a receipt, a cursor, the key or a save can cause a refusal, so a
   // ranking has none.
   claim if request is :rank(_) { succeeds }
   claim if fails Reason(reason) {
     match reason {
       :no_receipt => authorize failed Reason.no_receipt
       :bad_cursor => Runs.progress_at returned none
-      :over_quota | :not_saved => saved_state.Database.change failed
-      :no_room => room.fits returned false
+      :over_quota | :no_room | :not_saved => saved_state.Database.change failed
       :no_key => false
     }
   }
@@ -234,26 +233,36 @@ fn preference_in(change: protocol.Change) -> WordPreference? {
   }
 }
 
+data NoRoom {}
+
 // Saves all of the changes or none, and returns once they're on disk.
 fn save(run: Secret, caller: Device, changes: [Change], preferences: [WordPreference]) {
-  if not room.fits(changes, preferences.size)
-      and database.state().dictionary.grows_by(caller.typist, changes, preferences) {
-    Log.line("can't save a push: memory is short")
-    fail Reason.no_room
-  }
-
+  has_uses = changes.any(change => change.action is :use(_, _))
+  left = room.measure(if has_uses { :uses } else { :no_uses }, database.state().dictionary.latest)
   database.change(rules.no_caller(), (state, tx) => {
-    // Only the merge can refuse the change.
-    claim fails == (Dictionary.apply_all failed or Dictionary.prefer_all failed)
+    // Only the lack of room or the merge can refuse the change.
+    claim fails
+      == (Dictionary.grows_by returned true
+        or Dictionary.apply_all failed
+        or Dictionary.prefer_all failed)
+
+    if not left.fits(changes.size + preferences.size, state.dictionary.latest)
+        and state.dictionary.grows_by(caller.typist, changes, preferences) {
+      fail NoRoom {}
+    }
 
     // A typist can still forget, hide, pin or block a word when the store itself is full.
-    if not changes.any(change => change.action is :use(_, _)) { tx.allow_when_full() }
+    if not has_uses { tx.allow_when_full() }
     state.runs.record(run, state.dictionary.latest)
     state.dictionary.apply_all(caller.typist, changes)
     state.dictionary.prefer_all(caller.typist, preferences)
   }) catch e {
     match e {
       OverQuota(_) => fail Reason.over_quota
+      NoRoom(_) => {
+        Log.line("can't save a push: memory is short")
+        fail Reason.no_room
+      }
       error.Error(failure) => {
         Log.line("can't save a push: {failure}")
         fail Reason.not_saved

@@ -87,6 +87,19 @@ def a_full_peer_saves_single_marks(memory):
         assert Device("t0/pc").push([use(*short_word(0, n), 2) for n in range(100)]) == "saved"
 
 
+def pushes_at_once_leave_the_spare_room(memory):
+    def push_until_refused(number):
+        device = Device(NAMES[number])
+        for push in itertools.count(number, len(NAMES)):
+            if device.push([use(*longest_word(push, n), 1) for n in range(100)]) != "saved":
+                return
+
+    with Peer(NAMES, DATA=f"{memory}-at-once", STET_MEMORY=memory), ThreadPoolExecutor(20) as pool:
+        for _ in range(3):
+            list(pool.map(push_until_refused, range(20)))
+        assert use_up_spare_room() >= 5000
+
+
 def marks_are_saved_until_none_is(memory, seed):
     """Devices fill the peer all at once, with drawn pushes. Then they send marks of drawn lengths."""
     draw = random.Random(seed)
