@@ -55,6 +55,7 @@ data HabitIndexes {
   // Who may see the habit, which is `everyone` or else just its typist, and then its reading. In
   // this order, a search for a reading doesn't come near a colleague's hidden habits for it.
   audience: store.Index<(Text, WordText)>,
+  // For pulls: each typist's habits, and the shared ones, in the order of their latest changes.
   own: store.Index<(Name, Version)>,
   shared: store.Index<Version>,
 }

@@ -115,8 +115,8 @@ fn carry_out(signer: Signer, run: Secret, caller: Device, request: Request) -> R
       and any ranking.rank returned candidates { candidates == sent.candidates }
   }
 
-  // **Privacy.** Only a receipt, a cursor, the key or a save can cause a refusal, so a
-  // ranking has none.
+  // **Privacy.** Only a receipt, a cursor, the key or a save can cause a refusal, so a ranking has
+  // none.
   claim if request is :rank(_) { succeeds }
   claim if fails Reason(reason) {
     match reason {

@@ -143,7 +143,8 @@ def data_from_before_preferences_opens():
 def data_with_numbered_ids_opens():
     """The program that saved support/numbered_ids gave Bob this cursor, and the ids 1, 4 and 5.
 
-    Ann had used 野菜, a private 病, 山梨 and 転職, and had pinned 野菜. After Bob's pull, she marked 転職.
+    Ann had used 野菜, a private 病, 山梨 and 転職, and had pinned 野菜. After Bob's pull, she
+    marked 転職.
     """
     cursor = "6@0664776ee243c02e647489ba67d8e99f"
     support = os.path.join(os.path.dirname(__file__), "support")

@@ -99,7 +99,7 @@ def expect_pull_takes_no_longer(kind, sender, changes):
     assert Device(sender).push(changes) == "saved"
     _, after = bob.pull_all(before)
     for mine in [False, True]:
-        rounds = [[time_empty_pulls(bob, it, mine) for it in [before, after]] for _ in range(50)]
+        rounds = [[time_empty_pulls(bob, it, mine) for it in [before, after]] for _ in range(200)]
         secret, other = map(min, zip(*rounds))
         print(f"pulls past {kind}: {secret * 1000:.2f} ms, against {other * 1000:.2f} ms", flush=True)
         assert secret < 1.5 * other
