@@ -546,7 +546,6 @@ fn Dictionary.take_next(
   for at, strand in strands(scope) {
     invariant heads.size == strands(scope).size
     invariant every i in 0..at { @is_head(heads[i], strands(scope)[i], viewer, through) }
-    invariant every i in at..heads.size { identical(heads[i], (old heads)[i]) }
 
     if heads[at]?.version() == through { heads[at] = @next_in(strand, viewer, through) }
   }

@@ -112,14 +112,6 @@ proof fn notices_agree(
   claim if one.has_news_at(viewer, scope, version) {
     identical(one.notice_at(version), other.notice_at(version))
   }
-
-  if one.notice_at(version) is some(notice) and notice.is_news(viewer, scope) {
-    other.has_one_notice_at_a_version(notice)
-  }
-
-  if other.notice_at(version) is some(notice) and notice.is_news(viewer, scope) {
-    one.has_one_notice_at_a_version(notice)
-  }
 }
 
 proof fn news_only_grows(
