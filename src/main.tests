@@ -54,18 +54,14 @@ fn candidates(device: Str, reading: Str) -> List<Candidate> {
   ranking.candidates
 }
 
-// Returns the candidates for かんじ in order, each as SPELLING=PERSONAL+OFFICE.
-fn ranked(device: Str) -> Text {
-  candidates(device, "かんじ").map(it => "{it.spelling}={it.personal}+{it.office}").join(" ")
-}
-
 // Returns the candidates in order, each as SPELLING SCORE (PERSONAL, OFFICE), and any pin.
-fn scored(device: Str, reading: Str = "かんじ") -> Text {
-  candidates(device, reading).map(it => it.scored()).join(", ")
-}
-
-fn Candidate.scored(self) -> Text {
-  "{@spelling} {@score} ({@personal}, {@office})" + if @pinned { " pinned" } else { "" }
+fn ranked(device: Str, reading: Str = "かんじ") -> Text {
+  candidates(device, reading)
+    .map(it => {
+      pin = if it.pinned { " pinned" } else { "" }
+      "{it.spelling} {it.score} ({it.personal}, {it.office}){pin}"
+    })
+    .join(", ")
 }
 
 fn Page.is_empty(self) -> Bool {
@@ -157,7 +153,7 @@ test "a confirmed push survives a power failure" {
     expect push("ann/pc", [use("漢字", 3), use("感じ", 1)]) == saved
     power_loss()
     start([])
-    expect ranked("ann/pc") == "漢字=3+0 感じ=1+0"
+    expect ranked("ann/pc") == "漢字 3000 (3, 0), 感じ 1000 (1, 0)"
   })
 }
 
@@ -165,7 +161,7 @@ test "devices that push at once lose nothing" {
   with_server(() => {
     replies = simulate(only: [], () => tasks.map(devices, device => push(device, [use("漢字", 2)])))
     expect replies.all(reply => reply == saved)
-    expect ranked("ann/pc") == "漢字=4+4"
+    expect ranked("ann/pc") == "漢字 14000 (4, 4)"
   })
 }
 
@@ -177,8 +173,8 @@ test "each typist's ranking blends their devices' uses with the office's" {
     expect push("ann/laptop", [use("幹事", 4)]) == saved
     expect push("bob/pc", [use("漢字", 90), use("感じ", 20)]) == saved
 
-    expect ranked("ann/pc") == "幹事=10+0 漢字=0+90 感じ=0+20"
-    expect ranked("cho/pc") == "漢字=0+90 感じ=0+20 幹事=0+10"
+    expect ranked("ann/pc") == "幹事 10000 (10, 0), 漢字 8181 (0, 90), 感じ 1818 (0, 20)"
+    expect ranked("cho/pc") == "漢字 7500 (0, 90), 感じ 1666 (0, 20), 幹事 833 (0, 10)"
   })
 }
 
@@ -271,7 +267,7 @@ test "uses that the forgetter hadn't seen survive, even if the peer had them" {
     expect push("ann/laptop", [use("幹事", 4)]) == saved
 
     expect push("ann/pc", seen.forget("幹事")) == saved
-    expect ranked("ann/pc") == "幹事=4+1"
+    expect ranked("ann/pc") == "幹事 14000 (4, 1)"
   })
 }
 
@@ -315,7 +311,7 @@ test "a device can't forget uses that it hasn't been shown" {
       expect code_of(push("ann/pc", [seen.json(), forged.json()])) == "bad_receipt"
     }
 
-    expect ranked("ann/pc") == "幹事=2+3 漢字=0+2"
+    expect ranked("ann/pc") == "幹事 8000 (2, 3), 漢字 4000 (0, 2)"
   })
 }
 
@@ -340,7 +336,7 @@ test "a device needs no receipt to forget its own uses, even those it hasn't pus
     }
 
     expect push("ann/pc", [own.json(), use("幹事", 5)]) == saved
-    expect ranked("ann/pc") == "幹事=1+0"
+    expect ranked("ann/pc") == "幹事 1000 (1, 0)"
   })
 }
 
@@ -370,7 +366,7 @@ test "after a restore, a device can push a forget that it only pulled" {
     forget = Forget { ..pulled.forgets("幹事")[0], count: 3, seen: 5 }
     expect push("ann/pc", [forget.json()]) == saved
     expect push("ann/laptop", [use("幹事", 5)]) == saved
-    expect ranked("ann/pc") == "幹事=2+0"
+    expect ranked("ann/pc") == "幹事 2000 (2, 0)"
   })
 }
 
@@ -395,7 +391,7 @@ test "after a restore, a reset computer's new uses survive an earlier forget" {
     forget = restore_behind_forget(3, 10)
     rejoin_and_use(4)
     expect push("bob/pc", forget) == saved
-    expect scored("ann/laptop") == "幹事 4000 (4, 0)" and scored("bob/pc") == "幹事 10000 (0, 4)"
+    expect ranked("ann/laptop") == "幹事 4000 (4, 0)" and ranked("bob/pc") == "幹事 10000 (0, 4)"
   })
 }
 
@@ -425,7 +421,7 @@ test "a private word reaches the typist's other devices, and nobody else's" {
     own = pull("ann/laptop")
     expect own.summary() == "寛治 ann/laptop=1, 寛治 ann/pc=2"
     expect own.habits[0].private
-    expect ranked("ann/laptop") == "寛治=3+0"
+    expect ranked("ann/laptop") == "寛治 3000 (3, 0)"
 
     others = pull("bob/pc")
     expect others.habits.is_empty() and others.withdrawn.is_empty() and not others.more
@@ -463,8 +459,8 @@ test "a mark leaves a colleague's uses of the same word alone" {
   with_server(() => {
     expect push("ann/pc", [use("寛治", 2), mark_private("寛治")]) == saved
     expect push("bob/pc", [use("寛治", 5)]) == saved
-    expect ranked("ann/pc") == "寛治=2+5"
-    expect ranked("cho/pc") == "寛治=0+5"
+    expect ranked("ann/pc") == "寛治 12000 (2, 5)"
+    expect ranked("cho/pc") == "寛治 10000 (0, 5)"
     expect pull("cho/pc").summary() == "寛治 bob/pc=5"
   })
 }
@@ -489,12 +485,12 @@ test "whatever fails, a word is never saved without the mark that was pushed wit
     reply = simulate(() => push("ann/pc", changes))
     expect pull("bob/pc").habits.is_empty()
     own = ranked("ann/pc")
-    expect own == "寛治=2+0" or (own == "" and reply != saved)
+    expect own == "寛治 2000 (2, 0)" or (own == "" and reply != saved)
 
     expect push("ann/pc", changes) == saved
     power_loss()
     start([])
-    expect ranked("ann/pc") == "寛治=2+0"
+    expect ranked("ann/pc") == "寛治 2000 (2, 0)"
     expect ranked("bob/pc") == ""
   })
 }
@@ -507,10 +503,10 @@ test "a word stays private after a restore that loses its mark, if each push rep
     own = pull("ann/laptop")
 
     restore(backup)
-    expect ranked("ann/pc") == "漢字=1+0"
+    expect ranked("ann/pc") == "漢字 1000 (1, 0)"
     next = if each(true, false) { use("寛治", 2) } else { own.forget("寛治")[0] }
     expect push("ann/laptop", [next, mark_private("寛治")]) == saved
-    expect ranked("bob/pc") == "漢字=0+1"
+    expect ranked("bob/pc") == "漢字 10000 (0, 1)"
     page = pull("bob/pc")
     expect page.summary() == "漢字 ann/pc=1" and page.withdrawn.is_empty()
     expect code_of(ask("ann/laptop", pull_line(own.cursor))) == "bad_cursor"
@@ -559,7 +555,7 @@ fn pull_beside(hidden: [Text], device: Str, at: Size) -> List<Text> {
   page = page_in(reply)
   expect page.summary() == "野菜 ann/pc=1, 山梨 ann/pc=1, 野菜 cho/pc=1, 山梨 cho/pc=1"
   expect page.withdrawn.is_empty() and not page.more
-  expect scored("bob/pc", "やさい") == "野菜 10000 (0, 2)" and scored("bob/pc", "やまい") == ""
+  expect ranked("bob/pc", "やさい") == "野菜 10000 (0, 2)" and ranked("bob/pc", "やまい") == ""
   [reply]
 }
 
@@ -650,11 +646,10 @@ test "a colleague's old forget doesn't give away a word whose mark was lost" {
 
     cursor = pull("cho/pc").cursor
     expect push("ann/pc", [anns_count(5), anns_mark()]) == saved
-    expect pull("cho/pc", cursor).is_empty() and candidates("cho/pc", job_change).is_empty()
+    expect pull("cho/pc", cursor).is_empty() and ranked("cho/pc", job_change) == ""
     own = pull("ann/laptop")
     expect own.summary() == "転職 ann/pc=5-3" and own.habits[0].private
-    expect candidates("ann/pc", job_change)
-      == [Candidate { spelling: "転職", score: 2_000, personal: 2, office: 0, pinned: false }]
+    expect ranked("ann/pc", job_change) == "転職 2000 (2, 0)"
   })
 }
 
@@ -669,8 +664,7 @@ test "a word is shared once its typist uses it, before or after a colleague's ol
     expect push("ann/pc", [anns_count(5)]) == saved
     if not is_bob_first { expect push("bob/pc", [forget.json()]) == saved }
     expect pull("cho/pc", before.cursor).summary() == "転職 ann/pc=5-3"
-    expect candidates("cho/pc", job_change)
-      == [Candidate { spelling: "転職", score: 10_000, personal: 0, office: 2, pinned: false }]
+    expect ranked("cho/pc", job_change) == "転職 10000 (0, 2)"
   })
 }
 
@@ -686,7 +680,7 @@ test "a typist's count above 0 shares their word, even if it changes no count" {
     (device, next) = each(("ann/pc", anns_count(3)), ("ann/laptop", forget.json()))
     expect push(device, [next]) == saved
     expect pull("cho/pc", before.cursor).summary() == "転職 ann/pc=3-3"
-    expect candidates("cho/pc", job_change).is_empty()
+    expect ranked("cho/pc", job_change) == ""
   })
 }
 
@@ -839,25 +833,25 @@ test "whatever fails, a push's use and its preference are saved together or not 
 test "a block changes its typist's ranking alone, and costs nobody any counts" {
   with_server(() => {
     cursor = fill_office()
-    expect scored("ann/pc") == "監事 9888 (1, 200), 幹事 6888 (6, 20), 感じ 222 (0, 5)"
+    expect ranked("ann/pc") == "監事 9888 (1, 200), 幹事 6888 (6, 20), 感じ 222 (0, 5)"
     expect push("ann/pc", [prefer("監事", "block", 1)]) == saved
     blocked = "幹事 14000 (6, 20), 感じ 2000 (0, 5)"
-    expect scored("ann/pc") == blocked and scored("ann/laptop") == blocked
+    expect ranked("ann/pc") == blocked and ranked("ann/laptop") == blocked
     page = pull("ann/laptop", cursor)
     expect page.preferred() == "監事 block@1" and page.habits.is_empty()
     expect pull("bob/pc", cursor).is_empty()
-    expect scored("bob/pc") == "監事 200370 (200, 1), 幹事 9629 (0, 26), 感じ 5000 (5, 0)"
+    expect ranked("bob/pc") == "監事 200370 (200, 1), 幹事 9629 (0, 26), 感じ 5000 (5, 0)"
 
     expect push("ann/pc", [use("監事", 3)]) == saved
-    expect scored("ann/pc") == blocked
-    expect scored("bob/pc").starts_with("監事 201034 (200, 3),")
+    expect ranked("ann/pc") == blocked
+    expect ranked("bob/pc").starts_with("監事 201034 (200, 3),")
 
     bobs = pull("bob/pc").forgets("監事").filter(it => it.typist == "bob")[0]
     expect push("bob/pc", [Forget { ..bobs, count: 150, receipt: none }.json()]) == saved
     expect push("ann/laptop", [prefer("監事", "none", 2)]) == saved
     expect push("ann/pc", [prefer("監事", "block", 1)]) == saved
     for _ in 0..2 {
-      expect scored("ann/pc") == "監事 9666 (3, 50), 幹事 8666 (6, 20), 感じ 666 (0, 5)"
+      expect ranked("ann/pc") == "監事 9666 (3, 50), 幹事 8666 (6, 20), 感じ 666 (0, 5)"
       expect pull("ann/pc").preferred() == "監事 neither@2"
       scenarios.kill()
       start([])
@@ -875,10 +869,10 @@ test "a block beats a pin at the same turn in either order, and a later pin beat
     }
 
     for (device, _) in pushes { expect pull(device, cursor).preferred() == "感じ block@1" }
-    expect scored("ann/pc") == "監事 10090 (1, 200), 幹事 6909 (6, 20)"
+    expect ranked("ann/pc") == "監事 10090 (1, 200), 幹事 6909 (6, 20)"
 
     expect push("ann/pc", [prefer("感じ", "pin", 2)]) == saved
-    expect scored("ann/pc") == "感じ 222 (0, 5) pinned, 監事 9888 (1, 200), 幹事 6888 (6, 20)"
+    expect ranked("ann/pc") == "感じ 222 (0, 5) pinned, 監事 9888 (1, 200), 幹事 6888 (6, 20)"
   })
 }
 
@@ -887,7 +881,7 @@ test "a pinned spelling that nobody has used comes first, and makes no habit" {
     _ = fill_office()
     expect push("ann/pc", [use("斉藤", 300, "さいとう"), prefer("齋藤", "pin", 1, "さいとう")])
       == saved
-    expect scored("ann/pc", "さいとう") == "齋藤 0 (0, 0) pinned, 斉藤 300000 (300, 0)"
+    expect ranked("ann/pc", "さいとう") == "齋藤 0 (0, 0) pinned, 斉藤 300000 (300, 0)"
     expect ask("bob/pc", `{"type":"rank","reading":"さいとう"}`)
       == `{"type":"ranking","candidates":[`
         + `{"spelling":"斉藤","score":10000,"personal":0,"office":300,"pinned":false}]}`
@@ -895,10 +889,10 @@ test "a pinned spelling that nobody has used comes first, and makes no habit" {
       expect pull(device).habits.all(habit => habit.spelling != "齋藤")
     }
 
-    expect scored("ann/pc", "さいと") == ""
+    expect ranked("ann/pc", "さいと") == ""
 
     expect push("ann/pc", [prefer("斉藤", "pin", 1, "さいとう")]) == saved
-    expect scored("ann/pc", "さいとう") == "斉藤 300000 (300, 0) pinned, 齋藤 0 (0, 0) pinned"
+    expect ranked("ann/pc", "さいとう") == "斉藤 300000 (300, 0) pinned, 齋藤 0 (0, 0) pinned"
   })
 }
 
@@ -908,10 +902,10 @@ test "a pin stays when a colleague makes the word private, and shows none of the
     bobs = pull("ann/pc").habits.filter(habit => habit.spelling == "感じ").map(habit => habit.id)
     expect push("ann/pc", [prefer("感じ", "pin", 1), prefer("監事", "block", 1)]) == saved
     expect push("bob/pc", [mark_private("感じ")]) == saved
-    expect scored("ann/pc") == "感じ 0 (0, 0) pinned, 幹事 16000 (6, 20)"
+    expect ranked("ann/pc") == "感じ 0 (0, 0) pinned, 幹事 16000 (6, 20)"
     page = pull("ann/laptop", cursor)
     expect page.preferred() == "感じ pin@1, 監事 block@1" and page.withdrawn == bobs
-    expect scored("cho/pc") == "幹事 20289 (20, 6), 監事 9710 (0, 201)"
+    expect ranked("cho/pc") == "幹事 20289 (20, 6), 監事 9710 (0, 201)"
   })
 }
 
@@ -923,9 +917,9 @@ test "a preference doesn't share a word that only a colleague's forget tells of"
     expect push("bob/pc", [forget.json()]) == saved
     expect push("ann/laptop", [pin]) == saved
     expect push("ann/pc", [block]) == saved
-    expect pull("cho/pc").is_empty() and scored("cho/pc", job_change) == ""
+    expect pull("cho/pc").is_empty() and ranked("cho/pc", job_change) == ""
     expect pull("ann/pc").preferred() == "転職 pin@2"
-    expect scored("ann/pc", job_change) == "転職 0 (0, 0) pinned"
+    expect ranked("ann/pc", job_change) == "転職 0 (0, 0) pinned"
   })
 }
 
@@ -940,7 +934,7 @@ test "an own pull has just the typist's habits, as any pull gives them" {
     whole = page_in(ask("ann/pc", each(`{"type":"pull"}`, `{"type":"pull","mine":false}`)))
     expect whole.habits.size == 5
     expect whole.habits.filter(habit => habit.typist == "ann") == own.habits
-    expect scored("ann/laptop") == "監事 9888 (1, 200), 幹事 6888 (6, 20), 感じ 222 (0, 5)"
+    expect ranked("ann/laptop") == "監事 9888 (1, 200), 幹事 6888 (6, 20), 感じ 222 (0, 5)"
   })
 }
 
@@ -954,7 +948,7 @@ test "own pulls bring a typist's marks, preferences and forgets, and no colleagu
     page = pull_own("ann/laptop", page.cursor)
     expect page.summary() == "病 ann/pc=2" and page.habits[0].private
     expect page.preferred() == "監事 block@1"
-    expect scored("ann/laptop") == "幹事 12896 (6, 20), 感じ 3103 (0, 9)"
+    expect ranked("ann/laptop") == "幹事 12896 (6, 20), 感じ 3103 (0, 9)"
     bobs = pull_own("bob/pc")
     expect bobs.summary() == "監事 bob/pc=200, 感じ bob/pc=9" and bobs.preferences.is_empty()
 
@@ -969,7 +963,7 @@ test "own pulls bring a typist's marks, preferences and forgets, and no colleagu
 
     expect push("cho/pc", [mark_private("幹事")]) == saved
     expect pull_own("ann/laptop", page.cursor).is_empty()
-    expect scored("ann/laptop") == "感じ 10000 (0, 9)"
+    expect ranked("ann/laptop") == "感じ 10000 (0, 9)"
   })
 }
 
@@ -1156,10 +1150,10 @@ test "a typist may have preferences for 10,000 words, and can go on changing tho
     expect spellings("ann/pc", "あ") == pulled[1..1_001]
 
     expect code_of(push("ann/pc", [use("幹事", 7), prefer("監事", "block", 1)])) == "over_quota"
-    expect scored("ann/pc") == "監事 9888 (1, 200), 幹事 6888 (6, 20), 感じ 222 (0, 5)"
+    expect ranked("ann/pc") == "監事 9888 (1, 200), 幹事 6888 (6, 20), 感じ 222 (0, 5)"
     expect push("ann/pc", [use("s9999", 1, "あ")]) == saved
-    expect scored("ann/pc", "あ").starts_with("s9999 1000 (1, 0) pinned, s0001 0 (0, 0) pinned,")
-    expect scored("bob/pc", "あ") == "s9999 10000 (0, 1)"
+    expect ranked("ann/pc", "あ").starts_with("s9999 1000 (1, 0) pinned, s0001 0 (0, 0) pinned,")
+    expect ranked("bob/pc", "あ") == "s9999 10000 (0, 1)"
     expect push("bob/pc", [prefer("監事", "pin", 1)]) == saved
   })
 }
@@ -1182,7 +1176,7 @@ test "a typist whose quota is full can forget a word that only a colleague has u
 
     own = Forget { ..seen, typist: "ann", count: 0, receipt: none }
     expect push("ann/pc", [seen.json(), own.json()]) == saved
-    expect ranked("bob/pc").split(' ').all(it => it.starts_with("字"))
+    expect spellings("bob/pc", "かんじ") == List.filled_by(1_000, i => "字{i}").sorted()
   })
 }
 
@@ -1195,7 +1189,7 @@ test "a colleague's forget isn't refused because of how many private words a typ
     expect push("ann/pc", List.filled_by(1_000, i => mark_private("字{i}"))) == saved
     expect push("bob/pc", forget) == saved
     expect push("ann/pc", [use("幹事", 3)]) == saved
-    expect ranked("bob/pc") == "幹事=0+1"
+    expect ranked("bob/pc") == "幹事 10000 (0, 1)"
   })
 }
 
@@ -1204,11 +1198,11 @@ test "with a full disk, a push is refused and reads go on" {
     expect push("ann/pc", [use("寛治", 1)]) == saved
     scenarios.set_disk_fault(:full)
     expect code_of(push("ann/pc", [use("漢字", 1)])) == "unavailable"
-    expect ranked("ann/pc") == "寛治=1+0"
+    expect ranked("ann/pc") == "寛治 1000 (1, 0)"
 
     scenarios.set_disk_fault(:ok)
     expect push("ann/pc", [mark_private("寛治")]) == saved
-    expect ranked("ann/pc") == "寛治=1+0"
+    expect ranked("ann/pc") == "寛治 1000 (1, 0)"
     expect ranked("bob/pc") == ""
   })
 }
