@@ -8,7 +8,7 @@ import ./model { Facts, Machine, Use, Word, count_of, readings }
 import ./names { Name, WordText }
 import ./preference { Choice, Preference, Turn }
 import ./protocol { Change, Forget, Prefer, Private, Reply, Request }
-import ./scene { Backup, ask }
+import ./scene { Backup, ask, forget_tally }
 
 pub type Action = choose | forget | mark_private | prefer(Choice)
 
@@ -80,15 +80,7 @@ fn Computer.write_push(edit self, machine: Machine, word: Word, action: Action) 
 
       push.changes.push(:forget(own))
       for habit in @replica.values().filter(habit => is_for(habit, word)) {
-        for tally in habit.tallies {
-          push.changes.push(:forget(Forget {
-            ..own,
-            typist: habit.typist,
-            device: tally.device,
-            count: tally.uses,
-            receipt: tally.receipt,
-          }))
-        }
+        for tally in habit.tallies { push.changes.push(:forget(forget_tally(habit, tally))) }
       }
 
       seen = @known.filter(use => use.word == word)
@@ -130,15 +122,8 @@ fn Computer.pulled_changes(self, machine: Machine) -> Push {
     (reading, spelling) = (names.Reading(word.reading), names.Spelling(word.spelling))
     for habit in @replica.values().filter(habit => is_for(habit, word)) {
       for tally in habit.tallies.filter(tally => tally.forgotten > 0) {
-        push.changes.push(:forget(Forget {
-          reading,
-          spelling,
-          typist: habit.typist,
-          device: tally.device,
-          count: tally.forgotten,
-          receipt: tally.receipt,
-          seen: tally.uses,
-        }))
+        repeated = Forget { ..forget_tally(habit, tally), count: tally.forgotten, seen: tally.uses }
+        push.changes.push(:forget(repeated))
       }
     }
 

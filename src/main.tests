@@ -7,8 +7,8 @@ import ./devices as drawn
 import ./protocol { Forget, Page, Reply, Tally }
 import ./ranking { Candidate }
 import ./scene {
-  ask, back_up, code_of, hello, page_in, pull, pull_line, pull_own, push, push_line, restore, saved,
-  token_of,
+  ask, back_up, code_of, encoded, forget_word, hello, page_in, pull, pull_line, pull_own, push,
+  push_line, restore, saved, token_of,
 }
 import ./worlds
 
@@ -85,24 +85,6 @@ fn Page.summary(self) -> Text {
     )
     .join(", ")
 }
-
-// The changes that forget all of the page's uses of a spelling.
-fn Page.forgets(self, spelling: Str) -> List<Forget> {
-  @habits
-    .filter(habit => habit.spelling == spelling)
-    .flat_map(habit => habit.tallies.map(tally => Forget {
-      reading: habit.reading,
-      spelling: habit.spelling,
-      typist: habit.typist,
-      device: tally.device,
-      count: tally.uses,
-      receipt: tally.receipt,
-    }))
-}
-
-fn Forget.json(self) -> Text { json.encode(protocol.Change.forget(self)) }
-
-fn Page.forget(self, spelling: Str) -> List<Text> { @forgets(spelling).map(it => it.json()) }
 
 // ## Connections
 
@@ -248,7 +230,7 @@ test "a restore between two pages is noticed, if the first one skipped a habit t
 test "forgotten uses don't return when an old laptop reconnects" {
   with_server(() => {
     expect push("ann/laptop", [use("幹事", 5)]) == saved
-    expect push("ann/pc", pull("ann/pc").forget("幹事")) == saved
+    expect push("ann/pc", [encoded(forget_word(pull("ann/pc"), "幹事"))]) == saved
     expect ranked("ann/pc") == ""
 
     power_loss()
@@ -266,7 +248,7 @@ test "uses that the forgetter hadn't seen survive, even if the peer had them" {
     expect push("bob/pc", [use("幹事", 3)]) == saved
     expect push("ann/laptop", [use("幹事", 4)]) == saved
 
-    expect push("ann/pc", seen.forget("幹事")) == saved
+    expect push("ann/pc", [encoded(forget_word(seen, "幹事"))]) == saved
     expect ranked("ann/pc") == "幹事 14000 (4, 1)"
   })
 }
@@ -274,12 +256,12 @@ test "uses that the forgetter hadn't seen survive, even if the peer had them" {
 test "two forgets and a use at once end the same in any order" {
   with_server(() => {
     expect push("bob/pc", [use("幹事", 2)]) == saved
-    forget = pull("ann/pc").forget("幹事")
+    forget = forget_word(pull("ann/pc"), "幹事")
     replies = simulate(
       only: [],
       () => tasks.all(
-        () => push("ann/pc", forget),
-        () => push("cho/pc", forget),
+        () => push("ann/pc", [encoded(forget)]),
+        () => push("cho/pc", [encoded(forget)]),
         () => push("bob/pc", [use("幹事", 3)]),
       ),
     )
@@ -291,7 +273,7 @@ test "two forgets and a use at once end the same in any order" {
 test "a device can't forget uses that it hasn't been shown" {
   with_server(() => {
     expect push("bob/pc", [use("幹事", 2)]) == saved
-    seen = pull("ann/pc").forgets("幹事")[0]
+    seen = forget_word(pull("ann/pc"), "幹事")
     expect push("bob/pc", [use("幹事", 3), use("漢字", 2)]) == saved
     expect push("ann/laptop", [use("幹事", 2)]) == saved
 
@@ -308,7 +290,7 @@ test "a device can't forget uses that it hasn't been shown" {
       Forget { ..seen, receipt: some([]) },
       Forget { ..seen, typist: "ann", device: "laptop", receipt: none },
     ] {
-      expect code_of(push("ann/pc", [seen.json(), forged.json()])) == "bad_receipt"
+      expect code_of(push("ann/pc", [encoded(seen), encoded(forged)])) == "bad_receipt"
     }
 
     expect ranked("ann/pc") == "幹事 8000 (2, 3), 漢字 4000 (0, 2)"
@@ -318,9 +300,9 @@ test "a device can't forget uses that it hasn't been shown" {
 test "a receipt doesn't fit a word that has the same letters, divided differently" {
   with_server(() => {
     expect push("bob/pc", [use("幹 事", 2)]) == saved
-    seen = pull("ann/pc").forgets("幹 事")[0]
+    seen = forget_word(pull("ann/pc"), "幹 事")
     forged = Forget { ..seen, reading: "かんじ 幹", spelling: "事" }
-    expect code_of(push("ann/pc", [forged.json()])) == "bad_receipt"
+    expect code_of(push("ann/pc", [encoded(forged)])) == "bad_receipt"
   })
 }
 
@@ -335,7 +317,7 @@ test "a device needs no receipt to forget its own uses, even those it hasn't pus
       receipt: none,
     }
 
-    expect push("ann/pc", [own.json(), use("幹事", 5)]) == saved
+    expect push("ann/pc", [encoded(own), use("幹事", 5)]) == saved
     expect ranked("ann/pc") == "幹事 1000 (1, 0)"
   })
 }
@@ -343,11 +325,11 @@ test "a device needs no receipt to forget its own uses, even those it hasn't pus
 test "a forget still counts if it reaches an empty peer before the uses do" {
   with_server(() => {
     expect push("bob/pc", [use("幹事", 2)]) == saved
-    forget = pull("ann/pc").forget("幹事")
+    forget = forget_word(pull("ann/pc"), "幹事")
 
     start(["DATA=empty"])
     expect ranked("ann/pc") == ""
-    expect push("ann/pc", forget) == saved
+    expect push("ann/pc", [encoded(forget)]) == saved
     expect push("bob/pc", [use("幹事", 3)]) == saved
     expect pull("ann/pc").summary() == "幹事 bob/pc=3-2"
   })
@@ -357,14 +339,14 @@ test "after a restore, a device can push a forget that it only pulled" {
   with_server(() => {
     expect push("ann/laptop", [use("幹事", 3)]) == saved
     backup = back_up()
-    expect push("bob/pc", pull("bob/pc").forget("幹事")) == saved
+    expect push("bob/pc", [encoded(forget_word(pull("bob/pc"), "幹事"))]) == saved
     expect push("ann/laptop", [use("幹事", 5)]) == saved
     pulled = pull("ann/pc")
     expect pulled.summary() == "幹事 ann/laptop=5-3"
 
     restore(backup)
-    forget = Forget { ..pulled.forgets("幹事")[0], count: 3, seen: 5 }
-    expect push("ann/pc", [forget.json()]) == saved
+    forget = Forget { ..forget_word(pulled, "幹事"), count: 3, seen: 5 }
+    expect push("ann/pc", [encoded(forget)]) == saved
     expect push("ann/laptop", [use("幹事", 5)]) == saved
     expect ranked("ann/pc") == "幹事 2000 (2, 0)"
   })
@@ -375,12 +357,13 @@ test "after a restore, a device can push a forget that it only pulled" {
 fn rejoin_and_use(uses: Int) { expect push(new_name, [use("幹事", uses)]) == saved }
 
 // The peer is backed up when Ann's pc is at `backed_up` uses, and restored after Bob has forgotten
-// `seen`. Returns his forget.
+// `seen`. Returns his push, which is empty if he saw no use.
 fn restore_behind_forget(backed_up: Int, seen: Int) -> List<Text> {
   expect push("ann/pc", [use("幹事", backed_up)]) == saved
   backup = back_up()
   expect push("ann/pc", [use("幹事", seen)]) == saved
-  forget = pull("bob/pc").forget("幹事")
+  page = pull("bob/pc")
+  forget: List<Text> = if seen == 0 { [] } else { [encoded(forget_word(page, "幹事"))] }
   expect push("bob/pc", forget) == saved
   restore(backup)
   forget
@@ -468,9 +451,12 @@ test "a mark leaves a colleague's uses of the same word alone" {
 test "a mark and a colleague's forget at once end the same in either order" {
   with_server(() => {
     expect push("ann/pc", [use("寛治", 2)]) == saved
-    forget = pull("bob/pc").forget("寛治")
+    forget = forget_word(pull("bob/pc"), "寛治")
     simulate(only: [], () => {
-      _ = tasks.all(() => push("bob/pc", forget), () => push("ann/pc", [mark_private("寛治")]))
+      _ = tasks.all(
+        () => push("bob/pc", [encoded(forget)]),
+        () => push("ann/pc", [mark_private("寛治")]),
+      )
     })
 
     expect pull("ann/pc").summary() == "寛治 ann/pc=2-2"
@@ -504,7 +490,7 @@ test "a word stays private after a restore that loses its mark, if each push rep
 
     restore(backup)
     expect ranked("ann/pc") == "漢字 1000 (1, 0)"
-    next = if each(true, false) { use("寛治", 2) } else { own.forget("寛治")[0] }
+    next = if each(true, false) { use("寛治", 2) } else { encoded(forget_word(own, "寛治")) }
     expect push("ann/laptop", [next, mark_private("寛治")]) == saved
     expect ranked("bob/pc") == "漢字 10000 (0, 1)"
     page = pull("bob/pc")
@@ -626,8 +612,8 @@ fn anns_mark() -> Text { mark_private("転職", job_change) }
 // Bob forgets Ann's first three uses, she pushes `later`, and the data is lost. Returns his forget.
 fn forget_and_lose_data(later: [Text]) -> Forget {
   expect push("ann/pc", [anns_count(3)]) == saved
-  forget = pull("bob/pc").forgets("転職")[0]
-  expect push("bob/pc", [forget.json()]) == saved
+  forget = forget_word(pull("bob/pc"), "転職")
+  expect push("bob/pc", [encoded(forget)]) == saved
   expect push("ann/pc", later) == saved
   restore([])
   forget
@@ -636,7 +622,7 @@ fn forget_and_lose_data(later: [Text]) -> Forget {
 test "a colleague's old forget doesn't give away a word whose mark was lost" {
   with_server(() => {
     forget = forget_and_lose_data([anns_mark(), anns_count(5)])
-    expect push("bob/pc", [forget.json()]) == saved
+    expect push("bob/pc", [encoded(forget)]) == saved
     for _ in 0..2 {
       expect pull("bob/pc").is_empty() and pull("cho/pc").is_empty()
       expect pull("ann/laptop").summary() == "転職 ann/pc=3-3"
@@ -657,12 +643,12 @@ test "a word is shared once its typist uses it, before or after a colleague's ol
   with_server(() => {
     forget = forget_and_lose_data([anns_count(5)])
     is_bob_first = each(true, false)
-    if is_bob_first { expect push("bob/pc", [forget.json()]) == saved }
+    if is_bob_first { expect push("bob/pc", [encoded(forget)]) == saved }
     before = pull("cho/pc")
     expect before.is_empty()
 
     expect push("ann/pc", [anns_count(5)]) == saved
-    if not is_bob_first { expect push("bob/pc", [forget.json()]) == saved }
+    if not is_bob_first { expect push("bob/pc", [encoded(forget)]) == saved }
     expect pull("cho/pc", before.cursor).summary() == "転職 ann/pc=5-3"
     expect ranked("cho/pc", job_change) == "転職 10000 (0, 2)"
   })
@@ -671,13 +657,13 @@ test "a word is shared once its typist uses it, before or after a colleague's ol
 test "a typist's count above 0 shares their word, even if it changes no count" {
   with_server(() => {
     forget = forget_and_lose_data([anns_count(5)])
-    expect push("bob/pc", [forget.json()]) == saved
+    expect push("bob/pc", [encoded(forget)]) == saved
     cursor = pull("cho/pc").cursor
-    expect push("ann/pc", [anns_count(0), Forget { ..forget, count: 0 }.json()]) == saved
+    expect push("ann/pc", [anns_count(0), encoded(Forget { ..forget, count: 0 })]) == saved
     before = pull("cho/pc", cursor)
     expect before.is_empty()
 
-    (device, next) = each(("ann/pc", anns_count(3)), ("ann/laptop", forget.json()))
+    (device, next) = each(("ann/pc", anns_count(3)), ("ann/laptop", encoded(forget)))
     expect push(device, [next]) == saved
     expect pull("cho/pc", before.cursor).summary() == "転職 ann/pc=3-3"
     expect ranked("cho/pc", job_change) == ""
@@ -687,7 +673,7 @@ test "a typist's count above 0 shares their word, even if it changes no count" {
 test "a word that's marked before it's shared again leaves no withdrawal" {
   with_server(() => {
     forget = forget_and_lose_data([anns_mark()])
-    expect push("bob/pc", [forget.json()]) == saved
+    expect push("bob/pc", [encoded(forget)]) == saved
     expect push("ann/pc", [anns_mark()]) == saved
     expect push("ann/pc", [anns_count(5)]) == saved
     expect pull("cho/pc").is_empty()
@@ -700,7 +686,7 @@ test "a colleague's old forget and its typist's mark at once show nothing" {
     replies = simulate(
       only: [],
       () => tasks.all(
-        () => push("bob/pc", [forget.json()]),
+        () => push("bob/pc", [encoded(forget)]),
         () => push("ann/pc", [anns_count(5), anns_mark()]),
         () => pull("cho/pc"),
       ),
@@ -714,11 +700,11 @@ test "a colleague's old forget and its typist's mark at once show nothing" {
 test "a forget that a device has repeated and kept outlasts a second loss" {
   with_server(() => {
     expect push("ann/pc", [anns_count(3)]) == saved
-    expect push("bob/pc", pull("bob/pc").forget("転職")) == saved
-    kept = pull("cho/pc").forget("転職")
+    expect push("bob/pc", [encoded(forget_word(pull("bob/pc"), "転職"))]) == saved
+    kept = forget_word(pull("cho/pc"), "転職")
     for _ in 0..2 {
       restore([])
-      expect push("cho/pc", kept) == saved
+      expect push("cho/pc", [encoded(kept)]) == saved
       expect pull("cho/pc").is_empty()
     }
 
@@ -732,7 +718,7 @@ test "a colleague's forget of no uses doesn't show whether the peer has a hidden
     forget = forget_and_lose_data([anns_mark()])
     if each(true, false) { expect push("ann/pc", [anns_mark()]) == saved }
     cursor = pull("bob/pc").cursor
-    expect push("bob/pc", [Forget { ..forget, count: 0, seen: 3 }.json()]) == saved
+    expect push("bob/pc", [encoded(Forget { ..forget, count: 0, seen: 3 })]) == saved
     expect pull("bob/pc", cursor).cursor == cursor
   })
 }
@@ -846,8 +832,8 @@ test "a block changes its typist's ranking alone, and costs nobody any counts" {
     expect ranked("ann/pc") == blocked
     expect ranked("bob/pc").starts_with("監事 201034 (200, 3),")
 
-    bobs = pull("bob/pc").forgets("監事").filter(it => it.typist == "bob")[0]
-    expect push("bob/pc", [Forget { ..bobs, count: 150, receipt: none }.json()]) == saved
+    bobs = forget_word(pull("bob/pc"), "監事", typist: "bob")
+    expect push("bob/pc", [encoded(Forget { ..bobs, count: 150, receipt: none })]) == saved
     expect push("ann/laptop", [prefer("監事", "none", 2)]) == saved
     expect push("ann/pc", [prefer("監事", "block", 1)]) == saved
     for _ in 0..2 {
@@ -914,7 +900,7 @@ test "a preference doesn't share a word that only a colleague's forget tells of"
     _ = fill_office()
     (block, pin) = (prefer("転職", "block", 1, job_change), prefer("転職", "pin", 2, job_change))
     forget = forget_and_lose_data([block, pin])
-    expect push("bob/pc", [forget.json()]) == saved
+    expect push("bob/pc", [encoded(forget)]) == saved
     expect push("ann/laptop", [pin]) == saved
     expect push("ann/pc", [block]) == saved
     expect pull("cho/pc").is_empty() and ranked("cho/pc", job_change) == ""
@@ -952,12 +938,12 @@ test "own pulls bring a typist's marks, preferences and forgets, and no colleagu
     bobs = pull_own("bob/pc")
     expect bobs.summary() == "監事 bob/pc=200, 感じ bob/pc=9" and bobs.preferences.is_empty()
 
-    anns = pull("bob/pc").forgets("幹事").filter(it => it.typist == "ann")
-    expect push("bob/pc", anns.map(it => it.json())) == saved
+    anns = forget_word(pull("bob/pc"), "幹事", typist: "ann")
+    expect push("bob/pc", [encoded(anns)]) == saved
     expect push("ann/pc", [use("幹事", 8)]) == saved
     page = pull_own("ann/laptop", page.cursor)
     expect page.summary() == "幹事 ann/pc=8-6"
-    expect push("ann/laptop", page.forget("幹事")) == saved
+    expect push("ann/laptop", [encoded(forget_word(page, "幹事"))]) == saved
     page = pull_own("ann/laptop", page.cursor)
     expect page.summary() == "幹事 ann/pc=8-8"
 
@@ -970,7 +956,7 @@ test "own pulls bring a typist's marks, preferences and forgets, and no colleagu
 test "an own pull has a habit that's known only from a colleague's forget" {
   with_server(() => {
     forget = forget_and_lose_data([])
-    expect push("bob/pc", [forget.json()]) == saved
+    expect push("bob/pc", [encoded(forget)]) == saved
     expect pull_own("ann/laptop").summary() == "転職 ann/pc=3-3"
     expect pull_own("bob/pc").is_empty()
   })
@@ -1027,7 +1013,8 @@ test "an own pull confirms a forget of a colleague's uses, though it doesn't bri
   with_server(() => {
     cursor = fill_office()
     backup = scene.copy_data()
-    lines = "{push_line(pull("ann/pc").forget("感じ"))}\n{pull_line(cursor, mine: true)}"
+    forget = forget_word(pull("ann/pc"), "感じ")
+    lines = "{push_line([encoded(forget)])}\n{pull_line(cursor, mine: true)}"
     replies = ask("ann/pc", lines)
     page = page_in(replies.lines()[1])
     expect replies.lines()[0] == saved and page.is_empty()
@@ -1171,11 +1158,11 @@ test "a push whose uses go over a quota saves none of its preferences" {
 test "a typist whose quota is full can forget a word that only a colleague has used" {
   with_server(() => {
     expect push("bob/pc", [use("幹事", 2)]) == saved
-    seen = pull("ann/pc").forgets("幹事")[0]
+    seen = forget_word(pull("ann/pc"), "幹事")
     expect push("ann/pc", List.filled_by(1_000, i => use("字{i}", 1))) == saved
 
     own = Forget { ..seen, typist: "ann", count: 0, receipt: none }
-    expect push("ann/pc", [seen.json(), own.json()]) == saved
+    expect push("ann/pc", [encoded(seen), encoded(own)]) == saved
     expect spellings("bob/pc", "かんじ") == List.filled_by(1_000, i => "字{i}").sorted()
   })
 }
@@ -1183,11 +1170,11 @@ test "a typist whose quota is full can forget a word that only a colleague has u
 test "a colleague's forget isn't refused because of how many private words a typist has" {
   with_server(() => {
     expect push("ann/pc", [use("幹事", 2)]) == saved
-    forget = pull("bob/pc").forget("幹事")
+    forget = forget_word(pull("bob/pc"), "幹事")
 
     start(["DATA=empty"])
     expect push("ann/pc", List.filled_by(1_000, i => mark_private("字{i}"))) == saved
-    expect push("bob/pc", forget) == saved
+    expect push("bob/pc", [encoded(forget)]) == saved
     expect push("ann/pc", [use("幹事", 3)]) == saved
     expect ranked("bob/pc") == "幹事 10000 (0, 1)"
   })

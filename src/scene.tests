@@ -1,7 +1,8 @@
 // What a device or an operator does in a scene.
 import json
 import server/scenarios { start }
-import ./protocol { Page, Reply }
+import ./names { Name, Reading, Spelling }
+import ./protocol { Forget, Page, Reply }
 
 pub const saved = `{"type":"saved"}`
 
@@ -76,3 +77,27 @@ pub fn pull_own(device: Str, after: Text? = none) -> Page {
 }
 
 pub fn code_of(reply: Str) -> Text { json.parse(reply).at("code").text() }
+
+// Cancels all of a pulled tally's uses.
+pub fn forget_tally(habit: protocol.Habit, tally: protocol.Tally) -> Forget {
+  Forget {
+    reading: Reading(habit.reading),
+    spelling: Spelling(habit.spelling),
+    typist: habit.typist,
+    device: tally.device,
+    count: tally.uses,
+    receipt: tally.receipt,
+  }
+}
+
+// Cancels the page's one tally for a spelling. If several typists have one, `typist` says whose.
+pub fn forget_word(page: Page, spelling: Str, typist: Name? = none) -> Forget {
+  forgets = page.habits
+    .filter(it => it.spelling == spelling and (typist is none or typist == it.typist))
+    .flat_map(habit => habit.tallies.map(tally => forget_tally(habit, tally)))
+  expect forgets.size == 1
+  forgets[0]
+}
+
+// A forget is a record until it's pushed, so that a test can alter it.
+pub fn encoded(forget: Forget) -> Text { json.encode(protocol.Change.forget(forget)) }

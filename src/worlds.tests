@@ -6,7 +6,7 @@ import ./model { Word, readings }
 import ./names { Reading, Spelling }
 import ./preference { Choice, Turn }
 import ./protocol { Change, Forget, Prefer, Private, Reply, Request }
-import ./scene { ask }
+import ./scene { ask, forget_tally }
 import ./habit
 
 type Colleague = ann | cho
@@ -120,14 +120,7 @@ fn World.look(edit self) {
   @bobs_cursor = page.cursor
   for habit in page.habits {
     for tally in habit.tallies {
-      @bobs_forgets.push_unique(:forget(Forget {
-        reading: Reading(habit.reading),
-        spelling: Spelling(habit.spelling),
-        typist: habit.typist,
-        device: tally.device,
-        count: tally.uses,
-        receipt: tally.receipt,
-      }))
+      @bobs_forgets.push_unique(:forget(forget_tally(habit, tally)))
     }
   }
 
