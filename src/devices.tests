@@ -3,7 +3,6 @@
 import json
 import random
 import runtime
-import server/scenarios
 import ./model { Facts, Machine, Use, Word, count_of, readings }
 import ./names { Name, WordText }
 import ./preference { Choice, Preference, Turn }
@@ -255,14 +254,10 @@ fn Office.take_step(edit self, step: Step) {
       @expect_rankings_match(machine.typist)
     }
     :catch_up_own(machine) => @catch_up(machine, mine: true)
-    :power_loss => {
-      scenarios.power_loss()
-      scenarios.start([])
-    }
+    :power_loss => scene.restart_after_power_loss()
     :restart_when_full(machine) => {
       runtime.simulate_memory_shortage(true)
-      scenarios.kill()
-      scenarios.start([])
+      scene.restart_after_crash()
       @expect_rankings_match(machine.typist)
       runtime.simulate_memory_shortage(false)
     }
@@ -313,7 +308,7 @@ pub fn play(steps: [Step], seed: u64) {
 
   office.recover_from_restore()
 
-  scenarios.start(["DATA=empty"])
+  scene.lose_data()
   var pushes = copy office.pushes, rng = random.new(seed)
   rng.shuffle(edit pushes)
   for push in pushes { send(push) }

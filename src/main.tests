@@ -2,13 +2,14 @@
 import json
 import runtime
 import tasks
-import server/scenarios { checkpoint, power_loss, send_sigterm, start, stored_rows, write_bytes }
+import server/scenarios { checkpoint, send_sigterm, stored_rows, write_bytes }
 import ./devices as drawn
 import ./protocol { Forget, Page, Reply, Tally }
 import ./ranking { Candidate }
 import ./scene {
-  ask, back_up, code_of, encoded, forget_word, hello, page_in, pull, pull_line, pull_own, push,
-  push_line, restore, saved, token_of,
+  ask, back_up, code_of, encoded, forget_word, hello, lose_data, restart_after_crash,
+  restart_after_power_loss, page_in, pull, pull_line, pull_own, push, push_line, restore, saved,
+  token_of,
 }
 import ./worlds
 
@@ -46,6 +47,17 @@ fn mark_private(spelling: Str, reading: Str = "かんじ") -> Text {
 
 fn prefer(spelling: Str, choice: Str, turn: Int, reading: Str = "かんじ") -> Text {
   change("prefer", reading, spelling).put("choice", choice).put("turn", turn).finish()
+}
+
+// This many texts, in sorted order. For 300, they're s000 to s299.
+fn numbered(count: Size) -> List<Text> {
+  digits = "{count - 1}".size
+  List.filled_by(count, number => "s{number.zero_pad(digits)}")
+}
+
+// A count of 1 for each of that many numbered spellings.
+fn first_uses(count: Size, reading: Str = "かんじ") -> List<Text> {
+  numbered(count).map(spelling => use(spelling, 1, reading))
 }
 
 fn candidates(device: Str, reading: Str) -> List<Candidate> {
@@ -133,8 +145,7 @@ test "a shutdown doesn't wait for an idle device" {
 test "a confirmed push survives a power failure" {
   with_server(() => {
     expect push("ann/pc", [use("漢字", 3), use("感じ", 1)]) == saved
-    power_loss()
-    start([])
+    restart_after_power_loss()
     expect ranked("ann/pc") == "漢字 3000 (3, 0), 感じ 1000 (1, 0)"
   })
 }
@@ -186,13 +197,13 @@ test "a pull returns just what the device is missing, with a count for each devi
 
 test "a habit that changes between two pages comes again" {
   with_server(() => {
-    expect push("ann/pc", List.filled_by(501, i => use("字{i}", 1))) == saved
+    expect push("ann/pc", first_uses(501)) == saved
     first = pull("bob/pc")
     expect first.habits.size == 500 and first.more
 
-    expect push("ann/pc", [use("字0", 2)]) == saved
+    expect push("ann/pc", [use("s000", 2)]) == saved
     second = pull("bob/pc", first.cursor)
-    expect second.summary() == "字500 ann/pc=1, 字0 ann/pc=2"
+    expect second.summary() == "s500 ann/pc=1, s000 ann/pc=2"
     expect not second.more
   })
 }
@@ -201,12 +212,11 @@ test "a cursor outlasts a restart, but not the loss of the data" {
   with_server(() => {
     expect push("ann/pc", [use("漢字", 1)]) == saved
     cursor = pull("bob/pc").cursor
-    power_loss()
-    start([])
+    restart_after_power_loss()
     expect push("ann/pc", [use("感じ", 1)]) == saved
     expect pull("bob/pc", cursor).summary() == "感じ ann/pc=1"
 
-    start(["DATA=empty"])
+    lose_data()
     expect push("cho/pc", [use("幹事", 1), use("監事", 1)]) == saved
     expect code_of(ask("bob/pc", pull_line(cursor))) == "bad_cursor"
   })
@@ -214,11 +224,11 @@ test "a cursor outlasts a restart, but not the loss of the data" {
 
 test "a restore between two pages is noticed, if the first one skipped a habit that had changed" {
   with_server(() => {
-    expect push("ann/pc", List.filled_by(501, i => use("字{i}", 1))) == saved
+    expect push("ann/pc", first_uses(501)) == saved
     backup = scene.copy_data()
-    expect push("ann/pc", [use("字0", 2)]) == saved
+    expect push("ann/pc", [use("s000", 2)]) == saved
     first = pull("bob/pc")
-    expect first.more and not first.habits.any(habit => habit.spelling == "字0")
+    expect first.more and not first.habits.any(habit => habit.spelling == "s000")
 
     restore(backup)
     expect code_of(ask("bob/pc", pull_line(first.cursor))) == "bad_cursor"
@@ -233,8 +243,7 @@ test "forgotten uses don't return when an old laptop reconnects" {
     expect push("ann/pc", [encoded(forget_word(pull("ann/pc"), "幹事"))]) == saved
     expect ranked("ann/pc") == ""
 
-    power_loss()
-    start([])
+    restart_after_power_loss()
     expect push("ann/laptop", [use("幹事", 5)]) == saved
     expect ranked("ann/laptop") == ""
     expect pull("ann/laptop").summary() == "幹事 ann/laptop=5-5"
@@ -327,7 +336,7 @@ test "a forget still counts if it reaches an empty peer before the uses do" {
     expect push("bob/pc", [use("幹事", 2)]) == saved
     forget = forget_word(pull("ann/pc"), "幹事")
 
-    start(["DATA=empty"])
+    lose_data()
     expect ranked("ann/pc") == ""
     expect push("ann/pc", [encoded(forget)]) == saved
     expect push("bob/pc", [use("幹事", 3)]) == saved
@@ -474,8 +483,7 @@ test "whatever fails, a word is never saved without the mark that was pushed wit
     expect own == "寛治 2000 (2, 0)" or (own == "" and reply != saved)
 
     expect push("ann/pc", changes) == saved
-    power_loss()
-    start([])
+    restart_after_power_loss()
     expect ranked("ann/pc") == "寛治 2000 (2, 0)"
     expect ranked("bob/pc") == ""
   })
@@ -530,7 +538,7 @@ test "another form of a private word can't get past its mark" {
 // Ann and then Cho push two shared words, and one of them has `hidden` at the position `at`.
 // Returns what Bob pulls from a new peer afterward.
 fn pull_beside(hidden: [Text], device: Str, at: Size) -> List<Text> {
-  restore([])
+  lose_data()
   for sender in ["ann/pc", "cho/pc"] {
     shared: List<Text> = [use("野菜", 1, "やさい"), use("山梨", 1, "やまなし")]
     changes = if sender == device { shared[..at] + hidden + shared[at..] } else { shared }
@@ -563,13 +571,14 @@ test "a pull doesn't show whose push had a private word or a block, or where in 
 // Ann uploads 5,000 readings in order. After every 250th, starting from `first`, is a private one.
 // Returns the pages that Bob then pulls.
 fn pull_sorted_upload(first: Int) -> List<Text> {
-  restore([])
-  for part in 0..5_000 by 500 {
+  lose_data()
+  readings = numbered(5_000)
+  for batch in readings.chunks(500) {
     var changes = List<Text>()
-    for number in part..part + 500 {
-      changes.push(use("字", 1, numbered(number)))
-      if number % 250 == first {
-        changes += [mark_private("字", "{numbered(number)}+"), use("字", 1, "{numbered(number)}+")]
+    for at, reading in batch {
+      changes.push(use("字", 1, reading))
+      if at % 250 == first {
+        changes += [mark_private("字", "{reading}+"), use("字", 1, "{reading}+")]
       }
     }
 
@@ -577,8 +586,7 @@ fn pull_sorted_upload(first: Int) -> List<Text> {
   }
 
   pages = pages_for("bob/pc")
-  expect pages.flat_map(page => page_in(page).habits).map(habit => Text(habit.reading))
-    == List.filled_by(5_000, number => numbered(number))
+  expect pages.flat_map(page => page_in(page).habits).map(habit => Text(habit.reading)) == readings
   expect pages_for("ann/pc").sum(page => page_in(page).habits.size) == 5_020
   pages
 }
@@ -615,7 +623,7 @@ fn forget_and_lose_data(later: [Text]) -> Forget {
   forget = forget_word(pull("bob/pc"), "転職")
   expect push("bob/pc", [encoded(forget)]) == saved
   expect push("ann/pc", later) == saved
-  restore([])
+  lose_data()
   forget
 }
 
@@ -626,8 +634,7 @@ test "a colleague's old forget doesn't give away a word whose mark was lost" {
     for _ in 0..2 {
       expect pull("bob/pc").is_empty() and pull("cho/pc").is_empty()
       expect pull("ann/laptop").summary() == "転職 ann/pc=3-3"
-      scenarios.kill()
-      start([])
+      restart_after_crash()
     }
 
     cursor = pull("cho/pc").cursor
@@ -703,7 +710,7 @@ test "a forget that a device has repeated and kept outlasts a second loss" {
     expect push("bob/pc", [encoded(forget_word(pull("bob/pc"), "転職"))]) == saved
     kept = forget_word(pull("cho/pc"), "転職")
     for _ in 0..2 {
-      restore([])
+      lose_data()
       expect push("cho/pc", [encoded(kept)]) == saved
       expect pull("cho/pc").is_empty()
     }
@@ -772,7 +779,7 @@ test "devices that set preferences at once end with each typist's own winner" {
 
 test "a preference takes room in a page as a habit does" {
   with_server(() => {
-    expect push("ann/pc", List.filled_by(499, i => use("字{i}", 1))) == saved
+    expect push("ann/pc", first_uses(499)) == saved
     expect push("ann/pc", [prefer("感じ", "pin", 1), prefer("監事", "block", 1)]) == saved
     first = pull("ann/laptop")
     expect first.habits.size == 499 and first.preferred() == "感じ pin@1" and first.more
@@ -808,8 +815,7 @@ test "a bad preference refuses its whole push" {
 test "whatever fails, a push's use and its preference are saved together or not at all" {
   with_server(() => {
     reply = simulate(() => push("ann/pc", [use("監事", 2), prefer("監事", "block", 1)]))
-    power_loss()
-    start([])
+    restart_after_power_loss()
     page = pull("ann/laptop")
     expect (page.summary() == "監事 ann/pc=2" and page.preferred() == "監事 block@1")
       or (page.is_empty() and reply != saved)
@@ -839,8 +845,7 @@ test "a block changes its typist's ranking alone, and costs nobody any counts" {
     for _ in 0..2 {
       expect ranked("ann/pc") == "監事 9666 (3, 50), 幹事 8666 (6, 20), 感じ 666 (0, 5)"
       expect pull("ann/pc").preferred() == "監事 neither@2"
-      scenarios.kill()
-      start([])
+      restart_after_crash()
     }
   })
 }
@@ -962,19 +967,15 @@ test "an own pull has a habit that's known only from a colleague's forget" {
   })
 }
 
-fn first_uses(reading: Str, count: Size) -> List<Text> {
-  List.filled_by(count, i => use("s{i.zero_pad(3)}", 1, reading))
-}
-
 test "colleagues' habits take no room in an own page" {
   with_server(() => {
     _ = fill_office()
-    for reading in ["あ", "い", "う"] { expect push("bob/pc", first_uses(reading, 1_000)) == saved }
+    for reading in ["あ", "い", "う"] { expect push("bob/pc", first_uses(1_000, reading)) == saved }
     expect push("ann/pc", [use("絵", 1, "え")]) == saved
     var page = pull_own("ann/laptop")
     expect page.summary() == "幹事 ann/pc=6, 監事 ann/pc=1, 絵 ann/pc=1" and not page.more
 
-    for reading in ["お", "か"] { expect push("ann/pc", first_uses(reading, 600)) == saved }
+    for reading in ["お", "か"] { expect push("ann/pc", first_uses(600, reading)) == saved }
     var pulled = List<Text>()
     for size in [500, 500, 200] {
       page = pull_own("ann/laptop", page.cursor)
@@ -985,7 +986,7 @@ test "colleagues' habits take no room in an own page" {
       }
     }
 
-    expect pulled == first_uses("お", 600) + first_uses("か", 600)
+    expect pulled == first_uses(600, "お") + first_uses(600, "か")
   })
 }
 
@@ -997,13 +998,12 @@ test "an own pull's cursor outlasts a restart, but not a restore" {
     expect push("ann/pc", [use("幹事", 7)]) == saved
     page = pull_own("ann/laptop", page.cursor)
     expect page.summary() == "幹事 ann/pc=7"
-    scenarios.kill()
-    start([])
+    restart_after_crash()
     page = pull_own("ann/laptop", page.cursor)
     expect page.is_empty()
 
     restore(backup)
-    expect push("bob/pc", first_uses("あ", 3)) == saved
+    expect push("bob/pc", first_uses(3, "あ")) == saved
     expect code_of(ask("ann/laptop", pull_line(page.cursor, each(true, false)))) == "bad_cursor"
     expect pull_own("ann/laptop").summary() == "幹事 ann/pc=6, 監事 ann/pc=1"
   })
@@ -1020,7 +1020,7 @@ test "an own pull confirms a forget of a colleague's uses, though it doesn't bri
     expect replies.lines()[0] == saved and page.is_empty()
 
     restore(backup)
-    expect push("bob/pc", first_uses("あ", 3)) == saved
+    expect push("bob/pc", first_uses(3, "あ")) == saved
     expect code_of(ask("ann/pc", pull_line(page.cursor, each(true, false)))) == "bad_cursor"
   })
 }
@@ -1038,8 +1038,7 @@ test "a pull for the whole office brings the habits and withdrawals that own pul
     own = pull_own("ann/laptop", before.cursor)
     expect own.summary() == "幹事 ann/pc=7" and own.withdrawn.is_empty()
 
-    scenarios.kill()
-    start([])
+    restart_after_crash()
     whole = pull("ann/laptop", pull_own("ann/laptop", own.cursor).cursor)
     expect whole.summary() == "感じ bob/pc=9, 幹事 ann/pc=7" and whole.withdrawn == chos
     expect pull("ann/laptop", whole.cursor).is_empty()
@@ -1049,7 +1048,7 @@ test "a pull for the whole office brings the habits and withdrawals that own pul
 
 test "an own pull between two of the office's pages sets neither kind of pull back" {
   with_server(() => {
-    expect push("bob/pc", first_uses("あ", 1_000)) == saved
+    expect push("bob/pc", first_uses(1_000, "あ")) == saved
     expect push("bob/pc", [use("感じ", 1)]) == saved
     expect push("ann/pc", [use("幹事", 1)]) == saved
     var page = pull_own("ann/laptop")
@@ -1102,14 +1101,12 @@ test "mine has to be true or false, and is only for a pull" {
 
 test "a push that goes over a quota saves nothing" {
   with_server(() => {
-    expect push("ann/pc", List.filled_by(1_000, i => use("字{i}", 1))) == saved
+    expect push("ann/pc", first_uses(1_000)) == saved
     cursor = pull("ann/pc", pull("ann/pc").cursor).cursor
-    expect code_of(push("ann/pc", [use("字0", 2), use("漢字", 1)])) == "over_quota"
+    expect code_of(push("ann/pc", [use("s000", 2), use("漢字", 1)])) == "over_quota"
     expect pull("ann/pc", cursor).habits.is_empty()
   })
 }
-
-fn numbered(number: Int) -> Text { "s{number.zero_pad(4)}" }
 
 fn spellings(device: Str, reading: Str) -> List<Text> {
   candidates(device, reading).map(it => Text(it.spelling))
@@ -1118,10 +1115,8 @@ fn spellings(device: Str, reading: Str) -> List<Text> {
 test "a typist may have preferences for 10,000 words, and can go on changing those" {
   with_server(() => {
     var cursor = fill_office()
-    for first in 0..10_000 by 1_000 {
-      pins = List.filled_by(1_000, i => prefer(numbered(first + i), "pin", 1, "あ"))
-      expect push("ann/pc", pins) == saved
-    }
+    pins = numbered(10_000).map(it => prefer(it, "pin", 1, "あ"))
+    for batch in pins.chunks(1_000) { expect push("ann/pc", batch) == saved }
 
     var pulled = List<Text>()
     for number in 1..=20 {
@@ -1131,7 +1126,7 @@ test "a typist may have preferences for 10,000 words, and can go on changing tho
       cursor = page.cursor
     }
 
-    expect pulled == List.filled_by(10_000, i => numbered(i))
+    expect pulled == numbered(10_000)
     expect spellings("ann/pc", "あ") == pulled[..1_000]
     expect push("ann/pc", [prefer("s0000", "block", 2, "あ")]) == saved
     expect spellings("ann/pc", "あ") == pulled[1..1_001]
@@ -1147,7 +1142,7 @@ test "a typist may have preferences for 10,000 words, and can go on changing tho
 
 test "a push whose uses go over a quota saves none of its preferences" {
   with_server(() => {
-    expect push("ann/pc", List.filled_by(1_000, i => use("字{i}", 1))) == saved
+    expect push("ann/pc", first_uses(1_000)) == saved
     cursor = pull("ann/pc", pull("ann/pc").cursor).cursor
     expect code_of(push("ann/pc", [prefer("漢字", "pin", 1), use("漢字", 1)])) == "over_quota"
     expect pull("ann/pc", cursor).is_empty()
@@ -1159,11 +1154,11 @@ test "a typist whose quota is full can forget a word that only a colleague has u
   with_server(() => {
     expect push("bob/pc", [use("幹事", 2)]) == saved
     seen = forget_word(pull("ann/pc"), "幹事")
-    expect push("ann/pc", List.filled_by(1_000, i => use("字{i}", 1))) == saved
+    expect push("ann/pc", first_uses(1_000)) == saved
 
     own = Forget { ..seen, typist: "ann", count: 0, receipt: none }
     expect push("ann/pc", [encoded(seen), encoded(own)]) == saved
-    expect spellings("bob/pc", "かんじ") == List.filled_by(1_000, i => "字{i}").sorted()
+    expect spellings("bob/pc", "かんじ") == numbered(1_000)
   })
 }
 
@@ -1172,8 +1167,8 @@ test "a colleague's forget isn't refused because of how many private words a typ
     expect push("ann/pc", [use("幹事", 2)]) == saved
     forget = forget_word(pull("bob/pc"), "幹事")
 
-    start(["DATA=empty"])
-    expect push("ann/pc", List.filled_by(1_000, i => mark_private("字{i}"))) == saved
+    lose_data()
+    expect push("ann/pc", numbered(1_000).map(it => mark_private(it))) == saved
     expect push("bob/pc", [encoded(forget)]) == saved
     expect push("ann/pc", [use("幹事", 3)]) == saved
     expect ranked("bob/pc") == "幹事 10000 (0, 1)"
@@ -1200,8 +1195,7 @@ test "a peer starts with its memory full, and a later restore is still noticed" 
     before = pull("bob/pc")
     backup = scene.copy_data()
     runtime.simulate_memory_shortage(true)
-    scenarios.kill()
-    start([])
+    restart_after_crash()
     expect pull("bob/pc") == before
 
     runtime.simulate_memory_shortage(false)

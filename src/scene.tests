@@ -37,6 +37,18 @@ pub fn restore(backup: Backup) {
   start([])
 }
 
+pub fn lose_data() { restore([]) }
+
+pub fn restart_after_crash() {
+  scenarios.kill()
+  start([])
+}
+
+pub fn restart_after_power_loss() {
+  scenarios.power_loss()
+  start([])
+}
+
 pub fn hello(token: Str) -> Text {
   json.object().put("type", "hello").put("token", token).finish()
 }

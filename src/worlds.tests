@@ -191,7 +191,7 @@ pub fn differing_uploads() -> List<Step> {
 
 // Returns every reply that Bob gets from a new peer.
 pub fn play(steps: [Step], is_first: Bool) -> List<Text> {
-  scene.restore([])
+  scene.lose_data()
   var world = World {}
 
   // So that Bob starts with a receipt for a withdrawn word.
