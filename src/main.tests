@@ -1,15 +1,14 @@
 // These tests run the real main on a simulated network, disk and clock.
-import json
 import runtime
 import tasks
 import server/scenarios { checkpoint, send_sigterm, stored_rows, write_bytes }
 import ./devices as drawn
-import ./protocol { Forget, Page, Reply, Tally }
-import ./ranking { Candidate }
+import ./protocol { Forget }
 import ./scene {
-  ask, back_up, code_of, encoded, forget_word, hello, lose_data, restart_after_crash,
-  restart_after_power_loss, page_in, pull, pull_line, pull_own, push, push_line, restore, saved,
-  token_of,
+  ask, back_up, candidates, change, code_of, copy_data, encoded, fill_office, first_uses,
+  forget_word, hello, is_empty, lose_data, mark_private, numbered, page_in, prefer, preferences_in,
+  pull, pull_line, pull_own, push, push_line, ranked, restart_after_crash, restart_after_power_loss,
+  restore, saved, tallies_in, token_of, use,
 }
 import ./worlds
 
@@ -31,71 +30,6 @@ fn with_server(scene: fn()) {
     ],
     scene,
   )
-}
-
-fn change(kind: Str, reading: Str, spelling: Str) -> json.Writer {
-  json.object().put("type", kind).put("reading", reading).put("spelling", spelling)
-}
-
-fn use(spelling: Str, count: Int, reading: Str = "かんじ") -> Text {
-  change("use", reading, spelling).put("count", count).finish()
-}
-
-fn mark_private(spelling: Str, reading: Str = "かんじ") -> Text {
-  change("private", reading, spelling).finish()
-}
-
-fn prefer(spelling: Str, choice: Str, turn: Int, reading: Str = "かんじ") -> Text {
-  change("prefer", reading, spelling).put("choice", choice).put("turn", turn).finish()
-}
-
-// This many texts, in sorted order. For 300, they're s000 to s299.
-fn numbered(count: Size) -> List<Text> {
-  digits = "{count - 1}".size
-  List.filled_by(count, number => "s{number.zero_pad(digits)}")
-}
-
-// A count of 1 for each of that many numbered spellings.
-fn first_uses(count: Size, reading: Str = "かんじ") -> List<Text> {
-  numbered(count).map(spelling => use(spelling, 1, reading))
-}
-
-fn candidates(device: Str, reading: Str) -> List<Candidate> {
-  line = json.object().put("type", "rank").put("reading", reading).finish()
-  :ranking(ranking) = json.decode<Reply>(ask(device, line)) else panic("that isn't a ranking")
-  ranking.candidates
-}
-
-// Returns the candidates in order, each as SPELLING SCORE (PERSONAL, OFFICE), and any pin.
-fn ranked(device: Str, reading: Str = "かんじ") -> Text {
-  candidates(device, reading)
-    .map(it => {
-      pin = if it.pinned { " pinned" } else { "" }
-      "{it.spelling} {it.score} ({it.personal}, {it.office}){pin}"
-    })
-    .join(", ")
-}
-
-fn Page.is_empty(self) -> Bool {
-  @habits.is_empty() and @withdrawn.is_empty() and @preferences.is_empty()
-}
-
-// Lists each preference as SPELLING CHOICE@TURN.
-fn Page.preferred(self) -> Text {
-  @preferences.map(it => "{it.spelling} {it.choice.name}@{it.turn}").join(", ")
-}
-
-fn Tally.counts(self) -> Text {
-  if @forgotten == 0 { "{@uses}" } else { "{@uses}-{@forgotten}" }
-}
-
-// Lists each tally as SPELLING TYPIST/DEVICE=USES, followed by -FORGOTTEN if any are.
-fn Page.summary(self) -> Text {
-  @habits
-    .flat_map(
-      habit => habit.tallies.map(it => "{habit.spelling} {habit.typist}/{it.device}={it.counts()}")
-    )
-    .join(", ")
 }
 
 // ## Connections
@@ -184,14 +118,14 @@ test "a pull returns just what the device is missing, with a count for each devi
   with_server(() => {
     expect push("ann/pc", [use("漢字", 3), use("感じ", 1)]) == saved
     first = pull("bob/pc")
-    expect first.summary() == "漢字 ann/pc=3, 感じ ann/pc=1"
+    expect tallies_in(first) == "漢字 ann/pc=3, 感じ ann/pc=1"
     expect not first.more
 
     expect push("ann/pc", [use("漢字", 3), use("感じ", 1)]) == saved
-    expect pull("bob/pc", first.cursor).summary() == ""
+    expect tallies_in(pull("bob/pc", first.cursor)) == ""
 
     expect push("ann/laptop", [use("漢字", 2)]) == saved
-    expect pull("bob/pc", first.cursor).summary() == "漢字 ann/laptop=2, 漢字 ann/pc=3"
+    expect tallies_in(pull("bob/pc", first.cursor)) == "漢字 ann/laptop=2, 漢字 ann/pc=3"
   })
 }
 
@@ -203,7 +137,7 @@ test "a habit that changes between two pages comes again" {
 
     expect push("ann/pc", [use("s000", 2)]) == saved
     second = pull("bob/pc", first.cursor)
-    expect second.summary() == "s500 ann/pc=1, s000 ann/pc=2"
+    expect tallies_in(second) == "s500 ann/pc=1, s000 ann/pc=2"
     expect not second.more
   })
 }
@@ -214,7 +148,7 @@ test "a cursor outlasts a restart, but not the loss of the data" {
     cursor = pull("bob/pc").cursor
     restart_after_power_loss()
     expect push("ann/pc", [use("感じ", 1)]) == saved
-    expect pull("bob/pc", cursor).summary() == "感じ ann/pc=1"
+    expect tallies_in(pull("bob/pc", cursor)) == "感じ ann/pc=1"
 
     lose_data()
     expect push("cho/pc", [use("幹事", 1), use("監事", 1)]) == saved
@@ -225,7 +159,7 @@ test "a cursor outlasts a restart, but not the loss of the data" {
 test "a restore between two pages is noticed, if the first one skipped a habit that had changed" {
   with_server(() => {
     expect push("ann/pc", first_uses(501)) == saved
-    backup = scene.copy_data()
+    backup = copy_data()
     expect push("ann/pc", [use("s000", 2)]) == saved
     first = pull("bob/pc")
     expect first.more and not first.habits.any(habit => habit.spelling == "s000")
@@ -246,7 +180,7 @@ test "forgotten uses don't return when an old laptop reconnects" {
     restart_after_power_loss()
     expect push("ann/laptop", [use("幹事", 5)]) == saved
     expect ranked("ann/laptop") == ""
-    expect pull("ann/laptop").summary() == "幹事 ann/laptop=5-5"
+    expect tallies_in(pull("ann/laptop")) == "幹事 ann/laptop=5-5"
   })
 }
 
@@ -275,7 +209,7 @@ test "two forgets and a use at once end the same in any order" {
       ),
     )
     expect replies.0 == saved and replies.1 == saved and replies.2 == saved
-    expect pull("ann/pc").summary() == "幹事 bob/pc=3-2"
+    expect tallies_in(pull("ann/pc")) == "幹事 bob/pc=3-2"
   })
 }
 
@@ -340,7 +274,7 @@ test "a forget still counts if it reaches an empty peer before the uses do" {
     expect ranked("ann/pc") == ""
     expect push("ann/pc", [encoded(forget)]) == saved
     expect push("bob/pc", [use("幹事", 3)]) == saved
-    expect pull("ann/pc").summary() == "幹事 bob/pc=3-2"
+    expect tallies_in(pull("ann/pc")) == "幹事 bob/pc=3-2"
   })
 }
 
@@ -351,7 +285,7 @@ test "after a restore, a device can push a forget that it only pulled" {
     expect push("bob/pc", [encoded(forget_word(pull("bob/pc"), "幹事"))]) == saved
     expect push("ann/laptop", [use("幹事", 5)]) == saved
     pulled = pull("ann/pc")
-    expect pulled.summary() == "幹事 ann/laptop=5-3"
+    expect tallies_in(pulled) == "幹事 ann/laptop=5-3"
 
     restore(backup)
     forget = Forget { ..forget_word(pulled, "幹事"), count: 3, seen: 5 }
@@ -411,7 +345,7 @@ test "a private word reaches the typist's other devices, and nobody else's" {
     expect push("ann/laptop", [use("寛治", 1)]) == saved  // It hasn't heard of the mark.
 
     own = pull("ann/laptop")
-    expect own.summary() == "寛治 ann/laptop=1, 寛治 ann/pc=2"
+    expect tallies_in(own) == "寛治 ann/laptop=1, 寛治 ann/pc=2"
     expect own.habits[0].private
     expect ranked("ann/laptop") == "寛治 3000 (3, 0)"
 
@@ -453,7 +387,7 @@ test "a mark leaves a colleague's uses of the same word alone" {
     expect push("bob/pc", [use("寛治", 5)]) == saved
     expect ranked("ann/pc") == "寛治 12000 (2, 5)"
     expect ranked("cho/pc") == "寛治 10000 (0, 5)"
-    expect pull("cho/pc").summary() == "寛治 bob/pc=5"
+    expect tallies_in(pull("cho/pc")) == "寛治 bob/pc=5"
   })
 }
 
@@ -468,8 +402,8 @@ test "a mark and a colleague's forget at once end the same in either order" {
       )
     })
 
-    expect pull("ann/pc").summary() == "寛治 ann/pc=2-2"
-    expect pull("bob/pc").summary() == ""
+    expect tallies_in(pull("ann/pc")) == "寛治 ann/pc=2-2"
+    expect tallies_in(pull("bob/pc")) == ""
   })
 }
 
@@ -502,7 +436,7 @@ test "a word stays private after a restore that loses its mark, if each push rep
     expect push("ann/laptop", [next, mark_private("寛治")]) == saved
     expect ranked("bob/pc") == "漢字 10000 (0, 1)"
     page = pull("bob/pc")
-    expect page.summary() == "漢字 ann/pc=1" and page.withdrawn.is_empty()
+    expect tallies_in(page) == "漢字 ann/pc=1" and page.withdrawn.is_empty()
     expect code_of(ask("ann/laptop", pull_line(own.cursor))) == "bad_cursor"
   })
 }
@@ -515,7 +449,7 @@ test "a restore shares a word again only until its mark is pushed again" {
 
     restore(backup)
     exposed = pull("bob/pc")
-    expect exposed.summary() == "寛治 ann/pc=1"
+    expect tallies_in(exposed) == "寛治 ann/pc=1"
     expect push("ann/pc", [use("寛治", 2), mark_private("寛治")]) == saved
     page = pull("bob/pc", exposed.cursor)
     expect page.habits.is_empty() and page.withdrawn == [exposed.habits[0].id]
@@ -547,7 +481,7 @@ fn pull_beside(hidden: [Text], device: Str, at: Size) -> List<Text> {
 
   reply = ask("bob/pc", pull_line(none))
   page = page_in(reply)
-  expect page.summary() == "野菜 ann/pc=1, 山梨 ann/pc=1, 野菜 cho/pc=1, 山梨 cho/pc=1"
+  expect tallies_in(page) == "野菜 ann/pc=1, 山梨 ann/pc=1, 野菜 cho/pc=1, 山梨 cho/pc=1"
   expect page.withdrawn.is_empty() and not page.more
   expect ranked("bob/pc", "やさい") == "野菜 10000 (0, 2)" and ranked("bob/pc", "やまい") == ""
   [reply]
@@ -632,16 +566,16 @@ test "a colleague's old forget doesn't give away a word whose mark was lost" {
     forget = forget_and_lose_data([anns_mark(), anns_count(5)])
     expect push("bob/pc", [encoded(forget)]) == saved
     for _ in 0..2 {
-      expect pull("bob/pc").is_empty() and pull("cho/pc").is_empty()
-      expect pull("ann/laptop").summary() == "転職 ann/pc=3-3"
+      expect is_empty(pull("bob/pc")) and is_empty(pull("cho/pc"))
+      expect tallies_in(pull("ann/laptop")) == "転職 ann/pc=3-3"
       restart_after_crash()
     }
 
     cursor = pull("cho/pc").cursor
     expect push("ann/pc", [anns_count(5), anns_mark()]) == saved
-    expect pull("cho/pc", cursor).is_empty() and ranked("cho/pc", job_change) == ""
+    expect is_empty(pull("cho/pc", cursor)) and ranked("cho/pc", job_change) == ""
     own = pull("ann/laptop")
-    expect own.summary() == "転職 ann/pc=5-3" and own.habits[0].private
+    expect tallies_in(own) == "転職 ann/pc=5-3" and own.habits[0].private
     expect ranked("ann/pc", job_change) == "転職 2000 (2, 0)"
   })
 }
@@ -652,11 +586,11 @@ test "a word is shared once its typist uses it, before or after a colleague's ol
     is_bob_first = each(true, false)
     if is_bob_first { expect push("bob/pc", [encoded(forget)]) == saved }
     before = pull("cho/pc")
-    expect before.is_empty()
+    expect is_empty(before)
 
     expect push("ann/pc", [anns_count(5)]) == saved
     if not is_bob_first { expect push("bob/pc", [encoded(forget)]) == saved }
-    expect pull("cho/pc", before.cursor).summary() == "転職 ann/pc=5-3"
+    expect tallies_in(pull("cho/pc", before.cursor)) == "転職 ann/pc=5-3"
     expect ranked("cho/pc", job_change) == "転職 10000 (0, 2)"
   })
 }
@@ -668,11 +602,11 @@ test "a typist's count above 0 shares their word, even if it changes no count" {
     cursor = pull("cho/pc").cursor
     expect push("ann/pc", [anns_count(0), encoded(Forget { ..forget, count: 0 })]) == saved
     before = pull("cho/pc", cursor)
-    expect before.is_empty()
+    expect is_empty(before)
 
     (device, next) = each(("ann/pc", anns_count(3)), ("ann/laptop", encoded(forget)))
     expect push(device, [next]) == saved
-    expect pull("cho/pc", before.cursor).summary() == "転職 ann/pc=3-3"
+    expect tallies_in(pull("cho/pc", before.cursor)) == "転職 ann/pc=3-3"
     expect ranked("cho/pc", job_change) == ""
   })
 }
@@ -683,7 +617,7 @@ test "a word that's marked before it's shared again leaves no withdrawal" {
     expect push("bob/pc", [encoded(forget)]) == saved
     expect push("ann/pc", [anns_mark()]) == saved
     expect push("ann/pc", [anns_count(5)]) == saved
-    expect pull("cho/pc").is_empty()
+    expect is_empty(pull("cho/pc"))
   })
 }
 
@@ -698,9 +632,9 @@ test "a colleague's old forget and its typist's mark at once show nothing" {
         () => pull("cho/pc"),
       ),
     )
-    expect replies.0 == saved and replies.1 == saved and replies.2.is_empty()
-    expect pull("cho/pc").is_empty()
-    expect pull("ann/laptop").summary() == "転職 ann/pc=5-3"
+    expect replies.0 == saved and replies.1 == saved and is_empty(replies.2)
+    expect is_empty(pull("cho/pc"))
+    expect tallies_in(pull("ann/laptop")) == "転職 ann/pc=5-3"
   })
 }
 
@@ -712,11 +646,11 @@ test "a forget that a device has repeated and kept outlasts a second loss" {
     for _ in 0..2 {
       lose_data()
       expect push("cho/pc", [encoded(kept)]) == saved
-      expect pull("cho/pc").is_empty()
+      expect is_empty(pull("cho/pc"))
     }
 
     expect push("ann/pc", [anns_count(5)]) == saved
-    expect pull("cho/pc").summary() == "転職 ann/pc=5-3"
+    expect tallies_in(pull("cho/pc")) == "転職 ann/pc=5-3"
   })
 }
 
@@ -732,14 +666,6 @@ test "a colleague's forget of no uses doesn't show whether the peer has a hidden
 
 // ## Preferences
 
-// Returns the cursor that every device has once it has caught up.
-fn fill_office() -> Text {
-  expect push("bob/pc", [use("監事", 200), use("感じ", 5)]) == saved
-  expect push("cho/pc", [use("幹事", 20)]) == saved
-  expect push("ann/pc", [use("幹事", 6), use("監事", 1)]) == saved
-  pull("ann/pc").cursor
-}
-
 test "a preference reaches the typist's other devices once, and nobody else's" {
   with_server(() => {
     cursor = fill_office()
@@ -751,12 +677,12 @@ test "a preference reaches the typist's other devices once, and nobody else's" {
         + choice
         + `","turn":1000000000}]`
     )
-    expect pull("bob/pc", cursor).is_empty()
+    expect is_empty(pull("bob/pc", cursor))
 
     later = pull("ann/laptop", cursor).cursor
     expect push("ann/pc", [prefer("監事", choice, 1_000_000_000), prefer("監事", "block", 1)])
       == saved
-    expect pull("ann/laptop", later).is_empty()
+    expect is_empty(pull("ann/laptop", later))
   })
 }
 
@@ -771,9 +697,9 @@ test "devices that set preferences at once end with each typist's own winner" {
       ),
     )
     expect replies.0 == saved and replies.1 == saved and replies.2 == saved
-    expect pull("ann/pc").preferred() is "感じ block@1, 監事 neither@2"
+    expect preferences_in(pull("ann/pc")) is "感じ block@1, 監事 neither@2"
       | "監事 neither@2, 感じ block@1"
-    expect pull("bob/pc").preferred() == "感じ pin@5"
+    expect preferences_in(pull("bob/pc")) == "感じ pin@5"
   })
 }
 
@@ -782,10 +708,10 @@ test "a preference takes room in a page as a habit does" {
     expect push("ann/pc", first_uses(499)) == saved
     expect push("ann/pc", [prefer("感じ", "pin", 1), prefer("監事", "block", 1)]) == saved
     first = pull("ann/laptop")
-    expect first.habits.size == 499 and first.preferred() == "感じ pin@1" and first.more
+    expect first.habits.size == 499 and preferences_in(first) == "感じ pin@1" and first.more
 
     expect push("ann/pc", [prefer("感じ", "none", 2)]) == saved
-    expect pull("ann/laptop", first.cursor).preferred() == "監事 block@1, 感じ neither@2"
+    expect preferences_in(pull("ann/laptop", first.cursor)) == "監事 block@1, 感じ neither@2"
     expect not pull("bob/pc").more
   })
 }
@@ -807,7 +733,7 @@ test "a bad preference refuses its whole push" {
         == "bad_request"
     }
 
-    expect pull("ann/pc").is_empty() and pull("bob/pc").is_empty()
+    expect is_empty(pull("ann/pc")) and is_empty(pull("bob/pc"))
   })
 }
 
@@ -817,8 +743,8 @@ test "whatever fails, a push's use and its preference are saved together or not 
     reply = simulate(() => push("ann/pc", [use("監事", 2), prefer("監事", "block", 1)]))
     restart_after_power_loss()
     page = pull("ann/laptop")
-    expect (page.summary() == "監事 ann/pc=2" and page.preferred() == "監事 block@1")
-      or (page.is_empty() and reply != saved)
+    expect (tallies_in(page) == "監事 ann/pc=2" and preferences_in(page) == "監事 block@1")
+      or (is_empty(page) and reply != saved)
   })
 }
 
@@ -830,8 +756,8 @@ test "a block changes its typist's ranking alone, and costs nobody any counts" {
     blocked = "幹事 14000 (6, 20), 感じ 2000 (0, 5)"
     expect ranked("ann/pc") == blocked and ranked("ann/laptop") == blocked
     page = pull("ann/laptop", cursor)
-    expect page.preferred() == "監事 block@1" and page.habits.is_empty()
-    expect pull("bob/pc", cursor).is_empty()
+    expect preferences_in(page) == "監事 block@1" and page.habits.is_empty()
+    expect is_empty(pull("bob/pc", cursor))
     expect ranked("bob/pc") == "監事 200370 (200, 1), 幹事 9629 (0, 26), 感じ 5000 (5, 0)"
 
     expect push("ann/pc", [use("監事", 3)]) == saved
@@ -844,7 +770,7 @@ test "a block changes its typist's ranking alone, and costs nobody any counts" {
     expect push("ann/pc", [prefer("監事", "block", 1)]) == saved
     for _ in 0..2 {
       expect ranked("ann/pc") == "監事 9666 (3, 50), 幹事 8666 (6, 20), 感じ 666 (0, 5)"
-      expect pull("ann/pc").preferred() == "監事 neither@2"
+      expect preferences_in(pull("ann/pc")) == "監事 neither@2"
       restart_after_crash()
     }
   })
@@ -859,7 +785,10 @@ test "a block beats a pin at the same turn in either order, and a later pin beat
       expect push(device, [next]) == saved
     }
 
-    for (device, _) in pushes { expect pull(device, cursor).preferred() == "感じ block@1" }
+    for (device, _) in pushes {
+      expect preferences_in(pull(device, cursor)) == "感じ block@1"
+    }
+
     expect ranked("ann/pc") == "監事 10090 (1, 200), 幹事 6909 (6, 20)"
 
     expect push("ann/pc", [prefer("感じ", "pin", 2)]) == saved
@@ -895,7 +824,7 @@ test "a pin stays when a colleague makes the word private, and shows none of the
     expect push("bob/pc", [mark_private("感じ")]) == saved
     expect ranked("ann/pc") == "感じ 0 (0, 0) pinned, 幹事 16000 (6, 20)"
     page = pull("ann/laptop", cursor)
-    expect page.preferred() == "感じ pin@1, 監事 block@1" and page.withdrawn == bobs
+    expect preferences_in(page) == "感じ pin@1, 監事 block@1" and page.withdrawn == bobs
     expect ranked("cho/pc") == "幹事 20289 (20, 6), 監事 9710 (0, 201)"
   })
 }
@@ -908,8 +837,8 @@ test "a preference doesn't share a word that only a colleague's forget tells of"
     expect push("bob/pc", [encoded(forget)]) == saved
     expect push("ann/laptop", [pin]) == saved
     expect push("ann/pc", [block]) == saved
-    expect pull("cho/pc").is_empty() and ranked("cho/pc", job_change) == ""
-    expect pull("ann/pc").preferred() == "転職 pin@2"
+    expect is_empty(pull("cho/pc")) and ranked("cho/pc", job_change) == ""
+    expect preferences_in(pull("ann/pc")) == "転職 pin@2"
     expect ranked("ann/pc", job_change) == "転職 0 (0, 0) pinned"
   })
 }
@@ -920,7 +849,7 @@ test "an own pull has just the typist's habits, as any pull gives them" {
   with_server(() => {
     _ = fill_office()
     own = page_in(ask("ann/laptop", `{"type":"pull","mine":true}`))
-    expect own.summary() == "幹事 ann/pc=6, 監事 ann/pc=1" and not own.more
+    expect tallies_in(own) == "幹事 ann/pc=6, 監事 ann/pc=1" and not own.more
 
     whole = page_in(ask("ann/pc", each(`{"type":"pull"}`, `{"type":"pull","mine":false}`)))
     expect whole.habits.size == 5
@@ -937,23 +866,23 @@ test "own pulls bring a typist's marks, preferences and forgets, and no colleagu
     expect push("ann/pc", changes) == saved
     expect push("bob/pc", [use("感じ", 9)]) == saved
     page = pull_own("ann/laptop", page.cursor)
-    expect page.summary() == "病 ann/pc=2" and page.habits[0].private
-    expect page.preferred() == "監事 block@1"
+    expect tallies_in(page) == "病 ann/pc=2" and page.habits[0].private
+    expect preferences_in(page) == "監事 block@1"
     expect ranked("ann/laptop") == "幹事 12896 (6, 20), 感じ 3103 (0, 9)"
     bobs = pull_own("bob/pc")
-    expect bobs.summary() == "監事 bob/pc=200, 感じ bob/pc=9" and bobs.preferences.is_empty()
+    expect tallies_in(bobs) == "監事 bob/pc=200, 感じ bob/pc=9" and bobs.preferences.is_empty()
 
     anns = forget_word(pull("bob/pc"), "幹事", typist: "ann")
     expect push("bob/pc", [encoded(anns)]) == saved
     expect push("ann/pc", [use("幹事", 8)]) == saved
     page = pull_own("ann/laptop", page.cursor)
-    expect page.summary() == "幹事 ann/pc=8-6"
+    expect tallies_in(page) == "幹事 ann/pc=8-6"
     expect push("ann/laptop", [encoded(forget_word(page, "幹事"))]) == saved
     page = pull_own("ann/laptop", page.cursor)
-    expect page.summary() == "幹事 ann/pc=8-8"
+    expect tallies_in(page) == "幹事 ann/pc=8-8"
 
     expect push("cho/pc", [mark_private("幹事")]) == saved
-    expect pull_own("ann/laptop", page.cursor).is_empty()
+    expect is_empty(pull_own("ann/laptop", page.cursor))
     expect ranked("ann/laptop") == "感じ 10000 (0, 9)"
   })
 }
@@ -962,8 +891,8 @@ test "an own pull has a habit that's known only from a colleague's forget" {
   with_server(() => {
     forget = forget_and_lose_data([])
     expect push("bob/pc", [encoded(forget)]) == saved
-    expect pull_own("ann/laptop").summary() == "転職 ann/pc=3-3"
-    expect pull_own("bob/pc").is_empty()
+    expect tallies_in(pull_own("ann/laptop")) == "転職 ann/pc=3-3"
+    expect is_empty(pull_own("bob/pc"))
   })
 }
 
@@ -973,7 +902,7 @@ test "colleagues' habits take no room in an own page" {
     for reading in ["あ", "い", "う"] { expect push("bob/pc", first_uses(1_000, reading)) == saved }
     expect push("ann/pc", [use("絵", 1, "え")]) == saved
     var page = pull_own("ann/laptop")
-    expect page.summary() == "幹事 ann/pc=6, 監事 ann/pc=1, 絵 ann/pc=1" and not page.more
+    expect tallies_in(page) == "幹事 ann/pc=6, 監事 ann/pc=1, 絵 ann/pc=1" and not page.more
 
     for reading in ["お", "か"] { expect push("ann/pc", first_uses(600, reading)) == saved }
     var pulled = List<Text>()
@@ -997,27 +926,27 @@ test "an own pull's cursor outlasts a restart, but not a restore" {
     backup = back_up()
     expect push("ann/pc", [use("幹事", 7)]) == saved
     page = pull_own("ann/laptop", page.cursor)
-    expect page.summary() == "幹事 ann/pc=7"
+    expect tallies_in(page) == "幹事 ann/pc=7"
     restart_after_crash()
     page = pull_own("ann/laptop", page.cursor)
-    expect page.is_empty()
+    expect is_empty(page)
 
     restore(backup)
     expect push("bob/pc", first_uses(3, "あ")) == saved
     expect code_of(ask("ann/laptop", pull_line(page.cursor, each(true, false)))) == "bad_cursor"
-    expect pull_own("ann/laptop").summary() == "幹事 ann/pc=6, 監事 ann/pc=1"
+    expect tallies_in(pull_own("ann/laptop")) == "幹事 ann/pc=6, 監事 ann/pc=1"
   })
 }
 
 test "an own pull confirms a forget of a colleague's uses, though it doesn't bring it back" {
   with_server(() => {
     cursor = fill_office()
-    backup = scene.copy_data()
+    backup = copy_data()
     forget = forget_word(pull("ann/pc"), "感じ")
     lines = "{push_line([encoded(forget)])}\n{pull_line(cursor, mine: true)}"
     replies = ask("ann/pc", lines)
     page = page_in(replies.lines()[1])
-    expect replies.lines()[0] == saved and page.is_empty()
+    expect replies.lines()[0] == saved and is_empty(page)
 
     restore(backup)
     expect push("bob/pc", first_uses(3, "あ")) == saved
@@ -1036,13 +965,13 @@ test "a pull for the whole office brings the habits and withdrawals that own pul
     expect push("cho/pc", [mark_private("幹事")]) == saved
     expect push("ann/pc", [use("幹事", 7)]) == saved
     own = pull_own("ann/laptop", before.cursor)
-    expect own.summary() == "幹事 ann/pc=7" and own.withdrawn.is_empty()
+    expect tallies_in(own) == "幹事 ann/pc=7" and own.withdrawn.is_empty()
 
     restart_after_crash()
     whole = pull("ann/laptop", pull_own("ann/laptop", own.cursor).cursor)
-    expect whole.summary() == "感じ bob/pc=9, 幹事 ann/pc=7" and whole.withdrawn == chos
-    expect pull("ann/laptop", whole.cursor).is_empty()
-    expect pull_own("ann/laptop", whole.cursor).is_empty()
+    expect tallies_in(whole) == "感じ bob/pc=9, 幹事 ann/pc=7" and whole.withdrawn == chos
+    expect is_empty(pull("ann/laptop", whole.cursor))
+    expect is_empty(pull_own("ann/laptop", whole.cursor))
   })
 }
 
@@ -1052,15 +981,15 @@ test "an own pull between two of the office's pages sets neither kind of pull ba
     expect push("bob/pc", [use("感じ", 1)]) == saved
     expect push("ann/pc", [use("幹事", 1)]) == saved
     var page = pull_own("ann/laptop")
-    expect page.summary() == "幹事 ann/pc=1"
+    expect tallies_in(page) == "幹事 ann/pc=1"
     for first in ["s000", "s500"] {
       page = pull("ann/laptop", page.cursor)
       expect page.habits[0].spelling == first and page.more
       page = pull_own("ann/laptop", page.cursor)
-      expect page.is_empty() and not page.more
+      expect is_empty(page) and not page.more
     }
 
-    expect pull("ann/laptop", page.cursor).summary() == "感じ bob/pc=1, 幹事 ann/pc=1"
+    expect tallies_in(pull("ann/laptop", page.cursor)) == "感じ bob/pc=1, 幹事 ann/pc=1"
   })
 }
 
@@ -1077,7 +1006,7 @@ test "an own pull loses nothing that's pushed at the same time" {
     )
     expect anns == saved and bobs == saved
     second = pull_own("ann/laptop", first.cursor)
-    expect first.summary() + second.summary() == "幹事 ann/pc=7"
+    expect tallies_in(first) + tallies_in(second) == "幹事 ann/pc=7"
     expect pull("ann/laptop", second.cursor) == pull("ann/laptop", cursor)
   })
 }
@@ -1145,7 +1074,7 @@ test "a push whose uses go over a quota saves none of its preferences" {
     expect push("ann/pc", first_uses(1_000)) == saved
     cursor = pull("ann/pc", pull("ann/pc").cursor).cursor
     expect code_of(push("ann/pc", [prefer("漢字", "pin", 1), use("漢字", 1)])) == "over_quota"
-    expect pull("ann/pc", cursor).is_empty()
+    expect is_empty(pull("ann/pc", cursor))
     expect push("ann/pc", [prefer("漢字", "pin", 1)]) == saved
   })
 }
@@ -1193,7 +1122,7 @@ test "a peer starts with its memory full, and a later restore is still noticed" 
   with_server(() => {
     expect push("ann/pc", [use("漢字", 1)]) == saved
     before = pull("bob/pc")
-    backup = scene.copy_data()
+    backup = copy_data()
     runtime.simulate_memory_shortage(true)
     restart_after_crash()
     expect pull("bob/pc") == before
@@ -1203,7 +1132,7 @@ test "a peer starts with its memory full, and a later restore is still noticed" 
     later = pull("bob/pc", before.cursor)
     restore(backup)
     expect push("ann/pc", [use("幹事", 1)]) == saved
-    expect pull("bob/pc", before.cursor).summary() == "幹事 ann/pc=1"
+    expect tallies_in(pull("bob/pc", before.cursor)) == "幹事 ann/pc=1"
     expect code_of(ask("bob/pc", pull_line(later.cursor))) == "bad_cursor"
   })
 }

@@ -1,12 +1,11 @@
-// What a device or an operator does in a scene.
+// What a device or an operator does in a scene, which is a test that runs the real main.
 import json
 import server/scenarios { start }
 import ./names { Name, Reading, Spelling }
 import ./protocol { Forget, Page, Reply }
+import ./ranking { Candidate }
 
-pub const saved = `{"type":"saved"}`
-
-pub fn token_of(device: Str) -> Text { "the-secret-token-of-{device}" }
+// ## The operator
 
 pub type Backup = List<(Text, List<u8>)>
 
@@ -49,6 +48,10 @@ pub fn restart_after_power_loss() {
   start([])
 }
 
+// ## Connecting
+
+pub fn token_of(device: Str) -> Text { "the-secret-token-of-{device}" }
+
 pub fn hello(token: Str) -> Text {
   json.object().put("type", "hello").put("token", token).finish()
 }
@@ -66,29 +69,38 @@ pub fn ask(device: Str, lines: Str) -> Text {
   (rest else "").trim_end()
 }
 
-pub fn push_line(changes: [Text]) -> Text {
-  `{"type":"push","changes":[` + changes.join(",") + "]}"
-}
-
-pub fn push(device: Str, changes: [Text]) -> Text { ask(device, push_line(changes)) }
-
-// A pull for the whole office leaves `mine` out, as older keyboards do.
-pub fn pull_line(after: Text?, mine: Bool = false) -> Text {
-  json.encode(protocol.Request.pull(protocol.Pull { after, mine })).replace(`,"mine":false`, "")
-}
-
-pub fn page_in(reply: Str) -> Page {
-  :changes(page) = json.decode<Reply>(reply) else panic("that isn't a page")
-  page
-}
-
-pub fn pull(device: Str, after: Text? = none) -> Page { page_in(ask(device, pull_line(after))) }
-
-pub fn pull_own(device: Str, after: Text? = none) -> Page {
-  page_in(ask(device, pull_line(after, mine: true)))
-}
-
 pub fn code_of(reply: Str) -> Text { json.parse(reply).at("code").text() }
+
+// ## Pushing
+
+pub const saved = `{"type":"saved"}`
+
+pub fn change(kind: Str, reading: Str, spelling: Str) -> json.Writer {
+  json.object().put("type", kind).put("reading", reading).put("spelling", spelling)
+}
+
+pub fn use(spelling: Str, count: Int, reading: Str = "かんじ") -> Text {
+  change("use", reading, spelling).put("count", count).finish()
+}
+
+pub fn mark_private(spelling: Str, reading: Str = "かんじ") -> Text {
+  change("private", reading, spelling).finish()
+}
+
+pub fn prefer(spelling: Str, choice: Str, turn: Int, reading: Str = "かんじ") -> Text {
+  change("prefer", reading, spelling).put("choice", choice).put("turn", turn).finish()
+}
+
+// This many texts, in sorted order. For 300, they're s000 to s299.
+pub fn numbered(count: Size) -> List<Text> {
+  digits = "{count - 1}".size
+  List.filled_by(count, number => "s{number.zero_pad(digits)}")
+}
+
+// A count of 1 for each of that many numbered spellings.
+pub fn first_uses(count: Size, reading: Str = "かんじ") -> List<Text> {
+  numbered(count).map(spelling => use(spelling, 1, reading))
+}
 
 // Cancels all of a pulled tally's uses.
 pub fn forget_tally(habit: protocol.Habit, tally: protocol.Tally) -> Forget {
@@ -113,3 +125,77 @@ pub fn forget_word(page: Page, spelling: Str, typist: Name? = none) -> Forget {
 
 // A forget is a record until it's pushed, so that a test can alter it.
 pub fn encoded(forget: Forget) -> Text { json.encode(protocol.Change.forget(forget)) }
+
+pub fn push_line(changes: [Text]) -> Text {
+  `{"type":"push","changes":[` + changes.join(",") + "]}"
+}
+
+pub fn push(device: Str, changes: [Text]) -> Text { ask(device, push_line(changes)) }
+
+// ## Pulling
+
+// A pull for the whole office leaves `mine` out, as older keyboards do.
+pub fn pull_line(after: Text?, mine: Bool = false) -> Text {
+  json.encode(protocol.Request.pull(protocol.Pull { after, mine })).replace(`,"mine":false`, "")
+}
+
+pub fn page_in(reply: Str) -> Page {
+  :changes(page) = json.decode<Reply>(reply) else panic("that isn't a page")
+  page
+}
+
+pub fn pull(device: Str, after: Text? = none) -> Page { page_in(ask(device, pull_line(after))) }
+
+pub fn pull_own(device: Str, after: Text? = none) -> Page {
+  page_in(ask(device, pull_line(after, mine: true)))
+}
+
+pub fn is_empty(page: Page) -> Bool {
+  page.habits.is_empty() and page.withdrawn.is_empty() and page.preferences.is_empty()
+}
+
+// Lists each tally as SPELLING TYPIST/DEVICE=USES, followed by -FORGOTTEN if any are.
+pub fn tallies_in(page: Page) -> Text {
+  var listed = List<Text>()
+  for habit in page.habits {
+    for tally in habit.tallies {
+      forgotten = if tally.forgotten == 0 { "" } else { "-{tally.forgotten}" }
+      listed.push("{habit.spelling} {habit.typist}/{tally.device}={tally.uses}{forgotten}")
+    }
+  }
+
+  listed.join(", ")
+}
+
+// Lists each preference as SPELLING CHOICE@TURN.
+pub fn preferences_in(page: Page) -> Text {
+  page.preferences.map(it => "{it.spelling} {it.choice.name}@{it.turn}").join(", ")
+}
+
+// ## Ranking
+
+pub fn candidates(device: Str, reading: Str) -> List<Candidate> {
+  line = json.object().put("type", "rank").put("reading", reading).finish()
+  :ranking(ranking) = json.decode<Reply>(ask(device, line)) else panic("that isn't a ranking")
+  ranking.candidates
+}
+
+// Returns the candidates in order, each as SPELLING SCORE (PERSONAL, OFFICE), and any pin.
+pub fn ranked(device: Str, reading: Str = "かんじ") -> Text {
+  candidates(device, reading)
+    .map(it => {
+      pin = if it.pinned { " pinned" } else { "" }
+      "{it.spelling} {it.score} ({it.personal}, {it.office}){pin}"
+    })
+    .join(", ")
+}
+
+// ## An office to start from
+
+// Gives three typists some uses of かんじ. Returns the cursor of a device that has caught up.
+pub fn fill_office() -> Text {
+  expect push("bob/pc", [use("監事", 200), use("感じ", 5)]) == saved
+  expect push("cho/pc", [use("幹事", 20)]) == saved
+  expect push("ann/pc", [use("幹事", 6), use("監事", 1)]) == saved
+  pull("ann/pc").cursor
+}
