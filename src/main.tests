@@ -1,24 +1,23 @@
 // These tests run the real main on a simulated network, disk and clock.
-import runtime
 import tasks
 import server/scenarios { checkpoint, send_sigterm, stored_rows, write_bytes }
 import ./devices as drawn
 import ./protocol { Forget }
 import ./scene {
-  ask, back_up, candidates, change, code_of, copy_data, encoded, fill_office, first_uses,
-  forget_word, hello, is_empty, lose_data, mark_private, numbered, page_in, prefer, preferences_in,
-  pull, pull_line, pull_own, push, push_line, ranked, restart_after_crash, restart_after_power_loss,
-  restore, saved, tallies_in, token_of, use,
+  ask, candidates, change, code_of, encoded, fill_office, first_uses, forget_word, hello, is_empty,
+  lose_data, mark_private, numbered, page_in, prefer, preferences_in, pull, pull_line, pull_own,
+  push, push_line, ranked, restart_after_crash, restart_after_power_loss, saved, tallies_in,
+  token_of, use,
 }
 import ./worlds
 
 with scenarios
 
-const devices: List<Text> = ["ann/pc", "ann/laptop", "bob/pc", "cho/pc"]
+pub const devices: List<Text> = ["ann/pc", "ann/laptop", "bob/pc", "cho/pc"]
 
-const new_name = "ann/pc2"  // for Ann's pc, once it has been reset
+pub const new_name = "ann/pc2"  // for Ann's pc, once it has been reset
 
-fn with_server(scene: fn()) {
+pub fn with_server(scene: fn()) {
   tokens = (devices + [new_name]).map(device => "{device}:{token_of(device)}").join(",")
   scenarios.run(
     main,
@@ -142,33 +141,6 @@ test "a habit that changes between two pages comes again" {
   })
 }
 
-test "a cursor outlasts a restart, but not the loss of the data" {
-  with_server(() => {
-    expect push("ann/pc", [use("漢字", 1)]) == saved
-    cursor = pull("bob/pc").cursor
-    restart_after_power_loss()
-    expect push("ann/pc", [use("感じ", 1)]) == saved
-    expect tallies_in(pull("bob/pc", cursor)) == "感じ ann/pc=1"
-
-    lose_data()
-    expect push("cho/pc", [use("幹事", 1), use("監事", 1)]) == saved
-    expect code_of(ask("bob/pc", pull_line(cursor))) == "bad_cursor"
-  })
-}
-
-test "a restore between two pages is noticed, if the first one skipped a habit that had changed" {
-  with_server(() => {
-    expect push("ann/pc", first_uses(501)) == saved
-    backup = copy_data()
-    expect push("ann/pc", [use("s000", 2)]) == saved
-    first = pull("bob/pc")
-    expect first.more and not first.habits.any(habit => habit.spelling == "s000")
-
-    restore(backup)
-    expect code_of(ask("bob/pc", pull_line(first.cursor))) == "bad_cursor"
-  })
-}
-
 // ## Forgetting
 
 test "forgotten uses don't return when an old laptop reconnects" {
@@ -265,77 +237,6 @@ test "a device needs no receipt to forget its own uses, even those it hasn't pus
   })
 }
 
-test "a forget still counts if it reaches an empty peer before the uses do" {
-  with_server(() => {
-    expect push("bob/pc", [use("幹事", 2)]) == saved
-    forget = forget_word(pull("ann/pc"), "幹事")
-
-    lose_data()
-    expect ranked("ann/pc") == ""
-    expect push("ann/pc", [encoded(forget)]) == saved
-    expect push("bob/pc", [use("幹事", 3)]) == saved
-    expect tallies_in(pull("ann/pc")) == "幹事 bob/pc=3-2"
-  })
-}
-
-test "after a restore, a device can push a forget that it only pulled" {
-  with_server(() => {
-    expect push("ann/laptop", [use("幹事", 3)]) == saved
-    backup = back_up()
-    expect push("bob/pc", [encoded(forget_word(pull("bob/pc"), "幹事"))]) == saved
-    expect push("ann/laptop", [use("幹事", 5)]) == saved
-    pulled = pull("ann/pc")
-    expect tallies_in(pulled) == "幹事 ann/laptop=5-3"
-
-    restore(backup)
-    forget = Forget { ..forget_word(pulled, "幹事"), count: 3, seen: 5 }
-    expect push("ann/pc", [encoded(forget)]) == saved
-    expect push("ann/laptop", [use("幹事", 5)]) == saved
-    expect ranked("ann/pc") == "幹事 2000 (2, 0)"
-  })
-}
-
-// What README.md tells Ann's pc to do once it has lost its data, if the peer has been restored. It
-// then chooses 幹事 `uses` times.
-fn rejoin_and_use(uses: Int) { expect push(new_name, [use("幹事", uses)]) == saved }
-
-// The peer is backed up when Ann's pc is at `backed_up` uses, and restored after Bob has forgotten
-// `seen`. Returns his push, which is empty if he saw no use.
-fn restore_behind_forget(backed_up: Int, seen: Int) -> List<Text> {
-  expect push("ann/pc", [use("幹事", backed_up)]) == saved
-  backup = back_up()
-  expect push("ann/pc", [use("幹事", seen)]) == saved
-  page = pull("bob/pc")
-  forget: List<Text> = if seen == 0 { [] } else { [encoded(forget_word(page, "幹事"))] }
-  expect push("bob/pc", forget) == saved
-  restore(backup)
-  forget
-}
-
-test "after a restore, a reset computer's new uses survive an earlier forget" {
-  with_server(() => {
-    forget = restore_behind_forget(3, 10)
-    rejoin_and_use(4)
-    expect push("bob/pc", forget) == saved
-    expect ranked("ann/laptop") == "幹事 4000 (4, 0)" and ranked("bob/pc") == "幹事 10000 (0, 4)"
-  })
-}
-
-test "a reset computer keeps just its new uses, whatever was restored and forgotten" (
-  backed_up: u8,
-  lost: u8,
-  new: u8,
-  is_forget_first: Bool,
-) {
-  with_server(() => {
-    forget = restore_behind_forget(backed_up, Int(backed_up) + lost)
-    if is_forget_first { expect push("bob/pc", forget) == saved }
-    rejoin_and_use(new)
-    if not is_forget_first { expect push("bob/pc", forget) == saved }
-    expect candidates("ann/laptop", "かんじ").sum(it => it.personal) == new
-  })
-}
-
 // ## Private words
 
 test "a private word reaches the typist's other devices, and nobody else's" {
@@ -423,40 +324,6 @@ test "whatever fails, a word is never saved without the mark that was pushed wit
   })
 }
 
-test "a word stays private after a restore that loses its mark, if each push repeats the mark" {
-  with_server(() => {
-    expect push("ann/pc", [use("漢字", 1)]) == saved
-    backup = back_up()
-    expect push("ann/pc", [use("寛治", 1), mark_private("寛治")]) == saved
-    own = pull("ann/laptop")
-
-    restore(backup)
-    expect ranked("ann/pc") == "漢字 1000 (1, 0)"
-    next = if each(true, false) { use("寛治", 2) } else { encoded(forget_word(own, "寛治")) }
-    expect push("ann/laptop", [next, mark_private("寛治")]) == saved
-    expect ranked("bob/pc") == "漢字 10000 (0, 1)"
-    page = pull("bob/pc")
-    expect tallies_in(page) == "漢字 ann/pc=1" and page.withdrawn.is_empty()
-    expect code_of(ask("ann/laptop", pull_line(own.cursor))) == "bad_cursor"
-  })
-}
-
-test "a restore shares a word again only until its mark is pushed again" {
-  with_server(() => {
-    expect push("ann/pc", [use("寛治", 1)]) == saved
-    backup = back_up()
-    expect push("ann/pc", [mark_private("寛治")]) == saved
-
-    restore(backup)
-    exposed = pull("bob/pc")
-    expect tallies_in(exposed) == "寛治 ann/pc=1"
-    expect push("ann/pc", [use("寛治", 2), mark_private("寛治")]) == saved
-    page = pull("bob/pc", exposed.cursor)
-    expect page.habits.is_empty() and page.withdrawn == [exposed.habits[0].id]
-    expect ranked("bob/pc") == ""
-  })
-}
-
 test "another form of a private word can't get past its mark" {
   with_server(() => {
     expect push("ann/pc", [mark_private("ガン")]) == saved
@@ -540,127 +407,6 @@ test "the pages of a sorted upload don't show where its private readings are" {
   set_time_limit(120s)
   with_server(() => {
     worlds.expect_same(is_first => pull_sorted_upload(if is_first { 100 } else { 249 }))
-  })
-}
-
-// ## Words that only a colleague's forget tells of
-
-const job_change = "てんしょく"
-
-fn anns_count(count: Int) -> Text { use("転職", count, job_change) }
-
-fn anns_mark() -> Text { mark_private("転職", job_change) }
-
-// Bob forgets Ann's first three uses, she pushes `later`, and the data is lost. Returns his forget.
-fn forget_and_lose_data(later: [Text]) -> Forget {
-  expect push("ann/pc", [anns_count(3)]) == saved
-  forget = forget_word(pull("bob/pc"), "転職")
-  expect push("bob/pc", [encoded(forget)]) == saved
-  expect push("ann/pc", later) == saved
-  lose_data()
-  forget
-}
-
-test "a colleague's old forget doesn't give away a word whose mark was lost" {
-  with_server(() => {
-    forget = forget_and_lose_data([anns_mark(), anns_count(5)])
-    expect push("bob/pc", [encoded(forget)]) == saved
-    for _ in 0..2 {
-      expect is_empty(pull("bob/pc")) and is_empty(pull("cho/pc"))
-      expect tallies_in(pull("ann/laptop")) == "転職 ann/pc=3-3"
-      restart_after_crash()
-    }
-
-    cursor = pull("cho/pc").cursor
-    expect push("ann/pc", [anns_count(5), anns_mark()]) == saved
-    expect is_empty(pull("cho/pc", cursor)) and ranked("cho/pc", job_change) == ""
-    own = pull("ann/laptop")
-    expect tallies_in(own) == "転職 ann/pc=5-3" and own.habits[0].private
-    expect ranked("ann/pc", job_change) == "転職 2000 (2, 0)"
-  })
-}
-
-test "a word is shared once its typist uses it, before or after a colleague's old forget" {
-  with_server(() => {
-    forget = forget_and_lose_data([anns_count(5)])
-    is_bob_first = each(true, false)
-    if is_bob_first { expect push("bob/pc", [encoded(forget)]) == saved }
-    before = pull("cho/pc")
-    expect is_empty(before)
-
-    expect push("ann/pc", [anns_count(5)]) == saved
-    if not is_bob_first { expect push("bob/pc", [encoded(forget)]) == saved }
-    expect tallies_in(pull("cho/pc", before.cursor)) == "転職 ann/pc=5-3"
-    expect ranked("cho/pc", job_change) == "転職 10000 (0, 2)"
-  })
-}
-
-test "a typist's count above 0 shares their word, even if it changes no count" {
-  with_server(() => {
-    forget = forget_and_lose_data([anns_count(5)])
-    expect push("bob/pc", [encoded(forget)]) == saved
-    cursor = pull("cho/pc").cursor
-    expect push("ann/pc", [anns_count(0), encoded(Forget { ..forget, count: 0 })]) == saved
-    before = pull("cho/pc", cursor)
-    expect is_empty(before)
-
-    (device, next) = each(("ann/pc", anns_count(3)), ("ann/laptop", encoded(forget)))
-    expect push(device, [next]) == saved
-    expect tallies_in(pull("cho/pc", before.cursor)) == "転職 ann/pc=3-3"
-    expect ranked("cho/pc", job_change) == ""
-  })
-}
-
-test "a word that's marked before it's shared again leaves no withdrawal" {
-  with_server(() => {
-    forget = forget_and_lose_data([anns_mark()])
-    expect push("bob/pc", [encoded(forget)]) == saved
-    expect push("ann/pc", [anns_mark()]) == saved
-    expect push("ann/pc", [anns_count(5)]) == saved
-    expect is_empty(pull("cho/pc"))
-  })
-}
-
-test "a colleague's old forget and its typist's mark at once show nothing" {
-  with_server(() => {
-    forget = forget_and_lose_data([anns_mark()])
-    replies = simulate(
-      only: [],
-      () => tasks.all(
-        () => push("bob/pc", [encoded(forget)]),
-        () => push("ann/pc", [anns_count(5), anns_mark()]),
-        () => pull("cho/pc"),
-      ),
-    )
-    expect replies.0 == saved and replies.1 == saved and is_empty(replies.2)
-    expect is_empty(pull("cho/pc"))
-    expect tallies_in(pull("ann/laptop")) == "転職 ann/pc=5-3"
-  })
-}
-
-test "a forget that a device has repeated and kept outlasts a second loss" {
-  with_server(() => {
-    expect push("ann/pc", [anns_count(3)]) == saved
-    expect push("bob/pc", [encoded(forget_word(pull("bob/pc"), "転職"))]) == saved
-    kept = forget_word(pull("cho/pc"), "転職")
-    for _ in 0..2 {
-      lose_data()
-      expect push("cho/pc", [encoded(kept)]) == saved
-      expect is_empty(pull("cho/pc"))
-    }
-
-    expect push("ann/pc", [anns_count(5)]) == saved
-    expect tallies_in(pull("cho/pc")) == "転職 ann/pc=5-3"
-  })
-}
-
-test "a colleague's forget of no uses doesn't show whether the peer has a hidden word" {
-  with_server(() => {
-    forget = forget_and_lose_data([anns_mark()])
-    if each(true, false) { expect push("ann/pc", [anns_mark()]) == saved }
-    cursor = pull("bob/pc").cursor
-    expect push("bob/pc", [encoded(Forget { ..forget, count: 0, seen: 3 })]) == saved
-    expect pull("bob/pc", cursor).cursor == cursor
   })
 }
 
@@ -829,20 +575,6 @@ test "a pin stays when a colleague makes the word private, and shows none of the
   })
 }
 
-test "a preference doesn't share a word that only a colleague's forget tells of" {
-  with_server(() => {
-    _ = fill_office()
-    (block, pin) = (prefer("転職", "block", 1, job_change), prefer("転職", "pin", 2, job_change))
-    forget = forget_and_lose_data([block, pin])
-    expect push("bob/pc", [encoded(forget)]) == saved
-    expect push("ann/laptop", [pin]) == saved
-    expect push("ann/pc", [block]) == saved
-    expect is_empty(pull("cho/pc")) and ranked("cho/pc", job_change) == ""
-    expect preferences_in(pull("ann/pc")) == "転職 pin@2"
-    expect ranked("ann/pc", job_change) == "転職 0 (0, 0) pinned"
-  })
-}
-
 // ## Pulling only one's own
 
 test "an own pull has just the typist's habits, as any pull gives them" {
@@ -887,15 +619,6 @@ test "own pulls bring a typist's marks, preferences and forgets, and no colleagu
   })
 }
 
-test "an own pull has a habit that's known only from a colleague's forget" {
-  with_server(() => {
-    forget = forget_and_lose_data([])
-    expect push("bob/pc", [encoded(forget)]) == saved
-    expect tallies_in(pull_own("ann/laptop")) == "転職 ann/pc=3-3"
-    expect is_empty(pull_own("bob/pc"))
-  })
-}
-
 test "colleagues' habits take no room in an own page" {
   with_server(() => {
     _ = fill_office()
@@ -916,41 +639,6 @@ test "colleagues' habits take no room in an own page" {
     }
 
     expect pulled == first_uses(600, "お") + first_uses(600, "か")
-  })
-}
-
-test "an own pull's cursor outlasts a restart, but not a restore" {
-  with_server(() => {
-    _ = fill_office()
-    var page = pull_own("ann/laptop")
-    backup = back_up()
-    expect push("ann/pc", [use("幹事", 7)]) == saved
-    page = pull_own("ann/laptop", page.cursor)
-    expect tallies_in(page) == "幹事 ann/pc=7"
-    restart_after_crash()
-    page = pull_own("ann/laptop", page.cursor)
-    expect is_empty(page)
-
-    restore(backup)
-    expect push("bob/pc", first_uses(3, "あ")) == saved
-    expect code_of(ask("ann/laptop", pull_line(page.cursor, each(true, false)))) == "bad_cursor"
-    expect tallies_in(pull_own("ann/laptop")) == "幹事 ann/pc=6, 監事 ann/pc=1"
-  })
-}
-
-test "an own pull confirms a forget of a colleague's uses, though it doesn't bring it back" {
-  with_server(() => {
-    cursor = fill_office()
-    backup = copy_data()
-    forget = forget_word(pull("ann/pc"), "感じ")
-    lines = "{push_line([encoded(forget)])}\n{pull_line(cursor, mine: true)}"
-    replies = ask("ann/pc", lines)
-    page = page_in(replies.lines()[1])
-    expect replies.lines()[0] == saved and is_empty(page)
-
-    restore(backup)
-    expect push("bob/pc", first_uses(3, "あ")) == saved
-    expect code_of(ask("ann/pc", pull_line(page.cursor, each(true, false)))) == "bad_cursor"
   })
 }
 
@@ -1091,19 +779,6 @@ test "a typist whose quota is full can forget a word that only a colleague has u
   })
 }
 
-test "a colleague's forget isn't refused because of how many private words a typist has" {
-  with_server(() => {
-    expect push("ann/pc", [use("幹事", 2)]) == saved
-    forget = forget_word(pull("bob/pc"), "幹事")
-
-    lose_data()
-    expect push("ann/pc", numbered(1_000).map(it => mark_private(it))) == saved
-    expect push("bob/pc", [encoded(forget)]) == saved
-    expect push("ann/pc", [use("幹事", 3)]) == saved
-    expect ranked("bob/pc") == "幹事 10000 (0, 1)"
-  })
-}
-
 test "with a full disk, a push is refused and reads go on" {
   with_server(() => {
     expect push("ann/pc", [use("寛治", 1)]) == saved
@@ -1118,25 +793,6 @@ test "with a full disk, a push is refused and reads go on" {
   })
 }
 
-test "a peer starts with its memory full, and a later restore is still noticed" {
-  with_server(() => {
-    expect push("ann/pc", [use("漢字", 1)]) == saved
-    before = pull("bob/pc")
-    backup = copy_data()
-    runtime.simulate_memory_shortage(true)
-    restart_after_crash()
-    expect pull("bob/pc") == before
-
-    runtime.simulate_memory_shortage(false)
-    expect push("ann/pc", [use("感じ", 1)]) == saved
-    later = pull("bob/pc", before.cursor)
-    restore(backup)
-    expect push("ann/pc", [use("幹事", 1)]) == saved
-    expect tallies_in(pull("bob/pc", before.cursor)) == "幹事 ann/pc=1"
-    expect code_of(ask("bob/pc", pull_line(later.cursor))) == "bad_cursor"
-  })
-}
-
 // ## Drawn offices
 
 test "devices that follow README.md agree with the model, in any order" (
@@ -1144,30 +800,6 @@ test "devices that follow README.md agree with the model, in any order" (
   seed: u64,
 ) {
   with_server(() => drawn.play(steps, seed))
-}
-
-test "a confirmed mark isn't lost if the peer is restored before its device has caught up" {
-  steps: List<drawn.Step> = [
-    :act(:ann_pc, :kanji, :choose),
-    :catch_up(:ann_pc),
-    :back_up_while_running,
-    :act(:ann_pc, :kanji, :mark_private),
-    :restore,
-  ]
-  with_server(() => drawn.play(steps, 0))
-}
-
-test "after a restore, a device brings back a block that it only pulled" {
-  steps: List<drawn.Step> = [
-    :act(:bob_pc, :kanji, :choose),
-    :back_up_while_running,
-    :act(:ann_pc, :kanji, :prefer(:block)),
-    :catch_up(:ann_laptop),
-    :restore,
-    :catch_up(:ann_laptop),
-    :act(:ann_laptop, :kanji, :prefer(:neither)),
-  ]
-  with_server(() => drawn.play(steps, 0))
 }
 
 test "nothing that Bob is sent depends on his colleagues' private words" (steps: worlds.Steps) {
