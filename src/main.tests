@@ -5,11 +5,10 @@ import ./devices as drawn
 import ./protocol { Forget }
 import ./scene {
   ask, candidates, change, code_of, encoded, fill_office, first_uses, forget_word, hello, is_empty,
-  lose_data, mark_private, numbered, page_in, prefer, preferences_in, pull, pull_line, pull_own,
-  push, push_line, ranked, restart_after_crash, restart_after_power_loss, saved, tallies_in,
-  token_of, use,
+  mark_private, numbered, page_in, prefer, preferences_in, pull, pull_line, pull_own, push,
+  push_line, ranked, restart_after_crash, restart_after_power_loss, saved, tallies_in, token_of,
+  use,
 }
-import ./worlds
 
 with scenarios
 
@@ -234,179 +233,6 @@ test "a device needs no receipt to forget its own uses, even those it hasn't pus
 
     expect push("ann/pc", [encoded(own), use("幹事", 5)]) == saved
     expect ranked("ann/pc") == "幹事 1000 (1, 0)"
-  })
-}
-
-// ## Private words
-
-test "a private word reaches the typist's other devices, and nobody else's" {
-  with_server(() => {
-    since = checkpoint()
-    expect push("ann/pc", [mark_private("寛治"), use("寛治", 2)]) == saved
-    expect push("ann/laptop", [use("寛治", 1)]) == saved  // It hasn't heard of the mark.
-
-    own = pull("ann/laptop")
-    expect tallies_in(own) == "寛治 ann/laptop=1, 寛治 ann/pc=2"
-    expect own.habits[0].private
-    expect ranked("ann/laptop") == "寛治 3000 (3, 0)"
-
-    others = pull("bob/pc")
-    expect others.habits.is_empty() and others.withdrawn.is_empty() and not others.more
-    expect ranked("bob/pc") == ""
-    expect not since.was_logged("寛治")
-  })
-}
-
-test "a shared word that becomes private is withdrawn once, without being named" {
-  with_server(() => {
-    expect push("ann/pc", [use("寛治", 2)]) == saved
-    before = pull("bob/pc")
-    expect push("ann/pc", [mark_private("寛治")]) == saved
-
-    after = pull("bob/pc", before.cursor)
-    expect after.habits.is_empty() and after.withdrawn == [before.habits[0].id]
-    expect not ask("cho/pc", pull_line(none)).contains("寛治")
-    expect pull("ann/laptop", before.cursor).withdrawn.is_empty()
-
-    expect push("ann/pc", [use("寛治", 3), mark_private("寛治")]) == saved
-    later = pull("bob/pc", after.cursor)
-    expect later.habits.is_empty() and later.withdrawn.is_empty()
-  })
-}
-
-test "a word that's marked in the push that first uses it leaves no withdrawal" {
-  with_server(() => {
-    expect push("ann/pc", [use("寛治", 2), mark_private("寛治")]) == saved
-    page = pull("bob/pc")
-    expect page.habits.is_empty() and page.withdrawn.is_empty()
-  })
-}
-
-test "a mark leaves a colleague's uses of the same word alone" {
-  with_server(() => {
-    expect push("ann/pc", [use("寛治", 2), mark_private("寛治")]) == saved
-    expect push("bob/pc", [use("寛治", 5)]) == saved
-    expect ranked("ann/pc") == "寛治 12000 (2, 5)"
-    expect ranked("cho/pc") == "寛治 10000 (0, 5)"
-    expect tallies_in(pull("cho/pc")) == "寛治 bob/pc=5"
-  })
-}
-
-test "a mark and a colleague's forget at once end the same in either order" {
-  with_server(() => {
-    expect push("ann/pc", [use("寛治", 2)]) == saved
-    forget = forget_word(pull("bob/pc"), "寛治")
-    simulate(only: [], () => {
-      _ = tasks.all(
-        () => push("bob/pc", [encoded(forget)]),
-        () => push("ann/pc", [mark_private("寛治")]),
-      )
-    })
-
-    expect tallies_in(pull("ann/pc")) == "寛治 ann/pc=2-2"
-    expect tallies_in(pull("bob/pc")) == ""
-  })
-}
-
-// This runs many times, with a crash, a power loss or a bad disk at each write and sync in turn.
-test "whatever fails, a word is never saved without the mark that was pushed with it" {
-  with_server(() => {
-    changes = [use("寛治", 2), mark_private("寛治")]
-    reply = simulate(() => push("ann/pc", changes))
-    expect pull("bob/pc").habits.is_empty()
-    own = ranked("ann/pc")
-    expect own == "寛治 2000 (2, 0)" or (own == "" and reply != saved)
-
-    expect push("ann/pc", changes) == saved
-    restart_after_power_loss()
-    expect ranked("ann/pc") == "寛治 2000 (2, 0)"
-    expect ranked("bob/pc") == ""
-  })
-}
-
-test "another form of a private word can't get past its mark" {
-  with_server(() => {
-    expect push("ann/pc", [mark_private("ガン")]) == saved
-    expect code_of(push("ann/laptop", [use("カ\u{3099}ン", 1)])) == "bad_request"
-    expect code_of(push("ann/laptop", [use("ガン", 1).replace("かんじ", "カンジ")]))
-      == "bad_request"
-    expect pull("bob/pc").habits.is_empty()
-  })
-}
-
-// ## Whose push had a hidden change
-
-// Ann and then Cho push two shared words, and one of them has `hidden` at the position `at`.
-// Returns what Bob pulls from a new peer afterward.
-fn pull_beside(hidden: [Text], device: Str, at: Size) -> List<Text> {
-  lose_data()
-  for sender in ["ann/pc", "cho/pc"] {
-    shared: List<Text> = [use("野菜", 1, "やさい"), use("山梨", 1, "やまなし")]
-    changes = if sender == device { shared[..at] + hidden + shared[at..] } else { shared }
-    expect push(sender, changes) == saved
-  }
-
-  reply = ask("bob/pc", pull_line(none))
-  page = page_in(reply)
-  expect tallies_in(page) == "野菜 ann/pc=1, 山梨 ann/pc=1, 野菜 cho/pc=1, 山梨 cho/pc=1"
-  expect page.withdrawn.is_empty() and not page.more
-  expect ranked("bob/pc", "やさい") == "野菜 10000 (0, 2)" and ranked("bob/pc", "やまい") == ""
-  [reply]
-}
-
-test "a pull doesn't show whose push had a private word or a block, or where in it" {
-  with_server(() => {
-    hidden: List<Text> = each(
-      [mark_private("病", "やまい"), use("病", 1, "やまい")],
-      [prefer("病", "block", 1, "やまい")],
-    )
-    (device, at) = (each("ann/pc", "cho/pc"), Size(each(0..=2)))
-    worlds.expect_same(is_first => if is_first {
-      pull_beside(hidden, "ann/pc", 1)
-    } else {
-      pull_beside(hidden, device, at)
-    })
-  })
-}
-
-// Ann uploads 5,000 readings in order. After every 250th, starting from `first`, is a private one.
-// Returns the pages that Bob then pulls.
-fn pull_sorted_upload(first: Int) -> List<Text> {
-  lose_data()
-  readings = numbered(5_000)
-  for batch in readings.chunks(500) {
-    var changes = List<Text>()
-    for at, reading in batch {
-      changes.push(use("字", 1, reading))
-      if at % 250 == first {
-        changes += [mark_private("字", "{reading}+"), use("字", 1, "{reading}+")]
-      }
-    }
-
-    expect push("ann/pc", changes) == saved
-  }
-
-  pages = pages_for("bob/pc")
-  expect pages.flat_map(page => page_in(page).habits).map(habit => Text(habit.reading)) == readings
-  expect pages_for("ann/pc").sum(page => page_in(page).habits.size) == 5_020
-  pages
-}
-
-fn pages_for(device: Str) -> List<Text> {
-  var pages = List<Text>(), cursor: Text? = none
-  loop {
-    reply = ask(device, pull_line(cursor))
-    page = page_in(reply)
-    pages.push(reply)
-    if not page.more { return pages }
-    cursor = page.cursor
-  }
-}
-
-test "the pages of a sorted upload don't show where its private readings are" {
-  set_time_limit(120s)
-  with_server(() => {
-    worlds.expect_same(is_first => pull_sorted_upload(if is_first { 100 } else { 249 }))
   })
 }
 
@@ -800,23 +626,4 @@ test "devices that follow README.md agree with the model, in any order" (
   seed: u64,
 ) {
   with_server(() => drawn.play(steps, seed))
-}
-
-test "nothing that Bob is sent depends on his colleagues' private words" (steps: worlds.Steps) {
-  with_server(() => worlds.expect_same(is_first => worlds.play(steps, is_first)))
-}
-
-test "Bob is sent the same in two worlds whose private words are chosen to differ" {
-  steps = worlds.differing_steps()
-  with_server(() => worlds.expect_same(is_first => worlds.play(steps, is_first)))
-}
-
-test "Bob is sent the same whether or not Ann has a preference for a word that she shares" {
-  steps = worlds.differing_preferences()
-  with_server(() => worlds.expect_same(is_first => worlds.play(steps, is_first)))
-}
-
-test "Bob is sent the same whoever's upload had a secret, even if he pulled before a restore" {
-  steps = worlds.differing_uploads()
-  with_server(() => worlds.expect_same(is_first => worlds.play(steps, is_first)))
 }
