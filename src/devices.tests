@@ -3,11 +3,15 @@
 import json
 import random
 import runtime
+import server/scenarios
+import ./main { with_server }
 import ./model { Facts, Machine, Use, Word, count_of, readings }
 import ./names { Name, WordText }
 import ./preference { Choice, Preference, Turn }
 import ./protocol { Change, Forget, Prefer, Private, Reply, Request }
 import ./scene { Backup, ask, forget_tally }
+
+with scenarios
 
 pub type Action = choose | forget | mark_private | prefer(Choice)
 
@@ -23,7 +27,7 @@ pub type Step =
   | back_up_while_running
   | restore
 
-pub type Steps = List<Step> where it.size <= 24
+type Steps = List<Step> where it.size <= 24
 
 data Push { sender: Machine, changes: List<Change>, facts: Facts }
 
@@ -313,4 +317,8 @@ pub fn play(steps: [Step], seed: u64) {
   rng.shuffle(edit pushes)
   for push in pushes { send(push) }
   for typist in ["ann", "bob", "cho"] { office.expect_rankings_match(Name(typist)) }
+}
+
+test "devices that follow README.md agree with the model, in any order" (steps: Steps, seed: u64) {
+  with_server(() => play(steps, seed))
 }
