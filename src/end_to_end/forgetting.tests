@@ -1,11 +1,11 @@
 // A forget cancels the uses that its device had seen, for good, and no others.
 import tasks
-import server/scenarios
+import server/scenarios { start }
 import ../main { with_server }
 import ../protocol { Forget }
 import ../scene {
-  code_of, encoded, forget_word, pull, push, ranked, restart_after_power_loss, saved, tallies_in,
-  use,
+  code_of, encoded, forget_word, is_empty, pull, push, ranked, restart_after_power_loss, saved,
+  tallies_in, use,
 }
 
 with scenarios
@@ -105,5 +105,21 @@ test "a device needs no receipt to forget its own uses, even those it hasn't pus
 
     expect push("ann/pc", [encoded(own), use("幹事", 5)]) == saved
     expect ranked("ann/pc") == "幹事 1000 (1, 0)"
+  })
+}
+
+test "a new RECEIPT_KEY voids the old receipts, and leaves cursors and ids good" {
+  with_server(() => {
+    expect push("ann/pc", [use("幹事", 3)]) == saved
+    before = pull("bob/pc")
+
+    start(["RECEIPT_KEY=another-key-for-signing-receipts"])
+    expect code_of(push("bob/pc", [encoded(forget_word(before, "幹事"))])) == "bad_receipt"
+    expect is_empty(pull("bob/pc", before.cursor))
+
+    after = pull("bob/pc")
+    expect tallies_in(after) == "幹事 ann/pc=3" and after.habits[0].id == before.habits[0].id
+    expect push("bob/pc", [encoded(forget_word(after, "幹事"))]) == saved
+    expect ranked("ann/pc") == ""
   })
 }

@@ -145,6 +145,23 @@ test "a block beats a pin at the same turn in either order, and a later pin beat
   })
 }
 
+test "a block at the last turn is for good, and only a winner moves a colleague's cursor" {
+  with_server(() => {
+    last = 1_000_000_000
+    expect push("ann/pc", [use("幹事", 3), prefer("幹事", "block", last)]) == saved
+    cursor = pull("bob/pc").cursor
+    expect push("ann/laptop", [prefer("幹事", "none", last), prefer("幹事", "pin", last)]) == saved
+    expect push("ann/pc", [use("幹事", 2)]) == saved
+    expect ranked("ann/pc") == "" and ranked("bob/pc") == "幹事 10000 (0, 3)"
+    after_losers = pull("bob/pc", cursor)
+    expect is_empty(after_losers) and after_losers.cursor == cursor
+
+    expect push("ann/pc", [prefer("漢字", "pin", 1)]) == saved
+    after_winner = pull("bob/pc", cursor)
+    expect is_empty(after_winner) and after_winner.cursor != cursor
+  })
+}
+
 test "a pinned spelling that nobody has used comes first, and makes no habit" {
   with_server(() => {
     _ = fill_office()

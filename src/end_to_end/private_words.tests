@@ -103,3 +103,13 @@ test "another form of a private word can't get past its mark" {
     expect pull("bob/pc").habits.is_empty()
   })
 }
+
+test "the old form of a kanji has its own counts and its own mark" {
+  with_server(() => {
+    (usual, older) = ("\u{795e}田", "\u{fa19}田")
+    changes = [use(usual, 1, "かんだ"), use(older, 2, "かんだ"), mark_private(older, "かんだ")]
+    expect push("ann/pc", changes) == saved
+    expect ranked("ann/pc", "かんだ") == "{older} 2000 (2, 0), {usual} 1000 (1, 0)"
+    expect ranked("bob/pc", "かんだ") == "{usual} 10000 (0, 1)"
+  })
+}

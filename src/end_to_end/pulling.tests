@@ -3,8 +3,9 @@ import tasks
 import server/scenarios
 import ../main { with_server }
 import ../scene {
-  ask, code_of, encoded, fill_office, first_uses, forget_word, is_empty, mark_private, page_in,
-  prefer, preferences_in, pull, pull_own, push, ranked, restart_after_crash, saved, tallies_in, use,
+  ask, code_of, encoded, fill_office, first_uses, forget_word, is_empty, mark_private, numbered,
+  page_in, prefer, preferences_in, pull, pull_own, push, ranked, restart_after_crash, saved,
+  tallies_in, use,
 }
 
 with scenarios
@@ -36,6 +37,24 @@ test "a habit that changes between two pages comes again" {
     second = pull("bob/pc", first.cursor)
     expect tallies_in(second) == "s500 ann/pc=1, s000 ann/pc=2"
     expect not second.more
+  })
+}
+
+test "a typist's own withdrawals take room in their pages for the office, and aren't sent" {
+  with_server(() => {
+    expect push("ann/pc", first_uses(300, "あ")) == saved
+    expect push("ann/pc", numbered(300).map(it => mark_private(it, "あ"))) == saved
+
+    first = pull("ann/laptop")
+    expect first.habits.size == 250 and first.withdrawn.is_empty() and first.more
+    second = pull("ann/laptop", first.cursor)
+    expect second.habits.size == 50 and second.withdrawn.is_empty() and not second.more
+
+    own = pull_own("ann/laptop")
+    expect own.habits == first.habits + second.habits and not own.more
+
+    bobs = pull("bob/pc")
+    expect bobs.habits.is_empty() and bobs.withdrawn.size == 300 and not bobs.more
   })
 }
 
