@@ -1,13 +1,12 @@
 // Plays a small office against the dictionary, and compares it with the model.
 import random
-import ./dictionary {
-  Change, Dictionary, HabitId, HabitKey, Progress, Scope, Update, WordPreference,
-}
+import ./dictionary { Change, Dictionary, HabitKey, Progress, Scope, WordPreference }
 import ./habit
 import ./model { Facts, Machine, Use, Word, count_of, readings }
 import ./names { Name, WordText }
 import ./preference { Choice, Preference, Turn }
 import ./ranking
+import ./replica { Replica }
 
 type EarlyTurn = Turn where it <= 3  // so that turns often tie
 
@@ -32,8 +31,7 @@ data Push {
 // `known` is the model's idea of the machine, and the rest is what a real one would keep.
 data Computer {
   known: Set<Use> = Set(),
-  replica: Map<HabitId, Update> = Map(),
-  preferences: Map<(WordText, WordText), Preference> = Map(),
+  replica: Replica = Replica {},
   cursor: Progress = Progress {},
 }
 
@@ -116,12 +114,7 @@ fn Office.pull_page(edit self, machine: Machine, scope: Scope) -> Bool {
     expect page.updates.all(update => update.key.1 == machine.typist) and page.withdrawn.is_empty()
   }
 
-  for update in page.updates { computer.replica[update.id] = update }
-  for id in page.withdrawn { computer.replica.swap_remove(id) }
-  for it in page.preferences {
-    computer.preferences[(it.reading, it.spelling)] = it.preference
-  }
-
+  computer.replica.take_in(page)
   computer.cursor = computer.cursor.advanced(scope, page.through)
   page.more
 }
@@ -133,7 +126,7 @@ fn Office.pull(edit self, machine: Machine, scope: Scope = :office) {
 
   mine = scope is :own
   edit computer = @computers[Int(machine)]
-  expect computer.preferences == @model.preferences_of(machine.typist)
+  expect computer.replica.preferences == @model.preferences_of(machine.typist)
 
   shown = @model.uses.filter(
     use => @model.shows(machine.typist, use) and use.is_asked_for(machine.typist, mine)
@@ -143,7 +136,7 @@ fn Office.pull(edit self, machine: Machine, scope: Scope = :office) {
 
   for user in Machine.all.filter(user => not mine or user.typist == machine.typist) {
     for word in Word.all {
-      update = computer.replica.values()
+      update = computer.replica.habits.values()
         .first_where(it => it.key == (word.reading, user.typist, word.spelling))
       tally = update?.habit.tally(user.label) else habit.Tally {}
       expect tally.uses == count_of(shown, user, word)

@@ -1,11 +1,11 @@
 // A device pulls small pages while the dictionary changes, and then the peer is restored from a
 // backup of each moment in turn.
 import ./cursors { Runs }
-import ./dictionary { Change, Dictionary, HabitId, Progress, Scope, Update, WordPreference }
+import ./dictionary { Change, Dictionary, Progress, Scope, WordPreference }
 import ./habit
 import ./model { Word }
-import ./names { WordText }
 import ./preference { Preference, Turn }
+import ./replica { Replica }
 
 // The device is Bob's. Ann uses and marks words, and he pins them.
 type Step = use(Word) | mark_private(Word) | pin(Word) | restart | pull_page(Scope)
@@ -13,11 +13,6 @@ type Step = use(Word) | mark_private(Word) | pin(Word) | restart | pull_page(Sco
 type Steps = List<Step> where it.size <= 24
 
 data Peer { dictionary: Dictionary = Dictionary(), runs: Runs = Runs() }
-
-data Replica {
-  habits: Map<HabitId, Update> = Map(),
-  preferences: Map<(WordText, WordText), Preference> = Map(),
-}
 
 data Computer { replica: Replica = Replica {}, cursor: Text? = none }
 
@@ -44,12 +39,7 @@ fn Computer.pull_page(edit self, peer: Peer, scope: Scope) -> Pulled {
   }
 
   page = peer.dictionary.changes("bob", progress.start(scope), 1, scope)
-  for update in page.updates { @replica.habits[update.id] = update }
-  for id in page.withdrawn { @replica.habits.swap_remove(id) }
-  for it in page.preferences {
-    @replica.preferences[(it.reading, it.spelling)] = it.preference
-  }
-
+  @replica.take_in(page)
   @cursor = peer.runs.cursor_at(progress.advanced(scope, page.through), latest)
   if page.more { :more } else { :caught_up }
 }
