@@ -159,8 +159,18 @@ fn Office.deliver(edit self, push: Push) {
 
 // The machine reconnects. Afterward it has to have all that it asked for and may see, and no more.
 fn Office.catch_up(edit self, machine: Machine, mine: Bool = false) {
-  for push in copy @computers[Int(machine)].pending { @deliver(push) }
+  @resend_pending(machine)
+  @pull_pages(machine, mine)
+  @computers[Int(machine)].learn_from(@model, machine, mine)
+  @computers[Int(machine)].expect_to_match(@model, machine, mine)
+}
 
+fn Office.resend_pending(edit self, machine: Machine) {
+  for push in copy @computers[Int(machine)].pending { @deliver(push) }
+}
+
+// Pulls until there's no more. Only a restore may have made the cursor bad.
+fn Office.pull_pages(edit self, machine: Machine, mine: Bool) {
   loop {
     reply = ask(name_of(machine), scene.pull_line(@computers[Int(machine)].cursor, mine))
     :changes(page) = json.decode<Reply>(reply) else {
@@ -173,42 +183,45 @@ fn Office.catch_up(edit self, machine: Machine, mine: Bool = false) {
       expect page.habits.all(habit => habit.typist == machine.typist) and page.withdrawn.is_empty()
     }
 
-    edit computer = @computers[Int(machine)]
-    for habit in page.habits { computer.replica[habit.id] = habit }
-    for id in page.withdrawn { computer.replica.swap_remove(id) }
-    for it in page.preferences {
-      computer.preferences[(it.reading, it.spelling)] = Preference {
-        choice: it.choice,
-        turn: it.turn,
-      }
-    }
+    @computers[Int(machine)].take_in(page)
+    if not page.more { return }
+  }
+}
 
-    computer.cursor = page.cursor
-    computer.pending.clear()
-    if not page.more { break }
+fn Computer.take_in(edit self, page: protocol.Page) {
+  for habit in page.habits { @replica[habit.id] = habit }
+  for id in page.withdrawn { @replica.swap_remove(id) }
+  for it in page.preferences {
+    @preferences[(it.reading, it.spelling)] = Preference { choice: it.choice, turn: it.turn }
   }
 
-  shown = @model.uses.filter(
-    use => @model.shows(machine.typist, use) and use.is_asked_for(machine.typist, mine)
-  )
-  edit computer = @computers[Int(machine)]
-  computer.known.retain(use => use.machine == machine or not use.is_asked_for(machine.typist, mine))
-  computer.known.add_all(shown)
-  computer.cancelled.retain(use => not use.is_asked_for(machine.typist, mine))
-  computer.cancelled.add_all(shown.intersection(@model.cancelled))
-  expect computer.preferences == @model.preferences_of(machine.typist)
+  @cursor = page.cursor
+  @pending.clear()
+}
+
+// Brings the model's idea of a machine up to date, once that has caught up.
+fn Computer.learn_from(edit self, peer: Facts, machine: Machine, mine: Bool) {
+  @known = peer.known_after_pull(machine, mine, @known)
+  @cancelled.retain(use => not use.is_asked_for(machine.typist, mine))
+  @cancelled.add_all(peer.pulled_by(machine.typist, mine).intersection(peer.cancelled))
+  @marks.extend(Word.all.filter(word => peer.private.has((machine.typist, word))))
+}
+
+// Checks the counts, marks and preferences that a machine has pulled.
+fn Computer.expect_to_match(self, peer: Facts, machine: Machine, mine: Bool) {
+  expect @preferences == peer.preferences_of(machine.typist)
+
+  shown = peer.pulled_by(machine.typist, mine)
   for word in Word.all {
     for user in Machine.all.filter(user => not mine or user.typist == machine.typist) {
-      habit =
-        computer.replica.values().first_where(it => is_for(it, word) and it.typist == user.typist)
+      habit = @replica.values().first_where(it => is_for(it, word) and it.typist == user.typist)
       tally = habit?.tallies.first_where(it => it.device == user.label)
       expect (tally?.uses else 0) == count_of(shown, user, word)
-      expect (tally?.forgotten else 0) == count_of(computer.cancelled, user, word)
+      expect (tally?.forgotten else 0) == count_of(@cancelled, user, word)
 
-      is_private = @model.private.has((user.typist, word))
+      is_private = peer.private.has((user.typist, word))
       if user.typist == machine.typist {
         expect (habit?.private else false) == is_private
-        if is_private { computer.marks.add(word) }
       } else if is_private {
         expect habit is none
       }

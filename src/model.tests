@@ -32,7 +32,7 @@ pub data Facts {
   preferences: Map<(Name, Word), Preference> = Map(),
 }
 
-pub fn Facts.shows(self, viewer: Name, use: Use) -> Bool {
+fn Facts.shows(self, viewer: Name, use: Use) -> Bool {
   owned = (use.machine.typist, use.word)
   use.machine.typist == viewer or (@vouched.has(owned) and not @private.has(owned))
 }
@@ -40,6 +40,18 @@ pub fn Facts.shows(self, viewer: Name, use: Use) -> Bool {
 // Whether a pull asks for the use. With `mine`, it only asks for those of the viewer's own devices.
 pub fn Use.is_asked_for(self, viewer: Name, mine: Bool) -> Bool {
   not mine or @machine.typist == viewer
+}
+
+// The uses that a viewer has once they've caught up.
+pub fn Facts.pulled_by(self, viewer: Name, mine: Bool) -> Set<Use> {
+  @uses.filter(use => @shows(viewer, use) and use.is_asked_for(viewer, mine))
+}
+
+// The uses that a machine knows of once it has caught up. It keeps those that it made itself, and
+// those that it didn't ask for.
+pub fn Facts.known_after_pull(self, machine: Machine, mine: Bool, known: Set<Use>) -> Set<Use> {
+  kept = known.filter(use => use.machine == machine or not use.is_asked_for(machine.typist, mine))
+  kept.union(@pulled_by(machine.typist, mine))
 }
 
 pub fn count_of(uses: Set<Use>, machine: Machine, word: Word) -> habit.Count {

@@ -128,12 +128,9 @@ fn Office.pull(edit self, machine: Machine, scope: Scope = :office) {
   edit computer = @computers[Int(machine)]
   expect computer.replica.preferences == @model.preferences_of(machine.typist)
 
-  shown = @model.uses.filter(
-    use => @model.shows(machine.typist, use) and use.is_asked_for(machine.typist, mine)
-  )
-  computer.known.retain(use => use.machine == machine or not use.is_asked_for(machine.typist, mine))
-  computer.known.add_all(shown)
+  computer.known = @model.known_after_pull(machine, mine, computer.known)
 
+  shown = @model.pulled_by(machine.typist, mine)
   for user in Machine.all.filter(user => not mine or user.typist == machine.typist) {
     for word in Word.all {
       update = computer.replica.habits.values()
