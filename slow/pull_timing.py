@@ -20,11 +20,12 @@ def guess_words_used_again(number):
     with Peer(["ann/pc", "bob/pc"], DATA=f"try-{number}"):
         ann, bob = Device("ann/pc"), Device("bob/pc")
         assert ann.push([use(READING, it, 1) for it in SPELLINGS]) == "saved"
-        cursors = [bob.pull_all()[1]]
+        cursors = [bob.pull_all().cursor]
         for it in SPELLINGS:
             assert ann.push([private(READING, it)]) == "saved"
-            [_], cursor = bob.pull_all(cursors[-1], field="withdrawn")
-            cursors.append(cursor)
+            pulled = bob.pull_all(cursors[-1])
+            assert len(pulled.withdrawn) == 1
+            cursors.append(pulled.cursor)
 
         used = random.sample(range(20), 10)
         for n in used:

@@ -6,7 +6,7 @@ import time
 from concurrent.futures import ThreadPoolExecutor
 
 sys.path.insert(0, os.path.join(os.path.dirname(__file__), "support"))
-from peer import Device, Peer, forget, prefer, private, use
+from peer import Candidate, Device, Peer, forget, prefer, private, spellings_of, use
 
 MAX_COUNT = MAX_TURN = 1_000_000_000
 
@@ -26,11 +26,11 @@ def a_typist_fills_their_quota():
         assert Device("ann/pc").push([private(longest(0), longest(0))]) == "saved"
 
     with Peer(["ann/laptop", "bob/pc"], DATA="quota"):
-        assert len(Device("ann/laptop").pull_all(mine=True)[0]) == 200_000
+        assert len(Device("ann/laptop").pull_all(mine=True).habits) == 200_000
 
         bob = Device("bob/pc")
-        assert bob.pull_all(mine=True)[0] == []
-        habits, _ = bob.pull_all()
+        assert bob.pull_all(mine=True).habits == []
+        habits = bob.pull_all().habits
         assert len(habits) == 199_999
 
         assert bob.push([forget(habit) for habit in habits[:1000]]) == "saved"
@@ -58,8 +58,8 @@ def an_office_crowds_one_reading():
             return Device(name).push([use("こう", f"{name}{n}", MAX_COUNT) for n in range(1000)])
 
         assert set(pool.map(fill, names)) == {"saved"}
-        for name, spellings in zip(names, pool.map(lambda it: Device(it).rank("こう"), names)):
-            assert spellings == sorted(f"{name}{n}" for n in range(1000))
+        for name, ranking in zip(names, pool.map(lambda it: Device(it).rank("こう"), names)):
+            assert spellings_of(ranking) == sorted(f"{name}{n}" for n in range(1000))
 
 
 def a_typist_fills_their_preferences():
@@ -77,20 +77,18 @@ def a_typist_fills_their_preferences():
             changes = [use(reading, it, MAX_COUNT) for it in spellings[n::10]]
             assert Device(name).push(changes) == "saved"
         prefer_all("pin", 1, spellings)
-        assert Device("ann/pc").rank(reading) == spellings[:1000]
+        assert spellings_of(Device("ann/pc").rank(reading)) == spellings[:1000]
         prefer_all("block", MAX_TURN, spellings[:-1])
         assert Device("ann/pc").push([prefer("あ", "亜", "none")]) == "over_quota"
 
     with Peer(["ann/laptop", "bob/pc"], DATA="preferences"):
         ann, bob = Device("ann/laptop"), Device("bob/pc")
-        assert ann.ask(type="rank", reading=reading)["candidates"] == [
-            dict(spelling=spellings[-1], score=10_000, personal=0, office=MAX_COUNT, pinned=True)
-        ]
-        pulled, _ = ann.pull_all(field="preferences")
+        assert ann.rank(reading) == [Candidate(spellings[-1], 10_000, 0, MAX_COUNT, pinned=True)]
+        pulled = ann.pull_all().preferences
         assert sorted(it["spelling"] for it in pulled) == spellings
-        assert ann.pull_all(field="preferences", mine=True)[0] == pulled
-        assert bob.pull_all(field="preferences")[0] == []
-        assert bob.rank(reading) == spellings[:1000]
+        assert ann.pull_all(mine=True).preferences == pulled
+        assert bob.pull_all().preferences == []
+        assert spellings_of(bob.rank(reading)) == spellings[:1000]
 
 
 def oversized_requests_are_refused():

@@ -7,7 +7,7 @@ import subprocess
 import sys
 
 sys.path.insert(0, os.path.join(os.path.dirname(__file__), "support"))
-from peer import Device, Peer, prefer, private, use
+from peer import Candidate, Device, Peer, prefer, private, spellings_of, use
 
 DEVICES = ["ann/pc", "bob/pc"]
 
@@ -28,7 +28,7 @@ def tls_is_required_once_it_is_on():
     with Peer(DEVICES, "--certificate", "cert.pem", "--key", "key.pem", DATA="tls") as peer:
         ann = Device("ann/pc", ssl.create_default_context(cafile="cert.pem"))
         assert ann.push([use("かんじ", "漢字", 1)]) == "saved"
-        assert ann.rank("かんじ") == ["漢字"]
+        assert spellings_of(ann.rank("かんじ")) == ["漢字"]
         try:
             Device("bob/pc")
         except (ConnectionError, ValueError):
@@ -43,17 +43,17 @@ def tls_is_required_once_it_is_on():
 def a_restore_is_noticed():
     with Peer(DEVICES):
         assert Device("ann/pc").push([use("かんじ", "漢字", 1)]) == "saved"
-        _, before_backup = Device("bob/pc").pull_all()
+        before_backup = Device("bob/pc").pull_all().cursor
     shutil.copytree("data", "backup")
 
     with Peer(DEVICES):
         assert Device("ann/pc").push([use("かんじ", "感じ", 1)]) == "saved"
-        _, after_backup = Device("bob/pc").pull_all(before_backup)
+        after_backup = Device("bob/pc").pull_all(before_backup).cursor
 
     with Peer(DEVICES, DATA="backup"):
         assert Device("ann/pc").push([use("かんじ", "幹事", 2)]) == "saved"
-        assert Device("bob/pc").rank("かんじ") == ["幹事", "漢字"]
-        habits, _ = Device("bob/pc").pull_all(before_backup)
+        assert spellings_of(Device("bob/pc").rank("かんじ")) == ["幹事", "漢字"]
+        habits = Device("bob/pc").pull_all(before_backup).habits
         assert [habit["spelling"] for habit in habits] == ["幹事"]
         assert Device("bob/pc").ask(type="pull", after=after_backup)["code"] == "bad_cursor"
 
@@ -76,28 +76,20 @@ def data_in_the_first_layout_opens():
         with Peer([*DEVICES, "cho/pc"], DATA="upgraded"):
             ann, bob, cho = Device("ann/pc"), Device("bob/pc"), Device("cho/pc")
             assert Device("bob/pc").ask(type="pull", after=cursor)["code"] == "bad_cursor"
-            new_cursor = new_cursor or bob.pull_all()[1]
+            new_cursor = new_cursor or bob.pull_all().cursor
             page = bob.ask(type="pull", after=new_cursor)
             assert (page["habits"], page["withdrawn"], page["more"]) == ([], [], False)
             assert bob.push([forget]) == "saved"
 
-            [habit], _ = cho.pull_all()
+            [habit] = cho.pull_all().habits
             ids.add(habit.pop("id"))
             assert habit == {**word, "private": False, "tallies": [tally]} and len(ids) == 1
-            assert ann.ask(type="rank", reading="てんしょく")["candidates"] == [
-                {"spelling": "転職", "score": 2000, "personal": 2, "office": 0, "pinned": False}
-            ]
+            assert ann.rank("てんしょく") == [Candidate("転職", 2000, 2, 0)]
             assert bob.rank("てんしょく") == []
 
     with Peer(DEVICES, DATA="upgraded"):
         assert Device("ann/pc").push([use("かんじ", "幹事", 4)]) == "saved"
-        assert Device("bob/pc").rank("かんじ") == ["幹事"]
-
-
-def scores(device):
-    candidates = device.ask(type="rank", reading="かんじ")["candidates"]
-    assert not any(it["pinned"] for it in candidates)
-    return [(it["spelling"], it["score"], it["personal"], it["office"]) for it in candidates]
+        assert spellings_of(Device("bob/pc").rank("かんじ")) == ["幹事"]
 
 
 def news(device, cursor):
@@ -118,26 +110,35 @@ def data_from_before_preferences_opens():
 
     with Peer([*DEVICES, "ann/laptop"], DATA="office"):
         ann, laptop, bob = Device("ann/pc"), Device("ann/laptop"), Device("bob/pc")
-        assert scores(ann) == [("監事", 9888, 1, 200), ("幹事", 6888, 6, 20), ("感じ", 222, 0, 5)]
+        assert ann.rank("かんじ") == [
+            Candidate("監事", 9888, 1, 200),
+            Candidate("幹事", 6888, 6, 20),
+            Candidate("感じ", 222, 0, 5),
+        ]
         assert Device("ann/pc").ask(type="pull", after=cursor)["code"] == "bad_cursor"
-        habits, cursor = ann.pull_all()
+        habits, _, _, cursor = ann.pull_all()
         ids = [habit["id"] for habit in habits]
         assert len(set(ids)) == len(ids) == 5
         assert news(ann, cursor) == ([], [], [])
 
         assert ann.push([prefer("かんじ", "監事", "block")]) == "saved"
-        assert scores(ann) == scores(laptop) == [("幹事", 14000, 6, 20), ("感じ", 2000, 0, 5)]
+        blocked = [Candidate("幹事", 14000, 6, 20), Candidate("感じ", 2000, 0, 5)]
+        assert ann.rank("かんじ") == laptop.rank("かんじ") == blocked
         assert news(laptop, cursor) == ([], [], [{**word, "choice": "block", "turn": 1}])
         assert news(bob, cursor) == ([], [], [])
-        assert scores(bob) == [("監事", 200370, 200, 1), ("幹事", 9629, 0, 26), ("感じ", 5000, 5, 0)]
+        assert bob.rank("かんじ") == [
+            Candidate("監事", 200370, 200, 1),
+            Candidate("幹事", 9629, 0, 26),
+            Candidate("感じ", 5000, 5, 0),
+        ]
 
         tally = {"typist": "bob", "device": "pc", "count": 200, "receipt": receipt}
         assert ann.push([{"type": "forget", **word, **tally}]) == "saved"
 
         own = laptop.ask(type="pull", after=cursor, mine=True)
         assert (own["habits"], own["preferences"]) == ([], [{**word, "choice": "block", "turn": 1}])
-        assert [habit["id"] for habit in laptop.pull_all(own["cursor"])[0]] == ids[:1]
-        assert [habit["id"] for habit in laptop.pull_all(mine=True)[0]] == ids[3:]
+        assert [habit["id"] for habit in laptop.pull_all(own["cursor"]).habits] == ids[:1]
+        assert [habit["id"] for habit in laptop.pull_all(mine=True).habits] == ids[3:]
 
 
 def data_with_numbered_ids_opens():
@@ -159,7 +160,7 @@ def data_with_numbered_ids_opens():
             assert own == [("野菜", False), ("病", True), ("山梨", False), ("転職", True)]
             assert withdrawn == [] and [it["spelling"] for it in preferences] == ["野菜"]
 
-            shared, later = bob.pull_all()
+            shared, _, _, later = bob.pull_all()
             assert shared == [habits[0], habits[2]]
             assert ann.push([private("やまなし", "山梨")]) == "saved"
             assert news(bob, later) == ([], [shared[1]["id"]], [])

@@ -16,12 +16,12 @@ def a_new_laptop_pulls_its_own_and_the_office_later():
             assert all(device.push(changes) == "saved" for device in devices)
 
         laptop = Device("typist-7/laptop")
-        own, cursor = laptop.pull_all(mine=True)
-        assert len(own) == 5_000
-        office, cursor = laptop.pull_all(cursor)
-        assert len({habit["id"] for habit in office}) == 250_000
-        assert [habit for habit in office if habit["typist"] == "typist-7"] == own
-        assert laptop.pull_all(cursor, mine=True)[0] == []
+        own = laptop.pull_all(mine=True)
+        assert len(own.habits) == 5_000
+        office = laptop.pull_all(own.cursor)
+        assert len({habit["id"] for habit in office.habits}) == 250_000
+        assert [habit for habit in office.habits if habit["typist"] == "typist-7"] == own.habits
+        assert laptop.pull_all(office.cursor, mine=True).habits == []
 
 
 a_new_laptop_pulls_its_own_and_the_office_later()

@@ -4,7 +4,7 @@ import os
 import sys
 
 sys.path.insert(0, os.path.join(os.path.dirname(__file__), "support"))
-from peer import Device, Peer, forget, prefer, private, use
+from peer import Candidate, Device, Peer, forget, prefer, private, use
 
 SECRET, OTHER = "ひみつ", "ひみち"
 SPELLINGS = [f"秘{n}" for n in range(1000)]
@@ -13,7 +13,7 @@ SPELLINGS = [f"秘{n}" for n in range(1000)]
 def time_rankings(device, reading, candidates):
     """Returns the seconds that a batch of 500 rankings takes. Each has to have these candidates."""
     seconds, reply = device.time(500, type="rank", reading=reading)
-    assert reply == {"type": "ranking", "candidates": list(candidates)}
+    assert reply == {"type": "ranking", "candidates": [it._asdict() for it in candidates]}
     return seconds
 
 
@@ -31,10 +31,7 @@ def private_words():
         ann = Device("ann/pc")
         assert ann.push([private(SECRET, spelling) for spelling in SPELLINGS]) == "saved"
         assert ann.push([use(SECRET, spelling, 1) for spelling in SPELLINGS]) == "saved"
-        own = ann.ask(type="rank", reading=SECRET)["candidates"]
-        assert [(it["spelling"], it["score"]) for it in own] == [
-            (spelling, 1000) for spelling in sorted(SPELLINGS)
-        ]
+        assert ann.rank(SECRET) == [Candidate(it, 1000, 1, 0) for it in sorted(SPELLINGS)]
         expect_secret_takes_no_longer("private words")
 
 
@@ -51,7 +48,7 @@ def private_words_beside_shared_ones():
         assert Device("ann/pc").push([private(SECRET, it) for it in SPELLINGS]) == "saved"
         for name in ["bob/pc", "cho/pc"]:
             assert Device(name).push([use(it, "語", 1) for it in [SECRET, OTHER]]) == "saved"
-        shared = {"spelling": "語", "score": 11000, "personal": 1, "office": 1, "pinned": False}
+        shared = Candidate("語", 11000, 1, 1)
         expect_secret_takes_no_longer("private words beside shared ones", [shared])
 
 
@@ -69,7 +66,7 @@ def withdrawn_words():
 def words_known_only_from_forgets():
     with Peer(["ann/pc", "cho/pc"], DATA="lost"):
         assert Device("ann/pc").push([use(SECRET, it, 1) for it in SPELLINGS]) == "saved"
-        habits, _ = Device("cho/pc").pull_all()
+        habits = Device("cho/pc").pull_all().habits
 
     with Peer(["bob/pc", "cho/pc"], DATA="forgets"):
         assert Device("cho/pc").push([forget(habit) for habit in habits]) == "saved"
@@ -95,9 +92,9 @@ def time_empty_pulls(device, cursor, mine):
 def expect_pull_takes_no_longer(kind, sender, changes):
     """Compares Bob's pulls from before the hidden changes with his pulls from after them."""
     bob = Device("bob/pc")
-    _, before = bob.pull_all()
+    before = bob.pull_all().cursor
     assert Device(sender).push(changes) == "saved"
-    _, after = bob.pull_all(before)
+    after = bob.pull_all(before).cursor
     for mine in [False, True]:
         rounds = [[time_empty_pulls(bob, it, mine) for it in [before, after]] for _ in range(200)]
         secret, other = map(min, zip(*rounds))
@@ -110,7 +107,7 @@ def pulls_past_hidden_changes():
     with Peer(["ann/pc", "bob/pc", "cho/pc"], DATA="pulls"):
         ann = Device("ann/pc")
         assert ann.push(uses) == "saved"
-        habits, _ = Device("cho/pc").pull_all()
+        habits = Device("cho/pc").pull_all().habits
         assert ann.push(marks) == "saved"
         again = [use(SECRET, it, 2) for it in SPELLINGS]
         expect_pull_takes_no_longer("withdrawn words that are used again", "ann/pc", again)

@@ -3,7 +3,7 @@ import itertools
 import random
 from concurrent.futures import ThreadPoolExecutor
 
-from peer import Device, Peer, private, use
+from peer import Candidate, Device, Peer, private, use
 
 NAMES = [f"t{n}/pc" for n in range(20)]
 
@@ -50,18 +50,16 @@ def a_full_peer_starts_again(memory, word=short_word, spare_room_too=False):
 
     reading, spelling = word(0, 0)
     with peer:
-        habits, cursor = Device("t1/pc").pull_all()
-        assert sorted((it["reading"], it["spelling"]) for it in habits) == sorted(saved)
-        assert Device("t0/pc").ask(type="rank", reading=reading)["candidates"] == [
-            dict(spelling=spelling, score=1000, personal=1, office=0, pinned=False)
-        ]
+        before = Device("t1/pc").pull_all()
+        assert sorted((it["reading"], it["spelling"]) for it in before.habits) == sorted(saved)
+        assert Device("t0/pc").rank(reading) == [Candidate(spelling, 1000, 1, 0)]
         assert Device("t0/pc").push([private(reading, spelling)]) == "saved"
-        withdrawn, cursor = Device("t1/pc").pull_all(cursor, field="withdrawn")
-        assert withdrawn == [it["id"] for it in habits if it["reading"] == reading]
+        after = Device("t1/pc").pull_all(before.cursor)
+        assert after.withdrawn == [it["id"] for it in before.habits if it["reading"] == reading]
 
     for n in range(1, 3):
         with peer:
-            assert Device("t1/pc").pull_all(cursor)[0] == []
+            assert Device("t1/pc").pull_all(after.cursor).habits == []
             assert Device("t0/pc").push([private(*word(0, n))]) == "saved"
 
 
@@ -79,9 +77,9 @@ def a_full_peer_saves_single_marks(memory):
             assert mark_alone(*word) == "saved"
             words.append(word)
 
-        own, _ = Device("t0/pc").pull_all(mine=True)
+        own = Device("t0/pc").pull_all(mine=True).habits
         assert [(it["reading"], it["spelling"]) for it in own if it["private"]] == words
-        assert all(it["spelling"] == "字" for it in Device("t1/pc").pull_all()[0])
+        assert all(it["spelling"] == "字" for it in Device("t1/pc").pull_all().habits)
 
         # A use that adds no word and no tally takes no room.
         assert Device("t0/pc").push([use(*short_word(0, n), 2) for n in range(100)]) == "saved"

@@ -4,8 +4,12 @@ import os
 import socket
 import subprocess
 import time
+from collections import namedtuple
 
 PORT = int(os.environ["PORT"])
+
+Candidate = namedtuple("Candidate", "spelling score personal office pinned", defaults=[False])
+Pulled = namedtuple("Pulled", "habits withdrawn preferences cursor")
 
 
 def token_of(device):
@@ -67,17 +71,25 @@ class Device:
         reply = self.ask(type="push", changes=changes)
         return reply.get("code", reply["type"])
 
-    def pull_all(self, cursor=None, field="habits", **fields):
-        items = []
+    def pull_all(self, cursor=None, **fields):
+        """Catches up. Returns all that the pages had, and the last one's cursor."""
+        habits, withdrawn, preferences = [], [], []
         while True:
             page = self.ask(type="pull", after=cursor, **fields)
-            items += page[field]
+            habits += page["habits"]
+            withdrawn += page["withdrawn"]
+            preferences += page["preferences"]
             cursor = page["cursor"]
             if not page["more"]:
-                return items, cursor
+                return Pulled(habits, withdrawn, preferences, cursor)
 
     def rank(self, reading):
-        return [each["spelling"] for each in self.ask(type="rank", reading=reading)["candidates"]]
+        candidates = self.ask(type="rank", reading=reading)["candidates"]
+        return [Candidate(**candidate) for candidate in candidates]
+
+
+def spellings_of(candidates):
+    return [candidate.spelling for candidate in candidates]
 
 
 def use(reading, spelling, count):
