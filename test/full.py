@@ -9,5 +9,6 @@ import filling
 filling.marks_are_saved_until_none_is("64M", seed=1)
 filling.pushes_at_once_leave_the_spare_room("100M")
 filling.a_full_peer_saves_single_marks("100M")
+filling.a_full_peer_hides_or_blocks_a_word("100M")
 filling.a_full_peer_starts_again("64M")
 filling.a_full_peer_starts_again("64M", filling.longest_word, spare_room_too=True)

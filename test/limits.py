@@ -50,6 +50,24 @@ def a_pull_gets_past_a_full_quota_of_private_words():
         assert [habit["spelling"] for habit in page["habits"]] == ["亜"] and not page["more"]
 
 
+def a_new_laptop_pulls_its_own_and_the_office_later():
+    """The office has 50 typists, with 5,000 words each."""
+    names = [f"typist-{n}/pc" for n in range(50)]
+    with Peer([*names, "typist-7/laptop"], DATA="own"):
+        devices = [Device(name) for name in names]
+        for reading in range(5):
+            changes = [use(f"{reading}", f"{n}", 1) for n in range(1000)]
+            assert all(device.push(changes) == "saved" for device in devices)
+
+        laptop = Device("typist-7/laptop")
+        own = laptop.pull_all(mine=True)
+        assert len(own.habits) == 5_000
+        office = laptop.pull_all(own.cursor)
+        assert len({habit["id"] for habit in office.habits}) == 250_000
+        assert [habit for habit in office.habits if habit["typist"] == "typist-7"] == own.habits
+        assert laptop.pull_all(office.cursor, mine=True).habits == []
+
+
 def an_office_crowds_one_reading():
     names = [f"typist-{n}/pc" for n in range(100)]
     with Peer(names, DATA="office"), ThreadPoolExecutor(len(names)) as pool:
@@ -98,28 +116,13 @@ def oversized_requests_are_refused():
         assert Device("ann/pc").push([use("あ", "x" * (4 << 20), 1)]) == "bad_request"
 
 
-def a_word_can_be_hidden_or_blocked_when_memory_is_short():
-    with Peer(["ann/pc", "bob/pc"], DATA="memory", STET_MEMORY="100M"):
-        ann = Device("ann/pc")
-        assert ann.push([use("かんじ", "寛治", 1)]) == "saved"
-        for reading in range(2000):
-            outcome = ann.push([use(longest(reading), longest(n), 1) for n in range(100)])
-            if outcome != "saved":
-                break
-        assert outcome == "unavailable"
-        assert Device("ann/pc").push([private("かんじ", "寛治")]) == "saved"
-        assert Device("bob/pc").rank("かんじ") == []
-        assert Device("ann/pc").push([prefer("かんじ", "寛治", "block")]) == "saved"
-        assert Device("ann/pc").rank("かんじ") == []
-
-
 for check in [
     a_typist_fills_their_quota,
     a_pull_gets_past_a_full_quota_of_private_words,
+    a_new_laptop_pulls_its_own_and_the_office_later,
     an_office_crowds_one_reading,
     a_typist_fills_their_preferences,
     oversized_requests_are_refused,
-    a_word_can_be_hidden_or_blocked_when_memory_is_short,
 ]:
     started = time.monotonic()
     check()

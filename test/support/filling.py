@@ -3,7 +3,7 @@ import itertools
 import random
 from concurrent.futures import ThreadPoolExecutor
 
-from peer import Candidate, Device, Peer, private, use
+from peer import Candidate, Device, Peer, prefer, private, use
 
 NAMES = [f"t{n}/pc" for n in range(20)]
 
@@ -16,26 +16,34 @@ def longest_word(push, n):
     return f"{push:06}{n:03}" + "あ" * 82, "亜" * 85
 
 
-def fill(word=short_word):
-    """Typists take turns to push 100 new words, until that's refused. Returns the saved words."""
-    devices, saved = [Device(name) for name in NAMES], set()
-    for push in itertools.count():
-        words = [word(push, n) for n in range(100)]
-        outcome = devices[push % 20].push([use(*it, 1) for it in words])
+def first_use(reading, spelling):
+    return use(reading, spelling, 1)
+
+
+def push_until_refused(names, batches, change=first_use):
+    """Devices take turns to push a batch of words, until one is refused. Returns the saved words."""
+    saved = []
+    for device, words in zip(itertools.cycle([Device(name) for name in names]), batches):
+        outcome = device.push([change(*word) for word in words])
         if outcome != "saved":
             assert outcome == "unavailable"
             return saved
-        saved.update(words)
+        saved += words
 
 
-def use_up_spare_room():
+def hundreds(word, first=0, step=1):
+    """Endless batches of 100 new words."""
+    return ([word(push, n) for n in range(100)] for push in itertools.count(first, step))
+
+
+def fill(word=short_word):
+    """Fills the peer with all the typists' uses. Returns the saved words."""
+    return push_until_refused(NAMES, hundreds(word))
+
+
+def use_up_spare_room(word=lambda n: (f"よび{n}", "秘")):
     """Returns how many single marks of new words were saved."""
-    device = Device("t0/pc")
-    for count in itertools.count():
-        outcome = device.push([private(f"よび{count}", "秘")])
-        if outcome != "saved":
-            assert outcome == "unavailable"
-            return count
+    return len(push_until_refused(["t0/pc"], ([word(n)] for n in itertools.count()), private))
 
 
 def a_full_peer_starts_again(memory, word=short_word, spare_room_too=False):
@@ -85,16 +93,23 @@ def a_full_peer_saves_single_marks(memory):
         assert Device("t0/pc").push([use(*short_word(0, n), 2) for n in range(100)]) == "saved"
 
 
+def a_full_peer_hides_or_blocks_a_word(memory):
+    with Peer(NAMES, DATA=f"{memory}-hides", STET_MEMORY=memory):
+        assert Device("t0/pc").push([use("かんじ", "寛治", 1)]) == "saved"
+        fill(longest_word)
+        assert mark_alone("かんじ", "寛治") == "saved"
+        assert Device("t1/pc").rank("かんじ") == []
+        assert Device("t0/pc").push([prefer("かんじ", "寛治", "block")]) == "saved"
+        assert Device("t0/pc").rank("かんじ") == []
+
+
 def pushes_at_once_leave_the_spare_room(memory):
-    def push_until_refused(number):
-        device = Device(NAMES[number])
-        for push in itertools.count(number, len(NAMES)):
-            if device.push([use(*longest_word(push, n), 1) for n in range(100)]) != "saved":
-                return
+    def fill_as(number):
+        push_until_refused([NAMES[number]], hundreds(longest_word, first=number, step=len(NAMES)))
 
     with Peer(NAMES, DATA=f"{memory}-at-once", STET_MEMORY=memory), ThreadPoolExecutor(20) as pool:
         for _ in range(3):
-            list(pool.map(push_until_refused, range(20)))
+            list(pool.map(fill_as, range(20)))
         assert use_up_spare_room() >= 5000
 
 
@@ -106,22 +121,16 @@ def marks_are_saved_until_none_is(memory, seed):
     def new_word():
         return f"{next(numbers):06}" + "あ" * draw.randint(0, 83), "亜" * draw.randint(1, 85)
 
-    def push_until_refused(name, most):
-        device, saved = Device(name), []
-        while True:
-            words = [new_word() for _ in range(draw.randint(1, most))]
-            if device.push([use(*it, 1) for it in words]) != "saved":
-                return saved
-            saved += words
+    def fill_as(name, most):
+        batches = ([new_word() for _ in range(draw.randint(1, most))] for _ in itertools.count())
+        return push_until_refused([name], batches)
 
     with Peer(NAMES, DATA=f"{memory}-{seed}", STET_MEMORY=memory), ThreadPoolExecutor(8) as pool:
-        saved = push_until_refused("t0/pc", 100)[:20]
+        saved = fill_as("t0/pc", 100)[:20]
         for most in [300, 1]:
-            list(pool.map(push_until_refused, NAMES[:8], [most] * 8))
+            list(pool.map(fill_as, NAMES[:8], [most] * 8))
 
-        device, marks = Device("t0/pc"), 0
-        while device.push([private(*new_word())]) == "saved":
-            marks += 1
+        marks = use_up_spare_room(lambda _: new_word())
         print(f"{memory}, seed {seed}: {marks} marks", flush=True)
         assert marks >= 100, "uses took the spare room"
         assert mark_alone("あ", "亜") == "unavailable", "a mark was refused while there was room"
