@@ -1,6 +1,12 @@
 // Every typist's habits and preferences, and a feed of their changes for devices to catch up from.
 // Nothing here waits, so its tests need no fakes.
-part dictionary_laws, feed_laws, preference_laws, privacy_laws, quota_laws, replica_laws, usage_laws
+part dictionary/merging_laws
+part dictionary/feed_laws
+part dictionary/preference_laws
+part dictionary/privacy_laws
+part dictionary/quota_laws
+part dictionary/replica_laws
+part dictionary/usage_laws
 
 import server/store
 import ./habit { Edit, Habit, Part }
