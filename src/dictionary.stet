@@ -1,12 +1,12 @@
 // Every typist's habits and preferences, and a feed of their changes for devices to catch up from.
 // Nothing here waits, so its tests need no fakes.
 part dictionary/merging_laws
-part dictionary/feed_laws
+part dictionary/paging, dictionary/feed_laws
 part dictionary/preference_laws
 part dictionary/privacy_laws
 part dictionary/quota_laws
 part dictionary/replica_laws
-part dictionary/usage_laws
+part dictionary/usages, dictionary/usage_laws
 
 import server/store
 import ./habit { Edit, Habit, Part }
@@ -41,20 +41,6 @@ data PreferenceEntry { preference: Preference, version: Version }
 
 // The typist has made a shared habit private.
 data Withdrawal { id: HabitId, typist: Name }
-
-// What the feed has at one version.
-type Notice =
-  | changed(HabitKey, Entry)
-  | withdrawn(Version, Withdrawal)
-  | preferred(PreferenceKey, PreferenceEntry)
-
-fn Notice.version(self) -> Version {
-  match self {
-    :changed(_, entry) => entry.version
-    :withdrawn(version, _) => version
-    :preferred(_, entry) => entry.version
-  }
-}
 
 data HabitIndexes {
   typist: store.Index<Name>,
@@ -257,6 +243,10 @@ fn Dictionary.apply(edit self, sender: Name, change: Change, published: Dictiona
   @habits.put(change.key, Entry { id: entry?.id else version, habit: merged, version })
 }
 
+fn may_see(viewer: Name, typist: Name, habit: Habit) -> Bool {
+  viewer == typist or habit.is_shared()
+}
+
 fn Dictionary.shares(self, key: HabitKey) -> Bool {
   @habits.get(key) is some(entry) and entry.habit.is_shared()
 }
@@ -384,348 +374,4 @@ pub fn Dictionary.keeps_preferences_of(self, before: Dictionary) -> Bool {
     (some(_), none) => false
     (some(earlier), some(later)) => not earlier.preference.beats(later.preference)
   })
-}
-
-// ## Reading
-
-fn may_see(viewer: Name, typist: Name, habit: Habit) -> Bool {
-  viewer == typist or habit.is_shared()
-}
-
-// Whose changes a pull is for: everyone's, or only those of the viewer's own typist.
-pub type Scope = office | own
-
-// How far a device has pulled. It has its colleagues' changes up to the version `office`, and its
-// own typist's up to `own`. They differ once it has pulled only its own.
-pub data Progress { office: Version = 0, own: Version = 0 } where office <= own
-
-// The version that the next page starts after. One for the office goes back for all that own pages
-// have left out.
-pub fn Progress.start(self, scope: Scope) -> Version {
-  match scope {
-    :office => @office
-    :own => @own
-  }
-}
-
-// The progress once the device has that page, which ends at `through`.
-pub fn Progress.advanced(self, scope: Scope, through: Version) -> Progress {
-  // The next page of this scope goes on from where this one ended.
-  claim if @start(scope) <= through { result.start(scope) == through }
-
-  Progress { office: if scope is :office { through } else { @office }, own: max(@own, through) }
-}
-
-pub data Update { id: HabitId, key: HabitKey, habit: Habit }
-
-// What has changed up to the version `through`, and whether there's more for the viewer after that.
-pub data Page {
-  updates: List<Update> = [],
-  withdrawn: List<HabitId> = [],
-  preferences: List<WordPreference> = [],
-  through: Version,
-  more: Bool = false,
-}
-
-pub type Limit = Size where it > 0
-
-// The most notices in a page. A typist's own withdrawals count, though they aren't sent.
-pub const page_size: Limit = 500
-
-// The parts of the feed that a viewer may see. Each has its own index or table, so a pull can find
-// its next notice without passing over anything else.
-type Strand = own_habits | own_preferences | shared_habits | withdrawals
-
-table strands(scope: Scope) -> List<Strand> {
-  :own    => [:own_habits, :own_preferences]
-  :office => [:own_habits, :own_preferences, :shared_habits, :withdrawals]
-}
-
-// The strand's first notice after the version `after`.
-fn Dictionary.next_in(self, strand: Strand, viewer: Name, after: Version) -> Notice? {
-  // **Privacy.** The walk's very first row is in the strand, so nothing has been skipped.
-  claim @is_head(result, strand, viewer, after)
-
-  match strand {
-    :own_habits => {
-      (key, entry) = try @own_habits_after(viewer, after, 1).pop()
-      :changed(key, entry)
-    }
-    :own_preferences => {
-      (key, entry) = try @own_preferences_after(viewer, after, 1).pop()
-      :preferred(key, entry)
-    }
-    :shared_habits => {
-      (key, entry) = try @shared_habits_after(after, 1).pop()
-      :changed(key, entry)
-    }
-    :withdrawals => {
-      (version, withdrawal) = try @withdrawals.all().after(after).limit(1).to_list().pop()
-      :withdrawn(version, withdrawal)
-    }
-  }
-}
-
-// These three return the first `count` rows of an index that come after a version. The prover only
-// follows such a walk if its limit is a variable.
-fn Dictionary.own_habits_after(
-  self,
-  typist: Name,
-  after: Version,
-  count: Size,
-) -> List<(HabitKey, Entry)> {
-  claim result.size <= count and every it in result {
-    it.0.1 == typist and after < it.1.version and identical(@habits.row(it.0), some(it.1))
-  }
-
-  claim every key: HabitKey {
-    if @habits.row(key) is some(entry) and key.1 == typist and after < entry.version {
-      (any it in result { it.0 == key })
-        or (result.size == count and every it in result { it.1.version <= entry.version })
-    }
-  }
-
-  @habits.all_by(it => it.own).after((typist, after)).through(typist).limit(count).to_list()
-}
-
-fn Dictionary.own_preferences_after(
-  self,
-  typist: Name,
-  after: Version,
-  count: Size,
-) -> List<(PreferenceKey, PreferenceEntry)> {
-  claim result.size <= count and every it in result {
-    it.0.0 == typist and after < it.1.version and @preferences.row(it.0) == it.1
-  }
-
-  claim every key: PreferenceKey {
-    if @preferences.row(key) is some(entry) and key.0 == typist and after < entry.version {
-      (any it in result { it.0 == key })
-        or (result.size == count and every it in result { it.1.version <= entry.version })
-    }
-  }
-
-  @preferences.all_by(it => it.own).after((typist, after)).through(typist).limit(count).to_list()
-}
-
-fn Dictionary.shared_habits_after(self, after: Version, count: Size) -> List<(HabitKey, Entry)> {
-  claim result.size <= count and every it in result {
-    it.1.habit.is_shared() and after < it.1.version and identical(@habits.row(it.0), some(it.1))
-  }
-
-  claim every key: HabitKey {
-    if @habits.row(key) is some(entry) and entry.habit.is_shared() and after < entry.version {
-      (any it in result { it.0 == key })
-        or (result.size == count and every it in result { it.1.version <= entry.version })
-    }
-  }
-
-  @habits.all_by(it => it.shared).after(after).limit(count).to_list()
-}
-
-// `heads` has the next notice of each of the scope's strands. Returns the first of those, and moves
-// the heads past it.
-fn Dictionary.take_next(
-  self,
-  edit heads: List<Notice?>,
-  viewer: Name,
-  scope: Scope,
-  after: Version,
-) -> Notice? {
-  proved require @are_heads(heads, viewer, scope, after)
-  claim if result is some(first) {
-    @has_notice(first) and first.is_news(viewer, scope) and after < first.version()
-  }
-
-  claim if result is some(first) { @are_heads(heads, viewer, scope, first.version()) }
-  claim every notice: Notice {
-    if @has_notice(notice) and notice.is_news(viewer, scope) and after < notice.version() {
-      result is some(first) and first.version() <= notice.version()
-    }
-  }
-
-  earliest = try heads.find_min_by(head => head?.version() else Int.max_value())
-  first = try copy heads[earliest]
-  through = first.version()
-
-  // The viewer's own shared habits are in two strands, so two heads may have this version.
-  for at, strand in strands(scope) {
-    invariant heads.size == strands(scope).size
-    invariant every i in 0..at { @is_head(heads[i], strands(scope)[i], viewer, through) }
-
-    if heads[at]?.version() == through { heads[at] = @next_in(strand, viewer, through) }
-  }
-
-  first
-}
-
-// Returns the next page of what the viewer may see within the scope, after the version `after`.
-pub fn Dictionary.changes(
-  self,
-  viewer: Name,
-  after: Version,
-  limit: Limit = page_size,
-  scope: Scope = :office,
-) -> Page {
-  require after <= @latest
-
-  // **Privacy.** Each habit is sent as it's stored, and only to its own typist if it's private, or
-  // if they haven't vouched for it.
-  claim every update in result.updates {
-    update.habit == @habit_at(update.key)
-      and (update.key.1 == viewer or (update.habit.is_vouched and not update.habit.is_private))
-  }
-
-  // A page of the viewer's own has nothing of a colleague's.
-  claim if scope is :own {
-    result.withdrawn.is_empty() and every update in result.updates { update.key.1 == viewer }
-  }
-
-  // Among the habits whose last change it covers, the page has all of the viewer's own. One for the
-  // office has all of the shared ones too.
-  claim if @is_valid() {
-    every key: HabitKey {
-      if @habits.row(key) is some(entry)
-          and after < entry.version <= result.through
-          and (key.1 == viewer or (scope is :office and entry.habit.is_shared())) {
-        any update in result.updates { update.key == key }
-      }
-    }
-  }
-
-  // **Privacy.** Each preference is the viewer's own, as it's stored.
-  claim every it in result.preferences {
-    @preference_at((viewer, it.reading, it.spelling)) == it.preference
-  }
-
-  // A page moves on whenever there's more, and says so until the device has caught up.
-  claim after <= result.through and (after < result.through or not result.more)
-  claim if @is_valid() {
-    result.through <= @latest and result.more != @has_no_news(viewer, scope, result.through)
-  }
-
-  // This says exactly what the page is, for the proofs that compare two of them.
-  claim if @is_valid() { @is_next_page(result, viewer, scope, after, limit) }
-
-  prove if @is_valid() {
-    every key: HabitKey {
-      if @habits.row(key) is some(entry) {
-        identical(@notice_at(entry.version), some(Notice.changed(key, entry)))
-      }
-    }
-  }
-
-  var heads = strands(scope).map(strand => @next_in(strand, viewer, after))
-  var page = Page { through: after }
-  for done in 0..limit {
-    invariant @are_heads(heads, viewer, scope, page.through) and not page.more
-    invariant if done == 0 { page.through == after } else { after < page.through }
-    invariant @may_send(page, viewer, scope)
-    invariant if @is_valid() {
-      @has_news(page, viewer, scope, after)
-        and @news_count(viewer, scope, after, page.through) == done
-        and (done == 0 or @has_news_at(viewer, scope, page.through))
-    }
-
-    notice = @take_next(edit heads, viewer, scope, page.through) else return page
-    proof if @is_valid() {
-      @gap_adds_nothing(viewer, scope, after, page.through, notice.version() - 1)
-      @has_one_notice_at_a_version(notice)
-    }
-
-    page.through = notice.version()
-    page.add(viewer, notice)
-  }
-
-  next = @take_next(edit heads, viewer, scope, page.through)
-  proof if @is_valid() and next is some(notice) { @has_one_notice_at_a_version(notice) }
-  page.more = next is not none
-  page
-}
-
-fn Page.add(edit self, viewer: Name, notice: Notice) {
-  match notice {
-    :changed(key, entry) => @updates.push(Update { id: entry.id, key, habit: entry.habit })
-    :withdrawn(_, it) => if it.typist != viewer { @withdrawn.push(it.id) }
-    :preferred((_, reading, spelling), entry) =>
-      @preferences.push(WordPreference { reading, spelling, preference: entry.preference })
-  }
-}
-
-// Adds up the uses of each of a reading's spellings, for one typist.
-pub fn Dictionary.usages(self, viewer: Name, reading: WordText) -> Map<WordText, Usage> {
-  // **Privacy.** A spelling is only offered if the viewer has a habit for it, or someone shares
-  // one.
-  claim every spelling, _ in result {
-    any typist: Name {
-      @habits.row((reading, typist, spelling)) is some(entry)
-        and (typist == viewer or (entry.habit.is_vouched and not entry.habit.is_private))
-    }
-  }
-
-  // The counts are exact, and every spelling that has any is there.
-  claim @adds_up_to(result, @keys(), viewer, reading)
-
-  var usages = Map<WordText, Usage>()
-  spec var walked: [HabitKey] = []
-  audiences: List<Text> = [everyone, viewer]
-  for done, audience in audiences {
-    invariant sums.has_no_repeats(walked)
-    invariant every key: HabitKey { walked.has(key) == @is_for(audiences[..done], reading, key) }
-    invariant @adds_up_to(usages, walked, viewer, reading)
-
-    for row in @habits.all_with_key(it => it.audience, (audience, reading)) {
-      invariant sums.has_no_repeats(walked)
-      invariant every key: HabitKey {
-        walked.has(key)
-          == (@is_for(audiences[..done + 1], reading, key) and not _rest.rows_left().has(key))
-      }
-
-      invariant @adds_up_to(usages, walked, viewer, reading)
-
-      // **Privacy.** Even skipping a hidden habit would take time, and so give its reading away.
-      prove @shown(viewer, row.key()) is not none by {
-        prove @is_for(audiences[..done + 1], reading, row.key())
-        prove audiences[..done + 1].all(it => it == everyone or it == viewer)
-      }
-
-      spec walked = walked + [row.key()]
-      (_, typist, spelling) = row.key()
-      weight = row.value().habit.weight()
-      if weight == 0 { continue }
-
-      edit usage = usages.get_or_insert(spelling, Usage {})
-      if typist == viewer { usage.personal += weight } else { usage.office += weight }
-    }
-  }
-
-  proof @other_habits_add_nothing(usages, walked, viewer, reading)
-  usages
-}
-
-// The viewer's own choice for each of a reading's spellings that they have a preference for.
-pub fn Dictionary.choices(self, viewer: Name, reading: WordText) -> Map<WordText, Choice> {
-  claim every spelling: WordText {
-    result.get(spelling) == @preference_at((viewer, reading, spelling))?.choice
-  }
-
-  var choices = Map<WordText, Choice>()
-  for row in @preferences.all().under((viewer, reading)) {
-    invariant every spelling: WordText {
-      choices.get(spelling)
-        == if _rest.rows_left().has((viewer, reading, spelling)) {
-          none
-        } else {
-          @preference_at((viewer, reading, spelling))?.choice
-        }
-    }
-
-    // **Privacy.** Even skipping a colleague's preference would take time.
-    prove row.key().0 == viewer
-
-    (_, _, spelling) = row.key()
-    choices[spelling] = row.value().preference.choice
-  }
-
-  choices
 }
