@@ -103,10 +103,11 @@ pub fn Dictionary.grows_by(
 ) -> Bool {
   preferences.any(it => not @preferences.has((sender, it.reading, it.spelling)))
     or changes.any(
-      change => change.key.1 == sender and match change.action {
-        :use(_, 0) | :forget(_, 0) => false
-        :use(device, _) => @habits.get(change.key)?.habit.tallies.get(device) is none
-        :forget(_, _) | :mark_private => not @habits.has(change.key)
-      }
+      change => change.key.1 == sender
+        and not change.action.is_zero_count()
+        and match change.action {
+          :use(device, _) => @habits.get(change.key)?.habit.tallies.get(device) is none
+          :forget(_, _) | :mark_private => not @habits.has(change.key)
+        }
     )
 }

@@ -18,6 +18,9 @@ pub type Edit =
   | forget(device: Name, count: Count)  // Someone who had seen this many of its uses forgot them.
   | mark_private
 
+// A count of 0 tells the peer nothing, and so adds no word.
+pub fn Edit.is_zero_count(self) -> Bool { self is :use(_, 0) | :forget(_, 0) }
+
 pub type Habit {
   pub readonly tallies: Map<Name, Tally> = Map(),
   pub readonly is_private: Bool = false,
@@ -73,7 +76,7 @@ pub spec fn Edit.level(self, part: Part) -> Int {
   }
 }
 
-// A count of 0 tells the peer nothing, and so adds no word.
+// The claims' own term, so that a slip in `is_zero_count` can't change them too.
 pub spec fn Edit.says_something(self) -> Bool { not (self is :use(_, 0) | :forget(_, 0)) }
 
 pub proof fn saying_something_raises_a_level(change: Edit) {

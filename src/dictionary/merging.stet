@@ -118,7 +118,7 @@ fn Dictionary.apply(edit self, sender: Name, change: Change, published: Dictiona
       }
   }
 
-  if change.action is :use(_, 0) | :forget(_, 0) { return }
+  if change.action.is_zero_count() { return }
 
   (_, typist, _) = change.key
   entry = @habits.get(change.key)
