@@ -27,6 +27,9 @@ type PreferenceKey = (Name, WordText, WordText)
 // It names no typist, since a device only ever sends or gets its own typist's.
 pub data WordPreference { reading: WordText, spelling: WordText, preference: Preference }
 
+// All that a push from one of the typist `sender`'s devices asks for.
+pub data Push { sender: Name, changes: List<Change>, preferences: List<WordPreference> }
+
 // Each change takes the next of these numbers, starting from 1. The *feed* is the latest change to
 // each habit and preference, and every withdrawal, in that order.
 pub type Version = Size
@@ -93,21 +96,13 @@ fn Dictionary.next_version(edit self) -> Version {
   @latest
 }
 
-// Whether a push would need more room for its sender: for a word, a preference, or a device's first
-// use of a word. It reads nothing of a colleague's, so a refusal can't tell of that.
-pub fn Dictionary.grows_by(
-  self,
-  sender: Name,
-  changes: [Change],
-  preferences: [WordPreference],
-) -> Bool {
-  preferences.any(it => not @preferences.has((sender, it.reading, it.spelling)))
-    or changes.any(
-      change => change.key.1 == sender
-        and not change.action.is_zero_count()
-        and match change.action {
-          :use(device, _) => @habits.get(change.key)?.habit.tallies.get(device) is none
-          :forget(_, _) | :mark_private => not @habits.has(change.key)
-        }
-    )
+// These three tell room.stet what a push would add. They see hidden words too.
+pub fn Dictionary.has_habit(self, key: HabitKey) -> Bool { @habits.has(key) }
+
+pub fn Dictionary.has_tally(self, key: HabitKey, device: Name) -> Bool {
+  @habits.get(key)?.habit.tallies.get(device) is not none
+}
+
+pub fn Dictionary.has_preference(self, typist: Name, word: WordPreference) -> Bool {
+  @preferences.has((typist, word.reading, word.spelling))
 }

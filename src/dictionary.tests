@@ -89,24 +89,6 @@ test "the store's rule notices a preference that's lost, or replaced by a loser"
   expect not after.keeps_preferences_of(before)
 }
 
-test "only a new word, a new preference or a device's first use makes the sender's data grow" {
-  var dictionary = dictionary_of([first_use("あ", "ann", "亜")])
-  dictionary.prefer_all("ann", [pin("阿")])
-  (change, grows) = each(
-    (change_to("ann", "亜", :use("pc", 2)), false),
-    (change_to("ann", "亜", :use("laptop", 1)), true),
-    (change_to("ann", "亜", :forget("pc", 1)), false),
-    (change_to("ann", "亜", :mark_private), false),
-    (change_to("ann", "阿", :use("pc", 0)), false),
-    (change_to("ann", "阿", :use("pc", 1)), true),
-    (change_to("ann", "阿", :forget("pc", 1)), true),
-    (change_to("ann", "阿", :mark_private), true),
-    (change_to("bob", "阿", :forget("pc", 1)), false),
-  )
-  expect dictionary.grows_by("ann", [change], [pin("阿", 2)]) == grows
-  expect dictionary.grows_by("ann", [change], [pin("亜")])
-}
-
 // ## What colleagues can tell
 
 fn dictionary_of(changes: [Change]) -> Dictionary {

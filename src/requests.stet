@@ -4,7 +4,7 @@ import server/rules
 import server/saved_state
 import ./cursors { Runs, Secret }
 import ./dictionary {
-  Change, Dictionary, HabitKey, OverQuota, Progress, Quota, Scope, Update, WordPreference,
+  Change, Dictionary, HabitKey, OverQuota, Progress, Push, Quota, Scope, Update, WordPreference,
 }
 import ./names { Device }
 import ./preference { Preference }
@@ -132,7 +132,8 @@ fn carry_out(signer: Signer, run: Secret, caller: Device, request: Request) -> R
   match request {
     :push(push) => {
       changes = push.changes.filter_map(change => authorize(signer, caller, change))
-      save(run, caller, changes, push.changes.filter_map(change => preference_in(change)))
+      preferences = push.changes.filter_map(change => preference_in(change))
+      save_or_refuse(run, Push { sender: caller.typist, changes, preferences })
       :saved
     }
     :pull(pull) =>
@@ -235,28 +236,25 @@ fn preference_in(change: protocol.Change) -> WordPreference? {
 
 data NoRoom {}
 
-// Saves all of the changes or none, and returns once they're on disk.
-fn save(run: Secret, caller: Device, changes: [Change], preferences: [WordPreference]) {
-  has_uses = changes.any(change => change.action is :use(_, _))
-  left = room.measure(if has_uses { :uses } else { :no_uses }, database.state().dictionary.latest)
+// Saves all of the push or none, and returns once it's on disk.
+fn save(run: Secret, push: Push) {
+  room_left = room.measure(push, database.state().dictionary.latest)
   database.change(rules.no_caller(), (state, tx) => {
     // Only the lack of room or the merge can refuse the change.
     claim fails
-      == (Dictionary.grows_by returned true
+      == (room.Room.refuses returned true
         or Dictionary.apply_all failed
         or Dictionary.prefer_all failed)
 
-    if not left.fits(changes.size + preferences.size, state.dictionary.latest)
-        and state.dictionary.grows_by(caller.typist, changes, preferences) {
-      fail NoRoom {}
-    }
+    if room_left.refuses(push, state.dictionary) { fail NoRoom {} }
+    if room_left.may_pass_store_limit() { tx.allow_when_full() }
+    state.merge(run, push)
+  })
+}
 
-    // A typist can still forget, hide, pin or block a word when the store itself is full.
-    if not has_uses { tx.allow_when_full() }
-    state.runs.record(run, state.dictionary.latest)
-    state.dictionary.apply_all(caller.typist, changes)
-    state.dictionary.prefer_all(caller.typist, preferences)
-  }) catch e {
+// Turns a failed save into the reason that the device is given, and logs what an operator can mend.
+fn save_or_refuse(run: Secret, push: Push) {
+  save(run, push) catch e {
     match e {
       OverQuota(_) => fail Reason.over_quota
       NoRoom(_) => {

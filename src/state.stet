@@ -1,12 +1,19 @@
 // All that's saved.
 import server/saved_state
 import server/store
-import ./cursors { Runs }
-import ./dictionary { Dictionary }
+import ./cursors { Runs, Secret }
+import ./dictionary { Dictionary, Push }
 
 pub data State { dictionary: Dictionary = Dictionary(), runs: Runs = Runs() }
 
 pub State is store.Tables
+
+// Merges a push that came during the run `run`. If this fails, discard the state.
+pub fn State.merge(edit self, run: Secret, push: Push) {
+  @runs.record(run, @dictionary.latest)
+  @dictionary.apply_all(push.sender, push.changes)
+  @dictionary.prefer_all(push.sender, push.preferences)
+}
 
 pub const database = saved_state.Database<State>.new()
 

@@ -36,8 +36,6 @@ spec fn Dictionary.keeps(self, before: Dictionary, key: HabitKey) -> Bool {
   }
 }
 
-pub data Push { sender: Name, changes: List<Change>, preferences: List<WordPreference> }
-
 // Whether each change and preference in `pushes` is somewhere in `others` too, from the same
 // typist.
 spec fn are_among(pushes: [Push], others: [Push]) -> Bool {
