@@ -56,13 +56,17 @@ fn carry_out(signer: Signer, run: Secret, caller: Device, request: Request) -> R
   claim before Dictionary.apply_all(sender: sender, changes: merged) {
     request is :push(push)
       and sender == caller.typist
-      and are_meant(caller, push.changes.filter(change => change is not :prefer(_)), merged)
+      and pushed_changes_match(
+        caller,
+        push.changes.filter(change => change is not :prefer(_)),
+        merged,
+      )
   }
 
   claim before Dictionary.prefer_all(sender: sender, preferences: merged) {
     request is :push(push)
       and sender == caller.typist
-      and are_preferred(push.changes.filter(change => change is :prefer(_)), merged)
+      and pushed_preferences_match(push.changes.filter(change => change is :prefer(_)), merged)
   }
 
   // A push is confirmed only after the store has said that it's saved.
@@ -151,7 +155,7 @@ fn carry_out(signer: Signer, run: Secret, caller: Device, request: Request) -> R
 
 // Whether `change` has the kind, word and count that the caller sent. A use is the caller's own,
 // and a mark is on their own typist's word.
-spec fn means(caller: Device, sent: protocol.Change, change: Change) -> Bool {
+spec fn pushed_change_matches(caller: Device, sent: protocol.Change, change: Change) -> Bool {
   match sent {
     :use(it) => change.key == (it.reading, caller.typist, it.spelling)
       and change.action == :use(caller.name, it.count)
@@ -163,12 +167,13 @@ spec fn means(caller: Device, sent: protocol.Change, change: Change) -> Bool {
   }
 }
 
-spec fn are_meant(caller: Device, sent: [protocol.Change], merged: [Change]) -> Bool {
-  merged.size == sent.size and every at in 0..sent.size { means(caller, sent[at], merged[at]) }
+spec fn pushed_changes_match(caller: Device, sent: [protocol.Change], merged: [Change]) -> Bool {
+  merged.size == sent.size
+    and every at in 0..sent.size { pushed_change_matches(caller, sent[at], merged[at]) }
 }
 
 // Whether `merged` has the words, choices and turns that were sent.
-spec fn are_preferred(sent: [protocol.Change], merged: [WordPreference]) -> Bool {
+spec fn pushed_preferences_match(sent: [protocol.Change], merged: [WordPreference]) -> Bool {
   merged.size == sent.size and every at in 0..sent.size {
     sent[at] is :prefer(it)
       and (merged[at].reading, merged[at].spelling) == (it.reading, it.spelling)
@@ -180,7 +185,11 @@ spec fn are_preferred(sent: [protocol.Change], merged: [WordPreference]) -> Bool
 // typist's words. Returns none for a preference, which changes no habit.
 fn authorize(signer: Signer, caller: Device, change: protocol.Change) -> Change? {
   claim if succeeds {
-    if result is some(merged) { means(caller, change, merged) } else { change is :prefer(_) }
+    if result is some(merged) {
+      pushed_change_matches(caller, change, merged)
+    } else {
+      change is :prefer(_)
+    }
   }
 
   // Only a forget of another device's uses can be refused, and its receipt alone decides that.
@@ -292,14 +301,14 @@ fn page_after(signer: Signer, caller: Device, cursor: Text?, scope: Scope) -> pr
   claim if succeeds { Dictionary.changes returned _ }
   claim if succeeds {
     every Dictionary.changes returned page {
-      result.more == page.more and any runs: Runs { conveys(result, runs, page) }
+      result.more == page.more and any runs: Runs { sent_page_matches(result, runs, page) }
     }
   }
 
   claim if succeeds {
     every Dictionary.changes returned page {
       result.preferences.size == page.preferences.size and every at in 0..page.preferences.size {
-        states(result.preferences[at], page.preferences[at])
+        sent_preference_matches(result.preferences[at], page.preferences[at])
       }
     }
   }
@@ -345,19 +354,21 @@ fn page_after(signer: Signer, caller: Device, cursor: Text?, scope: Scope) -> pr
 }
 
 // Whether `sent` has the page's habits and withdrawals, under the ids that `runs` gives them.
-spec fn conveys(sent: protocol.Page, runs: Runs, page: dictionary.Page) -> Bool {
+spec fn sent_page_matches(sent: protocol.Page, runs: Runs, page: dictionary.Page) -> Bool {
   sent.withdrawn == page.withdrawn.map(id => runs.public_id(id))
     and sent.habits.size == page.updates.size
-    and every at in 0..page.updates.size { describes(sent.habits[at], runs, page.updates[at]) }
+    and every at in 0..page.updates.size {
+      sent_habit_matches(sent.habits[at], runs, page.updates[at])
+    }
 }
 
-spec fn states(sent: protocol.Preference, it: WordPreference) -> Bool {
+spec fn sent_preference_matches(sent: protocol.Preference, it: WordPreference) -> Bool {
   (sent.reading, sent.spelling) == (it.reading, it.spelling)
     and Preference { choice: sent.choice, turn: sent.turn } == it.preference
 }
 
 // Whether `sent` has the habit's id, word and mark, and just its counts.
-spec fn describes(sent: protocol.Habit, runs: Runs, update: Update) -> Bool {
+spec fn sent_habit_matches(sent: protocol.Habit, runs: Runs, update: Update) -> Bool {
   opaque
   (sent.reading, sent.typist, sent.spelling) == update.key
     and sent.id == runs.public_id(update.id)
@@ -373,14 +384,14 @@ spec fn describes(sent: protocol.Habit, runs: Runs, update: Update) -> Bool {
 fn describe_all(signer: Signer, runs: Runs, updates: [Update]) -> List<protocol.Habit> {
   claim if succeeds {
     result.size == updates.size
-      and every at in 0..updates.size { describes(result[at], runs, updates[at]) }
+      and every at in 0..updates.size { sent_habit_matches(result[at], runs, updates[at]) }
   }
 
   updates.map(update => describe(signer, runs, update))
 }
 
 fn describe(signer: Signer, runs: Runs, update: Update) -> protocol.Habit {
-  claim if succeeds { describes(result, runs, update) }
+  claim if succeeds { sent_habit_matches(result, runs, update) }
 
   // A receipt is only made for a count that's being sent.
   claim before Signer.issue(habit: key, device: device, uses: uses) {
