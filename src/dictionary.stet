@@ -7,6 +7,7 @@ part dictionary/merging, dictionary/quotas, dictionary/save_checks
 part dictionary/paging, dictionary/usages
 part dictionary/feed_laws, dictionary/merging_laws, dictionary/preference_laws
 part dictionary/privacy_laws, dictionary/quota_laws, dictionary/replica_laws, dictionary/usage_laws
+part dictionary/visibility_laws
 
 import server/store
 import ./habit { Edit, Habit, Part }

@@ -193,7 +193,7 @@ spec fn Dictionary.are_heads(
 // Whether the viewer may see the notice, and has asked for it.
 spec fn Notice.is_news(self, viewer: Name, scope: Scope) -> Bool {
   match self {
-    :changed(key, entry) => key.1 == viewer or (scope is :office and entry.habit.is_shared())
+    :changed(key, entry) => is_visible_in(scope, viewer, key, entry.habit)
     :withdrawn(_, _) => scope is :office
     :preferred(key, _) => key.0 == viewer
   }
@@ -213,7 +213,7 @@ pub spec fn Dictionary.has_no_news(self, viewer: Name, scope: Scope, after: Vers
 // The habit whose notice is at `version`, if the viewer may see it and has asked for it.
 spec fn Dictionary.update_at(self, viewer: Name, scope: Scope, version: Version) -> Update? {
   if @notice_at(version) is some(:changed(key, entry))
-      and (key.1 == viewer or (scope is :office and entry.habit.is_shared())) {
+      and is_visible_in(scope, viewer, key, entry.habit) {
     Update { id: entry.id, key, habit: entry.habit }
   } else {
     none
@@ -309,7 +309,7 @@ spec fn Dictionary.preferences_in(
 spec fn Dictionary.may_send(self, page: Page, viewer: Name, scope: Scope) -> Bool {
   (every update in page.updates {
     identical(update.habit, @habit_at(update.key))
-      and (update.key.1 == viewer or (scope is :office and update.habit.is_shared()))
+      and is_visible_in(scope, viewer, update.key, update.habit)
   })
     and (scope is :office or page.withdrawn.is_empty())
     and every it in page.preferences {

@@ -22,8 +22,8 @@ pub fn Dictionary.apply_all(edit self, sender: Name, changes: [Change], quota: Q
   // **Privacy.** A push never shows a colleague's habit to anyone who couldn't see it before, even
   // if the dictionary has lost that habit.
   claim every viewer: Name, key: HabitKey {
-    if key.1 != sender and key.1 != viewer and (old self).shown(viewer, key) is none {
-      @shown(viewer, key) is none
+    if key.1 != sender and key.1 != viewer and (old self).visible_entry(viewer, key) is none {
+      @visible_entry(viewer, key) is none
     }
   }
 

@@ -163,9 +163,7 @@ spec fn Dictionary.follows(
 
   counted = known.merged(change.action)
   merged = if sender == change.key.1 { counted.vouched() } else { counted }
-  if merged == known and (sender == change.key.1 or known.is_shared()) {
-    return identical(self, before)
-  }
+  if merged == known and is_visible(sender, change.key, known) { return identical(self, before) }
 
   withdraws = merged.is_private and known.is_shared() and published.habit_at(change.key).is_shared()
   @latest == before.latest + (if withdraws { 2 } else { 1 })

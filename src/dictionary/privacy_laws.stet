@@ -22,10 +22,6 @@ spec fn show_alike(one: Dictionary, other: Dictionary, viewer: Name) -> Bool {
     }
 }
 
-spec fn Dictionary.visible_entry(self, viewer: Name, key: HabitKey) -> Entry? {
-  if key.1 == viewer or @habit_at(key).is_shared() { @habits.row(key) } else { none }
-}
-
 // That covers the page's habits, their order, its withdrawals, its preferences and where it ends,
 // from any version and in either scope.
 pub fn pages_ignore_private_words(

@@ -40,15 +40,6 @@ spec fn Replica.has_taken_preferences(self, page: Page, before: Replica) -> Bool
   }
 }
 
-// The habit as a page would give it, or none if there's none that the viewer may see.
-pub spec fn Dictionary.shown(self, viewer: Name, key: HabitKey) -> Update? {
-  if @habits.row(key) is some(entry) and (key.1 == viewer or entry.habit.is_shared()) {
-    Update { id: entry.id, key, habit: entry.habit }
-  } else {
-    none
-  }
-}
-
 pub spec fn Replica.is_in_step(self, dictionary: Dictionary, viewer: Name) -> Bool {
   @cursor.own <= dictionary.latest
     and @lacks_only_later_changes(dictionary, viewer)
@@ -80,8 +71,7 @@ spec fn Replica.will_drop_what_it_may_not_see(self, dictionary: Dictionary, view
     if @habits.get(id) is some(held) {
       dictionary.habits.row(held.key) is some(entry)
         and entry.id == id
-        and (held.key.1 == viewer
-          or entry.habit.is_shared()
+        and (is_visible(viewer, held.key, entry.habit)
           or dictionary.withdraws(id, held.key.1, @cursor.office))
     }
   }
@@ -133,14 +123,14 @@ pub proof fn caught_up_device_has_just_what_it_may_see(
   require dictionary.is_valid() and replica.is_in_step(dictionary, viewer)
   require dictionary.has_no_news(viewer, :office, replica.cursor.office)
   claim every key: HabitKey {
-    if dictionary.shown(viewer, key) is some(update) {
+    if dictionary.visible_update(viewer, key) is some(update) {
       identical(replica.habits.get(update.id), some(update))
     }
   }
 
   claim every id: HabitId {
     if replica.habits.get(id) is some(held) {
-      identical(dictionary.shown(viewer, held.key), some(held))
+      identical(dictionary.visible_update(viewer, held.key), some(held))
     }
   }
 

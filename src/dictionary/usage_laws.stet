@@ -68,7 +68,7 @@ proof fn Dictionary.other_habits_add_nothing(
 ) {
   require sums.has_no_repeats(keys)
   require every key: HabitKey {
-    keys.has(key) == (key.0 == reading and @shown(viewer, key) is not none)
+    keys.has(key) == (key.0 == reading and @visible_entry(viewer, key) is not none)
   }
 
   require @adds_up_to(usages, keys, viewer, reading)
@@ -87,11 +87,6 @@ proof fn Dictionary.other_habits_add_nothing(
   }
 }
 
-// A count or a flag as the viewer knows it. To them, a colleague's hidden habit is like no habit.
-pub spec fn Dictionary.visible_level(self, viewer: Name, key: HabitKey, part: Part) -> Int {
-  if key.1 == viewer or @habit_at(key).is_shared() { @level(key, part) } else { 0 }
-}
-
 // A ranking depends only on the counts that its viewer may see, and their own preferences. So
 // neither the order in which those arrived, nor a colleague's private words or preferences, make
 // any difference to its counts, scores or order.
@@ -102,7 +97,7 @@ pub fn same_visible_counts_rank_alike(
   reading: WordText,
 ) -> Bool {
   proved require every key: HabitKey, part: Part {
-    one.visible_level(viewer, key, part) == other.visible_level(viewer, key, part)
+    one.visible_habit(viewer, key).level(part) == other.visible_habit(viewer, key).level(part)
   }
 
   proved require every key: PreferenceKey {
@@ -127,7 +122,8 @@ pub fn same_visible_counts_rank_alike(
 
 proof fn totals_agree(one: Dictionary, other: Dictionary, cell: Cell) {
   require every key: HabitKey, part: Part {
-    one.visible_level(cell.viewer, key, part) == other.visible_level(cell.viewer, key, part)
+    one.visible_habit(cell.viewer, key).level(part)
+      == other.visible_habit(cell.viewer, key).level(part)
   }
 
   claim one.total(one.keys(), cell) == other.total(other.keys(), cell)
@@ -141,22 +137,14 @@ proof fn totals_agree(one: Dictionary, other: Dictionary, cell: Cell) {
 
 proof fn shares_agree(one: Dictionary, other: Dictionary, key: HabitKey, cell: Cell) {
   require every part: Part {
-    one.visible_level(cell.viewer, key, part) == other.visible_level(cell.viewer, key, part)
+    one.visible_habit(cell.viewer, key).level(part)
+      == other.visible_habit(cell.viewer, key).level(part)
   }
 
   claim one.share(key, cell) == other.share(key, cell)
 
-  spec first = if key.1 == cell.viewer or one.habit_at(key).is_shared() {
-    one.habit_at(key)
-  } else {
-    Habit()
-  }
-
-  spec second = if key.1 == cell.viewer or other.habit_at(key).is_shared() {
-    other.habit_at(key)
-  } else {
-    Habit()
-  }
-
-  habit.same_counts_weigh_alike(first, second)
+  habit.same_counts_weigh_alike(
+    one.visible_habit(cell.viewer, key),
+    other.visible_habit(cell.viewer, key),
+  )
 }

@@ -33,7 +33,7 @@ pub fn Dictionary.usages(self, viewer: Name, reading: WordText) -> Map<WordText,
       invariant @adds_up_to(usages, walked, viewer, reading)
 
       // **Privacy.** Even skipping a hidden habit would take time, and so give its reading away.
-      prove @shown(viewer, row.key()) is not none by {
+      prove @visible_entry(viewer, row.key()) is not none by {
         prove @is_for(audiences[..done + 1], reading, row.key())
         prove audiences[..done + 1].all(it => it == everyone or it == viewer)
       }
