@@ -319,7 +319,13 @@ spec fn Dictionary.may_send(self, page: Page, viewer: Name, scope: Scope) -> Boo
 
 // Whether the page has just what the viewer may see of the scope, in the stretch that it covers, in
 // order.
-spec fn Dictionary.has_news(self, page: Page, viewer: Name, scope: Scope, after: Version) -> Bool {
+spec fn Dictionary.page_matches_feed(
+  self,
+  page: Page,
+  viewer: Name,
+  scope: Scope,
+  after: Version,
+) -> Bool {
   identical(page.updates[..], @updates_in(viewer, scope, after, page.through))
     and page.withdrawn == @withdrawals_in(viewer, scope, after, page.through)
     and page.preferences == @preferences_in(viewer, after, page.through)
@@ -350,7 +356,7 @@ spec fn Dictionary.is_next_page(
   limit: Limit,
 ) -> Bool {
   count = @news_count(viewer, scope, after, page.through)
-  @has_news(page, viewer, scope, after)
+  @page_matches_feed(page, viewer, scope, after)
     and (page.through == after
       or (after < page.through and @has_news_at(viewer, scope, page.through)))
     and page.more != @has_no_news(viewer, scope, page.through)

@@ -174,7 +174,7 @@ pub fn Dictionary.prefer_all(
 
   // **Privacy.** Nor does it change anything else that a colleague may see.
   claim if (old self).is_valid() {
-    every viewer: Name { viewer == sender or show_alike(self, old self, viewer) }
+    every viewer: Name { viewer == sender or same_view(self, old self, viewer) }
   }
 
   // No winner is undone, and the feed tells of whatever has changed.
@@ -200,7 +200,7 @@ pub fn Dictionary.prefer_all(
     invariant if (old self).is_valid() {
       @is_valid()
         and @announces_all_since(old self)
-        and @withdraws_the_same_as(old self)
+        and identical(@withdrawals, old @withdrawals)
         and @prefers_from(old self, sender, preferences[..done])
     }
 
@@ -228,7 +228,7 @@ fn Dictionary.prefer(edit self, key: PreferenceKey, preference: Preference) {
   claim if (old self).is_valid() {
     @is_valid()
       and @announces_all_since(old self)
-      and @withdraws_the_same_as(old self)
+      and identical(@withdrawals, old @withdrawals)
       and @follows_preference(old self, key, preference)
   }
 

@@ -245,7 +245,7 @@ pub fn Dictionary.changes(
     invariant if done == 0 { page.through == after } else { after < page.through }
     invariant @may_send(page, viewer, scope)
     invariant if @is_valid() {
-      @has_news(page, viewer, scope, after)
+      @page_matches_feed(page, viewer, scope, after)
         and @news_count(viewer, scope, after, page.through) == done
         and (done == 0 or @has_news_at(viewer, scope, page.through))
     }

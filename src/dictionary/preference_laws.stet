@@ -51,11 +51,7 @@ spec fn Dictionary.follows_preference(
     and identical(@habits, before.habits)
     and @preferences.differs_only_at(before.preferences, key)
     and @preferences.row(key) == PreferenceEntry { preference, version: @latest }
-    and @withdraws_the_same_as(before)
-}
-
-spec fn Dictionary.withdraws_the_same_as(self, before: Dictionary) -> Bool {
-  identical(@withdrawals, before.withdrawals)
+    and identical(@withdrawals, before.withdrawals)
 }
 
 // A blocked word isn't offered after any push, unless that push is its typist's own, and has a

@@ -2,15 +2,10 @@
 // sent. The proof about refusals is in quota_laws.stet.
 part of dictionary
 
-// Whether two dictionaries differ only in colleagues' preferences and hidden habits, which are
-// those that are private or not vouched for: which words those are, whose, how many, and their
-// counts and versions. They agree on the latest version, and on which shared habits have been
-// withdrawn.
-pub spec fn look_alike(one: Dictionary, other: Dictionary, viewer: Name) -> Bool {
-  one.latest == other.latest and show_alike(one, other, viewer)
-}
-
-spec fn show_alike(one: Dictionary, other: Dictionary, viewer: Name) -> Bool {
+// Whether two dictionaries differ only in the feed's length, and in colleagues' preferences and
+// hidden habits, which are those that are private or not vouched for: which words those are, whose,
+// how many, and their counts and versions. They agree on which shared habits have been withdrawn.
+spec fn same_view(one: Dictionary, other: Dictionary, viewer: Name) -> Bool {
   (every key: HabitKey {
     identical(one.visible_entry(viewer, key), other.visible_entry(viewer, key))
   })
@@ -22,6 +17,12 @@ spec fn show_alike(one: Dictionary, other: Dictionary, viewer: Name) -> Bool {
     }
 }
 
+// Whether their feeds are as long too, so that the next change takes the same version in both.
+pub spec fn same_view_and_length(one: Dictionary, other: Dictionary, viewer: Name) -> Bool {
+  one.latest == other.latest and same_view(one, other, viewer)
+}
+
+// Two dictionaries that give a viewer the same view give them the same pages.
 // That covers the page's habits, their order, its withdrawals, its preferences and where it ends,
 // from any version and in either scope.
 pub fn pages_ignore_private_words(
@@ -32,7 +33,7 @@ pub fn pages_ignore_private_words(
   after: Version,
   limit: Limit,
 ) -> ProofOnly<Bool> {
-  proved require one.is_valid() and other.is_valid() and show_alike(one, other, viewer)
+  proved require one.is_valid() and other.is_valid() and same_view(one, other, viewer)
   claim result
 
   first = one.changes(viewer, after, limit, scope)
@@ -64,7 +65,7 @@ pub fn rankings_ignore_private_words(
   viewer: Name,
   reading: WordText,
 ) -> Bool {
-  proved require show_alike(one, other, viewer)
+  proved require same_view(one, other, viewer)
   claim result
 
   same_visible_counts_rank_alike(one, other, viewer, reading)
@@ -78,7 +79,7 @@ proof fn news_agrees(
   after: Version,
   through: Version,
 ) {
-  require one.is_valid() and other.is_valid() and show_alike(one, other, viewer)
+  require one.is_valid() and other.is_valid() and same_view(one, other, viewer)
   decreases through
   claim identical(
     one.updates_in(viewer, scope, after, through),
@@ -103,7 +104,7 @@ proof fn notices_agree(
   scope: Scope,
   version: Version,
 ) {
-  require one.is_valid() and other.is_valid() and show_alike(one, other, viewer)
+  require one.is_valid() and other.is_valid() and same_view(one, other, viewer)
   claim one.has_news_at(viewer, scope, version) == other.has_news_at(viewer, scope, version)
   claim if one.has_news_at(viewer, scope, version) {
     identical(one.notice_at(version), other.notice_at(version))
@@ -145,7 +146,7 @@ pub fn private_push_shows_nothing(
           and changes.has(Change { key: change.key, action: :mark_private })))
   }
 
-  claim if succeeds { show_alike(dictionary, old dictionary, viewer) }
+  claim if succeeds { same_view(dictionary, old dictionary, viewer) }
 
   dictionary.apply_all(sender, changes)
   prove every change in changes { dictionary.level(change.key, :mark) == 1 }
@@ -177,7 +178,8 @@ spec fn is_no_secret(one: Dictionary, other: Dictionary, sender: Name, key: Habi
 }
 
 // Nobody's push brings a private word to light. Whatever it uses, forgets or marks, dictionaries
-// that looked alike still do, so they have the same new ids, versions and withdrawals.
+// with the same view and length still have those, and so the same new ids, versions and
+// withdrawals.
 pub fn push_shows_nothing(
   edit one: Dictionary,
   edit other: Dictionary,
@@ -185,9 +187,9 @@ pub fn push_shows_nothing(
   sender: Name,
   changes: [Change],
 ) {
-  proved require one.is_valid() and other.is_valid() and look_alike(one, other, viewer)
+  proved require one.is_valid() and other.is_valid() and same_view_and_length(one, other, viewer)
   proved require every change in changes { is_no_secret(one, other, sender, change.key) }
-  claim if succeeds { look_alike(one, other, viewer) }
+  claim if succeeds { same_view_and_length(one, other, viewer) }
 
   one.apply_all(sender, changes)
   other.apply_all(sender, changes)
@@ -195,7 +197,7 @@ pub fn push_shows_nothing(
 }
 
 // Whether `first` and `second` keep all that `one` and `other` had in common.
-spec fn stay_alike(
+spec fn habits_stay_alike(
   one: Dictionary,
   other: Dictionary,
   first: Dictionary,
@@ -203,7 +205,7 @@ spec fn stay_alike(
   viewer: Name,
   sender: Name,
 ) -> Bool {
-  look_alike(first, second, viewer) and every key: HabitKey {
+  same_view_and_length(first, second, viewer) and every key: HabitKey {
     if is_no_secret(one, other, sender, key) { is_no_secret(first, second, sender, key) }
   }
 }
@@ -217,10 +219,10 @@ proof fn pushes_agree(
   sender: Name,
   changes: [Change],
 ) {
-  require look_alike(one, other, viewer)
+  require same_view_and_length(one, other, viewer)
   require every change in changes { is_no_secret(one, other, sender, change.key) }
   require first.comes_from(one, sender, changes) and second.comes_from(other, sender, changes)
-  claim stay_alike(one, other, first, second, viewer, sender)
+  claim habits_stay_alike(one, other, first, second, viewer, sender)
 
   if changes.last() is some(last) {
     spec earlier = changes[..changes.size - 1]
@@ -229,7 +231,7 @@ proof fn pushes_agree(
           and b.comes_from(other, sender, earlier)
           and first.follows(a, sender, last, one)
           and second.follows(b, sender, last, other) {
-        stay_alike(one, other, first, second, viewer, sender)
+        habits_stay_alike(one, other, first, second, viewer, sender)
       }
     } by {
       pushes_agree(one, other, a, b, viewer, sender, earlier)
@@ -248,12 +250,12 @@ proof fn changes_agree(
   change: Change,
   published: (Dictionary, Dictionary),
 ) {
-  require look_alike(published.0, published.1, viewer)
+  require same_view_and_length(published.0, published.1, viewer)
   require is_no_secret(published.0, published.1, sender, change.key)
-  require look_alike(one, other, viewer) and is_no_secret(one, other, sender, change.key)
+  require same_view_and_length(one, other, viewer) and is_no_secret(one, other, sender, change.key)
   require first.follows(one, sender, change, published.0)
   require second.follows(other, sender, change, published.1)
-  claim stay_alike(one, other, first, second, viewer, sender)
+  claim habits_stay_alike(one, other, first, second, viewer, sender)
 }
 
 // The same goes for a push's preferences, if the sender's own for those words are the same in both.
@@ -265,27 +267,28 @@ pub fn preferences_show_nothing(
   sender: Name,
   preferences: [WordPreference],
 ) {
-  proved require one.is_valid() and other.is_valid() and look_alike(one, other, viewer)
+  proved require one.is_valid() and other.is_valid() and same_view_and_length(one, other, viewer)
   proved require every it in preferences {
     one.preference_at(it.key(sender)) == other.preference_at(it.key(sender))
   }
 
-  claim if succeeds { look_alike(one, other, viewer) }
+  claim if succeeds { same_view_and_length(one, other, viewer) }
 
   one.prefer_all(sender, preferences)
   other.prefer_all(sender, preferences)
   proof preferences_agree(old one, old other, one, other, viewer, sender, preferences)
 }
 
-// Whether `first` and `second` look alike, and agree on each preference that `one` and `other` did.
-spec fn prefer_alike(
+// Whether `first` and `second` have the same view and length, and agree on each preference that
+// `one` and `other` did.
+spec fn preferences_stay_alike(
   one: Dictionary,
   other: Dictionary,
   first: Dictionary,
   second: Dictionary,
   viewer: Name,
 ) -> Bool {
-  look_alike(first, second, viewer) and every key: PreferenceKey {
+  same_view_and_length(first, second, viewer) and every key: PreferenceKey {
     if one.preference_at(key) == other.preference_at(key) {
       first.preference_at(key) == second.preference_at(key)
     }
@@ -301,14 +304,14 @@ proof fn preferences_agree(
   sender: Name,
   preferences: [WordPreference],
 ) {
-  require look_alike(one, other, viewer)
+  require same_view_and_length(one, other, viewer)
   require every it in preferences {
     one.preference_at(it.key(sender)) == other.preference_at(it.key(sender))
   }
 
   require first.prefers_from(one, sender, preferences)
     and second.prefers_from(other, sender, preferences)
-  claim prefer_alike(one, other, first, second, viewer)
+  claim preferences_stay_alike(one, other, first, second, viewer)
 
   if preferences.last() is some(last) {
     spec earlier = preferences[..preferences.size - 1]
@@ -317,7 +320,7 @@ proof fn preferences_agree(
           and b.prefers_from(other, sender, earlier)
           and first.follows_preference(a, last.key(sender), last.preference)
           and second.follows_preference(b, last.key(sender), last.preference) {
-        prefer_alike(one, other, first, second, viewer)
+        preferences_stay_alike(one, other, first, second, viewer)
       }
     } by {
       preferences_agree(one, other, a, b, viewer, sender, earlier)
@@ -335,8 +338,9 @@ proof fn one_preference_agrees(
   key: PreferenceKey,
   preference: Preference,
 ) {
-  require look_alike(one, other, viewer) and one.preference_at(key) == other.preference_at(key)
+  require same_view_and_length(one, other, viewer)
+    and one.preference_at(key) == other.preference_at(key)
   require first.follows_preference(one, key, preference)
     and second.follows_preference(other, key, preference)
-  claim prefer_alike(one, other, first, second, viewer)
+  claim preferences_stay_alike(one, other, first, second, viewer)
 }

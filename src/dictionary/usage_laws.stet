@@ -14,7 +14,7 @@ type Column = personal | office
 spec data Cell { viewer: Name, reading: WordText, spelling: WordText, column: Column }
 
 // What one habit adds to that number. A colleague's hidden habit adds nothing.
-spec fn Dictionary.share(self, key: HabitKey, cell: Cell) -> Int {
+spec fn Dictionary.contribution(self, key: HabitKey, cell: Cell) -> Int {
   claim result >= 0
 
   habit = @habit_at(key)
@@ -31,7 +31,7 @@ spec fn Dictionary.share(self, key: HabitKey, cell: Cell) -> Int {
 }
 
 spec fn Dictionary.total(self, keys: [HabitKey], cell: Cell) -> Int {
-  keys.sum(key => @share(key, cell))
+  keys.sum(key => @contribution(key, cell))
 }
 
 // Whether `usages` has the totals of the habits at `keys`, for just the spellings that have any.
@@ -78,7 +78,7 @@ proof fn Dictionary.other_habits_add_nothing(
     @total(keys, Cell { viewer, reading, spelling, column })
       == @total(@keys(), Cell { viewer, reading, spelling, column })
   } by {
-    sums.ignores_order_and_zeros(keys, @keys(), key => @share(key, Cell {
+    sums.ignores_order_and_zeros(keys, @keys(), key => @contribution(key, Cell {
       viewer,
       reading,
       spelling,
@@ -128,20 +128,20 @@ proof fn totals_agree(one: Dictionary, other: Dictionary, cell: Cell) {
 
   claim one.total(one.keys(), cell) == other.total(other.keys(), cell)
 
-  prove every key: HabitKey { one.share(key, cell) == other.share(key, cell) } by {
-    shares_agree(one, other, key, cell)
+  prove every key: HabitKey { one.contribution(key, cell) == other.contribution(key, cell) } by {
+    contributions_agree(one, other, key, cell)
   }
 
-  sums.ignores_order_and_zeros(one.keys(), other.keys(), key => one.share(key, cell))
+  sums.ignores_order_and_zeros(one.keys(), other.keys(), key => one.contribution(key, cell))
 }
 
-proof fn shares_agree(one: Dictionary, other: Dictionary, key: HabitKey, cell: Cell) {
+proof fn contributions_agree(one: Dictionary, other: Dictionary, key: HabitKey, cell: Cell) {
   require every part: Part {
     one.visible_habit(cell.viewer, key).level(part)
       == other.visible_habit(cell.viewer, key).level(part)
   }
 
-  claim one.share(key, cell) == other.share(key, cell)
+  claim one.contribution(key, cell) == other.contribution(key, cell)
 
   habit.same_counts_weigh_alike(
     one.visible_habit(cell.viewer, key),
