@@ -21,9 +21,12 @@ pub fn Dictionary.usages(self, viewer: Name, reading: WordText) -> Map<WordText,
   for done, audience in audiences {
     invariant sums.has_no_repeats(walked)
     invariant every key: HabitKey { walked.has(key) == @is_for(audiences[..done], reading, key) }
+
+    // The counts so far are those of the habits that have been walked.
     invariant @adds_up_to(usages, walked, viewer, reading)
 
     for row in @habits.all_with_key(it => it.audience, (audience, reading)) {
+      // No habit is counted twice.
       invariant sums.has_no_repeats(walked)
       invariant every key: HabitKey {
         walked.has(key)
@@ -35,6 +38,8 @@ pub fn Dictionary.usages(self, viewer: Name, reading: WordText) -> Map<WordText,
       // **Privacy.** Even skipping a hidden habit would take time, and so give its reading away.
       prove @visible_entry(viewer, row.key()) is not none by {
         prove @is_for(audiences[..done + 1], reading, row.key())
+
+        // Both audiences include the viewer. Saying so steadies the proof.
         prove audiences[..done + 1].all(it => it == everyone or it == viewer)
       }
 
