@@ -22,9 +22,7 @@
 - A preference that wins is a hidden change, and one that loses or is repeated is none. A colleague's forget of a hidden habit is one, even if it changes no count.
 - No turn comes after a billion, so a block at that turn is for good.
 - The office's share of a ranking goes by uses, so one device that reports a billion takes nearly all of it, until someone forgets them.
-- A page has up to 500 habits, withdrawals and preferences. In a pull for the whole office, the typist's own withdrawals count toward that, though they aren't sent.
+- In a pull for the whole office, the typist's own withdrawals take room in a page, though they aren't sent.
 - Words and preferences are never removed, so neither a forget nor `none` frees any room in a quota, and a forgotten word is still sent, with its counts, to whoever may see it. After a restore, new preferences can fill their quota before the lost ones are pushed again, and those are then refused.
 - After a restore, a colleague's forget can bring back a lost word even if that takes its typist past a quota, or the spare room is used up. A refusal would show whether the peer has the word.
 - When the disk is full, pushes with uses are refused first, and small ones that only forget, mark or prefer go through for a while. The peer needn't start on a disk that it can't write to.
-- After RECEIPT_KEY is changed, a device has to pull from the start to get receipts that work.
-- A connection is closed after five idle minutes, or if one request takes over a minute to arrive.

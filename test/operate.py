@@ -1,21 +1,36 @@
 #!/usr/bin/env python3
 """Checks what an operator does with the built program: settings, TLS, a restore and an upgrade."""
 import os
+import re
 import shutil
 import ssl
 import subprocess
 import sys
 
 sys.path.insert(0, os.path.join(os.path.dirname(__file__), "support"))
-from peer import Candidate, Device, Peer, prefer, private, spellings_of, use
+from peer import PORT, Candidate, Device, Peer, prefer, private, spellings_of, use
 
 DEVICES = ["ann/pc", "bob/pc"]
+
+
+def the_readme_example_runs_as_shown():
+    with open(os.path.join(os.path.dirname(__file__), "..", "README.md"), encoding="utf-8") as file:
+        section = file.read().split("## Try it")[1].split("\n## ")[0]
+    starting, asking = section.split("In a second terminal")
+    settings = dict(re.findall(r"export (\w+)=(\S+)", starting))
+    script = "\n".join(re.findall(r"^    (.*)", asking, re.M)).replace("/7400", f"/{PORT}")
+    with Peer([], DATA="example", **settings):
+        printed = subprocess.check_output(["bash"], input=script, encoding="utf-8", timeout=30)
+
+    replies = re.sub(r'"(id|cursor)":"[^"]+"', r'"\1":"…"', printed).splitlines()
+    assert len(replies) == 7 and replies == re.findall(r"^# (.*)", script, re.M), printed
 
 
 def bad_settings_are_refused():
     assert Peer(["ann"]).exit_code() == 2
     assert Peer(DEVICES, RECEIPT_KEY="short").exit_code() == 2
     assert Peer(DEVICES, "--key", "key.pem").exit_code() == 2
+    assert Peer(DEVICES, DATA="mistyped", DATA_THERE="1").exit_code() == 2
 
 
 def tls_is_required_once_it_is_on():
@@ -169,6 +184,7 @@ def data_with_numbered_ids_opens():
     assert not pulls[0] & pulls[1], "the ids could show the old gaps"
 
 
+the_readme_example_runs_as_shown()
 bad_settings_are_refused()
 tls_is_required_once_it_is_on()
 a_restore_is_noticed()
